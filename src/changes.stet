@@ -1,0 +1,45 @@
+// The changes that a steward can draft.
+import error
+import json { Json }
+import ./market { CompanyId, Day, Label, Price }
+
+pub type Change =
+  | add_company(CompanyName)
+  | rename_company(CompanyName)
+  | price(NewPrice)
+  | remove_price(CompanyDay)
+
+pub Change is Json { tag = :member("type") }
+
+pub data CompanyName { company: CompanyId, name: Label }
+pub data CompanyDay { company: CompanyId, date: Day }
+pub data NewPrice { company: CompanyId, date: Day, close: Price }
+
+// A release saves all of a draft at once, and other writers wait for it.
+pub const max_changes = 10_000
+
+pub type Changes = List<Change> where 1 <= it.size <= max_changes, "must have 1 to 10,000 changes"
+
+// What a change sets or removes.
+type Subject = name(CompanyId) | price(CompanyId, Day)
+
+fn Change.subject(self) -> Subject {
+  match self {
+    :add_company(it) | :rename_company(it) => :name(it.company)
+    :price(it) => :price(it.company, it.date)
+    :remove_price(it) => :price(it.company, it.date)
+  }
+}
+
+// Fails if two changes are about the same thing, so the order of a draft's changes never matters.
+pub fn check(changes: [Change]) {
+  var seen = Map<Subject, Int>()
+  for at, change in changes {
+    subject = change.subject()
+    if seen.get(subject) is some(earlier) {
+      fail error.bad_request("changes[{at}] repeats changes[{earlier}]", code: "repeated_change")
+    }
+
+    seen[subject] = at
+  }
+}

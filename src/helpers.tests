@@ -1,0 +1,33 @@
+// Helpers for the scenes, which run the real server on a simulated network, disk and clock. Each
+// scene starts on Monday 2027-03-01, just after 09:00 UTC.
+import json
+import server/scenarios { Reply, TestClient, anonymous, as_user }
+
+pub const admin_settings: [Str] = ["ADMIN_NAME=admin", "ADMIN_PASSWORD=admin password"]
+
+pub fn try_log_in(name: Str, password: Str) -> Reply {
+  anonymous().post("/login", json.object().put("name", name).put("password", password).finish())
+}
+
+pub fn log_in(name: Str) -> TestClient {
+  as_user(name).with_login(try_log_in(name, "{name} password"))
+}
+
+pub fn add_company(company: Str) -> Text {
+  `{"type":"add_company","company":"` + company + `","name":"` + company + ` plc"}`
+}
+
+// A change about one day. `rest` has its other fields, each after a comma.
+fn dated(kind: Str, company: Str, date: Str, rest: Str = "") -> Text {
+  "\{\"type\":\"{kind}\",\"company\":\"{company}\",\"date\":\"{date}\"{rest}\}"
+}
+
+pub fn price(company: Str, date: Str, close: Str) -> Text {
+  dated("price", company, date, ",\"close\":{close}")
+}
+
+pub fn remove_price(company: Str, date: Str) -> Text { dated("remove_price", company, date) }
+
+pub fn draft_body(changes: [Text]) -> Text {
+  `{"title":"Fixes","changes":[` + changes.join(",") + "]\}"
+}

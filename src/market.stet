@@ -1,0 +1,21 @@
+// The values that the rest of the service talks about.
+import time
+
+// A company's permanent name in this service. Unlike a ticker, it's never given to another.
+pub type CompanyId = Text where is_company_id(it), "must be 1 to 40 of a-z, 0-9 and -"
+
+const company_id_bytes = ascii_set_where(c => c is 'a'..='z' | '0'..='9' | '-')
+
+fn is_company_id(text: Str) -> Bool {
+  1 <= text.size <= 40 and text.bytes.all(byte => company_id_bytes.has(byte))
+}
+
+// A name, a title or a reason.
+pub type Label = Text where 1 <= it.size <= 500
+
+// A trading day. The range catches a mistyped year, and bounds the length of a history.
+pub type Day = time.Date where 1900 <= it.year <= 2199, "must be in the years 1900 to 2199"
+
+// The price of one share. It has at most 15 digits, so any JSON reader keeps them all.
+pub type Amount = Decimal(6)
+pub type Price = Amount where 0 < it < 1_000_000_000
