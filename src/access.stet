@@ -1,7 +1,9 @@
 // Who may do what. A handler's first parameter is one of the callers here.
+import json { Json }
+import server/http
 import server/verbs
 
-// Each role may also do all that the roles above it in this table may.
+// Each role may also do all that a lower rank may. Accounts store the rank, so don't renumber them.
 pub table Role | rank: Int {
   researcher   | 0
   steward      | 1
@@ -9,4 +11,13 @@ pub table Role | rank: Int {
   admin        | 3
 }
 
+pub Role is Json
+
+pub fn Role.of_rank(rank: Int) -> Role {
+  Role.all.first_where(role => role.rank == rank) else panic("every account's rank is a role's")
+}
+
 pub type Steward = verbs.HasRole<Text, 1>
+pub type Admin = http.Staff<Text>
+
+pub const staff_role = Role.admin.rank

@@ -3,7 +3,11 @@
 import json
 import server/scenarios { Reply, TestClient, anonymous, as_user }
 
-pub const admin_settings: [Str] = ["ADMIN_NAME=admin", "ADMIN_PASSWORD=admin password"]
+import ../main
+
+pub fn with_server(scene: fn()) {
+  scenarios.run(main.main, settings: ["ADMIN_NAME=admin", "ADMIN_PASSWORD=admin password"], scene)
+}
 
 pub fn try_log_in(name: Str, password: Str) -> Reply {
   anonymous().post("/login", json.object().put("name", name).put("password", password).finish())
@@ -11,6 +15,18 @@ pub fn try_log_in(name: Str, password: Str) -> Reply {
 
 pub fn log_in(name: Str) -> TestClient {
   as_user(name).with_login(try_log_in(name, "{name} password"))
+}
+
+// Has the admin add a member, and returns their id.
+pub fn add_member(admin: TestClient, name: Str, role: Str) -> Text {
+  body = json.object().put("name", name).put("password", "{name} password").put("role", role)
+  admin.post("/members", body.finish()).text_at("id")
+}
+
+// Returns a new member who has logged in.
+pub fn member(name: Str, role: Str) -> TestClient {
+  _ = add_member(log_in("admin"), name, role)
+  log_in(name)
 }
 
 pub fn add_company(company: Str) -> Text {

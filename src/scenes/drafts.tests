@@ -1,7 +1,5 @@
 import server/scenarios { anonymous }
-import ./helpers { add_company, admin_settings, draft_body, log_in, price, remove_price }
-
-fn with_server(scene: fn()) { scenarios.run(main, settings: admin_settings, scene) }
+import ./helpers { add_company, draft_body, log_in, price, remove_price, with_server }
 
 test "a draft is saved for someone who has logged in" with scenarios {
   with_server(() => {
