@@ -1,6 +1,7 @@
 // The changes that a steward can draft.
 import error
 import json { Json }
+import time { Date }
 import ./market { CompanyId, Day, Label, Price }
 
 pub type Change =
@@ -31,10 +32,15 @@ fn Change.subject(self) -> Subject {
   }
 }
 
-// Fails if two changes are about the same thing, so the order of a draft's changes never matters.
-pub fn check(changes: [Change]) {
+// Fails if a price can't be known yet, or if two changes are about the same thing. So the order of
+// a draft's changes never matters.
+pub fn check(changes: [Change], today: Date) {
   var seen = Map<Subject, Int>()
   for at, change in changes {
+    if change is :price(new) and new.date > today {
+      fail error.bad_request("changes[{at}] is a price for a future day", code: "future_price")
+    }
+
     subject = change.subject()
     if seen.get(subject) is some(earlier) {
       fail error.bad_request("changes[{at}] repeats changes[{earlier}]", code: "repeated_change")

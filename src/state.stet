@@ -5,10 +5,19 @@ import ./access { Role }
 import ./changes { Changes }
 import ./market { Label }
 
-// Changes that are waiting for a lead. `author` is a member's id.
-pub data Draft { title: Label, author: Text, changes: Changes }
+// Changes that are waiting for a lead. `author` is a member's id, and `revision` counts from 1.
+pub data Draft { title: Label, author: Text, revision: Int, changes: Changes }
 
-pub type State { pub drafts: store.Table<Text, Draft> = store.Table() }
+pub data DraftIndexes { author: store.Index<Text> }
+
+pub DraftIndexes is store.Indexes<Text, Draft> {
+  fn add_keys(edit self, _id: Text, draft: Draft) { @author.add(draft.author) }
+}
+
+pub type State {
+  pub drafts: store.Table<Text, Draft, store.InMemory, DraftIndexes> = store.Table(),
+}
+
 pub State is store.Tables
 
 pub const database = saved_state.Database<State>.new()
@@ -19,11 +28,31 @@ pub State is saved_state.Stored {
   fn rules(before: State, after: State, edit tx: Tx) {
     State { drafts } = after  // A new table won't compile until it's listed here.
 
-    by_author = drafts.all_changes(before.drafts, (_, _, new) => match new {
-      some(draft) => draft.author == tx.user_id and tx.role >= Role.steward.rank
-      none => true
+    by_author = drafts.all_changes(before.drafts, (_, was, now) => match (was, now) {
+      (none, some(draft)) => draft.author == tx.user_id
+      (some(earlier), some(draft)) => earlier.author == tx.user_id and draft.author == tx.user_id
+      (some(earlier), none) => earlier.author == tx.user_id or tx.role >= Role.lead.rank
+      (none, none) => true
     })
 
-    tx.guard_rule("a draft is written by the steward whom it names", by_author)
+    tx.guard_rule("only its author edits a draft, and only they or a lead remove it", by_author)
+
+    is_revised = drafts.all_changes(before.drafts, (_, was, now) => match (was, now) {
+      (some(earlier), some(draft)) => draft.revision > earlier.revision
+      _ => true
+    })
+
+    tx.guard_rule("an edited draft has a new revision", is_revised)
+
+    within_quota = drafts.all_new_values(
+      before.drafts,
+      draft => draft.author,
+      author => drafts.count_by(it => it.author, author) <= 100,
+    )
+    tx.guard_rule(
+      "a steward has at most 100 drafts",
+      within_quota,
+      message: "You have too many drafts.",
+    )
   }
 }
