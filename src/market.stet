@@ -19,3 +19,12 @@ pub type Day = time.Date where 1900 <= it.year <= 2199, "must be in the years 19
 // The price of one share. It has at most 15 digits, so any JSON reader keeps them all.
 pub type Amount = Decimal(6)
 pub type Price = Amount where 0 < it < 1_000_000_000
+
+// The days from one to another, including both.
+pub data Period { from: time.Date, to: time.Date } where from <= to
+
+pub const first_day: Day = time.Date { year: 1900, month: 1, day: 1 }
+pub const last_day: Day = time.Date { year: 2199, month: 12, day: 31 }
+pub const all_days = Period { from: first_day, to: last_day }
+
+pub data Dated<T> { date: time.Date, value: T }

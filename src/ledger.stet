@@ -1,0 +1,69 @@
+// All that has been released. Each row's key ends with the moment of its release, and a correction
+// is a new row. The tables are private, so other modules can only read them as of some moment.
+import time { Date }
+import server/store
+import ./changes { Change }
+import ./market { Dated, Label, Period, Price }
+import ./timeline { Timeline, Version }
+
+pub type Ledger {
+  // Nothing more will ever be released at or before this moment, even if the clock goes back. So
+  // what was known at such a moment is final.
+  pub readonly settled: Moment = Moment.epoch(),
+  names: store.Table<(Text, Moment), Label> = store.Table(),
+  prices: Timeline<Price, store.OnDisk> = store.Table(),
+}
+
+pub Ledger is store.Tables
+
+// Makes all that was known up to `now` final.
+pub fn Ledger.settle(edit self, now: Moment) { @settled = max(@settled, now) }
+
+// Adds a release's changes, and returns the moment from which they're known.
+pub fn Ledger.publish(edit self, changes: [Change], now: Moment) -> Moment {
+  at = max(now, @settled + 1ms)
+  for change in changes {
+    match change {
+      :add_company(it) | :rename_company(it) => @names.insert((it.company, at), it.name)
+      :price(it) => @prices.insert((it.company, it.date, at), Version { value: it.close })
+      :remove_price(it) => @prices.insert((it.company, it.date, at), Version { value: none })
+    }
+  }
+
+  @settled = at
+  at
+}
+
+// Returns true if all that was final in `before` still is, and is just as it was.
+pub fn Ledger.keeps_past_of(self, before: Ledger) -> Bool {
+  Ledger { settled, names, prices } = self  // A new table won't compile until it's listed here.
+  settled >= before.settled
+    and names.all_changes(before.names, ((_, at), was, _) => was is none and at > before.settled)
+    and timeline.only_grew(prices, before.prices, before.settled)
+}
+
+// What was known at one moment.
+pub type View { ledger: read Ledger, pub readonly known_at: Moment }
+
+pub fn Ledger.view(self, known_at: Moment) -> View {
+  require known_at <= @settled
+
+  View { ledger: self, known_at }
+}
+
+// Returns a view of all that has been released.
+pub fn Ledger.latest(self) -> View { @view(@settled) }
+
+// Returns none if the company wasn't known.
+pub fn View.name(self, company: Str) -> Label? {
+  versions = @ledger.names.all().under(company).through((company, @known_at))
+  versions.reversed().limit(1).values().first()
+}
+
+pub fn View.prices(self, company: Str, period: Period) -> List<Dated<Price>> {
+  timeline.during(@ledger.prices, company, period, @known_at)
+}
+
+pub fn View.price_on(self, company: Str, date: Date) -> Price? {
+  timeline.on(@ledger.prices, company, date, @known_at)
+}
