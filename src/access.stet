@@ -18,6 +18,7 @@ pub fn Role.of_rank(rank: Int) -> Role {
 }
 
 pub type Steward = verbs.HasRole<Text, 1>
+pub type Lead = verbs.HasRole<Text, 2>
 pub type Admin = http.Staff<Text>
 
 pub const staff_role = Role.admin.rank

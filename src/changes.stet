@@ -12,14 +12,27 @@ pub type Change =
 
 pub Change is Json { tag = :member("type") }
 
+// These are stored just as a steward sends them, so give them no field that a steward may not set.
 pub data CompanyName { company: CompanyId, name: Label }
 pub data CompanyDay { company: CompanyId, date: Day }
 pub data NewPrice { company: CompanyId, date: Day, close: Price }
+
+pub CompanyName is Json
+pub CompanyDay is Json
+pub NewPrice is Json
 
 // A release saves all of a draft at once, and other writers wait for it.
 pub const max_changes = 10_000
 
 pub type Changes = List<Change> where 1 <= it.size <= max_changes, "must have 1 to 10,000 changes"
+
+pub fn Change.company(self) -> Str {
+  match self {
+    :add_company(it) | :rename_company(it) => it.company
+    :price(it) => it.company
+    :remove_price(it) => it.company
+  }
+}
 
 // What a change sets or removes.
 type Subject = name(CompanyId) | price(CompanyId, Day)

@@ -17,7 +17,10 @@ pub fn add_routes(edit router: http.Router<Text>) {
 
   // There's room for the most changes that a draft may have, each with the longest label.
   router.with(http.Options { max_body: 8 << 20, cpu: 2s }, group => {
+    // allow(mass-assignment): every field of a change is the steward's to set.
     group.write("POST /drafts", create)
+
+    // allow(mass-assignment): as above.
     group.write("PUT /drafts/:id", revise)
   })
 }

@@ -16,6 +16,8 @@ pub type Ledger {
 
 pub Ledger is store.Tables
 
+pub fn Ledger.new() -> Ledger { Ledger {} }
+
 // Makes all that was known up to `now` final.
 pub fn Ledger.settle(edit self, now: Moment) { @settled = max(@settled, now) }
 
@@ -40,6 +42,12 @@ pub fn Ledger.keeps_past_of(self, before: Ledger) -> Bool {
   settled >= before.settled
     and names.all_changes(before.names, ((_, at), was, _) => was is none and at > before.settled)
     and timeline.only_grew(prices, before.prices, before.settled)
+}
+
+pub fn Ledger.has_same_facts(self, before: Ledger) -> Bool {
+  Ledger { settled: _, names, prices } = self
+  names.all_changes(before.names, (_, _, _) => false)
+    and prices.all_changes(before.prices, (_, _, _) => false)
 }
 
 // What was known at one moment.

@@ -3,6 +3,7 @@ import server/saved_state { Tx }
 import server/store
 import ./access { Role }
 import ./changes { Changes }
+import ./ledger { Ledger }
 import ./market { Label }
 
 // Changes that are waiting for a lead. `author` is a member's id, and `revision` counts from 1.
@@ -14,11 +15,34 @@ pub DraftIndexes is store.Indexes<Text, Draft> {
   fn add_keys(edit self, _id: Text, draft: Draft) { @author.add(draft.author) }
 }
 
+// `draft` is the id that it had as a draft, and the two people are given by name.
+pub data Release {
+  released_at: Moment,
+  title: Label,
+  draft: Text,
+  drafted_by: Text,
+  released_by: Text,
+}
+
+pub data ReleaseIndexes { draft: store.Index<Text> }
+
+pub ReleaseIndexes is store.Indexes<Int, Release> {
+  fn add_keys(edit self, _number: Int, release: Release) { @draft.add_unique(release.draft) }
+}
+
 pub type State {
   pub drafts: store.Table<Text, Draft, store.InMemory, DraftIndexes> = store.Table(),
+  pub ledger: Ledger = Ledger.new(),
+
+  // Releases are numbered from 1.
+  pub releases: store.Table<Int, Release, store.InMemory, ReleaseIndexes> = store.Table(),
+  pub released_changes: store.Table<Int, Changes, store.OnDisk> = store.Table(),
 }
 
 pub State is store.Tables
+
+// Returns the number of the latest release, or 0 before the first.
+pub fn State.latest_release(self) -> Int { @releases.size() }
 
 pub const database = saved_state.Database<State>.new()
 
@@ -26,7 +50,20 @@ pub State is saved_state.Stored {
   keeps_members = true
 
   fn rules(before: State, after: State, edit tx: Tx) {
-    State { drafts } = after  // A new table won't compile until it's listed here.
+    // A new table won't compile until it's listed here.
+    State { drafts, ledger, releases, released_changes } = after
+
+    tx.guard_rule(
+      "what was known at a settled moment never changes",
+      ledger.keeps_past_of(before.ledger),
+    )
+
+    log_is_fixed = releases.all_old_rows(before.releases, _ => false)
+      and released_changes.all_old_rows(before.released_changes, _ => false)
+    tx.guard_rule("a release is never edited or removed", log_is_fixed)
+
+    by_lead = tx.role >= Role.lead.rank or ledger.has_same_facts(before.ledger)
+    tx.guard_rule("only a lead publishes anything", by_lead)
 
     by_author = drafts.all_changes(before.drafts, (_, was, now) => match (was, now) {
       (none, some(draft)) => draft.author == tx.user_id

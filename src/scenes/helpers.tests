@@ -47,3 +47,26 @@ pub fn remove_price(company: Str, date: Str) -> Text { dated("remove_price", com
 pub fn draft_body(changes: [Text]) -> Text {
   `{"title":"Fixes","changes":[` + changes.join(",") + "]\}"
 }
+
+// Saves a draft, and returns its path.
+pub fn draft(steward: TestClient, changes: [Text]) -> Text {
+  "/drafts/{steward.post("/drafts", draft_body(changes)).text_at("id")}"
+}
+
+// Returns the body of a request that releases a draft, as its preview is now.
+pub fn approval(lead: TestClient, path: Str) -> Text {
+  preview = lead.get("{path}/preview")
+  json.object()
+    .put("revision", preview.int_at("revision"))
+    .put("based_on", preview.int_at("based_on"))
+    .finish()
+}
+
+pub fn release(lead: TestClient, path: Str) -> Reply {
+  lead.post("{path}/release", approval(lead, path))
+}
+
+// Drafts and releases these changes, and returns the moment of their release.
+pub fn publish(lead: TestClient, changes: [Text]) -> Text {
+  release(lead, draft(lead, changes)).text_at("released_at")
+}

@@ -1,0 +1,107 @@
+// The routes by which a lead releases a draft, and anyone reads what was released.
+import error
+import json { Json }
+import server/http { Created, Reply, Request, Response, SignedIn }
+import server/saved_state { Tx }
+import server/verbs { Verbs }
+import ./access { Lead, Role }
+import ./changes { Change }
+import ./paging { Page, PageQuery }
+import ./previews { Preview }
+import ./state { database, Release, State }
+
+pub fn add_routes(edit router: http.Router<Text>) {
+  router.read("GET /releases", list)
+  router.read("GET /releases/:number", show)
+  router.with(http.Options { cpu: 5s }, group => group.write("POST /drafts/:id/release", release))
+}
+
+data ReleaseReply is Json {
+  number: Int,
+  released_at: Moment,
+  title: Text,
+  draft: Text,
+  drafted_by: Text,
+  released_by: Text,
+  changes: List<Change>? = none,
+}
+
+fn describe(number: Int, release: Release) -> ReleaseReply {
+  Release { released_at, title, draft, drafted_by, released_by } = release
+  ReleaseReply { number, released_at, title, draft, drafted_by, released_by }
+}
+
+fn list(_: SignedIn<Text>, request: Request, wanted: PageQuery) -> Page<ReleaseReply> {
+  database.read(request, state => {
+    newest_first = state.releases.all().reversed()
+    paging.reply(
+      newest_first.page(wanted.cursor, wanted.limit, (number, it) => describe(number, it))
+    )
+  })
+}
+
+fn show(_: SignedIn<Text>, request: Request, number: Int) -> ReleaseReply {
+  database.read(request, state => {
+    summary = describe(number, error.found(state.releases.get(number)))
+    changes = state.released_changes.get(number) else panic("a release is saved with its changes")
+    ReleaseReply { ..summary, changes }
+  })
+}
+
+// The lead copies these from the preview that they looked at.
+data Approval is Json { revision: Int, based_on: Int }
+
+fn release(lead: Lead, request: Request, id: Str, approval: Approval) -> Response {
+  // A preview can be too slow for a change, which holds up every other writer. So it's made first,
+  // and the change checks that it still applies.
+  preview = database.read(request, state => previews.of(state, id))
+  database.write(request, lead.caller, (state, tx) => {
+    if state.releases.find(it => it.draft, id) is some((number, _)) {
+      fail error.conflict("That draft became release {number}.", code: "already_released")
+    }
+
+    draft = error.found(state.drafts.get(id))
+    check_approval(approval, error.found(preview), draft.revision, state.latest_release())
+
+    number = state.latest_release() + 1
+    released = Release {
+      released_at: state.ledger.publish(draft.changes, tx.now),
+      title: draft.title,
+      draft: id,
+      drafted_by: name_of(tx, draft.author),
+      released_by: name_of(tx, tx.user_id),
+    }
+
+    state.releases.insert(number, released)
+    state.released_changes.insert(number, draft.changes)
+    state.drafts.remove(id)
+    Created(describe(number, released)).respond()
+  })
+}
+
+// Fails unless the lead approved just what would be released now, and that's fit to be.
+fn check_approval(approval: Approval, preview: Preview, revision: Int, latest_release: Int) {
+  claim succeeds
+    == (approval.revision == revision
+      and approval.based_on == latest_release
+      and preview.revision == revision
+      and preview.based_on == latest_release
+      and preview.conflicts.is_empty())
+
+  current = (revision, latest_release)
+  if (approval.revision, approval.based_on) != current
+      or (preview.revision, preview.based_on) != current {
+    fail error.conflict(
+      "The draft or the history has changed. Preview it again.",
+      code: "stale_preview",
+    )
+  }
+
+  if not preview.conflicts.is_empty() {
+    fail error.conflict("The draft's preview lists conflicts.", code: "conflicts")
+  }
+}
+
+fn name_of(tx: Tx, id: Str) -> Text {
+  tx.members.get(id)?.name else panic("no member is ever removed")
+}

@@ -1,0 +1,84 @@
+import json
+import tasks
+import server/scenarios
+import ./helpers {
+  add_company, approval, draft, draft_body, member, price, publish, release, remove_price,
+  with_server,
+}
+
+with scenarios
+
+test "a lead releases a draft once, and then anyone can read it" {
+  with_server(() => {
+    (sam, lea, ray) = (member("sam", "steward"), member("lea", "lead"), member("ray", "researcher"))
+    path = draft(sam, [add_company("acme"), price("acme", "2027-01-04", "100")])
+    approved = approval(sam, path)
+    expect sam.post("{path}/release", approved).status() == 403
+    expect ray.get("{path}/preview").status() == 403
+    expect ray.get("/releases").int_at("items.size") == 0
+
+    expect lea.post("{path}/release", approved).int_at("number") == 1
+    expect lea.post("{path}/release", approved).text_at("error") == "already_released"
+    expect sam.get(path).status() == 404
+
+    released = ray.get("/releases/1")
+    expect released.text_at("drafted_by") == "sam" and released.text_at("released_by") == "lea"
+    expect released.int_at("changes.size") == 2 and released.is_time_near("released_at", 0s)
+    expect ray.get("/releases/2").status() == 404
+  })
+}
+
+test "an approval lapses when the draft is revised or another is released" {
+  with_server(() => {
+    (sam, lea) = (member("sam", "steward"), member("lea", "lead"))
+    path = draft(sam, [add_company("acme")])
+
+    first = approval(lea, path)
+    expect sam.put(path, draft_body([add_company("bolt")])).status() == 200
+    expect lea.post("{path}/release", first).text_at("error") == "stale_preview"
+
+    second = approval(lea, path)
+    _ = publish(lea, [add_company("cask")])
+    expect lea.post("{path}/release", second).text_at("error") == "stale_preview"
+
+    expect release(lea, path).status() == 201
+    expect lea.get("/releases").int_at("items.0.number") == 2
+  })
+}
+
+test "a draft that conflicts with the history isn't released" {
+  with_server(() => {
+    lea = member("lea", "lead")
+    _ = publish(lea, [add_company("acme"), price("acme", "2027-01-04", "100")])
+    cases = [
+      (add_company("acme"), "company_exists"),
+      (price("bolt", "2027-01-04", "100"), "unknown_company"),
+      (Text(`{"type":"rename_company","company":"bolt","name":"Bolt"}`), "unknown_company"),
+      (remove_price("acme", "2027-01-05"), "nothing_to_remove"),
+    ]
+    for (change, conflict) in cases {
+      path = draft(lea, [price("acme", "2027-01-06", "100"), change])
+      expected = json.object().put("type", conflict).put("change", 1).finish()
+      expect lea.get("{path}/preview").json_at("conflicts") == "[{expected}]"
+      expect release(lea, path).text_at("error") == "conflicts"
+    }
+  })
+}
+
+test "when two leads add the same company at once, only one succeeds" {
+  with_server(() => {
+    leads = [member("lea", "lead"), member("lou", "lead")]
+    paths = [draft(leads[0], [add_company("acme")]), draft(leads[1], [add_company("acme")])]
+
+    // The second lead may also guess the number that the first one's release will get.
+    bodies = [
+      `{"revision":1,"based_on":0}`,
+      each(`{"revision":1,"based_on":0}`, `{"revision":1,"based_on":1}`),
+    ]
+    statuses = simulate(only: [], () => {
+      tasks.map_index(2, i => leads[i].post("{paths[i]}/release", bodies[i]).status())
+    })
+
+    expect statuses.has(201) and statuses.has(409)
+  })
+}
