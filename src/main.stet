@@ -15,6 +15,7 @@ import ./accounts
 import ./drafts
 import ./previews
 import ./releases
+import ./research
 import ./state { database }
 
 fn add_routes(edit router: http.Router<Text>) {
@@ -22,6 +23,7 @@ fn add_routes(edit router: http.Router<Text>) {
   drafts.add_routes(edit router)
   previews.add_routes(edit router)
   releases.add_routes(edit router)
+  research.add_routes(edit router)
   router.health("/healthz", () => true)
 }
 

@@ -1,4 +1,5 @@
 // The values that the rest of the service talks about.
+import error
 import time
 
 // A company's permanent name in this service. Unlike a ticker, it's never given to another.
@@ -22,6 +23,15 @@ pub type Price = Amount where 0 < it < 1_000_000_000
 
 // The days from one to another, including both.
 pub data Period { from: time.Date, to: time.Date } where from <= to
+
+// Checks a period that came in a request.
+pub fn period(from: Day, to: Day) -> Period {
+  if from > to {
+    fail error.bad_request("`from` is after `to`.", code: "bad_period")
+  }
+
+  Period { from, to }
+}
 
 pub const first_day: Day = time.Date { year: 1900, month: 1, day: 1 }
 pub const last_day: Day = time.Date { year: 2199, month: 12, day: 31 }

@@ -70,3 +70,8 @@ pub fn release(lead: TestClient, path: Str) -> Reply {
 pub fn publish(lead: TestClient, changes: [Text]) -> Text {
   release(lead, draft(lead, changes)).text_at("released_at")
 }
+
+// Returns one field of each item of a list in a reply, with spaces between them.
+pub fn column(reply: Reply, list: Str, field: Str) -> Text {
+  List.filled_by(reply.int_at("{list}.size"), i => reply.text_at("{list}.{i}.{field}")).join(" ")
+}

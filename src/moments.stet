@@ -1,0 +1,57 @@
+// The moment that a researcher chooses.
+import error
+import time { Date }
+import server/http { SignedIn }
+import ./london
+import ./market { Day }
+import ./state { database }
+
+pub type Choice = latest | at(Moment) | end_of(Day)
+
+pub Choice is Shown {
+  fn text(self) -> Text {
+    match self {
+      :latest => "latest"
+      :at(moment) => "{moment}"
+      :end_of(date) => "{date}"
+    }
+  }
+}
+
+pub Choice is FromText {
+  misfit = "must be a date, an RFC 3339 time or the word latest"
+
+  fn read(text: Str) -> Choice? {
+    if text == "latest" { return :latest }
+    if Date.parse(text) is some(date) { return :end_of(try Day.of(date)) }
+    :at(try time.parse(text))
+  }
+}
+
+// Returns the chosen moment, once what was known at it is final.
+//
+// That a moment has passed isn't enough. A release that's dated before it may still be on its way
+// to the disk, or the clock may yet go back. So the first request about a recent moment saves that
+// it's settled. That waits for any release under way, and puts every later one after it.
+pub fn settle(caller: SignedIn<Text>, choice: Choice) -> Moment {
+  now = Clock.now()
+  needed = match choice {
+    // No release is later than the settled moment, so any that's today will do.
+    :latest => london.start_of(london.date_at(now))
+    :at(moment) => moment
+    :end_of(date) => london.end_of(date)
+  }
+
+  if needed > database.state().ledger.settled {
+    if needed > now {
+      fail error.bad_request("That moment is still to come.", code: "future_moment")
+    }
+
+    database.change(caller, (state, tx) => {
+      tx.allow_when_full()
+      state.ledger.settle(now)
+    })
+  }
+
+  if choice is :latest { database.state().ledger.settled } else { needed }
+}

@@ -1,0 +1,43 @@
+// The routes by which researchers read what was known at a moment.
+import error
+import json { Json }
+import time { Date }
+import server/http { Request, SignedIn }
+import server/verbs { Verbs }
+import ./ledger { View }
+import ./market { CompanyId, Day, Period, Price }
+import ./moments { Choice }
+import ./state { database }
+
+// These are writes only because they may have to settle a moment, which is safe to repeat.
+pub fn add_routes(edit router: http.Router<Text>) {
+  router.write("GET /companies/:company/history", company_history)
+}
+
+// `known_at` has no default, or a misspelling of it would give a backtest today's knowledge.
+data HistoryQuery is http.Query {
+  known_at: Choice,
+  from: Day = market.first_day,
+  to: Day = market.last_day,
+}
+
+data Close { date: Date, close: Price }
+data HistoryReply is Json { company: Text, name: Text, known_at: Moment, prices: List<Close> }
+
+fn company_history(
+  caller: SignedIn<Text>,
+  request: Request,
+  company: CompanyId,
+  query: HistoryQuery,
+) -> HistoryReply {
+  period = market.period(query.from, query.to)
+  known_at = moments.settle(caller, query.known_at)
+  database.read(request, state => history(state.ledger.view(known_at), company, period))
+}
+
+// A company that was added later gets the same 404 as one that never was.
+fn history(view: View, company: Str, period: Period) -> HistoryReply {
+  name = error.found(view.name(company))
+  prices = view.prices(company, period).map(it => Close { date: it.date, close: it.value })
+  HistoryReply { company, name, known_at: view.known_at, prices }
+}

@@ -1,0 +1,94 @@
+import tasks
+import time
+import server/scenarios { Reply, TestClient, anonymous, kill, move_clock, start, wait }
+import ./helpers {
+  add_company, approval, column, draft, member, price, publish, remove_price, with_server,
+}
+
+with scenarios
+
+fn history(client: TestClient, known_at: Str) -> Reply {
+  client.get("/companies/acme/history?known_at={known_at}")
+}
+
+fn closes(reply: Reply) -> Text { column(reply, "prices", "close") }
+
+fn first_prices() -> List<Text> {
+  [add_company("acme"), price("acme", "2027-01-04", "100"), price("acme", "2027-01-05", "101")]
+}
+
+test "a correction shows from the moment of its release, and no earlier" {
+  with_server(() => {
+    (lea, ray) = (member("lea", "lead"), member("ray", "researcher"))
+    _ = publish(lea, first_prices())
+    wait(24h)
+    corrected =
+      publish(lea, [price("acme", "2027-01-04", "99.5"), remove_price("acme", "2027-01-05")])
+    just_before = (time.parse(corrected) else panic("that's a time")) - 1us
+
+    expect closes(history(ray, "2027-03-01")) == "100.000000 101.000000"
+    expect closes(history(ray, "{just_before}")) == "100.000000 101.000000"
+    expect closes(history(ray, corrected)) == "99.500000"
+    expect closes(history(ray, "latest")) == "99.500000"
+    expect closes(history(ray, "2027-03-01&from=2027-01-05&to=2027-01-05")) == "101.000000"
+
+    unknown = ray.get("/companies/bolt/history?known_at=2027-02-28")
+    expect unknown.status() == 404 and history(ray, "2027-02-28").body == unknown.body
+  })
+}
+
+test "a question needs a caller, a period and a moment that has passed" {
+  with_server(() => {
+    lea = member("lea", "lead")
+    _ = publish(lea, first_prices())
+    expect history(anonymous(), "latest").status() == 401
+    expect lea.get("/companies/acme/history?knownat=2027-02-28").status() == 400
+    for known_at in ["", "yesterday", "2027-03-01T08:00:00", "9999-12-31"] {
+      expect history(lea, known_at).status() == 400
+    }
+
+    expect history(lea, "2027-03-01").text_at("error") == "future_moment"
+    expect history(lea, "2027-03-01T10:00:00Z").text_at("error") == "future_moment"
+    expect history(lea, "latest&from=2027-01-05&to=2027-01-04").text_at("error") == "bad_period"
+  })
+}
+
+test "an answer stays the same after a restart with the clock set back" {
+  with_server(() => {
+    lea = member("lea", "lead")
+    _ = publish(lea, first_prices())
+    wait(3h)
+    answer = history(lea, "2027-03-01T12:00:00Z")
+
+    kill()
+    move_clock(-2h)
+    start([])
+    _ = publish(lea, [price("acme", "2027-01-04", "99")])
+    expect history(lea, "2027-03-01T12:00:00Z").body == answer.body
+    expect closes(history(lea, "latest")) == "99.000000 101.000000"
+  })
+}
+
+test "an answer that's given during a release can be had again" {
+  with_server(() => {
+    (lea, ray) = (member("lea", "lead"), member("ray", "researcher"))
+    _ = publish(lea, first_prices())
+    path = draft(lea, [price("acme", "2027-01-04", "99")])
+    approved = approval(lea, path)
+    wait(1s)
+
+    replies = simulate(only: [], () => tasks.map_index(4, i => match i {
+      0 => lea.post("{path}/release", approved)
+      1 => history(ray, "latest")
+      else => {
+        wait(i * 1ms)
+        history(ray, "{Clock.now()}")
+      }
+    }))
+
+    expect replies[0].status() == 201
+    for answer in replies[1..] {
+      expect history(ray, answer.text_at("known_at")).body == answer.body
+    }
+  })
+}
