@@ -2,13 +2,15 @@
 import error
 import json { Json }
 import time { Date }
-import ./market { CompanyId, Day, Label, Price }
+import ./market { CompanyId, Day, Label, Price, Shares }
 
 pub type Change =
   | add_company(CompanyName)
   | rename_company(CompanyName)
   | price(NewPrice)
   | remove_price(CompanyDay)
+  | split(NewSplit)
+  | remove_split(CompanyDay)
 
 pub Change is Json { tag = :member("type") }
 
@@ -16,10 +18,12 @@ pub Change is Json { tag = :member("type") }
 pub data CompanyName { company: CompanyId, name: Label }
 pub data CompanyDay { company: CompanyId, date: Day }
 pub data NewPrice { company: CompanyId, date: Day, close: Price }
+pub data NewSplit { company: CompanyId, date: Day, new_shares: Shares, old_shares: Shares }
 
 pub CompanyName is Json
 pub CompanyDay is Json
 pub NewPrice is Json
+pub NewSplit is Json
 
 // A release saves all of a draft at once, and other writers wait for it.
 pub const max_changes = 10_000
@@ -30,18 +34,21 @@ pub fn Change.company(self) -> Str {
   match self {
     :add_company(it) | :rename_company(it) => it.company
     :price(it) => it.company
-    :remove_price(it) => it.company
+    :split(it) => it.company
+    :remove_price(it) | :remove_split(it) => it.company
   }
 }
 
 // What a change sets or removes.
-type Subject = name(CompanyId) | price(CompanyId, Day)
+type Subject = name(CompanyId) | price(CompanyId, Day) | split(CompanyId, Day)
 
 fn Change.subject(self) -> Subject {
   match self {
     :add_company(it) | :rename_company(it) => :name(it.company)
     :price(it) => :price(it.company, it.date)
     :remove_price(it) => :price(it.company, it.date)
+    :split(it) => :split(it.company, it.date)
+    :remove_split(it) => :split(it.company, it.date)
   }
 }
 

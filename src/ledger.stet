@@ -3,7 +3,7 @@
 import time { Date }
 import server/store
 import ./changes { Change }
-import ./market { Dated, Label, Period, Price }
+import ./market { Dated, Label, Period, Price, Ratio }
 import ./timeline { Timeline, Version }
 
 pub type Ledger {
@@ -12,6 +12,9 @@ pub type Ledger {
   pub readonly settled: Moment = Moment.epoch(),
   names: store.Table<(Text, Moment), Label> = store.Table(),
   prices: Timeline<Price, store.OnDisk> = store.Table(),
+
+  // A company has one split at most on a day, so a split that's released again replaces itself.
+  splits: Timeline<Ratio, store.InMemory> = store.Table(),
 }
 
 pub Ledger is store.Tables
@@ -29,6 +32,11 @@ pub fn Ledger.publish(edit self, changes: [Change], now: Moment) -> Moment {
       :add_company(it) | :rename_company(it) => @names.insert((it.company, at), it.name)
       :price(it) => @prices.insert((it.company, it.date, at), Version { value: it.close })
       :remove_price(it) => @prices.insert((it.company, it.date, at), Version { value: none })
+      :split(it) => {
+        ratio = Ratio { new_shares: it.new_shares, old_shares: it.old_shares }
+        @splits.insert((it.company, it.date, at), Version { value: ratio })
+      }
+      :remove_split(it) => @splits.insert((it.company, it.date, at), Version { value: none })
     }
   }
 
@@ -38,16 +46,19 @@ pub fn Ledger.publish(edit self, changes: [Change], now: Moment) -> Moment {
 
 // Returns true if all that was final in `before` still is, and is just as it was.
 pub fn Ledger.keeps_past_of(self, before: Ledger) -> Bool {
-  Ledger { settled, names, prices } = self  // A new table won't compile until it's listed here.
+  // A new table won't compile until it's listed here.
+  Ledger { settled, names, prices, splits } = self
   settled >= before.settled
     and names.all_changes(before.names, ((_, at), was, _) => was is none and at > before.settled)
     and timeline.only_grew(prices, before.prices, before.settled)
+    and timeline.only_grew(splits, before.splits, before.settled)
 }
 
 pub fn Ledger.has_same_facts(self, before: Ledger) -> Bool {
-  Ledger { settled: _, names, prices } = self
+  Ledger { settled: _, names, prices, splits } = self
   names.all_changes(before.names, (_, _, _) => false)
     and prices.all_changes(before.prices, (_, _, _) => false)
+    and splits.all_changes(before.splits, (_, _, _) => false)
 }
 
 // What was known at one moment.
@@ -74,4 +85,12 @@ pub fn View.prices(self, company: Str, period: Period) -> List<Dated<Price>> {
 
 pub fn View.price_on(self, company: Str, date: Date) -> Price? {
   timeline.on(@ledger.prices, company, date, @known_at)
+}
+
+pub fn View.splits(self, company: Str) -> List<Dated<Ratio>> {
+  timeline.during(@ledger.splits, company, market.all_days, @known_at)
+}
+
+pub fn View.split_on(self, company: Str, date: Date) -> Ratio? {
+  timeline.on(@ledger.splits, company, date, @known_at)
 }

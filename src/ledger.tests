@@ -66,12 +66,13 @@ test "an edit of the past is noticed" {
   )
 
   var after = copy before
-  match each(0..6) {
+  match each(0..7) {
     0 => after.settled = at - 1us
     1 => after.prices.put(("a", day(1), at), Version { value: 6 })
     2 => after.prices.remove(("a", day(1), at))
     3 => after.prices.put(("a", day(2), at), Version { value: 6 })
     4 => after.names.put(("a", at), "B")
+    5 => after.splits.put(("a", day(1), at), Version { value: none })
     else => after.names.put(("b", at), "B")
   }
 

@@ -21,6 +21,11 @@ pub type Day = time.Date where 1900 <= it.year <= 2199, "must be in the years 19
 pub type Amount = Decimal(6)
 pub type Price = Amount where 0 < it < 1_000_000_000
 
+pub type Shares = Int where 1 <= it <= 1_000_000
+
+// A split turns each `old_shares` into `new_shares`. In a consolidation, that's fewer.
+pub data Ratio { new_shares: Shares, old_shares: Shares }
+
 // The days from one to another, including both.
 pub data Period { from: time.Date, to: time.Date } where from <= to
 

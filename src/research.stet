@@ -4,8 +4,9 @@ import json { Json }
 import time { Date }
 import server/http { Request, SignedIn }
 import server/verbs { Verbs }
+import ./history
 import ./ledger { View }
-import ./market { CompanyId, Day, Period, Price }
+import ./market { CompanyId, Day, Period }
 import ./moments { Choice }
 import ./state { database }
 
@@ -21,8 +22,16 @@ data HistoryQuery is http.Query {
   to: Day = market.last_day,
 }
 
-data Close { date: Date, close: Price }
-data HistoryReply is Json { company: Text, name: Text, known_at: Moment, prices: List<Close> }
+data SplitReply { date: Date, new_shares: Int, old_shares: Int }
+
+data HistoryReply is Json {
+  company: Text,
+  name: Text,
+  known_at: Moment,
+  adjusted_to: Date,
+  splits: List<SplitReply>,
+  prices: List<history.Row>,
+}
 
 fn company_history(
   caller: SignedIn<Text>,
@@ -32,12 +41,17 @@ fn company_history(
 ) -> HistoryReply {
   period = market.period(query.from, query.to)
   known_at = moments.settle(caller, query.known_at)
-  database.read(request, state => history(state.ledger.view(known_at), company, period))
+  database.read(request, state => history_reply(state.ledger.view(known_at), company, period))
 }
 
 // A company that was added later gets the same 404 as one that never was.
-fn history(view: View, company: Str, period: Period) -> HistoryReply {
+fn history_reply(view: View, company: Str, period: Period) -> HistoryReply {
   name = error.found(view.name(company))
-  prices = view.prices(company, period).map(it => Close { date: it.date, close: it.value })
-  HistoryReply { company, name, known_at: view.known_at, prices }
+  adjusted_to = history.basis(view)
+  splits = view.splits(company).map(it => {
+    SplitReply { date: it.date, new_shares: it.value.new_shares, old_shares: it.value.old_shares }
+  })
+
+  prices = history.adjusted(view, company, period, adjusted_to).map(history.row)
+  HistoryReply { company, name, known_at: view.known_at, adjusted_to, splits, prices }
 }

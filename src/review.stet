@@ -8,10 +8,15 @@ pub type Conflict =
   | company_exists(BadChange)
   | unknown_company(BadChange)
   | nothing_to_remove(BadChange)
+  | too_many_splits(BadCompany)
 
 pub Conflict is Json { tag = :member("type") }
 
 pub data BadChange { change: Int }
+pub data BadCompany { company: Text }
+
+// Each split lengthens the exact factor of every earlier price.
+const max_splits = 100
 
 pub data Review { conflicts: List<Conflict> }
 
@@ -32,6 +37,12 @@ pub fn of(ledger: Ledger, changes: [Change]) -> Review {
     }
   }
 
+  for company in Set.of(changes.map(change => Text(change.company()))) {
+    if after.splits(company).size > max_splits {
+      conflicts.push(:too_many_splits(BadCompany { company }))
+    }
+  }
+
   Review { conflicts }
 }
 
@@ -46,6 +57,7 @@ fn conflict_of(change: Change, place: BadChange, before: View, after: View) -> C
 
     // This is likely to be a mistyped date, which would leave the wrong fact in place.
     :remove_price(it) if before.price_on(company, it.date) is none => :nothing_to_remove(place)
-    :add_company(_) | :rename_company(_) | :price(_) | :remove_price(_) => none
+    :remove_split(it) if before.split_on(company, it.date) is none => :nothing_to_remove(place)
+    else => none
   }
 }

@@ -44,6 +44,12 @@ pub fn price(company: Str, date: Str, close: Str) -> Text {
 
 pub fn remove_price(company: Str, date: Str) -> Text { dated("remove_price", company, date) }
 
+pub fn split(company: Str, date: Str, new_shares: Int, old_shares: Int) -> Text {
+  dated("split", company, date, ",\"new_shares\":{new_shares},\"old_shares\":{old_shares}")
+}
+
+pub fn remove_split(company: Str, date: Str) -> Text { dated("remove_split", company, date) }
+
 pub fn draft_body(changes: [Text]) -> Text {
   `{"title":"Fixes","changes":[` + changes.join(",") + "]\}"
 }

@@ -1,0 +1,62 @@
+import server/scenarios { TestClient, wait }
+import ./helpers {
+  add_company, column, draft, draft_body, member, price, publish, remove_split, split, with_server,
+}
+
+with scenarios
+
+fn factors(client: TestClient, known_at: Str) -> Text {
+  column(client.get("/companies/acme/history?known_at={known_at}"), "prices", "factor")
+}
+
+fn first_prices() -> List<Text> {
+  [add_company("acme"), price("acme", "2027-01-04", "1"), price("acme", "2027-01-06", "1")]
+}
+
+test "a split applies once, however often it's released, corrected or moved" {
+  with_server(() => {
+    lea = member("lea", "lead")
+    unsplit = publish(lea, first_prices())
+    for _ in 0..2 { _ = publish(lea, [split("acme", "2027-01-06", 2, 1)]) }
+    expect factors(lea, "latest") == "1/2 1/1"
+
+    corrected = publish(lea, [split("acme", "2027-01-06", 3, 1)])
+    reply = lea.get("/companies/acme/history?known_at=latest&to=2027-01-04")
+    expect reply.json_at("prices")
+      == `[{"date":"2027-01-04","close":1.000000,"factor":"1/3","adjusted_close":0.333333}]`
+
+    _ = publish(lea, [remove_split("acme", "2027-01-06"), split("acme", "2027-01-07", 3, 1)])
+    expect factors(lea, "latest") == "1/3 1/3"
+    expect factors(lea, corrected) == "1/3 1/1" and factors(lea, unsplit) == "1/1 1/1"
+  })
+}
+
+test "an announced split adjusts nothing until its ex-date" {
+  with_server(() => {
+    lea = member("lea", "lead")
+    _ = publish(lea, first_prices() + [split("acme", "2027-03-02", 5, 1)])
+    expect factors(lea, "latest") == "1/1 1/1"
+
+    wait(15h)
+    expect factors(lea, "latest") == "1/5 1/5"
+    expect factors(lea, "2027-03-01") == "1/1 1/1"
+    expect lea.get("/companies/acme/history?known_at=2027-03-01").int_at("splits.0.new_shares") == 5
+  })
+}
+
+test "a bad split is refused" {
+  with_server(() => {
+    lea = member("lea", "lead")
+    expect lea.post("/drafts", draft_body([split("acme", "2027-01-06", 0, 1)])).status() == 400
+    twice = List.filled(2, split("acme", "2027-01-06", 2, 1))
+    expect lea.post("/drafts", draft_body(twice)).text_at("error") == "repeated_change"
+
+    _ = publish(
+      lea,
+      first_prices() + List.filled_by(100, i => split("acme", "{1900 + i}-01-01", 2, 1)),
+    )
+    path = draft(lea, [remove_split("acme", "2027-01-05"), split("acme", "2027-01-06", 2, 1)])
+    expect column(lea.get("{path}/preview"), "conflicts", "type")
+      == "nothing_to_remove too_many_splits"
+  })
+}
