@@ -2,7 +2,7 @@
 import error
 import json { Json }
 import time { Date }
-import ./market { CompanyId, Day, Label, Price, Shares }
+import ./market { CompanyId, Day, Label, Price, Shares, Ticker }
 
 pub type Change =
   | add_company(CompanyName)
@@ -11,6 +11,9 @@ pub type Change =
   | remove_price(CompanyDay)
   | split(NewSplit)
   | remove_split(CompanyDay)
+  | ticker(NewTicker)
+  | delist(CompanyDay)
+  | remove_ticker(CompanyDay)  // This takes back a `ticker` or a `delist`.
 
 pub Change is Json { tag = :member("type") }
 
@@ -19,11 +22,13 @@ pub data CompanyName { company: CompanyId, name: Label }
 pub data CompanyDay { company: CompanyId, date: Day }
 pub data NewPrice { company: CompanyId, date: Day, close: Price }
 pub data NewSplit { company: CompanyId, date: Day, new_shares: Shares, old_shares: Shares }
+pub data NewTicker { company: CompanyId, date: Day, ticker: Ticker }
 
 pub CompanyName is Json
 pub CompanyDay is Json
 pub NewPrice is Json
 pub NewSplit is Json
+pub NewTicker is Json
 
 // A release saves all of a draft at once, and other writers wait for it.
 pub const max_changes = 10_000
@@ -35,12 +40,17 @@ pub fn Change.company(self) -> Str {
     :add_company(it) | :rename_company(it) => it.company
     :price(it) => it.company
     :split(it) => it.company
-    :remove_price(it) | :remove_split(it) => it.company
+    :ticker(it) => it.company
+    :remove_price(it) | :remove_split(it) | :delist(it) | :remove_ticker(it) => it.company
   }
 }
 
 // What a change sets or removes.
-type Subject = name(CompanyId) | price(CompanyId, Day) | split(CompanyId, Day)
+type Subject =
+  | name(CompanyId)
+  | price(CompanyId, Day)
+  | split(CompanyId, Day)
+  | ticker(CompanyId, Day)
 
 fn Change.subject(self) -> Subject {
   match self {
@@ -49,6 +59,8 @@ fn Change.subject(self) -> Subject {
     :remove_price(it) => :price(it.company, it.date)
     :split(it) => :split(it.company, it.date)
     :remove_split(it) => :split(it.company, it.date)
+    :ticker(it) => :ticker(it.company, it.date)
+    :delist(it) | :remove_ticker(it) => :ticker(it.company, it.date)
   }
 }
 

@@ -1,8 +1,9 @@
 // All that has been released. Each row's key ends with the moment of its release, and a correction
 // is a new row. The tables are private, so other modules can only read them as of some moment.
 import time { Date }
-import server/store
+import server/store { InMemory, NoIndexes, OnDisk }
 import ./changes { Change }
+import ./listings { Listing, Status }
 import ./market { Dated, Label, Period, Price, Ratio }
 import ./timeline { Timeline, Version }
 
@@ -11,13 +12,22 @@ pub type Ledger {
   // what was known at such a moment is final.
   pub readonly settled: Moment = Moment.epoch(),
   names: store.Table<(Text, Moment), Label> = store.Table(),
-  prices: Timeline<Price, store.OnDisk> = store.Table(),
+  prices: Timeline<Price, OnDisk, NoIndexes> = store.Table(),
 
   // A company has one split at most on a day, so a split that's released again replaces itself.
-  splits: Timeline<Ratio, store.InMemory> = store.Table(),
+  splits: Timeline<Ratio, InMemory, NoIndexes> = store.Table(),
+  tickers: Timeline<Status, InMemory, TickerIndexes> = store.Table(),
 }
 
 pub Ledger is store.Tables
+
+data TickerIndexes { ticker: store.Index<Text> }
+
+TickerIndexes is store.Indexes<timeline.Key, Version<Status>> {
+  fn add_keys(edit self, _key: timeline.Key, version: Version<Status>) {
+    if version.value is some(:listed(ticker)) { @ticker.add(ticker) }
+  }
+}
 
 pub fn Ledger.new() -> Ledger { Ledger {} }
 
@@ -37,6 +47,10 @@ pub fn Ledger.publish(edit self, changes: [Change], now: Moment) -> Moment {
         @splits.insert((it.company, it.date, at), Version { value: ratio })
       }
       :remove_split(it) => @splits.insert((it.company, it.date, at), Version { value: none })
+      :ticker(it) =>
+        @tickers.insert((it.company, it.date, at), Version { value: :listed(it.ticker) })
+      :delist(it) => @tickers.insert((it.company, it.date, at), Version { value: :delisted })
+      :remove_ticker(it) => @tickers.insert((it.company, it.date, at), Version { value: none })
     }
   }
 
@@ -47,18 +61,20 @@ pub fn Ledger.publish(edit self, changes: [Change], now: Moment) -> Moment {
 // Returns true if all that was final in `before` still is, and is just as it was.
 pub fn Ledger.keeps_past_of(self, before: Ledger) -> Bool {
   // A new table won't compile until it's listed here.
-  Ledger { settled, names, prices, splits } = self
+  Ledger { settled, names, prices, splits, tickers } = self
   settled >= before.settled
     and names.all_changes(before.names, ((_, at), was, _) => was is none and at > before.settled)
     and timeline.only_grew(prices, before.prices, before.settled)
     and timeline.only_grew(splits, before.splits, before.settled)
+    and timeline.only_grew(tickers, before.tickers, before.settled)
 }
 
 pub fn Ledger.has_same_facts(self, before: Ledger) -> Bool {
-  Ledger { settled: _, names, prices, splits } = self
+  Ledger { settled: _, names, prices, splits, tickers } = self
   names.all_changes(before.names, (_, _, _) => false)
     and prices.all_changes(before.prices, (_, _, _) => false)
     and splits.all_changes(before.splits, (_, _, _) => false)
+    and tickers.all_changes(before.tickers, (_, _, _) => false)
 }
 
 // What was known at one moment.
@@ -93,4 +109,21 @@ pub fn View.splits(self, company: Str) -> List<Dated<Ratio>> {
 
 pub fn View.split_on(self, company: Str, date: Date) -> Ratio? {
   timeline.on(@ledger.splits, company, date, @known_at)
+}
+
+pub fn View.status_on(self, company: Str, date: Date) -> Status? {
+  timeline.on(@ledger.tickers, company, date, @known_at)
+}
+
+pub fn View.listings(self, company: Str) -> List<Listing> {
+  listings.of(company, timeline.during(@ledger.tickers, company, market.all_days, @known_at))
+}
+
+// Returns every company's listings under this ticker, earliest first.
+pub fn View.listings_of_ticker(self, ticker: Str) -> List<Listing> {
+  // The index has later releases too, so it only says where to look.
+  var companies = @ledger.tickers.all_with_key(it => it.ticker, ticker).keys().map(key => key.0)
+  companies.dedup()
+  found = companies.flat_map(company => @listings(company).filter(it => it.ticker == ticker))
+  found.sorted_by(it => it.from)
 }

@@ -66,13 +66,14 @@ test "an edit of the past is noticed" {
   )
 
   var after = copy before
-  match each(0..7) {
+  match each(0..8) {
     0 => after.settled = at - 1us
     1 => after.prices.put(("a", day(1), at), Version { value: 6 })
     2 => after.prices.remove(("a", day(1), at))
     3 => after.prices.put(("a", day(2), at), Version { value: 6 })
     4 => after.names.put(("a", at), "B")
     5 => after.splits.put(("a", day(1), at), Version { value: none })
+    6 => after.tickers.put(("a", day(1), at), Version { value: :delisted })
     else => after.names.put(("b", at), "B")
   }
 

@@ -11,6 +11,17 @@ fn is_company_id(text: Str) -> Bool {
   1 <= text.size <= 40 and text.bytes.all(byte => company_id_bytes.has(byte))
 }
 
+// A ticker starts with a letter or a digit, so that it's never "." or ".." in a path.
+pub type Ticker = Text where is_ticker(it), "must be 1 to 20 of A-Z, 0-9, . and -"
+
+const ticker_bytes = ascii_set_where(c => c is 'A'..='Z' | '0'..='9' | '.' | '-')
+
+fn is_ticker(text: Str) -> Bool {
+  1 <= text.size <= 20
+    and text[0] is not '.' | '-'
+    and text.bytes.all(byte => ticker_bytes.has(byte))
+}
+
 // A name, a title or a reason.
 pub type Label = Text where 1 <= it.size <= 500
 

@@ -6,13 +6,16 @@ import server/http { Request, SignedIn }
 import server/verbs { Verbs }
 import ./history
 import ./ledger { View }
-import ./market { CompanyId, Day, Period }
+import ./listings { Listing }
+import ./market { CompanyId, Day, Period, Ticker }
 import ./moments { Choice }
 import ./state { database }
 
 // These are writes only because they may have to settle a moment, which is safe to repeat.
 pub fn add_routes(edit router: http.Router<Text>) {
   router.write("GET /companies/:company/history", company_history)
+  router.write("GET /tickers/:ticker", ticker_listings)
+  router.write("GET /tickers/:ticker/history", ticker_history)
 }
 
 // `known_at` has no default, or a misspelling of it would give a backtest today's knowledge.
@@ -29,6 +32,7 @@ data HistoryReply is Json {
   name: Text,
   known_at: Moment,
   adjusted_to: Date,
+  tickers: List<Listing>,
   splits: List<SplitReply>,
   prices: List<history.Row>,
 }
@@ -44,6 +48,31 @@ fn company_history(
   database.read(request, state => history_reply(state.ledger.view(known_at), company, period))
 }
 
+fn ticker_history(
+  caller: SignedIn<Text>,
+  request: Request,
+  ticker: Ticker,
+  query: HistoryQuery,
+) -> HistoryReply {
+  period = market.period(query.from, query.to)
+  known_at = moments.settle(caller, query.known_at)
+  database.read(request, state => {
+    view = state.ledger.view(known_at)
+    history_reply(view, sole_holder(view.listings_of_ticker(ticker), period), period)
+  })
+}
+
+fn sole_holder(held: [Listing], period: Period) -> Text {
+  match listings.holder(held, period) {
+    :one(company) => company
+    :nobody => fail error.not_found()
+    :several => fail error.conflict(
+      "Several companies had that ticker in the period. Ask for one of them.",
+      code: "ambiguous_ticker",
+    )
+  }
+}
+
 // A company that was added later gets the same 404 as one that never was.
 fn history_reply(view: View, company: Str, period: Period) -> HistoryReply {
   name = error.found(view.name(company))
@@ -53,5 +82,28 @@ fn history_reply(view: View, company: Str, period: Period) -> HistoryReply {
   })
 
   prices = history.adjusted(view, company, period, adjusted_to).map(history.row)
-  HistoryReply { company, name, known_at: view.known_at, adjusted_to, splits, prices }
+  HistoryReply {
+    company,
+    name,
+    known_at: view.known_at,
+    adjusted_to,
+    tickers: view.listings(company),
+    splits,
+    prices,
+  }
+}
+
+data TickerQuery is http.Query { known_at: Choice }
+data TickerReply is Json { known_at: Moment, listings: List<Listing> }
+
+fn ticker_listings(
+  caller: SignedIn<Text>,
+  request: Request,
+  ticker: Ticker,
+  query: TickerQuery,
+) -> TickerReply {
+  known_at = moments.settle(caller, query.known_at)
+  held = database.read(request, state => state.ledger.view(known_at).listings_of_ticker(ticker))
+  if held.is_empty() { fail error.not_found() }
+  TickerReply { known_at, listings: held }
 }

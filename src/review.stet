@@ -1,7 +1,9 @@
 // Works out what a draft would do, by releasing it on a copy of the ledger.
 import json { Json }
+import time { Date }
 import ./changes { Change }
 import ./ledger { Ledger, View }
+import ./listings
 
 // Why a draft can't be released as it stands. `change` is a position in the draft's list.
 pub type Conflict =
@@ -9,14 +11,20 @@ pub type Conflict =
   | unknown_company(BadChange)
   | nothing_to_remove(BadChange)
   | too_many_splits(BadCompany)
+  | too_many_tickers(BadCompany)
+  | ticker_shared(BadTicker)
 
 pub Conflict is Json { tag = :member("type") }
 
 pub data BadChange { change: Int }
 pub data BadCompany { company: Text }
+pub data BadTicker { ticker: Text, date: Date }
 
 // Each split lengthens the exact factor of every earlier price.
 const max_splits = 100
+
+// Each of a company's tickers is checked against its other holders when one of them changes.
+const max_listings = 100
 
 pub data Review { conflicts: List<Conflict> }
 
@@ -37,9 +45,25 @@ pub fn of(ledger: Ledger, changes: [Change]) -> Review {
     }
   }
 
+  // A change to one of a company's statuses can lengthen the listing before it, so all of its
+  // tickers are checked, and not just those that the draft names.
+  var tickers = Set<Text>()
   for company in Set.of(changes.map(change => Text(change.company()))) {
     if after.splits(company).size > max_splits {
       conflicts.push(:too_many_splits(BadCompany { company }))
+    }
+
+    held = after.listings(company)
+    if held.size > max_listings {
+      conflicts.push(:too_many_tickers(BadCompany { company }))
+    } else if held != before.listings(company) {
+      for listing in held { tickers.add(listing.ticker) }
+    }
+  }
+
+  for ticker in tickers {
+    if listings.shared_day(after.listings_of_ticker(ticker)) is some(date) {
+      conflicts.push(:ticker_shared(BadTicker { ticker, date }))
     }
   }
 
@@ -58,6 +82,7 @@ fn conflict_of(change: Change, place: BadChange, before: View, after: View) -> C
     // This is likely to be a mistyped date, which would leave the wrong fact in place.
     :remove_price(it) if before.price_on(company, it.date) is none => :nothing_to_remove(place)
     :remove_split(it) if before.split_on(company, it.date) is none => :nothing_to_remove(place)
+    :remove_ticker(it) if before.status_on(company, it.date) is none => :nothing_to_remove(place)
     else => none
   }
 }

@@ -1,6 +1,6 @@
 // A table that keeps every version of a daily fact, such as a company's closing price.
 import time { Date }
-import server/store
+import server/store { Indexes, Place }
 import ./market { Dated, Period }
 
 // A company, a day, and the moment at which that version was released.
@@ -9,11 +9,12 @@ pub type Key = (Text, Date, Moment)
 // `value` is none if the release removed the fact.
 pub data Version<T> { value: T? }
 
-pub type Timeline<T: Copy + Owned, In: store.Place<Version<T>>> = store.Table<Key, Version<T>, In>
+pub type Timeline<T: Copy + Owned, In: Place<Version<T>>, By: Indexes<Key, Version<T>>> =
+  store.Table<Key, Version<T>, In, By>
 
 // Returns a company's facts in a period as they were known at a moment, in order of date.
-pub fn during<T: Copy + Owned, In: store.Place<Version<T>>>(
-  timeline: Timeline<T, In>,
+pub fn during<T: Copy + Owned, In: Place<Version<T>>, By: Indexes<Key, Version<T>>>(
+  timeline: Timeline<T, In, By>,
   company: Str,
   period: Period,
   known_at: Moment,
@@ -32,8 +33,8 @@ pub fn during<T: Copy + Owned, In: store.Place<Version<T>>>(
 }
 
 // Returns a company's fact for one day, as it was known at a moment.
-pub fn on<T: Copy + Owned, In: store.Place<Version<T>>>(
-  timeline: Timeline<T, In>,
+pub fn on<T: Copy + Owned, In: Place<Version<T>>, By: Indexes<Key, Version<T>>>(
+  timeline: Timeline<T, In, By>,
   company: Str,
   date: Date,
   known_at: Moment,
@@ -42,9 +43,9 @@ pub fn on<T: Copy + Owned, In: store.Place<Version<T>>>(
 }
 
 // Returns true if the only edits since `before` are new rows, all released after `settled`.
-pub fn only_grew<T: Copy + Owned + Equal, In: store.Place<Version<T>>>(
-  timeline: Timeline<T, In>,
-  before: Timeline<T, In>,
+pub fn only_grew<T: Copy + Owned + Equal, In: Place<Version<T>>, By: Indexes<Key, Version<T>>>(
+  timeline: Timeline<T, In, By>,
+  before: Timeline<T, In, By>,
   settled: Moment,
 ) -> Bool {
   timeline.all_changes(

@@ -50,6 +50,14 @@ pub fn split(company: Str, date: Str, new_shares: Int, old_shares: Int) -> Text 
 
 pub fn remove_split(company: Str, date: Str) -> Text { dated("remove_split", company, date) }
 
+pub fn ticker(company: Str, date: Str, symbol: Str) -> Text {
+  dated("ticker", company, date, ",\"ticker\":\"{symbol}\"")
+}
+
+pub fn delist(company: Str, date: Str) -> Text { dated("delist", company, date) }
+
+pub fn remove_ticker(company: Str, date: Str) -> Text { dated("remove_ticker", company, date) }
+
 pub fn draft_body(changes: [Text]) -> Text {
   `{"title":"Fixes","changes":[` + changes.join(",") + "]\}"
 }

@@ -1,0 +1,57 @@
+// Who held a ticker, and when. Prices belong to a company, and a ticker is only a way to find one.
+import json { Json }
+import time { Date }
+import ./market { Dated, Period, Ticker }
+
+// What a company trades as, from some day until its next status.
+pub type Status = listed(Ticker) | delisted
+
+// `until` is the first day on which the company no longer had the ticker, if there is one yet.
+pub data Listing { company: Text, ticker: Text, from: Date, until: Date? }
+pub Listing is Json { writes_null = true }
+
+// Takes one company's statuses, in order of date.
+pub fn of(company: Str, statuses: [Dated<Status>]) -> List<Listing> {
+  var listings = List<Listing>()
+  for at, status in statuses {
+    if status.value is :listed(ticker) {
+      listings.push(Listing {
+        company,
+        ticker,
+        from: status.date,
+        until: statuses.get(at + 1)?.date,
+      })
+    }
+  }
+
+  listings
+}
+
+fn Listing.covers(self, date: Date) -> Bool {
+  @from <= date and (@until is not some(end) or date < end)
+}
+
+fn Listing.meets(self, period: Period) -> Bool {
+  first = max(@from, period.from)
+  first <= period.to and @covers(first)
+}
+
+pub type Holder = nobody | one(Text) | several
+
+// Takes one ticker's listings, and says whose it was during a period.
+pub fn holder(listings: [Listing], period: Period) -> Holder {
+  first = listings.first_where(it => it.meets(period)) else return :nobody
+  if listings.any(it => it.meets(period) and it.company != first.company) { return :several }
+  :one(first.company)
+}
+
+// Takes one ticker's listings, and returns a day on which two companies have it, if there is one.
+pub fn shared_day(listings: [Listing]) -> Date? {
+  for later in listings {
+    if listings.any(it => it.covers(later.from) and it.company != later.company) {
+      return later.from
+    }
+  }
+
+  none
+}
