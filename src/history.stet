@@ -3,6 +3,7 @@ import json { Json, RawJson }
 import time { Date }
 import ./adjust { Adjusted }
 import ./ledger { View }
+import ./listings { Listing }
 import ./london
 import ./market { Period, Price }
 
@@ -10,9 +11,26 @@ import ./market { Period, Price }
 // but hadn't yet happened adjusts nothing.
 pub fn basis(view: View) -> Date { london.date_at(view.known_at) }
 
-// Splits after the period count too, so a day's adjusted price doesn't depend on the period.
-pub fn adjusted(view: View, company: Str, period: Period, basis: Date) -> List<Adjusted> {
-  adjust.prices(view.prices(company, period), view.splits(company), basis)
+pub data History { profile: Profile, prices: List<Adjusted> }
+
+// All that's known of a company apart from its prices, whatever the period.
+pub data Profile { name: Text, adjusted_to: Date, tickers: List<Listing>, splits: List<SplitRow> }
+pub data SplitRow { date: Date, new_shares: Int, old_shares: Int }
+pub Profile is Json
+
+// Returns none if the company wasn't known. Splits after the period count too, so a day's adjusted
+// price doesn't depend on the period.
+pub fn of(view: View, company: Str, period: Period, adjusted_to: Date) -> History? {
+  name = try view.name(company)
+  splits = view.splits(company)
+  split_rows = splits.map(it => {
+    SplitRow { date: it.date, new_shares: it.value.new_shares, old_shares: it.value.old_shares }
+  })
+
+  History {
+    profile: Profile { name, adjusted_to, tickers: view.listings(company), splits: split_rows },
+    prices: adjust.prices(view.prices(company, period), splits, adjusted_to),
+  }
 }
 
 pub data Row { date: Date, close: Price, factor: Text, adjusted_close: RawJson }

@@ -1,10 +1,11 @@
 // The routes by which researchers read what was known at a moment.
 import error
+import format { Flat }
 import json { Json }
-import time { Date }
 import server/http { Request, SignedIn }
 import server/verbs { Verbs }
-import ./history
+import ./comparison { Comparison }
+import ./history { History, Profile, Row }
 import ./ledger { View }
 import ./listings { Listing }
 import ./market { CompanyId, Day, Period, Ticker }
@@ -14,8 +15,10 @@ import ./state { database }
 // These are writes only because they may have to settle a moment, which is safe to repeat.
 pub fn add_routes(edit router: http.Router<Text>) {
   router.write("GET /companies/:company/history", company_history)
+  router.write("GET /companies/:company/comparison", company_comparison)
   router.write("GET /tickers/:ticker", ticker_listings)
   router.write("GET /tickers/:ticker/history", ticker_history)
+  router.write("GET /tickers/:ticker/comparison", ticker_comparison)
 }
 
 // `known_at` has no default, or a misspelling of it would give a backtest today's knowledge.
@@ -25,16 +28,11 @@ data HistoryQuery is http.Query {
   to: Day = market.last_day,
 }
 
-data SplitReply { date: Date, new_shares: Int, old_shares: Int }
-
 data HistoryReply is Json {
   company: Text,
-  name: Text,
   known_at: Moment,
-  adjusted_to: Date,
-  tickers: List<Listing>,
-  splits: List<SplitReply>,
-  prices: List<history.Row>,
+  profile: Flat<Profile>,
+  prices: List<Row>,
 }
 
 fn company_history(
@@ -75,22 +73,13 @@ fn sole_holder(held: [Listing], period: Period) -> Text {
 
 // A company that was added later gets the same 404 as one that never was.
 fn history_reply(view: View, company: Str, period: Period) -> HistoryReply {
-  name = error.found(view.name(company))
-  adjusted_to = history.basis(view)
-  splits = view.splits(company).map(it => {
-    SplitReply { date: it.date, new_shares: it.value.new_shares, old_shares: it.value.old_shares }
-  })
+  found = error.found(history_in(view, company, period))
+  prices = found.prices.map(history.row)
+  HistoryReply { company, known_at: view.known_at, profile: Flat(found.profile), prices }
+}
 
-  prices = history.adjusted(view, company, period, adjusted_to).map(history.row)
-  HistoryReply {
-    company,
-    name,
-    known_at: view.known_at,
-    adjusted_to,
-    tickers: view.listings(company),
-    splits,
-    prices,
-  }
+fn history_in(view: View, company: Str, period: Period) -> History? {
+  history.of(view, company, period, history.basis(view))
 }
 
 data TickerQuery is http.Query { known_at: Choice }
@@ -106,4 +95,57 @@ fn ticker_listings(
   held = database.read(request, state => state.ledger.view(known_at).listings_of_ticker(ticker))
   if held.is_empty() { fail error.not_found() }
   TickerReply { known_at, listings: held }
+}
+
+data ComparisonQuery is http.Query {
+  before: Choice,
+  after: Choice,
+  from: Day = market.first_day,
+  to: Day = market.last_day,
+}
+
+data ComparisonReply is Json {
+  company: Text,
+  before_known_at: Moment,
+  after_known_at: Moment,
+  comparison: Flat<Comparison>,
+}
+
+fn company_comparison(
+  caller: SignedIn<Text>,
+  request: Request,
+  company: CompanyId,
+  query: ComparisonQuery,
+) -> ComparisonReply {
+  period = market.period(query.from, query.to)
+  (first, second) = (moments.settle(caller, query.before), moments.settle(caller, query.after))
+  database.read(request, state => {
+    comparison_reply(state.ledger.view(first), state.ledger.view(second), company, period)
+  })
+}
+
+// The ticker has to mean the same company in both views, or the comparison would join two.
+fn ticker_comparison(
+  caller: SignedIn<Text>,
+  request: Request,
+  ticker: Ticker,
+  query: ComparisonQuery,
+) -> ComparisonReply {
+  period = market.period(query.from, query.to)
+  (first, second) = (moments.settle(caller, query.before), moments.settle(caller, query.after))
+  database.read(request, state => {
+    (before, after) = (state.ledger.view(first), state.ledger.view(second))
+    held = before.listings_of_ticker(ticker) + after.listings_of_ticker(ticker)
+    comparison_reply(before, after, sole_holder(held, period), period)
+  })
+}
+
+fn comparison_reply(before: View, after: View, company: Str, period: Period) -> ComparisonReply {
+  found = comparison.of(history_in(before, company, period), history_in(after, company, period))
+  ComparisonReply {
+    company,
+    before_known_at: before.known_at,
+    after_known_at: after.known_at,
+    comparison: Flat(found),
+  }
 }
