@@ -1,25 +1,61 @@
 // The routes that show what a draft would do.
 import error
+import format { Flat }
 import json { Json }
 import server/http { Request }
 import server/verbs { Verbs }
 import ./access { Steward }
+import ./comparison { Comparison }
+import ./history
+import ./market { CompanyId, Day }
 import ./review { Conflict }
 import ./state { database, State }
 
-pub fn add_routes(edit router: http.Router<Text>) { router.read("GET /drafts/:id/preview", show) }
+pub fn add_routes(edit router: http.Router<Text>) {
+  router.read("GET /drafts/:id/preview", show)
+  router.read("GET /drafts/:id/preview/:company", show_effect)
+}
 
 // It's true of one revision of a draft, for as long as release `based_on` is the latest.
-pub data Preview { revision: Int, based_on: Int, conflicts: List<Conflict> }
+pub data Preview { revision: Int, based_on: Int, companies: List<Text>, conflicts: List<Conflict> }
 pub Preview is Json
 
 // Returns none if there's no such draft.
 pub fn of(state: State, id: Str) -> Preview? {
   draft = try state.drafts.get(id)
-  found = review.of(state.ledger, draft.changes)
-  Preview { revision: draft.revision, based_on: state.latest_release(), conflicts: found.conflicts }
+  review.Review { companies, conflicts } = review.of(state.ledger, draft.changes)
+  Preview { revision: draft.revision, based_on: state.latest_release(), companies, conflicts }
 }
 
 fn show(_: Steward, request: Request, id: Str) -> Preview {
   database.read(request, state => error.found(of(state, id)))
+}
+
+data EffectQuery is http.Query { from: Day = market.first_day, to: Day = market.last_day }
+data Effect is Json { revision: Int, based_on: Int, company: Text, comparison: Flat<Comparison> }
+
+fn show_effect(
+  _: Steward,
+  request: Request,
+  id: Str,
+  company: CompanyId,
+  query: EffectQuery,
+) -> Effect {
+  period = market.period(query.from, query.to)
+  database.read(request, state => {
+    draft = error.found(state.drafts.get(id))
+    rehearsal = review.rehearse(state.ledger, draft.changes.filter(it => it.company() == company))
+
+    // Both sides apply every split, or one that's still to come would seem to have no effect.
+    found = comparison.of(
+      history.of(state.ledger.latest(), company, period, market.last_day),
+      history.of(rehearsal.latest(), company, period, market.last_day),
+    )
+    Effect {
+      revision: draft.revision,
+      based_on: state.latest_release(),
+      company,
+      comparison: Flat(found),
+    }
+  })
 }

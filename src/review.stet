@@ -26,10 +26,10 @@ const max_splits = 100
 // Each of a company's tickers is checked against its other holders when one of them changes.
 const max_listings = 100
 
-pub data Review { conflicts: List<Conflict> }
+pub data Review { companies: List<Text>, conflicts: List<Conflict> }
 
 // Returns the ledger as it would be with these changes.
-fn rehearse(ledger: Ledger, changes: [Change]) -> Ledger {
+pub fn rehearse(ledger: Ledger, changes: [Change]) -> Ledger {
   var rehearsal = copy ledger
   _ = rehearsal.publish(changes, ledger.settled)
   rehearsal
@@ -38,6 +38,7 @@ fn rehearse(ledger: Ledger, changes: [Change]) -> Ledger {
 pub fn of(ledger: Ledger, changes: [Change]) -> Review {
   rehearsal = rehearse(ledger, changes)
   (before, after) = (ledger.latest(), rehearsal.latest())
+  companies = Set.of(changes.map(change => Text(change.company()))).keys()
   var conflicts = List<Conflict>()
   for at, change in changes {
     if conflict_of(change, BadChange { change: at }, before, after) is some(conflict) {
@@ -48,7 +49,7 @@ pub fn of(ledger: Ledger, changes: [Change]) -> Review {
   // A change to one of a company's statuses can lengthen the listing before it, so all of its
   // tickers are checked, and not just those that the draft names.
   var tickers = Set<Text>()
-  for company in Set.of(changes.map(change => Text(change.company()))) {
+  for company in companies {
     if after.splits(company).size > max_splits {
       conflicts.push(:too_many_splits(BadCompany { company }))
     }
@@ -67,7 +68,7 @@ pub fn of(ledger: Ledger, changes: [Change]) -> Review {
     }
   }
 
-  Review { conflicts }
+  Review { companies, conflicts }
 }
 
 fn conflict_of(change: Change, place: BadChange, before: View, after: View) -> Conflict? {
