@@ -14,6 +14,7 @@ pub type Change =
   | ticker(NewTicker)
   | delist(CompanyDay)
   | remove_ticker(CompanyDay)  // This takes back a `ticker` or a `delist`.
+  | explain_jump(Explanation)
 
 pub Change is Json { tag = :member("type") }
 
@@ -23,12 +24,14 @@ pub data CompanyDay { company: CompanyId, date: Day }
 pub data NewPrice { company: CompanyId, date: Day, close: Price }
 pub data NewSplit { company: CompanyId, date: Day, new_shares: Shares, old_shares: Shares }
 pub data NewTicker { company: CompanyId, date: Day, ticker: Ticker }
+pub data Explanation { company: CompanyId, date: Day, reason: Label }
 
 pub CompanyName is Json
 pub CompanyDay is Json
 pub NewPrice is Json
 pub NewSplit is Json
 pub NewTicker is Json
+pub Explanation is Json
 
 // A release saves all of a draft at once, and other writers wait for it.
 pub const max_changes = 10_000
@@ -41,6 +44,7 @@ pub fn Change.company(self) -> Str {
     :price(it) => it.company
     :split(it) => it.company
     :ticker(it) => it.company
+    :explain_jump(it) => it.company
     :remove_price(it) | :remove_split(it) | :delist(it) | :remove_ticker(it) => it.company
   }
 }
@@ -51,6 +55,7 @@ type Subject =
   | price(CompanyId, Day)
   | split(CompanyId, Day)
   | ticker(CompanyId, Day)
+  | jump(CompanyId, Day)
 
 fn Change.subject(self) -> Subject {
   match self {
@@ -61,6 +66,7 @@ fn Change.subject(self) -> Subject {
     :remove_split(it) => :split(it.company, it.date)
     :ticker(it) => :ticker(it.company, it.date)
     :delist(it) | :remove_ticker(it) => :ticker(it.company, it.date)
+    :explain_jump(it) => :jump(it.company, it.date)
   }
 }
 

@@ -51,6 +51,7 @@ pub fn Ledger.publish(edit self, changes: [Change], now: Moment) -> Moment {
         @tickers.insert((it.company, it.date, at), Version { value: :listed(it.ticker) })
       :delist(it) => @tickers.insert((it.company, it.date, at), Version { value: :delisted })
       :remove_ticker(it) => @tickers.insert((it.company, it.date, at), Version { value: none })
+      :explain_jump(_) => {}  // It's no part of a history, and stays with the release's record.
     }
   }
 
@@ -101,6 +102,26 @@ pub fn View.prices(self, company: Str, period: Period) -> List<Dated<Price>> {
 
 pub fn View.price_on(self, company: Str, date: Date) -> Price? {
   timeline.on(@ledger.prices, company, date, @known_at)
+}
+
+// Returns the company's last price before this day.
+pub fn View.price_before(self, company: Str, date: Date) -> Dated<Price>? {
+  for row in @ledger.prices.all().under(company).before((company, date)).reversed() {
+    day = row.key().1
+    if @price_on(company, day) is some(value) { return Dated { date: day, value } }
+  }
+
+  none
+}
+
+// Returns the company's first price after this day.
+pub fn View.price_after(self, company: Str, date: Date) -> Dated<Price>? {
+  for row in @ledger.prices.all().under(company).after((company, date)) {
+    day = row.key().1
+    if @price_on(company, day) is some(value) { return Dated { date: day, value } }
+  }
+
+  none
 }
 
 pub fn View.splits(self, company: Str) -> List<Dated<Ratio>> {

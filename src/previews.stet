@@ -8,7 +8,7 @@ import ./access { Steward }
 import ./comparison { Comparison }
 import ./history
 import ./market { CompanyId, Day }
-import ./review { Conflict }
+import ./review { Review }
 import ./state { database, State }
 
 pub fn add_routes(edit router: http.Router<Text>) {
@@ -17,18 +17,24 @@ pub fn add_routes(edit router: http.Router<Text>) {
 }
 
 // It's true of one revision of a draft, for as long as release `based_on` is the latest.
-pub data Preview { revision: Int, based_on: Int, companies: List<Text>, conflicts: List<Conflict> }
-pub Preview is Json
+pub data Preview { revision: Int, based_on: Int, review: Review }
 
 // Returns none if there's no such draft.
 pub fn of(state: State, id: Str) -> Preview? {
   draft = try state.drafts.get(id)
-  review.Review { companies, conflicts } = review.of(state.ledger, draft.changes)
-  Preview { revision: draft.revision, based_on: state.latest_release(), companies, conflicts }
+  found = review.of(state.ledger, draft.changes)
+  Preview { revision: draft.revision, based_on: state.latest_release(), review: found }
 }
 
-fn show(_: Steward, request: Request, id: Str) -> Preview {
-  database.read(request, state => error.found(of(state, id)))
+data PreviewReply is Json { revision: Int, based_on: Int, review: Flat<Review> }
+
+fn show(_: Steward, request: Request, id: Str) -> PreviewReply {
+  preview = database.read(request, state => error.found(of(state, id)))
+  PreviewReply {
+    revision: preview.revision,
+    based_on: preview.based_on,
+    review: Flat(preview.review),
+  }
 }
 
 data EffectQuery is http.Query { from: Day = market.first_day, to: Day = market.last_day }
@@ -45,6 +51,9 @@ fn show_effect(
   database.read(request, state => {
     draft = error.found(state.drafts.get(id))
     rehearsal = review.rehearse(state.ledger, draft.changes.filter(it => it.company() == company))
+    if review.has_too_many_splits(rehearsal.latest(), company) {
+      fail error.conflict("The draft gives that company too many splits.", code: "conflicts")
+    }
 
     // Both sides apply every split, or one that's still to come would seem to have no effect.
     found = comparison.of(

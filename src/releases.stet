@@ -23,12 +23,13 @@ data ReleaseReply is Json {
   draft: Text,
   drafted_by: Text,
   released_by: Text,
+  unexplained_jumps: Int,
   changes: List<Change>? = none,
 }
 
 fn describe(number: Int, release: Release) -> ReleaseReply {
-  Release { released_at, title, draft, drafted_by, released_by } = release
-  ReleaseReply { number, released_at, title, draft, drafted_by, released_by }
+  Release { released_at, title, draft, drafted_by, released_by, unexplained_jumps } = release
+  ReleaseReply { number, released_at, title, draft, drafted_by, released_by, unexplained_jumps }
 }
 
 fn list(_: SignedIn<Text>, request: Request, wanted: PageQuery) -> Page<ReleaseReply> {
@@ -48,20 +49,21 @@ fn show(_: SignedIn<Text>, request: Request, number: Int) -> ReleaseReply {
   })
 }
 
-// The lead copies these from the preview that they looked at.
-data Approval is Json { revision: Int, based_on: Int }
+// The lead copies `revision` and `based_on` from the preview that they looked at.
+data Approval is Json { revision: Int, based_on: Int, accept_unexplained_jumps: Bool = false }
 
 fn release(lead: Lead, request: Request, id: Str, approval: Approval) -> Response {
   // A preview can be too slow for a change, which holds up every other writer. So it's made first,
   // and the change checks that it still applies.
-  preview = database.read(request, state => previews.of(state, id))
+  previewed = database.read(request, state => previews.of(state, id))
   database.write(request, lead.caller, (state, tx) => {
     if state.releases.find(it => it.draft, id) is some((number, _)) {
       fail error.conflict("That draft became release {number}.", code: "already_released")
     }
 
     draft = error.found(state.drafts.get(id))
-    check_approval(approval, error.found(preview), draft.revision, state.latest_release())
+    preview = error.found(previewed)
+    check_approval(approval, preview, draft.revision, state.latest_release())
 
     number = state.latest_release() + 1
     released = Release {
@@ -70,6 +72,7 @@ fn release(lead: Lead, request: Request, id: Str, approval: Approval) -> Respons
       draft: id,
       drafted_by: name_of(tx, draft.author),
       released_by: name_of(tx, tx.user_id),
+      unexplained_jumps: preview.review.unexplained_jumps.size,
     }
 
     state.releases.insert(number, released)
@@ -86,7 +89,8 @@ fn check_approval(approval: Approval, preview: Preview, revision: Int, latest_re
       and approval.based_on == latest_release
       and preview.revision == revision
       and preview.based_on == latest_release
-      and preview.conflicts.is_empty())
+      and preview.review.conflicts.is_empty()
+      and (preview.review.unexplained_jumps.is_empty() or approval.accept_unexplained_jumps))
 
   current = (revision, latest_release)
   if (approval.revision, approval.based_on) != current
@@ -97,8 +101,12 @@ fn check_approval(approval: Approval, preview: Preview, revision: Int, latest_re
     )
   }
 
-  if not preview.conflicts.is_empty() {
+  if not preview.review.conflicts.is_empty() {
     fail error.conflict("The draft's preview lists conflicts.", code: "conflicts")
+  }
+
+  if not preview.review.unexplained_jumps.is_empty() and not approval.accept_unexplained_jumps {
+    fail error.conflict("Explain the preview's jumps, or accept them.", code: "unexplained_jumps")
   }
 }
 

@@ -2,10 +2,11 @@
 import json { Json }
 import time { Date }
 import ./changes { Change }
+import ./jumps { Jump }
 import ./ledger { Ledger, View }
 import ./listings
 
-// Why a draft can't be released as it stands. `change` is a position in the draft's list.
+// Why a draft can't be released as it stands.
 pub type Conflict =
   | company_exists(BadChange)
   | unknown_company(BadChange)
@@ -16,7 +17,7 @@ pub type Conflict =
 
 pub Conflict is Json { tag = :member("type") }
 
-pub data BadChange { change: Int }
+pub data BadChange { change: Int }  // This is a position in the draft's list.
 pub data BadCompany { company: Text }
 pub data BadTicker { ticker: Text, date: Date }
 
@@ -26,7 +27,14 @@ const max_splits = 100
 // Each of a company's tickers is checked against its other holders when one of them changes.
 const max_listings = 100
 
-pub data Review { companies: List<Text>, conflicts: List<Conflict> }
+pub data Review {
+  companies: List<Text>,
+  conflicts: List<Conflict>,
+  unexplained_jumps: List<Jump>,
+  explained_jumps: List<Jump>,
+}
+
+pub Review is Json
 
 // Returns the ledger as it would be with these changes.
 pub fn rehearse(ledger: Ledger, changes: [Change]) -> Ledger {
@@ -38,37 +46,34 @@ pub fn rehearse(ledger: Ledger, changes: [Change]) -> Ledger {
 pub fn of(ledger: Ledger, changes: [Change]) -> Review {
   rehearsal = rehearse(ledger, changes)
   (before, after) = (ledger.latest(), rehearsal.latest())
-  companies = Set.of(changes.map(change => Text(change.company()))).keys()
-  var conflicts = List<Conflict>()
+  by_company = changes.group_by(change => Text(change.company()))
+  companies = by_company.keys()
+
+  var conflicts = List<Conflict>(), found = List<Jump>()
   for at, change in changes {
     if conflict_of(change, BadChange { change: at }, before, after) is some(conflict) {
       conflicts.push(conflict)
     }
   }
 
-  // A change to one of a company's statuses can lengthen the listing before it, so all of its
-  // tickers are checked, and not just those that the draft names.
-  var tickers = Set<Text>()
-  for company in companies {
-    if after.splits(company).size > max_splits {
+  for company, own_changes in by_company {
+    if has_too_many_splits(after, company) {
       conflicts.push(:too_many_splits(BadCompany { company }))
-    }
-
-    held = after.listings(company)
-    if held.size > max_listings {
-      conflicts.push(:too_many_tickers(BadCompany { company }))
-    } else if held != before.listings(company) {
-      for listing in held { tickers.add(listing.ticker) }
+    } else {
+      found.append(jumps_of(company, own_changes, after))
     }
   }
 
-  for ticker in tickers {
-    if listings.shared_day(after.listings_of_ticker(ticker)) is some(date) {
-      conflicts.push(:ticker_shared(BadTicker { ticker, date }))
-    }
+  Review {
+    conflicts: conflicts + ticker_conflicts(companies, before, after),
+    companies,
+    unexplained_jumps: found.filter(jump => jump.explanation is none),
+    explained_jumps: found.filter(jump => jump.explanation is not none),
   }
+}
 
-  Review { companies, conflicts }
+pub fn has_too_many_splits(view: View, company: Str) -> Bool {
+  view.splits(company).size > max_splits
 }
 
 fn conflict_of(change: Change, place: BadChange, before: View, after: View) -> Conflict? {
@@ -86,4 +91,44 @@ fn conflict_of(change: Change, place: BadChange, before: View, after: View) -> C
     :remove_ticker(it) if before.status_on(company, it.date) is none => :nothing_to_remove(place)
     else => none
   }
+}
+
+fn ticker_conflicts(companies: [Text], before: View, after: View) -> List<Conflict> {
+  // A change to one of a company's statuses can lengthen the listing before it, so all of its
+  // tickers are checked, and not just those that the draft names.
+  var conflicts = List<Conflict>(), tickers = Set<Text>()
+  for company in companies {
+    held = after.listings(company)
+    if held.size > max_listings {
+      conflicts.push(:too_many_tickers(BadCompany { company }))
+    } else if held != before.listings(company) {
+      for listing in held { tickers.add(listing.ticker) }
+    }
+  }
+
+  for ticker in tickers {
+    if listings.shared_day(after.listings_of_ticker(ticker)) is some(date) {
+      conflicts.push(:ticker_shared(BadTicker { ticker, date }))
+    }
+  }
+
+  conflicts
+}
+
+// Takes one company's changes. An explanation counts only in its own draft, so that an old one
+// can't excuse a new mistake.
+fn jumps_of(company: Str, changes: [Change], after: View) -> List<Jump> {
+  var days = List<Date>(), reasons = Map<Date, Text>()
+  for change in changes {
+    match change {
+      :price(it) => days.push(it.date)
+      :split(it) => days.push(it.date)
+      :remove_price(it) | :remove_split(it) => days.push(it.date)
+      :explain_jump(it) => reasons[it.date] = it.reason
+      :add_company(_) | :rename_company(_) | :ticker(_) | :delist(_) | :remove_ticker(_) => {}
+    }
+  }
+
+  jumps.around(after, company, days)
+    .map(jump => Jump { ..jump, explanation: reasons.get(jump.date) })
 }

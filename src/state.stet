@@ -22,6 +22,7 @@ pub data Release {
   draft: Text,
   drafted_by: Text,
   released_by: Text,
+  unexplained_jumps: Int,  // The lead accepted these.
 }
 
 pub data ReleaseIndexes { draft: store.Index<Text> }

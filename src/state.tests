@@ -19,6 +19,7 @@ fn is_allowed(user_id: Str, role: Role, make_edit: fn(edit State)) -> Bool {
     draft: "done",
     drafted_by: "sam",
     released_by: "lea",
+    unexplained_jumps: 0,
   })
 
   before.released_changes.insert(1, [add_company("acme")])

@@ -58,6 +58,10 @@ pub fn delist(company: Str, date: Str) -> Text { dated("delist", company, date) 
 
 pub fn remove_ticker(company: Str, date: Str) -> Text { dated("remove_ticker", company, date) }
 
+pub fn explain_jump(company: Str, date: Str, reason: Str) -> Text {
+  dated("explain_jump", company, date, ",\"reason\":{json.quote(reason)}")
+}
+
 pub fn draft_body(changes: [Text]) -> Text {
   `{"title":"Fixes","changes":[` + changes.join(",") + "]\}"
 }
@@ -68,11 +72,12 @@ pub fn draft(steward: TestClient, changes: [Text]) -> Text {
 }
 
 // Returns the body of a request that releases a draft, as its preview is now.
-pub fn approval(lead: TestClient, path: Str) -> Text {
+pub fn approval(lead: TestClient, path: Str, accepts_jumps: Bool = false) -> Text {
   preview = lead.get("{path}/preview")
   json.object()
     .put("revision", preview.int_at("revision"))
     .put("based_on", preview.int_at("based_on"))
+    .put("accept_unexplained_jumps", accepts_jumps)
     .finish()
 }
 
@@ -80,9 +85,10 @@ pub fn release(lead: TestClient, path: Str) -> Reply {
   lead.post("{path}/release", approval(lead, path))
 }
 
-// Drafts and releases these changes, and returns the moment of their release.
+// Drafts and releases these changes, whatever their jumps, and returns the moment of their release.
 pub fn publish(lead: TestClient, changes: [Text]) -> Text {
-  release(lead, draft(lead, changes)).text_at("released_at")
+  path = draft(lead, changes)
+  lead.post("{path}/release", approval(lead, path, accepts_jumps: true)).text_at("released_at")
 }
 
 // Returns one field of each item of a list in a reply, with spaces between them.

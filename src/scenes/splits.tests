@@ -58,5 +58,6 @@ test "a bad split is refused" {
     path = draft(lea, [remove_split("acme", "2027-01-05"), split("acme", "2027-01-06", 2, 1)])
     expect column(lea.get("{path}/preview"), "conflicts", "type")
       == "nothing_to_remove too_many_splits"
+    expect lea.get("{path}/preview/acme").status() == 409
   })
 }
