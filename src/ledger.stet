@@ -96,6 +96,16 @@ pub fn View.name(self, company: Str) -> Label? {
   versions.reversed().limit(1).values().first()
 }
 
+// Returns the id and the name of the first company whose id comes after this one.
+pub fn View.company_after(self, previous: Str) -> (Text, Label)? {
+  for row in @ledger.names.all().after(previous) {
+    company = row.key().0
+    if @name(company) is some(name) { return (company, name) }
+  }
+
+  none
+}
+
 pub fn View.prices(self, company: Str, period: Period) -> List<Dated<Price>> {
   timeline.during(@ledger.prices, company, period, @known_at)
 }

@@ -3,7 +3,7 @@ import json { Json }
 import server/http
 import server/store
 
-type PageSize = Int where 1 <= it <= 200
+pub type PageSize = Int where 1 <= it <= 200
 pub data PageQuery is http.Query { cursor: Text = "", limit: PageSize = 50 }
 
 // `next` is the cursor of the following page, or null after the last.

@@ -10,10 +10,12 @@ import ./ledger { View }
 import ./listings { Listing }
 import ./market { CompanyId, Day, Period, Ticker }
 import ./moments { Choice }
+import ./paging { PageSize }
 import ./state { database }
 
 // These are writes only because they may have to settle a moment, which is safe to repeat.
 pub fn add_routes(edit router: http.Router<Text>) {
+  router.write("GET /companies", companies)
   router.write("GET /companies/:company/history", company_history)
   router.write("GET /companies/:company/comparison", company_comparison)
   router.write("GET /tickers/:ticker", ticker_listings)
@@ -21,7 +23,29 @@ pub fn add_routes(edit router: http.Router<Text>) {
   router.write("GET /tickers/:ticker/comparison", ticker_comparison)
 }
 
-// `known_at` has no default, or a misspelling of it would give a backtest today's knowledge.
+// A query's moment has no default, or a misspelling would give a backtest today's knowledge.
+data CompaniesQuery is http.Query { known_at: Choice, cursor: Text = "", limit: PageSize = 50 }
+
+data CompanyRow { company: Text, name: Text }
+data CompaniesReply { known_at: Moment, items: List<CompanyRow>, next: Text? }
+CompaniesReply is Json { writes_null = true }
+
+// This doesn't use the store's pages, whose cursors could give away a company that was added later.
+fn companies(caller: SignedIn<Text>, request: Request, query: CompaniesQuery) -> CompaniesReply {
+  known_at = moments.settle(caller, query.known_at)
+  database.read(request, state => {
+    view = state.ledger.view(known_at)
+    var items = List<CompanyRow>(), cursor = query.cursor
+    while view.company_after(cursor) is some((company, name)) {
+      if items.size == query.limit { return CompaniesReply { known_at, items, next: cursor } }
+      items.push(CompanyRow { company, name })
+      cursor = company
+    }
+
+    CompaniesReply { known_at, items, next: none }
+  })
+}
+
 data HistoryQuery is http.Query {
   known_at: Choice,
   from: Day = market.first_day,

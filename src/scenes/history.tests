@@ -92,3 +92,19 @@ test "an answer that's given during a release can be had again" {
     }
   })
 }
+
+test "the companies are listed in pages, with the names that they had" {
+  with_server(() => {
+    lea = member("lea", "lead")
+    first = publish(lea, ["a", "ab", "c"].map(id => add_company(id)))
+    rename = Text(`{"type":"rename_company","company":"a","name":"Apex"}`)
+    _ = publish(lea, [rename, add_company("b"), add_company("d")])
+    expect column(lea.get("/companies?known_at=latest"), "items", "name")
+      == "Apex ab plc b plc c plc d plc"
+
+    page = lea.get("/companies?known_at={first}&limit=1")
+    expect column(page, "items", "name") == "a plc"
+    rest = lea.get("/companies?known_at={first}&limit=2&cursor={page.text_at("next")}")
+    expect column(rest, "items", "company") == "ab c" and rest.json_at("next") == "null"
+  })
+}
