@@ -1,5 +1,6 @@
 // Runs generated drafts on the server and on a plain model, which is written from the rules in
 // README.md and calls none of the server's code. The model keeps a whole copy for each release.
+import random
 import server/scenarios { Reply, TestClient, kill, start }
 import ./helpers {
   add_company, approval, column, delist, draft, member, price, publish, remove_price, remove_split,
@@ -13,15 +14,6 @@ type Day = Int where 1 <= it <= 6
 type Close = Int where 3 <= it <= 10
 type Shares = Int where 1 <= it <= 3
 type Status = listed(Symbol) | delisted
-
-// An edit whose value is none removes the fact.
-type Edit =
-  | price(Company, Day, Close?)
-  | split(Company, Day, (Shares, Shares)?)
-  | status(Company, Day, Status?)
-
-type Edits = List<Edit> where it.size <= 12
-data Step { edits: Edits, restarts: Bool }
 
 data World {
   prices: Map<(Company, Int), Close?> = Map(),
@@ -39,11 +31,17 @@ fn World.ratio(self, company: Company, day: Int) -> (Shares, Shares)? {
 
 fn World.status(self, company: Company, day: Int) -> Status? { try @statuses.get((company, day)) }
 
-fn World.apply(edit self, change: Edit) {
-  match change {
-    :price(company, day, close) => @prices[(company, day)] = close
-    :split(company, day, ratio) => @splits[(company, day)] = ratio
-    :status(company, day, status) => @statuses[(company, day)] = status
+// Sets or removes one fact.
+fn World.edit_at_random(edit self, edit rng: random.Rng) {
+  key = (Company.all[rng.below(2)], 1 + rng.below(6))
+  match rng.below(12) {
+    0..=4 => @prices[key] = Close(3 + rng.below(8))
+    5 => @prices[key] = none
+    6 => @splits[key] = (Shares(1 + rng.below(3)), Shares(1 + rng.below(3)))
+    7 => @splits[key] = none
+    8 | 9 => @statuses[key] = Status.listed(Symbol.all[rng.below(2)])
+    10 => @statuses[key] = Status.delisted
+    else => @statuses[key] = none
   }
 }
 
@@ -176,13 +174,13 @@ fn check_view(client: TestClient, known_at: Str, world: World, latest: World) {
   }
 }
 
-fn run_steps(steps: [Step]) {
+fn run_drafts(edit rng: random.Rng) {
   lea = member("lea", "lead")
   var world = World {}
   var views: List<(Text, World)> = [(publish(lea, [add_company("a"), add_company("ab")]), world)]
-  for step in steps {
+  for _ in 0..40 {
     var next = copy world
-    for change in step.edits { next.apply(change) }
+    for _ in 0..=rng.below(8) { next.edit_at_random(edit rng) }
     changes = changes_between(world, next)
     if changes.is_empty() { continue }
 
@@ -196,7 +194,7 @@ fn run_steps(steps: [Step]) {
       views.push((reply.text_at("released_at"), world))
     }
 
-    if step.restarts {
+    if rng.below(10) == 0 {
       kill()
       start([])
     }
@@ -205,8 +203,9 @@ fn run_steps(steps: [Step]) {
   for (known_at, known) in views { check_view(lea, known_at, known, world) }
 }
 
-test "every past view, comparison and flag agrees with a plain model" (steps: [Step; 5])
-    with scenarios {
+// A scene is only tried on a few inputs, so each is a seed for a long run.
+test "every past view, comparison and flag agrees with a plain model" (seed: u64) with scenarios {
   set_time_limit(5m)
-  with_server(() => run_steps(steps))
+  var rng = random.new(seed)
+  with_server(() => run_drafts(edit rng))
 }
