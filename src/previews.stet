@@ -2,7 +2,7 @@
 import error
 import format { Flat }
 import json { Json }
-import server/http { Request }
+import server/http { Request, Response }
 import server/verbs { Verbs }
 import ./access { Steward }
 import ./comparison { Comparison }
@@ -46,7 +46,7 @@ fn show_effect(
   id: Str,
   company: CompanyId,
   query: EffectQuery,
-) -> Effect {
+) -> Response {
   period = market.period(query.from, query.to)
   database.read(request, state => {
     draft = error.found(state.drafts.get(id))
@@ -60,11 +60,7 @@ fn show_effect(
       history.of(state.ledger.latest(), company, period, market.last_day),
       history.of(rehearsal.latest(), company, period, market.last_day),
     )
-    Effect {
-      revision: draft.revision,
-      based_on: state.latest_release(),
-      company,
-      comparison: Flat(found),
-    }
+    (revision, based_on) = (draft.revision, state.latest_release())
+    http.json_of(200, Effect { revision, based_on, company, comparison: Flat(found) })
   })
 }

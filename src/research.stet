@@ -2,7 +2,7 @@
 import error
 import format { Flat }
 import json { Json }
-import server/http { Request, SignedIn }
+import server/http { Request, Response, SignedIn }
 import server/verbs { Verbs }
 import ./comparison { Comparison }
 import ./history { History, Profile, Row }
@@ -46,6 +46,47 @@ fn companies(caller: SignedIn<Text>, request: Request, query: CompaniesQuery) ->
   })
 }
 
+data TickerQuery is http.Query { known_at: Choice }
+data TickerReply is Json { known_at: Moment, listings: List<Listing> }
+
+fn ticker_listings(
+  caller: SignedIn<Text>,
+  request: Request,
+  ticker: Ticker,
+  query: TickerQuery,
+) -> TickerReply {
+  known_at = moments.settle(caller, query.known_at)
+  held = database.read(request, state => state.ledger.view(known_at).listings_of_ticker(ticker))
+  if held.is_empty() { fail error.not_found() }
+  TickerReply { known_at, listings: held }
+}
+
+// How a request says which company it's about.
+type Subject = company(CompanyId) | ticker(Ticker)
+
+// A ticker has to mean one company throughout the period and in every view, or the answer would
+// join two.
+fn Subject.company_in(self, views: [View], period: Period) -> Text {
+  match self {
+    :company(company) => company
+    :ticker(ticker) => match listings.holder(
+      views.flat_map(it => it.listings_of_ticker(ticker)),
+      period,
+    ) {
+      :one(company) => company
+      :nobody => fail error.not_found()
+      :several => fail error.conflict(
+        "Several companies had that ticker in the period. Ask for one of them.",
+        code: "ambiguous_ticker",
+      )
+    }
+  }
+}
+
+fn history_in(view: View, company: Str, period: Period) -> History? {
+  history.of(view, company, period, history.basis(view))
+}
+
 data HistoryQuery is http.Query {
   known_at: Choice,
   from: Day = market.first_day,
@@ -64,10 +105,8 @@ fn company_history(
   request: Request,
   company: CompanyId,
   query: HistoryQuery,
-) -> HistoryReply {
-  period = market.period(query.from, query.to)
-  known_at = moments.settle(caller, query.known_at)
-  database.read(request, state => history_reply(state.ledger.view(known_at), company, period))
+) -> Response {
+  show_history(caller, request, :company(company), query)
 }
 
 fn ticker_history(
@@ -75,50 +114,28 @@ fn ticker_history(
   request: Request,
   ticker: Ticker,
   query: HistoryQuery,
-) -> HistoryReply {
+) -> Response {
+  show_history(caller, request, :ticker(ticker), query)
+}
+
+// The reply can be long, so it's encoded inside the read, where it holds up no other request.
+fn show_history(
+  caller: SignedIn<Text>,
+  request: Request,
+  subject: Subject,
+  query: HistoryQuery,
+) -> Response {
   period = market.period(query.from, query.to)
   known_at = moments.settle(caller, query.known_at)
   database.read(request, state => {
     view = state.ledger.view(known_at)
-    history_reply(view, sole_holder(view.listings_of_ticker(ticker), period), period)
+    company = subject.company_in([view], period)
+
+    // A company that was added later gets the same 404 as one that never was.
+    found = error.found(history_in(view, company, period))
+    prices = found.prices.map(history.row)
+    http.json_of(200, HistoryReply { company, known_at, profile: Flat(found.profile), prices })
   })
-}
-
-fn sole_holder(held: [Listing], period: Period) -> Text {
-  match listings.holder(held, period) {
-    :one(company) => company
-    :nobody => fail error.not_found()
-    :several => fail error.conflict(
-      "Several companies had that ticker in the period. Ask for one of them.",
-      code: "ambiguous_ticker",
-    )
-  }
-}
-
-// A company that was added later gets the same 404 as one that never was.
-fn history_reply(view: View, company: Str, period: Period) -> HistoryReply {
-  found = error.found(history_in(view, company, period))
-  prices = found.prices.map(history.row)
-  HistoryReply { company, known_at: view.known_at, profile: Flat(found.profile), prices }
-}
-
-fn history_in(view: View, company: Str, period: Period) -> History? {
-  history.of(view, company, period, history.basis(view))
-}
-
-data TickerQuery is http.Query { known_at: Choice }
-data TickerReply is Json { known_at: Moment, listings: List<Listing> }
-
-fn ticker_listings(
-  caller: SignedIn<Text>,
-  request: Request,
-  ticker: Ticker,
-  query: TickerQuery,
-) -> TickerReply {
-  known_at = moments.settle(caller, query.known_at)
-  held = database.read(request, state => state.ledger.view(known_at).listings_of_ticker(ticker))
-  if held.is_empty() { fail error.not_found() }
-  TickerReply { known_at, listings: held }
 }
 
 data ComparisonQuery is http.Query {
@@ -140,36 +157,33 @@ fn company_comparison(
   request: Request,
   company: CompanyId,
   query: ComparisonQuery,
-) -> ComparisonReply {
-  period = market.period(query.from, query.to)
-  (first, second) = (moments.settle(caller, query.before), moments.settle(caller, query.after))
-  database.read(request, state => {
-    comparison_reply(state.ledger.view(first), state.ledger.view(second), company, period)
-  })
+) -> Response {
+  compare(caller, request, :company(company), query)
 }
 
-// The ticker has to mean the same company in both views, or the comparison would join two.
 fn ticker_comparison(
   caller: SignedIn<Text>,
   request: Request,
   ticker: Ticker,
   query: ComparisonQuery,
-) -> ComparisonReply {
-  period = market.period(query.from, query.to)
-  (first, second) = (moments.settle(caller, query.before), moments.settle(caller, query.after))
-  database.read(request, state => {
-    (before, after) = (state.ledger.view(first), state.ledger.view(second))
-    held = before.listings_of_ticker(ticker) + after.listings_of_ticker(ticker)
-    comparison_reply(before, after, sole_holder(held, period), period)
-  })
+) -> Response {
+  compare(caller, request, :ticker(ticker), query)
 }
 
-fn comparison_reply(before: View, after: View, company: Str, period: Period) -> ComparisonReply {
-  found = comparison.of(history_in(before, company, period), history_in(after, company, period))
-  ComparisonReply {
-    company,
-    before_known_at: before.known_at,
-    after_known_at: after.known_at,
-    comparison: Flat(found),
-  }
+fn compare(
+  caller: SignedIn<Text>,
+  request: Request,
+  subject: Subject,
+  query: ComparisonQuery,
+) -> Response {
+  period = market.period(query.from, query.to)
+  before_known_at = moments.settle(caller, query.before)
+  after_known_at = moments.settle(caller, query.after)
+  database.read(request, state => {
+    (before, after) = (state.ledger.view(before_known_at), state.ledger.view(after_known_at))
+    company = subject.company_in([before, after], period)
+    found = comparison.of(history_in(before, company, period), history_in(after, company, period))
+    reply = ComparisonReply { company, before_known_at, after_known_at, comparison: Flat(found) }
+    http.json_of(200, reply)
+  })
 }
