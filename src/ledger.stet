@@ -36,7 +36,12 @@ pub fn Ledger.settle(edit self, now: Moment) { @settled = max(@settled, now) }
 
 // Adds a release's changes, and returns the moment from which they're known.
 pub fn Ledger.publish(edit self, changes: [Change], now: Moment) -> Moment {
+  // A release is never backdated, to before the clock or into what's settled.
+  claim result >= now and result > old @settled and @settled == result
+
   at = max(now, @settled + 1ms)
+  if at == @settled { panic("time has run out") }
+
   for change in changes {
     match change {
       :add_company(it) | :rename_company(it) => @names.insert((it.company, at), it.name)

@@ -57,6 +57,7 @@ fn release(lead: Lead, request: Request, id: Str, approval: Approval) -> Respons
   // and the change checks that it still applies.
   previewed = database.read(request, state => previews.of(state, id))
   database.write(request, lead.caller, (state, tx) => {
+    if tx.role < Role.lead.rank { fail error.forbidden() }
     if state.releases.find(it => it.draft, id) is some((number, _)) {
       fail error.conflict("That draft became release {number}.", code: "already_released")
     }

@@ -54,17 +54,19 @@ pub State is saved_state.Stored {
     // A new table won't compile until it's listed here.
     State { drafts, ledger, releases, released_changes } = after
 
-    tx.guard_rule(
-      "what was known at a settled moment never changes",
-      ledger.keeps_past_of(before.ledger),
-    )
+    past_is_fixed = ledger.keeps_past_of(before.ledger)
+    kept_past_is_fixed =
+      tx.keeps_rule("what was known at a settled moment never changes", past_is_fixed)
+    proved require kept_past_is_fixed
 
     log_is_fixed = releases.all_old_rows(before.releases, _ => false)
       and released_changes.all_old_rows(before.released_changes, _ => false)
-    tx.guard_rule("a release is never edited or removed", log_is_fixed)
+    kept_log_is_fixed = tx.keeps_rule("a release is never edited or removed", log_is_fixed)
+    proved require kept_log_is_fixed
 
     by_lead = tx.role >= Role.lead.rank or ledger.has_same_facts(before.ledger)
-    tx.guard_rule("only a lead publishes anything", by_lead)
+    kept_by_lead = tx.keeps_rule("only a lead publishes anything", by_lead)
+    proved require kept_by_lead
 
     by_author = drafts.all_changes(before.drafts, (_, was, now) => match (was, now) {
       (none, some(draft)) => draft.author == tx.user_id
@@ -73,14 +75,17 @@ pub State is saved_state.Stored {
       (none, none) => true
     })
 
-    tx.guard_rule("only its author edits a draft, and only they or a lead remove it", by_author)
+    kept_by_author =
+      tx.keeps_rule("only its author edits a draft, and only they or a lead remove it", by_author)
+    proved require kept_by_author
 
     is_revised = drafts.all_changes(before.drafts, (_, was, now) => match (was, now) {
       (some(earlier), some(draft)) => draft.revision > earlier.revision
       _ => true
     })
 
-    tx.guard_rule("an edited draft has a new revision", is_revised)
+    kept_is_revised = tx.keeps_rule("an edited draft has a new revision", is_revised)
+    proved require kept_is_revised
 
     within_quota = drafts.all_new_values(
       before.drafts,
