@@ -12,10 +12,45 @@ fn is_between(split: Split, traded_on: Date, basis: Date) -> Bool {
   traded_on < split.date <= basis
 }
 
+// What a holding on `traded_on` has become by `basis`: every `old_count` shares are `new_count`.
+// Each split in between counts once.
+spec fn old_count(splits: [Split], traded_on: Date, basis: Date) -> Int {
+  claim result >= 1
+
+  last = splits.last() else return 1
+  earlier = old_count(splits[..splits.size - 1], traded_on, basis)
+  if traded_on < last.date <= basis { earlier * last.value.old_shares } else { earlier }
+}
+
+spec fn new_count(splits: [Split], traded_on: Date, basis: Date) -> Int {
+  claim result >= 1
+
+  last = splits.last() else return 1
+  earlier = new_count(splits[..splits.size - 1], traded_on, basis)
+  if traded_on < last.date <= basis { earlier * last.value.new_shares } else { earlier }
+}
+
+// Whether the holding is worth just as much in new shares at the adjusted price as it was in old.
+spec fn keeps_value(factor: Fraction, splits: [Split], traded_on: Date, basis: Date) -> Bool {
+  factor.numerator.value() * new_count(splits, traded_on, basis)
+    == factor.denominator.value() * old_count(splits, traded_on, basis)
+}
+
 // Returns what a price from `traded_on` is multiplied by, to be a price for the shares of `basis`.
 pub fn factor(splits: [Split], traded_on: Date, basis: Date) -> Fraction {
+  claim keeps_value(result, splits, traded_on, basis)
+
+  // A price that's already in the new shares is left alone.
+  claim if splits.all(split => split.date <= traded_on) {
+    result.numerator.value() == result.denominator.value()
+  }
+
   var old_shares = Integer.from_int(1), new_shares = Integer.from_int(1)
-  for split in splits {
+  for at, split in splits {
+    invariant old_shares.value() == old_count(splits[..at], traded_on, basis)
+    invariant new_shares.value() == new_count(splits[..at], traded_on, basis)
+    invariant if splits.all(it => it.date <= traded_on) { old_shares.value() == new_shares.value() }
+
     if is_between(split, traded_on, basis) {
       old_shares = old_shares.mul_int(split.value.old_shares)
       new_shares = new_shares.mul_int(split.value.new_shares)
@@ -29,6 +64,13 @@ pub fn factor(splits: [Split], traded_on: Date, basis: Date) -> Fraction {
 pub data Adjusted { date: Date, close: Price, factor: Fraction }
 
 pub fn prices(closes: [Dated<Price>], splits: [Split], basis: Date) -> List<Adjusted> {
+  claim result.size == closes.size
+  claim every i in 0..closes.size {
+    result[i].date == closes[i].date
+      and result[i].close == closes[i].value
+      and keeps_value(result[i].factor, splits, closes[i].date, basis)
+  }
+
   var adjusted = List<Adjusted>()
   for close in closes {
     // A factor is slow to work out, and only changes at a split.
@@ -46,6 +88,11 @@ pub fn prices(closes: [Dated<Price>], splits: [Split], basis: Date) -> List<Adju
 }
 
 fn has_same_splits(splits: [Split], one: Date, other: Date, basis: Date) -> Bool {
+  claim if result {
+    old_count(splits, one, basis) == old_count(splits, other, basis)
+      and new_count(splits, one, basis) == new_count(splits, other, basis)
+  }
+
   splits.all(split => is_between(split, one, basis) == is_between(split, other, basis))
 }
 

@@ -22,6 +22,14 @@ pub Jump is Json { writes_null = true }
 // Returns true for a rise of 25% or more, or a fall of 20% or more, once `previous` is adjusted by
 // `factor`. Each is the other in reverse, and is what a missing 5-for-4 split would look like.
 fn is_jump(previous: Price, factor: Fraction, close: Price) -> Bool {
+  // Both prices are multiplied by the factor's denominator, so that nothing is rounded.
+  spec adjusted = previous.units * factor.numerator.value()
+  spec scaled = close.units * factor.denominator.value()
+  claim result == (100 * scaled >= 125 * adjusted or 100 * scaled <= 80 * adjusted)
+
+  // A move that the splits account for is never flagged.
+  claim if scaled == adjusted { not result }
+
   was = factor.numerator.mul_int(previous.units)
   now = factor.denominator.mul_int(close.units)
   now.mul_int(4).compare(was.mul_int(5)) >= 0 or now.mul_int(5).compare(was.mul_int(4)) <= 0

@@ -8,6 +8,8 @@ pub type Status = listed(Ticker) | delisted
 
 // `until` is the first day on which the company no longer had the ticker, if there is one yet.
 pub data Listing { company: Text, ticker: Text, from: Date, until: Date? }
+  where until is not some(end) or from < end
+
 pub Listing is Json { writes_null = true }
 
 // Takes one company's statuses, in order of date.
@@ -32,21 +34,56 @@ fn Listing.covers(self, date: Date) -> Bool {
 }
 
 fn Listing.meets(self, period: Period) -> Bool {
+  claim result == any date: Date { period.from <= date <= period.to and holds_on(self, date) }
+
   first = max(@from, period.from)
   first <= period.to and @covers(first)
+}
+
+spec fn holds_on(listing: Listing, date: Date) -> Bool {
+  listing.from <= date and if listing.until is some(end) { date < end } else { true }
 }
 
 pub type Holder = nobody | one(Text) | several
 
 // Takes one ticker's listings, and says whose it was during a period.
 pub fn holder(listings: [Listing], period: Period) -> Holder {
+  // A company is named only if nobody else had the ticker on any day of the period.
+  claim every listing in listings, date: Date {
+    if period.from <= date <= period.to and holds_on(listing, date) {
+      result == :several or result == :one(listing.company)
+    }
+  }
+
+  // And the answer is only `several` if it has to be.
+  claim if result is :one(company) {
+    listings.any(it => it.meets(period) and it.company == company)
+  }
+
+  claim if result is :several {
+    any a in listings, b in listings {
+      a.company != b.company and a.meets(period) and b.meets(period)
+    }
+  }
+
   first = listings.first_where(it => it.meets(period)) else return :nobody
   if listings.any(it => it.meets(period) and it.company != first.company) { return :several }
   :one(first.company)
 }
 
+spec fn is_shared_on(listings: [Listing], date: Date) -> Bool {
+  any a in listings, b in listings {
+    a.company != b.company and holds_on(a, date) and holds_on(b, date)
+  }
+}
+
 // Takes one ticker's listings, and returns a day on which two companies have it, if there is one.
 pub fn shared_day(listings: [Listing]) -> Date? {
+  claim if result is some(date) { is_shared_on(listings, date) }
+  claim if result is none {
+    every date: Date { not is_shared_on(listings, date) }
+  }
+
   for later in listings {
     if listings.any(it => it.covers(later.from) and it.company != later.company) {
       return later.from

@@ -15,18 +15,87 @@ pub type Timeline<T: Copy + Owned, In: Place<Version<T>>, By: Indexes<Key, Versi
 // Returns a company's facts in a period as they were known at a moment, in order of date.
 pub fn during<T: Copy + Owned, In: Place<Version<T>>, By: Indexes<Key, Version<T>>>(
   timeline: Timeline<T, In, By>,
-  company: Str,
+  company: Text,
   period: Period,
   known_at: Moment,
 ) -> List<Dated<T>> {
-  rows = timeline.all().from((company, period.from)).through((company, period.to)).to_list()
-  var facts = List<Dated<T>>()
-  for ((_, date, released_at), version) in rows {
-    if released_at > known_at { continue }
+  // No fact is another company's, or was released after the moment.
+  claim every fact in result {
+    any at: Moment {
+      at <= known_at and identical(timeline.row((company, fact.date, at))?.value, some(fact.value))
+    }
+  }
 
-    // A day's versions come oldest first, and each replaces the one before.
-    if facts.last()?.date == date { _ = facts.pop() }
-    if version.value is some(value) { facts.push(Dated { date, value }) }
+  walk = timeline.all().under(company).from((company, period.from)).through((company, period.to))
+  rows = walk.to_list()
+  prove every i in 0..rows.size {
+    identical(timeline.row((company, rows[i].0.1, rows[i].0.2)), some(rows[i].1))
+  }
+
+  as_known(rows, known_at)
+}
+
+spec fn date_of<T: Copy + Owned>(row: (Key, Version<T>)) -> Date { row.0.1 }
+spec fn released_at<T: Copy + Owned>(row: (Key, Version<T>)) -> Moment { row.0.2 }
+
+// Whether row `i` had been released by `known_at`, and no later version of its day had.
+spec fn is_current<T: Copy + Owned>(rows: [(Key, Version<T>)], i: Int, known_at: Moment) -> Bool {
+  0 <= i < rows.size and released_at(rows[i]) <= known_at and every j in 0..rows.size {
+    not (date_of(rows[j]) == date_of(rows[i])
+      and released_at(rows[i]) < released_at(rows[j]) <= known_at)
+  }
+}
+
+// Takes the versions of one company's facts, by date and then oldest first.
+fn as_known<T: Copy + Owned>(rows: [(Key, Version<T>)], known_at: Moment) -> List<Dated<T>> {
+  proved require every i in 0..rows.size, j in 0..rows.size {
+    if i < j {
+      (date_of(rows[i]), released_at(rows[i])) < (date_of(rows[j]), released_at(rows[j]))
+    }
+  }
+
+  // The result has each day's current version, once, unless that's a removal, and nothing else.
+  claim every fact in result {
+    any i in 0..rows.size {
+      is_current(rows, i, known_at)
+        and date_of(rows[i]) == fact.date
+        and identical(rows[i].1.value, some(fact.value))
+    }
+  }
+
+  claim every i in 0..rows.size {
+    if is_current(rows, i, known_at) and rows[i].1.value is not none {
+      any fact in result { fact.date == date_of(rows[i]) }
+    }
+  }
+
+  claim every i in 1..result.size { result[i - 1].date < result[i].date }
+
+  var facts = List<Dated<T>>()
+  for i, ((_, date, at), version) in rows {
+    invariant every fact in facts {
+      any j in 0..i {
+        is_current(rows, j, known_at)
+          and date_of(rows[j]) == fact.date
+          and identical(rows[j].1.value, some(fact.value))
+      }
+    }
+
+    invariant every j in 0..i {
+      if is_current(rows, j, known_at) and rows[j].1.value is not none {
+        any fact in facts { fact.date == date_of(rows[j]) }
+      }
+    }
+
+    invariant every j in 1..facts.size { facts[j - 1].date < facts[j].date }
+
+    is_replaced = rows.get(i + 1) is some(((_, next_date, next_at), _))
+      and next_date == date
+      and next_at <= known_at
+    prove is_current(rows, i, known_at) == (at <= known_at and not is_replaced)
+    if at <= known_at and not is_replaced and version.value is some(value) {
+      facts.push(Dated { date, value })
+    }
   }
 
   facts
