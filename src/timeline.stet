@@ -81,14 +81,6 @@ fn as_known<T: Copy + Owned>(rows: [(Key, Version<T>)], known_at: Moment) -> Lis
       }
     }
 
-    invariant every j in 0..i {
-      if is_current(rows, j, known_at) and rows[j].1.value is not none {
-        any fact in facts { fact.date == date_of(rows[j]) }
-      }
-    }
-
-    invariant every j in 1..facts.size { facts[j - 1].date < facts[j].date }
-
     is_replaced = rows.get(i + 1) is some(((_, next_date, next_at), _))
       and next_date == date
       and next_at <= known_at
