@@ -108,3 +108,16 @@ test "the companies are listed in pages, with the names that they had" {
     expect column(rest, "items", "company") == "ab c" and rest.json_at("next") == "null"
   })
 }
+
+test "a moment may have any offset, and be as early or as late as can be written" {
+  with_server(() => {
+    lea = member("lea", "lead")
+    _ = publish(lea, first_prices())
+    wait(1h)
+    expect history(lea, "2027-03-01T10:30:00%2B01:00").text_at("known_at")
+      == "2027-03-01T09:30:00.000Z"
+    expect history(lea, "2027-03-01T09:30:00%2B01:00").status() == 404
+    expect history(lea, "0000-01-01T00:00:00Z").status() == 404
+    expect history(lea, "9999-12-31T23:59:59Z").text_at("error") == "future_moment"
+  })
+}
