@@ -12,3 +12,19 @@
 4. A history has one company's prices, even if another company has used its ticker.
 5. Only a lead releases a draft, and researchers see nothing of it until then.
 6. A lead releases just what they previewed, all of it or none, and no unexplained jump gets past them unflagged.
+
+## Other rules
+- A price's unit isn't stored, so stewards keep to one for each company. A company here is one line of shares.
+- A price is above 0 and below 1,000,000,000, and can't be dated after today. Splits and ticker changes can.
+- Dates are in the years 1900 to 2199. There's no trading calendar, and a day without a price is left out.
+- A company's id is 1 to 40 of a-z, 0-9 and -. A ticker is 1 to 20 of A-Z, 0-9, . and -, and starts with a letter or a digit. A name, a title or a reason has at most 500 bytes.
+- Each side of a split is 1 to 1,000,000 shares, so a consolidation is a split too. A company has at most one split on a day, 100 splits in all, and 100 spells under a ticker.
+- A draft can't have two changes to the same thing. It can't be released if it adds a company that exists, names one that doesn't, removes what isn't there, or gives two companies one ticker on a day.
+- An explanation covers a jump only in its own draft.
+- A company's preview applies every split, even one that's still to come, so its `adjusted_to` is 2199-12-31.
+- Any release makes every earlier preview stale, even one about other companies.
+- Only its author edits a draft, and only they or a lead discard it. A steward has at most 100 open.
+- A history by ticker is the whole company's for the period, including days under its other tickers.
+- A release is always dated after every moment that has been answered for. So if the server's clock ever ran ahead, releases are dated ahead too, until real time catches up.
+- The list of releases isn't limited to a moment, so a backtest shouldn't read it.
+- Members are disabled and never removed. No admin can change an admin's role, disable them or reset their password.

@@ -1,3 +1,102 @@
 # Market History as Known
 
-An HTTP service that publishes corrected share price histories, and gives researchers exactly what was known at any earlier moment.
+An HTTP service that publishes corrected share price histories, and gives researchers exactly what was known at any earlier moment. Stewards draft prices, splits and ticker changes. The service previews their effect and flags unexplained jumps, and a lead releases them.
+
+## Running it
+
+    stet build
+    ADMIN_NAME=ada ADMIN_PASSWORD='a long password' tmp/main
+
+It listens on http://127.0.0.1:8080 and saves its data in data/. `HOST`, `PORT` and `DATA` change those. The two `ADMIN_` settings make the first account.
+
+## An example
+
+Log in, and draft a company whose price halves overnight. The admin can act in every role.
+
+```sh
+field() { python3 -c "import json, sys; print(json.load(sys.stdin)['$1'])"; }
+token=$(curl -s 127.0.0.1:8080/login --json '{"name": "ada", "password": "a long password"}' | field token)
+api() { target=$1; shift; curl -s -w '\n' -H "Authorization: Bearer $token" "127.0.0.1:8080$target" "$@"; }
+
+draft=$(api /drafts --json '{"title": "Load Acme", "changes": [
+  {"type": "add_company", "company": "acme", "name": "Acme plc"},
+  {"type": "ticker", "company": "acme", "date": "2020-01-02", "ticker": "ACM"},
+  {"type": "price", "company": "acme", "date": "2024-06-03", "close": 300},
+  {"type": "price", "company": "acme", "date": "2024-06-04", "close": 151.5}]}' | field id)
+api /drafts/$draft/preview    # flags a jump on 2024-06-04
+first=$(api /drafts/$draft/release \
+  --json '{"revision": 1, "based_on": 0, "accept_unexplained_jumps": true}' | field released_at)
+```
+
+Later, someone finds the missing split. The history as it was known before stays as it was.
+
+```sh
+draft=$(api /drafts --json '{"title": "Missed split", "changes": [
+  {"type": "split", "company": "acme", "date": "2024-06-04", "new_shares": 2, "old_shares": 1}]}' | field id)
+api /drafts/$draft/preview/acme    # 2024-06-03 goes from 300 to 150
+api /drafts/$draft/release --json '{"revision": 1, "based_on": 1}'
+
+api "/tickers/ACM/history?known_at=$first"    # 300, 151.5
+api "/tickers/ACM/history?known_at=latest"    # 150, 151.5
+api "/tickers/ACM/comparison?before=$first&after=latest"
+```
+
+## Routes
+
+The roles are researcher, steward, lead and admin, and each may do all that the ones before it may. A refusal looks like `{"error": "stale_preview", "message": "…"}`. Lists take `limit` and `cursor`, and give the `next` cursor. A write to a draft or a release can be retried safely under an `Idempotency-Key` header.
+
+| Role | Route | What it does |
+|-|-|-|
+| anyone | `POST /login` | Takes `name` and `password`, and gives a bearer `token` |
+| anyone | `GET /healthz` | Says that the server is up |
+| researcher | `GET /companies?known_at=` | Lists the companies |
+| researcher | `GET /companies/:company/history?known_at=` | Gives prices, splits and tickers |
+| researcher | `GET /companies/:company/comparison?before=&after=` | Gives the days that differ between two moments |
+| researcher | `GET /tickers/:ticker?known_at=` | Says which companies had a ticker, and when |
+| researcher | `GET /tickers/:ticker/history`, `…/comparison` | As for a company. It's 409 `ambiguous_ticker` if several had the ticker in the period |
+| researcher | `GET /releases`, `GET /releases/:number` | Says who released what, and when |
+| researcher | `POST /logout`, `POST /password` | The second takes `password` and `new_password` |
+| steward | `POST /drafts`, `PUT /drafts/:id` | Takes a `title` and 1 to 10,000 `changes` |
+| steward | `GET /drafts`, `GET /drafts/:id`, `DELETE /drafts/:id` | Lists, shows and discards drafts |
+| steward | `GET /drafts/:id/preview` | Gives the draft's companies, conflicts and jumps |
+| steward | `GET /drafts/:id/preview/:company` | Gives each day that the draft would change, before and after |
+| lead | `POST /drafts/:id/release` | Takes the preview's `revision` and `based_on`, and maybe `accept_unexplained_jumps` |
+| admin | `GET /members`, `POST /members` | The second takes `name`, `password` and `role` |
+| admin | `PUT /members/:id/access`, `PUT /members/:id/password` | The first takes `role` and `disabled`, and the second `password` |
+
+A history, a comparison and a company's preview also take `from` and `to`, which are inclusive.
+
+**Moments.** `known_at`, `before` and `after` are each an RFC 3339 time, a date, which means the end of that day in London, or `latest`. A moment that's still to come is refused. A reply names its exact moment, and asking with that gives the same answer for good.
+
+**Changes.** Each has a `type` and a `company`, which is a permanent id that the steward chooses. A price, split or ticker replaces the one that the company had for that date.
+
+| `type` | Other fields |
+|-|-|
+| `add_company`, `rename_company` | `name` |
+| `price` | `date`, and `close` as it traded, with up to six decimal places |
+| `split` | `date`, the first day in the new shares, and `new_shares` for each `old_shares` |
+| `ticker` | `date`, from which the company has it, and `ticker` |
+| `delist` | `date`, from which the company has no ticker |
+| `remove_price`, `remove_split`, `remove_ticker` | `date`. The last also takes back a `delist` |
+| `explain_jump` | `date`, on which the jump ends, and `reason` |
+
+**Adjusted prices.** Each day has its `close`, an exact `factor` such as `"2/3"`, and their product `adjusted_close`, rounded half to even at six places. The factor has every known split after that day, up to the London date of the chosen moment.
+
+**Jumps.** A jump is a rise of 25% or more, or a fall of 20% or more, from one close to the next, after allowing for splits. A preview flags those that start on, end on or pass over a day whose price or split the draft changes.
+
+## What's proved, and what's only tested
+
+The proofs take the store and the big-integer library at their word.
+
+| Rule | Proved | Only tested |
+|-|-|-|
+| No foresight | Every price, split and ticker status that's read for a moment was released at or before it. Of the versions that are fetched, each day gets the latest one known then. No route changes a company's name, prices, splits or tickers as of a settled moment | That a route settles and passes the moment asked for, that all of a period's versions are fetched, and reading companies' names |
+| Nothing released is lost | No route edits or removes a released fact or a release | Surviving crashes, power cuts and a full disk |
+| Exact splits, once each | A day's factor is exactly the product of the given splits after it, each counted once. Multiplying by a factor rounds to the nearest | Choosing the date to adjust to, and writing the numbers out |
+| Companies stay apart | The prices and splits that are read for a company are its own. Of the listings that were found, a ticker leads to a company only if no other had it in the period, and a day that two share is always noticed | That a route reads the company asked for, finding a ticker's listings, and which tickers a draft's preview checks |
+| Only a lead releases | No route publishes a fact for anyone below a lead. Only its author edits a draft | That researchers can't see drafts, and each route's role |
+| A lead releases what they saw | The release's check passes just when the approval and the preview are current, there's no conflict, and each jump is explained or accepted. Two closes count as a jump exactly at the limits above | That the route makes that check, finding the closes to compare, and the days that a preview or a comparison lists |
+
+The rules on stored data are also checked at every write. That reducing a factor leaves no remainder, and that only a settled moment is read, are checked on every call. The tests compare the server with a plain model, and send it the largest drafts and histories.
+
+To read the code, start with src/ledger.stet, which holds what was released, and src/moments.stet, which says what settling a moment means.
