@@ -1,6 +1,7 @@
 // Helpers for the scenes, which run the real server on a simulated network, disk and clock. Each
 // scene starts on Monday 2027-03-01, just after 09:00 UTC.
 import json
+import time
 import server/scenarios { Reply, TestClient, anonymous, as_user }
 
 import ../main
@@ -29,9 +30,12 @@ pub fn member(name: Str, role: Str) -> TestClient {
   log_in(name)
 }
 
-pub fn add_company(company: Str) -> Text {
-  `{"type":"add_company","company":"` + company + `","name":"` + company + ` plc"}`
+// `kind` is add_company or rename_company.
+pub fn name_company(kind: Str, company: Str, name: Str) -> Text {
+  json.object().put("type", kind).put("company", company).put("name", name).finish()
 }
+
+pub fn add_company(company: Str) -> Text { name_company("add_company", company, "{company} plc") }
 
 // A change about one day. `rest` has its other fields, each after a comma.
 fn dated(kind: Str, company: Str, date: Str, rest: Str = "") -> Text {
@@ -94,4 +98,8 @@ pub fn publish(lead: TestClient, changes: [Text]) -> Text {
 // Returns one field of each item of a list in a reply, with spaces between them.
 pub fn column(reply: Reply, list: Str, field: Str) -> Text {
   List.filled_by(reply.int_at("{list}.size"), i => reply.text_at("{list}.{i}.{field}")).join(" ")
+}
+
+pub fn moment_at(reply: Reply, field: Str) -> Moment {
+  time.parse(reply.text_at(field)) else panic("that's a time")
 }

@@ -1,198 +1,222 @@
-// Runs generated drafts on the server and on a plain model, which is written from the rules in
-// README.md and calls none of the server's code. The model keeps a whole copy for each release.
+// Runs generated drafts on the server and on the plain model in world.tests, and compares whole
+// replies. The model keeps a copy of its world for each release.
+import format { Flat }
+import json { Json }
 import random
-import server/scenarios { Reply, TestClient, kill, start }
-import ./helpers {
-  add_company, approval, column, delist, draft, member, price, publish, remove_price, remove_split,
-  remove_ticker, split, ticker, with_server,
+import time { Date }
+import server/scenarios { Reply, TestClient, kill, move_clock, start, wait }
+import ./helpers { approval, draft, member, moment_at, with_server }
+import ./world {
+  Company, Days, Jump, Listing, Profile, Row, Symbol, World, all_days, date, last_day, london_day,
 }
 
-// With so few values, the edits often meet. One company's id begins with the other's.
-type Company = a | ab
-type Symbol = x | y
-type Day = Int where 1 <= it <= 6
-type Close = Int where 3 <= it <= 10
-type Shares = Int where 1 <= it <= 3
-type Status = listed(Symbol) | delisted
+data View { known_at: Moment, world: World }
 
-data World {
-  prices: Map<(Company, Int), Close?> = Map(),
-  splits: Map<(Company, Int), (Shares, Shares)?> = Map(),
-  statuses: Map<(Company, Int), Status?> = Map(),
+fn View.profile(self, company: Company) -> Profile? {
+  @world.profile(company, date(london_day(@known_at)))
 }
 
-fn date(day: Int) -> Text { "2027-01-0{day}" }
-
-fn World.close(self, company: Company, day: Int) -> Close? { try @prices.get((company, day)) }
-
-fn World.ratio(self, company: Company, day: Int) -> (Shares, Shares)? {
-  try @splits.get((company, day))
+fn View.rows(self, company: Company, days: Days) -> List<Row?> {
+  days.list().map(day => @world.row(company, day, london_day(@known_at)))
 }
 
-fn World.status(self, company: Company, day: Int) -> Status? { try @statuses.get((company, day)) }
+// A reply's body, or else the status of its refusal.
+type Answer = found(Text) | refused(Int)
 
-// Sets or removes one fact.
-fn World.edit_at_random(edit self, edit rng: random.Rng) {
-  key = (Company.all[rng.below(2)], 1 + rng.below(6))
-  match rng.below(12) {
-    0..=4 => @prices[key] = Close(3 + rng.below(8))
-    5 => @prices[key] = none
-    6 => @splits[key] = (Shares(1 + rng.below(3)), Shares(1 + rng.below(3)))
-    7 => @splits[key] = none
-    8 | 9 => @statuses[key] = Status.listed(Symbol.all[rng.below(2)])
-    10 => @statuses[key] = Status.delisted
-    else => @statuses[key] = none
+fn answer_of(reply: Reply) -> Answer {
+  if reply.status() == 200 { :found(reply.body) } else { :refused(reply.status()) }
+}
+
+data History is Json { company: Text, known_at: Moment, profile: Flat<Profile>, prices: List<Row> }
+
+fn history(view: View, company: Company, days: Days) -> Answer {
+  profile = Flat(view.profile(company) else return :refused(404))
+  prices = view.rows(company, days).filter_map(row => row)
+  :found(json.encode(History { company: company.name, known_at: view.known_at, profile, prices }))
+}
+
+data Difference { date: Date, before: Row?, after: Row? }
+Difference is Json { writes_null = true }
+
+fn differences(days: Days, before: [Row?], after: [Row?]) -> List<Difference> {
+  List
+    .filled_by(before.size, i => Difference {
+      date: date(days.from + i),
+      before: before[i],
+      after: after[i],
+    })
+    .filter(it => it.before != it.after)
+}
+
+data Sides { before: Profile?, after: Profile?, differences: List<Difference> }
+Sides is Json { writes_null = true }
+
+data Comparison is Json {
+  company: Text,
+  before_known_at: Moment,
+  after_known_at: Moment,
+  sides: Flat<Sides>,
+}
+
+fn comparison(before: View, after: View, company: Company, days: Days) -> Answer {
+  sides = Sides {
+    before: before.profile(company),
+    after: after.profile(company),
+    differences: differences(days, before.rows(company, days), after.rows(company, days)),
+  }
+
+  if sides.before is none and sides.after is none { return :refused(404) }
+  :found(json.encode(Comparison {
+    company: company.name,
+    before_known_at: before.known_at,
+    after_known_at: after.known_at,
+    sides: Flat(sides),
+  }))
+}
+
+fn by_ticker(views: [View], symbol: Symbol, days: Days, answer: fn(Company) -> Answer) -> Answer {
+  holders = views.flat_map(view => days.list().flat_map(day => view.world.holders(symbol, day)))
+  match Set.of(holders).keys() {
+    [] => :refused(404)
+    [company] => answer(company)
+    else => :refused(409)
   }
 }
 
-// Returns how many old shares became how many new ones, after one day and up to another.
-fn World.shares(self, company: Company, after: Int, through: Int) -> (Int, Int) {
-  var old_count = 1, new_count = 1
-  for day in after + 1..=through {
-    if @ratio(company, day) is some((new_shares, old_shares)) {
-      old_count *= old_shares
-      new_count *= new_shares
-    }
-  }
+data Listings is Json { known_at: Moment, listings: List<Listing> }
 
-  (old_count, new_count)
+fn listings(view: View, symbol: Symbol) -> Answer {
+  held = view.world.listings_of(symbol)
+  if held.is_empty() { return :refused(404) }
+  :found(json.encode(Listings { known_at: view.known_at, listings: held }))
 }
 
-// Returns a day's close and factor, as a reply has them.
-fn World.row(self, company: Company, day: Int) -> Text? {
-  close = try @close(company, day)
-  (old_count, new_count) = @shares(company, day, 6)
-  divisor = old_count.gcd(new_count)
-  "{date(day)} {close}.000000 {old_count / divisor}/{new_count / divisor}"
-}
+data Named { company: Text, name: Text }
+data Page { known_at: Moment, items: List<Named>, next: Text? }
+Page is Json { writes_null = true }
 
-fn World.holders(self, symbol: Symbol, day: Int) -> List<Company> {
-  Company.all.filter(company => {
-    var latest: Status? = none
-    for earlier in 1..=day { latest = @status(company, earlier) else latest }
-    latest == :listed(symbol)
+fn companies(view: View, cursor: Str, limit: Int) -> Answer {
+  rest = Company.all.filter(company => company.name > cursor).filter_map(company => {
+    Named { company: company.name, name: try view.world.names.get(company) }
   })
+
+  next: Text? = if rest.size > limit { rest[limit - 1].company } else { none }
+  :found(json.encode(Page { known_at: view.known_at, items: rest.first_items(limit), next }))
 }
 
-// Returns each jump in a company's whole history, as its two days.
-fn World.jumps(self, company: Company) -> List<(Int, Int)> {
-  var jumps = List<(Int, Int)>(), previous: (Int, Int)? = none
-  for day in 1..=6 {
-    close = @close(company, day) else continue
-    if previous is some((earlier, earlier_close)) {
-      (old_count, new_count) = @shares(company, earlier, day)
-      (was, now) = (earlier_close * old_count, close * new_count)
-      if 100 * now >= 125 * was or 100 * now <= 80 * was { jumps.push((earlier, day)) }
-    }
-
-    previous = (day, close)
+// Asks each of the researchers' routes about `view`, and has it compared with `other`.
+fn check_view(client: TestClient, view: View, other: View, edit rng: random.Rng) {
+  from = 1 + rng.below(last_day)
+  days = if rng.below(2) == 0 {
+    all_days
+  } else {
+    Days { from, to: from + rng.below(last_day - from + 1) }
   }
 
-  jumps
-}
-
-// Returns the changes that turn one world into another.
-fn changes_between(before: World, after: World) -> List<Text> {
-  var changes = List<Text>()
+  period = "from={date(days.from)}&to={date(days.to)}"
+  as_known = "history?known_at={view.known_at}&{period}"
+  compared = "comparison?before={view.known_at}&after={other.known_at}&{period}"
   for company in Company.all {
-    for day in 1..=6 {
-      (id, on) = (company.name, date(day))
-      if after.close(company, day) != before.close(company, day) {
-        changes.push(match after.close(company, day) {
-          some(close) => price(id, on, "{close}")
-          none => remove_price(id, on)
-        })
-      }
-
-      if after.ratio(company, day) != before.ratio(company, day) {
-        changes.push(match after.ratio(company, day) {
-          some((new_shares, old_shares)) => split(id, on, new_shares, old_shares)
-          none => remove_split(id, on)
-        })
-      }
-
-      if after.status(company, day) != before.status(company, day) {
-        changes.push(match after.status(company, day) {
-          some(:listed(symbol)) => ticker(id, on, symbol.name.upper_ascii())
-          some(:delisted) => delist(id, on)
-          none => remove_ticker(id, on)
-        })
-      }
-    }
+    path = "/companies/{company}"
+    expect answer_of(client.get("{path}/{as_known}")) == history(view, company, days)
+    expect answer_of(client.get("{path}/{compared}")) == comparison(view, other, company, days)
   }
 
-  changes
-}
+  for symbol in Symbol.all {
+    path = "/tickers/{symbol.ticker()}"
+    expect answer_of(client.get("{path}?known_at={view.known_at}")) == listings(view, symbol)
+    expect answer_of(client.get("{path}/{as_known}"))
+      == by_ticker([view], symbol, days, company => history(view, company, days))
+    expect answer_of(client.get("{path}/{compared}"))
+      == by_ticker([view, other], symbol, days, company => comparison(view, other, company, days))
+  }
 
-fn items(reply: Reply, list: Str, fields: [Str]) -> List<Text> {
-  List.filled_by(
-    reply.int_at("{list}.size"),
-    i => fields.map(field => reply.text_at("{list}.{i}.{field}")).join(" "),
-  )
+  (cursor, limit) = (["", "a", "aa", "ab"][rng.below(4)], 1 + rng.below(3))
+  page = client.get("/companies?known_at={view.known_at}&cursor={cursor}&limit={limit}")
+  expect answer_of(page) == companies(view, cursor, limit)
 }
 
 fn check_jumps(preview: Reply, before: World, after: World) {
-  var expected = List<Text>()
+  var expected = List<Jump>()
   for company in Company.all {
-    for (first, last) in after.jumps(company) {
-      is_touched = List.filled_by(last - first + 1, i => first + i).any(day => {
-        after.close(company, day) != before.close(company, day)
-          or after.ratio(company, day) != before.ratio(company, day)
-      })
-
-      if is_touched { expected.push("{company} {date(first)} {date(last)}") }
+    for (days, jump) in after.jumps(company) {
+      is_touched = days.list().any(day => not world.has_same_trading(before, after, company, day))
+      if is_touched { expected.push(jump) }
 
       // However the flags are chosen, no jump that's new goes without one.
-      expect is_touched or before.jumps(company).has((first, last))
+      expect is_touched or before.jumps(company).has((days, jump))
     }
   }
 
-  expect items(preview, "unexplained_jumps", ["company", "previous_date", "date"]) == expected
+  expect preview.json_at("unexplained_jumps") == json.encode(expected)
 }
 
-fn check_view(client: TestClient, known_at: Str, world: World, latest: World) {
-  days = [1, 2, 3, 4, 5, 6]
+data Effect is Json { revision: Int, based_on: Int, company: Text, sides: Flat<Sides> }
+
+// A preview applies every split, even one that's still to come.
+fn effect(before: World, after: World, company: Company, based_on: Int) -> Answer {
+  if not after.names.has(company) { return :refused(404) }
+  end = Date { year: 2199, month: 12, day: 31 }
+  sides = Sides {
+    before: before.profile(company, end),
+    after: after.profile(company, end),
+    differences: differences(
+      all_days,
+      all_days.list().map(day => before.row(company, day, last_day)),
+      all_days.list().map(day => after.row(company, day, last_day)),
+    ),
+  }
+
+  :found(json.encode(Effect { revision: 1, based_on, company: company.name, sides: Flat(sides) }))
+}
+
+// Previews a draft that turns one world into the next. Returns the moment of its release, or none
+// if it's rightly refused.
+fn release(lea: TestClient, known: World, next: World, based_on: Int) -> Moment? {
+  changes = world.changes_between(known, next)
+  if changes.is_empty() { return none }
+
+  path = draft(lea, changes)
+  check_jumps(lea.get("{path}/preview"), known, next)
   for company in Company.all {
-    history = client.get("/companies/{company}/history?known_at={known_at}")
-    expect items(history, "prices", ["date", "close", "factor"])
-      == days.filter_map(day => world.row(company, day))
-
-    compared = client.get("/companies/{company}/comparison?before={known_at}&after=latest")
-    changed = days.filter(day => world.row(company, day) != latest.row(company, day))
-    expect items(compared, "differences", ["date"]) == changed.map(day => date(day))
+    expect answer_of(lea.get("{path}/preview/{company}")) == effect(known, next, company, based_on)
   }
 
-  reply = client.get("/tickers/X/history?known_at={known_at}&from={date(3)}&to={date(5)}")
-  match Set.of([3, 4, 5].flat_map(day => world.holders(:x, day))).keys() {
-    [] => expect reply.status() == 404
-    [company] => {
-      expect reply.text_at("company") == company.name
-      expect items(reply, "prices", ["date", "close", "factor"])
-        == [3, 4, 5].filter_map(day => world.row(company, day))
-    }
-    else => expect reply.status() == 409
+  reply = lea.post("{path}/release", approval(lea, path, accepts_jumps: true))
+  if Symbol.all.any(symbol => all_days.list().any(day => next.holders(symbol, day).size > 1)) {
+    expect reply.text_at("error") == "conflicts"
+    return none
   }
+
+  expect lea.get("/releases/{based_on + 1}").json_at("changes") == "[{changes.join(",")}]"
+  moment_at(reply, "released_at")
 }
 
+// The drafts are written from day 4 to day 7 or so, and so splits take effect between them.
 fn run_drafts(edit rng: random.Rng) {
-  lea = member("lea", "lead")
-  var world = World {}
-  var views: List<(Text, World)> = [(publish(lea, [add_company("a"), add_company("ab")]), world)]
-  for _ in 0..40 {
-    var next = copy world
-    for _ in 0..=rng.below(8) { next.edit_at_random(edit rng) }
-    changes = changes_between(world, next)
-    if changes.is_empty() { continue }
+  kill()
+  move_clock(date(4).start_of_day() - Clock.now())
+  start([])
 
-    path = draft(lea, changes)
-    check_jumps(lea.get("{path}/preview"), world, next)
-    reply = lea.post("{path}/release", approval(lea, path, accepts_jumps: true))
-    if Symbol.all.any(symbol => [1, 2, 3, 4, 5, 6].any(day => next.holders(symbol, day).size > 1)) {
-      expect reply.text_at("error") == "conflicts"
-    } else {
-      world = next
-      views.push((reply.text_at("released_at"), world))
-    }
+  lea = member("lea", "lead")
+  var known = World {}, views = List<View>(), release_count = 0
+  for _ in 0..40 {
+    // A view between two releases is first asked about when they're both long past.
+    pause = 1m * (1 + rng.below(160))
+    wait(pause)
+    between = Clock.now() - pause / 2
+
+    var next = copy known
+    for _ in 0..=rng.below(12) { next.edit_at_random(edit rng, london_day(Clock.now())) }
+    released_at = release(lea, known, next, release_count) else continue
+    views.push(View {
+      known_at: if rng.below(2) == 0 { between } else { released_at - 1us },
+      world: known,
+    })
+
+    views.push(View { known_at: released_at, world: next })
+    known = next
+    release_count += 1
 
     if rng.below(10) == 0 {
       kill()
@@ -200,11 +224,25 @@ fn run_drafts(edit rng: random.Rng) {
     }
   }
 
-  for (known_at, known) in views { check_view(lea, known_at, known, world) }
+  latest = View {
+    known_at: moment_at(lea.get("/companies?known_at=latest"), "known_at"),
+    world: known,
+  }
+
+  for company in Company.all {
+    reply = lea.get("/companies/{company}/history?known_at=latest")
+    expect answer_of(reply) == history(latest, company, all_days)
+  }
+
+  for view in views {
+    other = if rng.below(2) == 0 { latest } else { views[rng.below(views.size)] }
+    check_view(lea, view, other, edit rng)
+  }
 }
 
 // A scene is only tried on a few inputs, so each is a seed for a long run.
-test "every past view, comparison and flag agrees with a plain model" (seed: u64) with scenarios {
+test "every past view, comparison and preview agrees with a plain model" (seed: u64)
+    with scenarios {
   set_time_limit(5m)
   var rng = random.new(seed)
   with_server(() => run_drafts(edit rng))

@@ -1,0 +1,222 @@
+// A plain model of what's known at one moment, and of the replies that follow from it. It's written
+// from the rules in README.md, and calls none of the server's code.
+import json { Json }
+import random
+import time { Date }
+import ./helpers {
+  delist, name_company, price, remove_price, remove_split, remove_ticker, split, ticker,
+}
+
+// With so few values, the edits often meet. One company's id begins with another's.
+pub type Company = a | ab | b
+pub type Symbol = x | y
+type Close = Int where 3 <= it <= 10
+type Shares = Int where 1 <= it <= 3
+type Status = listed(Symbol) | delisted
+
+pub fn Symbol.ticker(self) -> Text { @name.upper_ascii() }
+
+// The days are numbered from 1. London's clocks go forward on day 5.
+pub const last_day = 8
+pub data Days { from: Int, to: Int }
+pub const all_days = Days { from: 1, to: last_day }
+
+pub fn Days.list(self) -> List<Int> { List.filled_by(@to - @from + 1, i => @from + i) }
+
+pub fn date(day: Int) -> Date { Date.of(2027, 3, 23 + day) else panic("that's a date") }
+
+pub fn london_day(moment: Moment) -> Int {
+  is_summer = moment >= date(5).start_of_day() + 1h
+  time.date(if is_summer { moment + 1h } else { moment }).day - 23
+}
+
+pub data World {
+  names: Map<Company, Text> = Map(),
+  prices: Map<(Company, Int), Close?> = Map(),
+  splits: Map<(Company, Int), (Shares, Shares)?> = Map(),
+  statuses: Map<(Company, Int), Status?> = Map(),
+}
+
+fn World.close(self, company: Company, day: Int) -> Close? { try @prices.get((company, day)) }
+
+fn World.ratio(self, company: Company, day: Int) -> (Shares, Shares)? {
+  try @splits.get((company, day))
+}
+
+fn World.status(self, company: Company, day: Int) -> Status? { try @statuses.get((company, day)) }
+
+// Sets or removes one fact. A company that isn't there yet is only sometimes added, so that some
+// are unknown for a long time.
+pub fn World.edit_at_random(edit self, edit rng: random.Rng, today: Int) {
+  company = Company.all[rng.below(3)]
+  if not @names.has(company) {
+    if rng.below(5) > 0 { return }
+    @names[company] = "First"
+  }
+
+  key = (company, 1 + rng.below(last_day))
+  match rng.below(13) {
+    0..=4 => @prices[(company, 1 + rng.below(min(today, last_day)))] = Close(3 + rng.below(8))
+    5 => @prices[key] = none
+    6 => @splits[key] = (Shares(1 + rng.below(3)), Shares(1 + rng.below(3)))
+    7 => @splits[key] = none
+    8 | 9 => @statuses[key] = Status.listed(Symbol.all[rng.below(2)])
+    10 => @statuses[key] = Status.delisted
+    11 => @statuses[key] = none
+    else => @names[company] = "Name {rng.below(100)}"
+  }
+}
+
+// Returns the changes that turn one world into another.
+pub fn changes_between(before: World, after: World) -> List<Text> {
+  var changes = List<Text>()
+  for company in Company.all {
+    id = company.name
+    if after.names.get(company) is some(name) and before.names.get(company) != name {
+      kind = if before.names.has(company) { "rename_company" } else { "add_company" }
+      changes.push(name_company(kind, id, name))
+    }
+
+    for day in 1..=last_day {
+      on = "{date(day)}"
+      if after.close(company, day) != before.close(company, day) {
+        changes.push(match after.close(company, day) {
+          some(close) => price(id, on, "{close}.000000")
+          none => remove_price(id, on)
+        })
+      }
+
+      if after.ratio(company, day) != before.ratio(company, day) {
+        changes.push(match after.ratio(company, day) {
+          some((new_shares, old_shares)) => split(id, on, new_shares, old_shares)
+          none => remove_split(id, on)
+        })
+      }
+
+      if after.status(company, day) != before.status(company, day) {
+        changes.push(match after.status(company, day) {
+          some(:listed(symbol)) => ticker(id, on, symbol.ticker())
+          some(:delisted) => delist(id, on)
+          none => remove_ticker(id, on)
+        })
+      }
+    }
+  }
+
+  changes
+}
+
+pub fn has_same_trading(one: World, other: World, company: Company, day: Int) -> Bool {
+  one.close(company, day) == other.close(company, day)
+    and one.ratio(company, day) == other.ratio(company, day)
+}
+
+// Returns how many old shares became how many new ones, after one day and up to another.
+fn World.shares(self, company: Company, after: Int, through: Int) -> (Int, Int) {
+  var old_count = 1, new_count = 1
+  for day in after + 1..=through {
+    if @ratio(company, day) is some((new_shares, old_shares)) {
+      old_count *= old_shares
+      new_count *= new_shares
+    }
+  }
+
+  divisor = old_count.gcd(new_count)
+  (old_count / divisor, new_count / divisor)
+}
+
+type Money = Decimal(6)
+pub data Row is Json { date: Date, close: Money, factor: Text, adjusted_close: Money }
+
+pub fn World.row(self, company: Company, day: Int, today: Int) -> Row? {
+  close = try @close(company, day)
+  (old_count, new_count) = @shares(company, day, today)
+  millionths =
+    (close * 1_000_000).mul_div(old_count, new_count, :half_even) else panic("it's small")
+  Row {
+    date: date(day),
+    close: Money(close),
+    factor: "{old_count}/{new_count}",
+    adjusted_close: Money.units(millionths),
+  }
+}
+
+pub data Listing { company: Text, ticker: Text, from: Date, until: Date? }
+pub Listing is Json { writes_null = true }
+
+// Returns the listing that begins on this day, if one does.
+fn World.listing(self, company: Company, day: Int) -> Listing? {
+  :listed(symbol) = try @status(company, day) else return none
+  end = all_days.list().first_where(later => later > day and @status(company, later) is not none)
+  until = end.map(later => date(later))
+  Listing { company: company.name, ticker: symbol.ticker(), from: date(day), until }
+}
+
+pub fn World.listings_of(self, symbol: Symbol) -> List<Listing> {
+  all_days.list()
+    .flat_map(day => Company.all.filter_map(company => @listing(company, day)))
+    .filter(listing => listing.ticker == symbol.ticker())
+}
+
+pub fn World.holders(self, symbol: Symbol, day: Int) -> List<Company> {
+  Company.all.filter(company => {
+    var latest: Status? = none
+    for earlier in 1..=day { latest = @status(company, earlier) else latest }
+    latest == :listed(symbol)
+  })
+}
+
+pub data Split { date: Date, new_shares: Int, old_shares: Int }
+pub data Profile { name: Text, adjusted_to: Date, tickers: List<Listing>, splits: List<Split> }
+pub Profile is Json
+
+pub fn World.profile(self, company: Company, adjusted_to: Date) -> Profile? {
+  name = try @names.get(company)
+  tickers = all_days.list().filter_map(day => @listing(company, day))
+  splits = all_days.list().filter_map(day => {
+    (new_shares, old_shares) = try @ratio(company, day)
+    Split { date: date(day), new_shares, old_shares }
+  })
+
+  Profile { name, adjusted_to, tickers, splits }
+}
+
+pub data Jump {
+  company: Text,
+  previous_date: Date,
+  previous_close: Money,
+  factor: Text,
+  date: Date,
+  close: Money,
+  explanation: Text? = none,
+}
+
+pub Jump is Json { writes_null = true }
+
+// Returns each jump in a company's whole history, with the days that it spans.
+pub fn World.jumps(self, company: Company) -> List<(Days, Jump)> {
+  var jumps = List<(Days, Jump)>(), previous: (Int, Int)? = none
+  for day in 1..=last_day {
+    close = @close(company, day) else continue
+    if previous is some((earlier, earlier_close)) {
+      (old_count, new_count) = @shares(company, earlier, day)
+      (was, now) = (earlier_close * old_count, close * new_count)
+      jump = Jump {
+        company: company.name,
+        previous_date: date(earlier),
+        previous_close: Money(earlier_close),
+        factor: "{old_count}/{new_count}",
+        date: date(day),
+        close: Money(close),
+      }
+
+      if 100 * now >= 125 * was or 100 * now <= 80 * was {
+        jumps.push((Days { from: earlier, to: day }, jump))
+      }
+    }
+
+    previous = (day, close)
+  }
+
+  jumps
+}
