@@ -121,3 +121,17 @@ test "a moment may have any offset, and be as early or as late as can be written
     expect history(lea, "9999-12-31T23:59:59Z").text_at("error") == "future_moment"
   })
 }
+
+test "a reply names its moment exactly, and a finer one isn't rounded up into a release" {
+  with_server(() => {
+    lea = member("lea", "lead")
+    _ = publish(lea, first_prices())
+    wait(24h)
+    expect history(lea, "2027-03-01").text_at("known_at") == "2027-03-01T23:59:59.999999Z"
+
+    corrected =
+      time.parse(publish(lea, [price("acme", "2027-01-04", "99")])) else panic("that's a time")
+    nanosecond_before = "{corrected - 1us}".replace("Z", "999Z")
+    expect closes(history(lea, nanosecond_before)) == "100.000000 101.000000"
+  })
+}
