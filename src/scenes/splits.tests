@@ -1,12 +1,20 @@
-import server/scenarios { TestClient, wait }
+import time
+import server/scenarios { TestClient, kill, move_clock, start, wait }
 import ./helpers {
-  add_company, column, draft, draft_body, member, price, publish, remove_split, split, with_server,
+  add_company, column, draft, draft_body, log_in, member, price, publish, remove_split, split,
+  with_server,
 }
 
 with scenarios
 
 fn factors(client: TestClient, known_at: Str) -> Text {
   column(client.get("/companies/acme/history?known_at={known_at}"), "prices", "factor")
+}
+
+// Returns the date that the history is adjusted to, and its first adjusted close.
+fn first_day(client: TestClient, known_at: Str) -> Text {
+  reply = client.get("/companies/acme/history?known_at={known_at}")
+  "{reply.text_at("adjusted_to")} {reply.text_at("prices.0.adjusted_close")}"
 }
 
 fn first_prices() -> List<Text> {
@@ -41,6 +49,31 @@ test "an announced split adjusts nothing until its ex-date" {
     expect factors(lea, "latest") == "1/5 1/5"
     expect factors(lea, "2027-03-01") == "1/1 1/1"
     expect lea.get("/companies/acme/history?known_at=2027-03-01").int_at("splits.0.new_shares") == 5
+  })
+}
+
+test "in summer, a split takes effect at London's midnight, an hour before UTC's" {
+  with_server(() => {
+    _ = publish(member("lea", "lead"), first_prices() + [split("acme", "2027-07-01", 3, 1)])
+    kill()
+    move_clock((time.parse("2027-06-30T22:59:00Z") else panic("that's a time")) - Clock.now())
+    start([])
+
+    lea = log_in("lea")
+    (unsplit, adjusted) = ("2027-06-30 1.000000", "2027-07-01 0.333333")
+    expect first_day(lea, "latest") == unsplit
+
+    wait(2m)
+    expect first_day(lea, "latest") == adjusted
+    expect first_day(lea, "2027-06-30") == unsplit
+    expect first_day(lea, "2027-06-30T22:59:59.999999Z") == unsplit
+    expect first_day(lea, "2027-06-30T23:00:00Z") == adjusted
+
+    // Each side of a comparison is adjusted to its own day, though nothing was released between.
+    compared = lea.get("/companies/acme/comparison?before=2027-06-30&after=latest")
+    expect compared.text_at("before.adjusted_to") == "2027-06-30"
+    expect compared.text_at("after.adjusted_to") == "2027-07-01"
+    expect column(compared, "differences", "after.factor") == "1/3 1/3"
   })
 }
 
