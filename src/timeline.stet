@@ -1,6 +1,6 @@
 // A table that keeps every version of a daily fact, such as a company's closing price.
 import time { Date }
-import server/store { Indexes, Place }
+import server/store { Indexes, Place, Prefix }
 import ./market { Dated, Period }
 
 // A company, a day, and the moment at which that version was released.
@@ -11,6 +11,43 @@ pub data Version<T> { value: T? }
 
 pub type Timeline<T: Copy + Owned, In: Place<Version<T>>, By: Indexes<Key, Version<T>>> =
   store.Table<Key, Version<T>, In, By>
+
+// Whether a day's version from `at` had been released by `known_at`, and no later one had.
+pub spec fn is_latest<T: Copy + Owned, In: Place<Version<T>>, By: Indexes<Key, Version<T>>>(
+  timeline: Timeline<T, In, By>,
+  company: Text,
+  date: Date,
+  at: Moment,
+  known_at: Moment,
+) -> Bool {
+  at <= known_at and timeline.row((company, date, at)) is not none and every later: Moment {
+    if at < later <= known_at { timeline.row((company, date, later)) is none }
+  }
+}
+
+// What was known of one day at a moment: its latest version then, or none if it had none.
+pub spec fn known<T: Copy + Owned, In: Place<Version<T>>, By: Indexes<Key, Version<T>>>(
+  timeline: Timeline<T, In, By>,
+  company: Text,
+  date: Date,
+  known_at: Moment,
+) -> T? {
+  opaque
+
+  claim every at: Moment {
+    if is_latest(timeline, company, date, at, known_at) {
+      identical(result, timeline.row((company, date, at))?.value)
+    }
+  }
+
+  claim result is none or any at: Moment { is_latest(timeline, company, date, at, known_at) }
+
+  rows = timeline.entries()
+  i = rows.find_last_where(row => row.0.0 == company and row.0.1 == date and row.0.2 <= known_at)
+    else return none
+  prove is_latest(timeline, company, date, rows[i].0.2, known_at)
+  rows[i].1.value
+}
 
 // Returns a company's facts in a period as they were known at a moment, in order of date.
 pub fn during<T: Copy + Owned, In: Place<Version<T>>, By: Indexes<Key, Version<T>>>(
@@ -26,13 +63,82 @@ pub fn during<T: Copy + Owned, In: Place<Version<T>>, By: Indexes<Key, Version<T
     }
   }
 
-  walk = timeline.all().under(company).from((company, period.from)).through((company, period.to))
-  rows = walk.to_list()
+  // It has just what was known of each day of the period, once, and leaves no day out.
+  claim every fact in result {
+    period.from <= fact.date <= period.to
+      and identical(known(timeline, company, fact.date, known_at), some(fact.value))
+  }
+
+  claim every date: Date {
+    if period.from <= date <= period.to and known(timeline, company, date, known_at) is not none {
+      any fact in result { fact.date == date }
+    }
+  }
+
+  claim every i in 1..result.size { result[i - 1].date < result[i].date }
+
+  rows = versions(timeline, company, period)
   prove every i in 0..rows.size {
-    identical(timeline.row((company, rows[i].0.1, rows[i].0.2)), some(rows[i].1))
+    is_current(rows, i, known_at)
+      == is_latest(timeline, company, date_of(rows[i]), released_at(rows[i]), known_at)
   }
 
   as_known(rows, known_at)
+}
+
+// Returns every version of a company's facts in a period, by date and then oldest first.
+fn versions<T: Copy + Owned, In: Place<Version<T>>, By: Indexes<Key, Version<T>>>(
+  timeline: Timeline<T, In, By>,
+  company: Text,
+  period: Period,
+) -> List<(Key, Version<T>)> {
+  claim every i in 0..result.size {
+    period.from <= date_of(result[i]) <= period.to
+      and identical(
+        timeline.row((company, date_of(result[i]), released_at(result[i]))),
+        some(result[i].1),
+      )
+  }
+
+  claim every date: Date, at: Moment {
+    if period.from <= date <= period.to and timeline.row((company, date, at)) is not none {
+      any i in 0..result.size { date_of(result[i]) == date and released_at(result[i]) == at }
+    }
+  }
+
+  claim every i in 0..result.size, j in 0..result.size {
+    if i < j {
+      (date_of(result[i]), released_at(result[i])) < (date_of(result[j]), released_at(result[j]))
+    }
+  }
+
+  walk = timeline.all()
+    .under(company)
+    .from(bound(company, period.from))
+    .through(bound(company, period.to))
+  prove every date: Date, at: Moment {
+    (walk.plan.rows.get((company, date, at)) is not none)
+      == (period.from <= date <= period.to and timeline.row((company, date, at)) is not none)
+  }
+
+  rows = walk.to_list()
+  prove every i in 0..rows.size { rows[i].0.0 == company }
+  rows
+}
+
+// Returns the start of the keys of one day's versions, for a walk to begin or end at.
+fn bound(company: Text, day: Date) -> Prefix<Key> {
+  claim every date: Date, at: Moment { result.follows((company, date, at)) == (date < day) }
+  claim every date: Date, at: Moment { result.covers((company, date, at)) == (date == day) }
+
+  prefix: Prefix<Key> = (company, day)
+
+  // The prover only works out how keys compare when it's given one at a time.
+  prove every date: Date, at: Moment { prefix.follows((company, date, at)) == (date < day) } by {
+    prove prefix.follows((company, date, at)) == (date < day)
+  }
+
+  prefix
 }
 
 spec fn date_of<T: Copy + Owned>(row: (Key, Version<T>)) -> Date { row.0.1 }
@@ -100,6 +206,8 @@ pub fn on<T: Copy + Owned, In: Place<Version<T>>, By: Indexes<Key, Version<T>>>(
   date: Date,
   known_at: Moment,
 ) -> T? {
+  claim identical(result, known(timeline, company, date, known_at))
+
   during(timeline, company, Period { from: date, to: date }, known_at).first()?.value
 }
 
