@@ -49,6 +49,24 @@ pub fn Change.company(self) -> Str {
   }
 }
 
+// Whether a change sets or removes one company's price, split or ticker status on one day.
+pub spec fn is_price_of(change: Change, company: Str, date: Date) -> Bool {
+  (change is :price(new) and new.company == company and new.date == date)
+    or (change is :remove_price(day) and day.company == company and day.date == date)
+}
+
+pub spec fn is_split_of(change: Change, company: Str, date: Date) -> Bool {
+  (change is :split(new) and new.company == company and new.date == date)
+    or (change is :remove_split(day) and day.company == company and day.date == date)
+}
+
+pub spec fn is_status_of(change: Change, company: Str, date: Date) -> Bool {
+  (change is :ticker(new) and new.company == company and new.date == date)
+    or (change is :delist(day) | :remove_ticker(day)
+      and day.company == company
+      and day.date == date)
+}
+
 // What a change sets or removes.
 type Subject =
   | name(CompanyId)

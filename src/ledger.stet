@@ -2,7 +2,7 @@
 // is a new row. The tables are private, so other modules can only read them as of some moment.
 import time { Date }
 import server/store { InMemory, NoIndexes, OnDisk }
-import ./changes { Change }
+import ./changes { Change, is_price_of, is_split_of, is_status_of }
 import ./listings { Listing, Status }
 import ./market { Dated, Label, Period, Price, Ratio }
 import ./timeline { Timeline, Version }
@@ -39,10 +39,15 @@ pub fn Ledger.publish(edit self, changes: [Change], now: Moment) -> Moment {
   // A release is never backdated, to before the clock or into what's settled.
   claim result >= now and result > old @settled and @settled == result
 
+  // It writes every one of the changes, and nothing else.
+  claim @adds_just(changes, result, old self)
+
   at = max(now, @settled + 1ms)
   if at == @settled { panic("time has run out") }
 
-  for change in changes {
+  for done, change in changes {
+    invariant @adds_just(changes[..done], at, old self)
+
     match change {
       :add_company(it) | :rename_company(it) => @names.insert((it.company, at), it.name)
       :price(it) => @prices.insert((it.company, it.date, at), Version { value: it.close })
@@ -62,6 +67,48 @@ pub fn Ledger.publish(edit self, changes: [Change], now: Moment) -> Moment {
 
   @settled = at
   at
+}
+
+// Whether this is `before` with a row for each of the changes, released `at`, and no other edit.
+pub spec fn Ledger.adds_just(self, changes: [Change], at: Moment, before: Ledger) -> Bool {
+  // A new table won't compile until it's listed here.
+  Ledger { settled: _, names, prices, splits, tickers } = self
+  (every change in changes { @has_row_for(change, at) })
+    and (every key: (Text, Moment) {
+      names.row(key) == before.names.row(key)
+        or (key.1 == at and any change in changes {
+          change is :add_company(it) | :rename_company(it) and it.company == key.0
+        })
+    })
+    and (every key: timeline.Key {
+      prices.row(key) == before.prices.row(key)
+        or (key.2 == at and any change in changes { is_price_of(change, key.0, key.1) })
+    })
+    and (every key: timeline.Key {
+      splits.row(key) == before.splits.row(key)
+        or (key.2 == at and any change in changes { is_split_of(change, key.0, key.1) })
+    })
+    and (every key: timeline.Key {
+      tickers.row(key) == before.tickers.row(key)
+        or (key.2 == at and any change in changes { is_status_of(change, key.0, key.1) })
+    })
+}
+
+spec fn Ledger.has_row_for(self, change: Change, at: Moment) -> Bool {
+  match change {
+    :add_company(it) | :rename_company(it) => @names.row((it.company, at)) == some(it.name)
+    :price(it) => @prices.row((it.company, it.date, at))?.value == some(it.close)
+    :split(it) => @splits.row((it.company, it.date, at))?.value is some(ratio)
+      and ratio.new_shares == it.new_shares
+      and ratio.old_shares == it.old_shares
+    :ticker(it) => @tickers.row((it.company, it.date, at))?.value is some(:listed(ticker))
+      and ticker == it.ticker
+    :delist(it) => @tickers.row((it.company, it.date, at))?.value is some(:delisted)
+    :remove_price(it) => @prices.row((it.company, it.date, at)) is some(Version { value: none })
+    :remove_split(it) => @splits.row((it.company, it.date, at)) is some(Version { value: none })
+    :remove_ticker(it) => @tickers.row((it.company, it.date, at)) is some(Version { value: none })
+    :explain_jump(_) => true
+  }
 }
 
 // Returns true if all that was final in `before` still is, and is just as it was.
