@@ -130,6 +130,15 @@ pub fn Ledger.has_same_facts(self, before: Ledger) -> Bool {
     and tickers.all_changes(before.tickers, (_, _, _) => false)
 }
 
+// Returns true if each fact that has changed since `before` is dated `released_at`.
+pub fn Ledger.has_changed_only_at(self, released_at: Moment, before: Ledger) -> Bool {
+  Ledger { settled: _, names, prices, splits, tickers } = self
+  names.all_changes(before.names, ((_, at), _, _) => at == released_at)
+    and prices.all_changes(before.prices, ((_, _, at), _, _) => at == released_at)
+    and splits.all_changes(before.splits, ((_, _, at), _, _) => at == released_at)
+    and tickers.all_changes(before.tickers, ((_, _, at), _, _) => at == released_at)
+}
+
 // What was known at one moment.
 pub type View { ledger: read Ledger, pub readonly known_at: Moment }
 

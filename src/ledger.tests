@@ -79,3 +79,17 @@ test "an edit of the past is noticed" {
 
   expect not after.keeps_past_of(before)
 }
+
+test "a fact of any kind that's dated at another moment is noticed" {
+  (before, at) = (Ledger {}, Moment.from_seconds(1))
+  var after = copy before
+  match each(0..4) {
+    0 => after.names.put(("a", at), "A")
+    1 => after.prices.put(("a", day(1), at), Version { value: 6 })
+    2 => after.splits.put(("a", day(1), at), Version { value: none })
+    else => after.tickers.put(("a", day(1), at), Version { value: :delisted })
+  }
+
+  expect after.has_changed_only_at(at, before) and not after.has_changed_only_at(at + 1us, before)
+  expect not after.has_same_facts(before)
+}

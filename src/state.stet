@@ -64,9 +64,51 @@ pub State is saved_state.Stored {
     kept_log_is_fixed = tx.keeps_rule("a release is never edited or removed", log_is_fixed)
     proved require kept_log_is_fixed
 
-    by_lead = tx.role >= Role.lead.rank or ledger.has_same_facts(before.ledger)
+    has_new_release = after.latest_release() > before.latest_release()
+    by_lead =
+      tx.role >= Role.lead.rank or (ledger.has_same_facts(before.ledger) and not has_new_release)
     kept_by_lead = tx.keeps_rule("only a lead publishes anything", by_lead)
     proved require kept_by_lead
+
+    is_on_record = (has_new_release or ledger.has_same_facts(before.ledger))
+      and released_changes.all_changes(before.released_changes, (number, _, _) => {
+        releases.has(number) and not before.releases.has(number)
+      })
+
+    kept_is_on_record = tx.keeps_rule("nothing is published without a release", is_on_record)
+    proved require kept_is_on_record
+
+    is_dated = releases.all_changes(before.releases, (number, _, now) => {
+      now is some(release)
+        and number == before.latest_release() + 1
+        and before.ledger.settled < release.released_at <= ledger.settled
+        and ledger.has_changed_only_at(release.released_at, before.ledger)
+    })
+
+    kept_is_dated = tx.keeps_rule("a release has the next number, and its facts' moment", is_dated)
+    proved require kept_is_dated
+
+    is_from_draft = releases.all_changes(before.releases, (number, _, now) => {
+      now is some(release)
+        and before.drafts.get(release.draft) is some(draft)
+        and released_changes.get(number) == some(draft.changes)
+        and not drafts.has(release.draft)
+    })
+
+    kept_is_from_draft =
+      tx.keeps_rule("a release uses up a draft, and has its changes", is_from_draft)
+    proved require kept_is_from_draft
+
+    // A release's facts are its draft's changes: all of them, and no others. This one is proved for
+    // every route, and isn't checked at each write.
+    if not tx.skips_proof {
+      proved require every number: Int {
+        if before.releases.row(number) is none and releases.row(number) is some(release) {
+          before.drafts.row(release.draft) is some(draft)
+            and ledger.adds_just(draft.changes, release.released_at, before.ledger)
+        }
+      }
+    }
 
     by_author = drafts.all_changes(before.drafts, (_, was, now) => match (was, now) {
       (none, some(draft)) => draft.author == tx.user_id

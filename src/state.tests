@@ -8,44 +8,104 @@ fn draft_by(author: Str, revision: Int) -> Draft {
   Draft { title: "Fixes", author, revision, changes: [add_company("bolt")] }
 }
 
-// Returns whether the rules allow this edit to a State that has one release, and one draft by Sam.
-fn is_allowed(user_id: Str, role: Role, make_edit: fn(edit State)) -> Bool {
-  var before = State {}
-  before.drafts.insert("open", draft_by("sam", 1))
-  released_at = before.ledger.publish([add_company("acme")], Moment.epoch())
-  before.releases.insert(1, Release {
+fn record(draft: Str, released_at: Moment) -> Release {
+  Release {
     released_at,
-    title: "First",
-    draft: "done",
+    title: "Fixes",
+    draft,
     drafted_by: "sam",
     released_by: "lea",
     unexplained_jumps: 0,
-  })
+  }
+}
 
+// Returns the first rule that this edit breaks, in a State that has one release and a draft by Sam.
+fn broken_rule(user_id: Str, role: Role, make_edit: fn(edit State)) -> Text? {
+  var before = State {}
+  before.drafts.insert("open", draft_by("sam", 1))
+  released_at = before.ledger.publish([add_company("acme")], Moment.epoch())
+  before.releases.insert(1, record("done", released_at))
   before.released_changes.insert(1, [add_company("acme")])
 
   var after = copy before, tx = saved_state.fake_tx(user_id, Moment.epoch(), role: role.rank)
   make_edit(edit after)
   saved_state.run_rules(before, after, edit tx)
-  tx.broken_rule is none
+  tx.broken_rule.map(rule => Text(rule.text()))
 }
+
+fn is_allowed(user_id: Str, role: Role, make_edit: fn(edit State)) -> Bool {
+  broken_rule(user_id, role, make_edit) is none
+}
+
+fn record_draft(edit state: State, number: Int, released_at: Moment) {
+  state.releases.insert(number, record("open", released_at))
+  state.released_changes.insert(number, [add_company("bolt")])
+  state.drafts.remove("open")
+}
+
+fn publish_draft(edit state: State) -> Moment {
+  state.ledger.publish([add_company("bolt")], Moment.from_seconds(5))
+}
+
+fn release_draft(edit state: State) { record_draft(edit state, 2, publish_draft(edit state)) }
 
 test "only a lead publishes" {
   role = each(Role.all)
-  is_published = is_allowed("lea", role, state => {
-    _ = state.ledger.publish([add_company("bolt")], Moment.epoch())
+  expect is_allowed("sam", role, release_draft) == (role is :lead | :admin)
+  expect is_allowed("ray", role, state => state.ledger.settle(Moment.from_seconds(5)))
+
+  // Researchers can read a release's record, so that's published too.
+  by_lead = "only a lead publishes anything"
+  expect broken_rule("sam", :steward, state => { _ = publish_draft(edit state) }) == by_lead
+  expect broken_rule("sam", :steward, state => record_draft(edit state, 2, Moment.epoch()))
+    == by_lead
+}
+
+test "facts and changes aren't published without a release" {
+  rule = "nothing is published without a release"
+  expect broken_rule("lea", :lead, state => { _ = publish_draft(edit state) }) == rule
+  expect broken_rule("lea", :lead, state => {
+    release_draft(edit state)
+    state.released_changes.insert(3, [add_company("cask")])
+  }) == rule
+}
+
+test "a release has the next number, and the moment of all its facts" {
+  broken = broken_rule("lea", :lead, state => {
+    at = publish_draft(edit state)
+    match each(0..4) {
+      0 => record_draft(edit state, 3, at)
+      1 => record_draft(edit state, 2, at - 1us)
+      2 => record_draft(edit state, 2, at + 1us)
+      else => record_draft(edit state, 2, state.ledger.publish([add_company("cask")], at))
+    }
   })
 
-  expect is_published == (role is :lead | :admin)
-  expect is_allowed("ray", role, state => state.ledger.settle(Moment.from_seconds(5)))
+  expect broken == "a release has the next number, and its facts' moment"
+}
+
+test "a release's record is its draft, which can't be released again" {
+  broken = broken_rule("lea", :lead, state => {
+    release_draft(edit state)
+    match each(0..4) {
+      0 => state.released_changes.put(2, [add_company("cask")])
+      1 => state.released_changes.remove(2)
+      2 => state.drafts.insert("open", draft_by("sam", 1))
+      else => state.releases.put(2, record("other", state.ledger.settled))
+    }
+  })
+
+  expect broken == "a release uses up a draft, and has its changes"
 }
 
 test "nobody changes what was released" {
-  expect not is_allowed("ada", :admin, state => { state.ledger = Ledger.new() })
-  expect not is_allowed("ada", :admin, state => state.releases.remove(1))
-  expect not is_allowed("ada", :admin, state => state.released_changes.put(1, [
-    add_company("bolt"),
-  ]))
+  expect broken_rule("ada", :admin, state => { state.ledger = Ledger.new() })
+    == "what was known at a settled moment never changes"
+
+  rule = "a release is never edited or removed"
+  expect broken_rule("ada", :admin, state => state.releases.remove(1)) == rule
+  expect broken_rule("ada", :admin, state => state.released_changes.put(1, [add_company("bolt")]))
+    == rule
 }
 
 test "only its author edits a draft, and each edit has a new revision" {
