@@ -31,7 +31,7 @@ spec fn new_count(splits: [Split], traded_on: Date, basis: Date) -> Int {
 }
 
 // Whether the holding is worth just as much in new shares at the adjusted price as it was in old.
-spec fn keeps_value(factor: Fraction, splits: [Split], traded_on: Date, basis: Date) -> Bool {
+pub spec fn keeps_value(factor: Fraction, splits: [Split], traded_on: Date, basis: Date) -> Bool {
   factor.numerator.value() * new_count(splits, traded_on, basis)
     == factor.denominator.value() * old_count(splits, traded_on, basis)
 }
@@ -62,6 +62,12 @@ pub fn factor(splits: [Split], traded_on: Date, basis: Date) -> Fraction {
 
 // The exact adjusted price is `close` times `factor`.
 pub data Adjusted { date: Date, close: Price, factor: Fraction }
+
+pub spec fn is_by_date(prices: [Adjusted]) -> Bool {
+  every i in 0..prices.size, j in 0..prices.size {
+    if i < j { prices[i].date < prices[j].date }
+  }
+}
 
 pub fn prices(closes: [Dated<Price>], splits: [Split], basis: Date) -> List<Adjusted> {
   claim result.size == closes.size
@@ -97,4 +103,14 @@ fn has_same_splits(splits: [Split], one: Date, other: Date, basis: Date) -> Bool
 }
 
 // Returns the adjusted price in millionths. This is the only place where anything is rounded.
-pub fn Adjusted.millionths(self) -> Integer { @factor.of_amount(@close.units) }
+pub fn Adjusted.millionths(self) -> Integer {
+  claim @rounds_to(result.value())
+
+  @factor.of_amount(@close.units)
+}
+
+// Whether this is the close times the factor, to the nearest millionth, with a tie going to even.
+pub spec fn Adjusted.rounds_to(self, millionths: Int) -> Bool {
+  exact = @close.units * @factor.numerator.value()
+  big.is_rounded_quotient(millionths, exact, @factor.denominator.value(), :half_even)
+}

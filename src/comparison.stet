@@ -21,10 +21,65 @@ pub fn of(before: History?, after: History?) -> Comparison {
   Comparison { before: before?.profile, after: after?.profile, differences }
 }
 
-// Each list is in order of date, and so is the result.
+spec fn price_on(prices: [Adjusted], date: Date) -> Adjusted? {
+  opaque
+
+  claim if result is some(price) { price.date == date and prices.has(price) }
+  claim if result is none {
+    every price in prices { price.date != date }
+  }
+
+  at = prices.find_where(price => price.date == date) else return none
+  prices[at]
+}
+
+// Whether the day differs, and each side is shown as it is.
+spec fn shows(difference: Difference, before: [Adjusted], after: [Adjusted]) -> Bool {
+  (was, now) = (price_on(before, difference.date), price_on(after, difference.date))
+  was != now and shows_side(difference.before, was) and shows_side(difference.after, now)
+}
+
+spec fn shows_side(side: Row?, price: Adjusted?) -> Bool {
+  match (side, price) {
+    (some(row), some(adjusted)) => row.shows(adjusted)
+    (none, none) => true
+    _ => false
+  }
+}
+
 fn differences_between(before: [Adjusted], after: [Adjusted]) -> List<Difference> {
+  proved require adjust.is_by_date(before) and adjust.is_by_date(after)
+
+  // It lists just the days that differ, once each and in order.
+  claim every difference in result { shows(difference, before, after) }
+  claim every date: Date {
+    if price_on(before, date) != price_on(after, date) {
+      any it in result { it.date == date }
+    }
+  }
+
+  claim every k in 1..result.size { result[k - 1].date < result[k].date }
+
   var differences = List<Difference>(), i = 0, j = 0
   while i < before.size or j < after.size {
+    invariant 0 <= i <= before.size and 0 <= j <= after.size
+    invariant every a in 0..i, b in j..after.size { before[a].date < after[b].date }
+    invariant every b in 0..j, a in i..before.size { after[b].date < before[a].date }
+    invariant every it in differences { shows(it, before, after) }
+    invariant every it in differences {
+      (i == before.size or it.date < before[i].date)
+        and (j == after.size or it.date < after[j].date)
+    }
+
+    invariant every k in 1..differences.size { differences[k - 1].date < differences[k].date }
+    invariant every date: Date {
+      if (i == before.size or date < before[i].date)
+          and (j == after.size or date < after[j].date)
+          and price_on(before, date) != price_on(after, date) {
+        any it in differences { it.date == date }
+      }
+    }
+
     if j == after.size or (i < before.size and before[i].date < after[j].date) {
       differences.push(Difference {
         date: before[i].date,

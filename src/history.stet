@@ -1,4 +1,5 @@
 // A company's adjusted history, and how replies show it.
+import big { Integer }
 import json { Json, RawJson }
 import time { Date }
 import ./adjust { Adjusted }
@@ -11,7 +12,8 @@ import ./market { Period, Price }
 // but hadn't yet happened adjusts nothing.
 pub fn basis(view: View) -> Date { london.date_at(view.known_at) }
 
-pub data History { profile: Profile, prices: List<Adjusted> }
+pub type History { pub readonly profile: Profile, pub readonly prices: List<Adjusted> }
+  claim adjust.is_by_date(@prices)
 
 // All that's known of a company apart from its prices, whatever the period.
 pub data Profile { name: Text, adjusted_to: Date, tickers: List<Listing>, splits: List<SplitRow> }
@@ -36,10 +38,43 @@ pub fn of(view: View, company: Str, period: Period, adjusted_to: Date) -> Histor
 pub data Row { date: Date, close: Price, factor: Text, adjusted_close: RawJson }
 pub Row is Json
 
+// Whether the row has this day's close and exact factor, and their product to six places.
+pub spec fn Row.shows(self, price: Adjusted) -> Bool {
+  opaque
+  (numerator, denominator) = (price.factor.numerator.value(), price.factor.denominator.value())
+  @date == price.date
+    and @close == price.close
+    and @factor.bytes == signed_decimal(numerator) + "/" + signed_decimal(denominator)
+    and any number: Text {
+      identical(RawJson.read_json(number), some(@adjusted_close))
+        and millionths_in(number) is some(millionths)
+        and price.rounds_to(millionths)
+    }
+}
+
+// Reads a number that has six decimal places.
+spec fn millionths_in(number: [u8]) -> Int? {
+  point = number.size - 7
+  if point < 1 or number[point] != '.' { return none }
+  parsed_int(number[..point] + number[point + 1..])
+}
+
 pub fn row(price: Adjusted) -> Row {
-  digits = price.millionths().decimal().pad_start(7, '0')
-  point = digits.size - 6
-  adjusted_close =
-    RawJson.read_json("{digits[..point]}.{digits[point..]}") else panic("that's a number")
+  claim result.shows(price)
+
+  number = with_six_places(price.millionths())
+  adjusted_close = RawJson.read_json(number) else panic("that's a number")
   Row { date: price.date, close: price.close, factor: "{price.factor}", adjusted_close }
+}
+
+fn with_six_places(millionths: Integer) -> Text {
+  claim if millionths.value() >= 0 { millionths_in(result) == some(millionths.value()) }
+
+  digits = millionths.decimal().pad_start(7, '0')
+  point = digits.size - 6
+  proof int_reads_back(millionths.value(), 7)
+  prove if millionths.value() >= 0 { digits.bytes == zero_padded(millionths.value(), 7) }
+  number = "{digits[..point]}.{digits[point..]}"
+  prove number.bytes[..point] + number.bytes[point + 1..] == digits.bytes
+  number
 }

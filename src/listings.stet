@@ -14,8 +14,33 @@ pub Listing is Json { writes_null = true }
 
 // Takes one company's statuses, in order of date.
 pub fn of(company: Str, statuses: [Dated<Status>]) -> List<Listing> {
+  proved require market.is_by_date(statuses)
+
+  // The company has a listing for a ticker on just the days when that's its latest status.
+  claim every listing in result, date: Date {
+    if holds_on(listing, date) {
+      listing.company == company and trades_as(statuses, listing.ticker, date)
+    }
+  }
+
+  claim every ticker: Text, date: Date {
+    if trades_as(statuses, ticker, date) {
+      any listing in result { listing.ticker == ticker and holds_on(listing, date) }
+    }
+  }
+
   var listings = List<Listing>()
   for at, status in statuses {
+    invariant every listing in listings {
+      listing.company == company and any i in 0..at { is_listing_of(listing, statuses, i) }
+    }
+
+    invariant every i in 0..at {
+      if statuses[i].value is :listed(_) {
+        any listing in listings { is_listing_of(listing, statuses, i) }
+      }
+    }
+
     if status.value is :listed(ticker) {
       listings.push(Listing {
         company,
@@ -29,6 +54,25 @@ pub fn of(company: Str, statuses: [Dated<Status>]) -> List<Listing> {
   listings
 }
 
+// Whether the latest status on or before this day is a listing under this ticker.
+pub spec fn trades_as(statuses: [Dated<Status>], ticker: Str, date: Date) -> Bool {
+  any status in statuses {
+    status.date <= date
+      and status.value is :listed(symbol)
+      and symbol == ticker
+      and every other in statuses { not (status.date < other.date <= date) }
+  }
+}
+
+// Whether the listing runs from status `i` to the next.
+spec fn is_listing_of(listing: Listing, statuses: [Dated<Status>], i: Int) -> Bool {
+  0 <= i < statuses.size
+    and statuses[i].value is :listed(ticker)
+    and listing.ticker == ticker
+    and listing.from == statuses[i].date
+    and listing.until == statuses.get(i + 1)?.date
+}
+
 fn Listing.covers(self, date: Date) -> Bool {
   @from <= date and (@until is not some(end) or date < end)
 }
@@ -40,7 +84,7 @@ fn Listing.meets(self, period: Period) -> Bool {
   first <= period.to and @covers(first)
 }
 
-spec fn holds_on(listing: Listing, date: Date) -> Bool {
+pub spec fn holds_on(listing: Listing, date: Date) -> Bool {
   listing.from <= date and if listing.until is some(end) { date < end } else { true }
 }
 

@@ -54,3 +54,10 @@ pub const last_day: Day = time.Date { year: 2199, month: 12, day: 31 }
 pub const all_days = Period { from: first_day, to: last_day }
 
 pub data Dated<T> { date: time.Date, value: T }
+
+// Whether these are in order of date, with no day twice.
+pub spec fn is_by_date<T: Owned>(facts: [Dated<T>]) -> Bool {
+  every i in 0..facts.size, j in 0..facts.size {
+    if i < j { facts[i].date < facts[j].date }
+  }
+}

@@ -75,7 +75,7 @@ pub fn during<T: Copy + Owned, In: Place<Version<T>>, By: Indexes<Key, Version<T
     }
   }
 
-  claim every i in 1..result.size { result[i - 1].date < result[i].date }
+  claim market.is_by_date(result)
 
   rows = versions(timeline, company, period)
   prove every i in 0..rows.size {
@@ -175,7 +175,7 @@ fn as_known<T: Copy + Owned>(rows: [(Key, Version<T>)], known_at: Moment) -> Lis
     }
   }
 
-  claim every i in 1..result.size { result[i - 1].date < result[i].date }
+  claim market.is_by_date(result)
 
   var facts = List<Dated<T>>()
   for i, ((_, date, at), version) in rows {
