@@ -151,15 +151,78 @@ pub fn Ledger.view(self, known_at: Moment) -> View {
 // Returns a view of all that has been released.
 pub fn Ledger.latest(self) -> View { @view(@settled) }
 
+pub spec fn View.known_price(self, company: Str, date: Date) -> Price? {
+  timeline.known(@ledger.prices, company, date, @known_at)
+}
+
+spec fn View.is_latest_name(self, company: Str, at: Moment) -> Bool {
+  at <= @known_at and @ledger.names.row((company, at)) is not none and every later: Moment {
+    if at < later <= @known_at { @ledger.names.row((company, later)) is none }
+  }
+}
+
+// The last name that had been released for a company, or none if none had.
+pub spec fn View.known_name(self, company: Str) -> Label? {
+  opaque
+
+  claim if result is not none {
+    any at: Moment {
+      @is_latest_name(company, at) and @ledger.names.row((company, at)) == result
+    }
+  }
+
+  claim if result is none {
+    every at: Moment {
+      if at <= @known_at { @ledger.names.row((company, at)) is none }
+    }
+  }
+
+  rows = @ledger.names.entries()
+  i = rows.find_last_where(row => row.0.0 == company and row.0.1 <= @known_at) else return none
+  prove @is_latest_name(company, rows[i].0.1)
+  rows[i].1
+}
+
 // Returns none if the company wasn't known.
 pub fn View.name(self, company: Str) -> Label? {
+  claim result == @known_name(company)
+
   versions = @ledger.names.all().under(company).through((company, @known_at))
-  versions.reversed().limit(1).values().first()
+  for row in versions.reversed() {
+    invariant every at: Moment {
+      if at <= @known_at and @ledger.names.row((company, at)) is not none {
+        _rest.rows_left().has((company, at))
+      }
+    }
+
+    prove @is_latest_name(company, row.key().1)
+    return row.value()
+  }
+
+  none
 }
 
 // Returns the id and the name of the first company whose id comes after this one.
 pub fn View.company_after(self, previous: Str) -> (Text, Label)? {
+  claim if result is some((company, name)) {
+    previous < company and @known_name(company) == some(name)
+  }
+
+  claim every other: Text {
+    if previous < other and @known_name(other) is not none {
+      result is some((company, _)) and company <= other
+    }
+  }
+
   for row in @ledger.names.all().after(previous) {
+    invariant every other: Text, at: Moment {
+      if previous < other
+          and @ledger.names.row((other, at)) is not none
+          and @known_name(other) is not none {
+        _rest.rows_left().has((other, at))
+      }
+    }
+
     company = row.key().0
     if @name(company) is some(name) { return (company, name) }
   }
@@ -172,13 +235,40 @@ pub fn View.prices(self, company: Str, period: Period) -> List<Dated<Price>> {
 }
 
 pub fn View.price_on(self, company: Str, date: Date) -> Price? {
+  claim result == @known_price(company, date)
+
   timeline.on(@ledger.prices, company, date, @known_at)
 }
 
 // Returns the company's last price before this day.
 pub fn View.price_before(self, company: Str, date: Date) -> Dated<Price>? {
-  for row in @ledger.prices.all().under(company).before((company, date)).reversed() {
+  claim if result is some(close) {
+    close.date < date and @known_price(company, close.date) == some(close.value)
+  }
+
+  claim every day: Date {
+    if day < date and @known_price(company, day) is not none {
+      result is some(close) and day <= close.date
+    }
+  }
+
+  for row in @ledger.prices.all().under(company).before(timeline.bound(company, date)).reversed() {
+    invariant every day: Date, at: Moment {
+      if day < date
+          and @ledger.prices.row((company, day, at)) is not none
+          and @known_price(company, day) is not none {
+        _rest.rows_left().has((company, day, at))
+      }
+    }
+
     day = row.key().1
+    prove row.key().0 == company
+    prove every other: Date, at: Moment {
+      if day < other < date and @ledger.prices.row((company, other, at)) is not none {
+        @known_price(company, other) is none
+      }
+    }
+
     if @price_on(company, day) is some(value) { return Dated { date: day, value } }
   }
 
@@ -187,8 +277,33 @@ pub fn View.price_before(self, company: Str, date: Date) -> Dated<Price>? {
 
 // Returns the company's first price after this day.
 pub fn View.price_after(self, company: Str, date: Date) -> Dated<Price>? {
-  for row in @ledger.prices.all().under(company).after((company, date)) {
+  claim if result is some(close) {
+    date < close.date and @known_price(company, close.date) == some(close.value)
+  }
+
+  claim every day: Date {
+    if date < day and @known_price(company, day) is not none {
+      result is some(close) and close.date <= day
+    }
+  }
+
+  for row in @ledger.prices.all().under(company).after(timeline.bound(company, date)) {
+    invariant every day: Date, at: Moment {
+      if date < day
+          and @ledger.prices.row((company, day, at)) is not none
+          and @known_price(company, day) is not none {
+        _rest.rows_left().has((company, day, at))
+      }
+    }
+
     day = row.key().1
+    prove row.key().0 == company
+    prove every other: Date, at: Moment {
+      if date < other < day and @ledger.prices.row((company, other, at)) is not none {
+        @known_price(company, other) is none
+      }
+    }
+
     if @price_on(company, day) is some(value) { return Dated { date: day, value } }
   }
 

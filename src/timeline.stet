@@ -49,6 +49,55 @@ pub spec fn known<T: Copy + Owned, In: Place<Version<T>>, By: Indexes<Key, Versi
   rows[i].1.value
 }
 
+// What was known of each day of a period at a moment, in order of date.
+pub spec fn known_during<T: Copy + Owned, In: Place<Version<T>>, By: Indexes<Key, Version<T>>>(
+  timeline: Timeline<T, In, By>,
+  company: Text,
+  period: Period,
+  known_at: Moment,
+) -> List<Dated<T>> {
+  opaque
+
+  // It has just what was known of each day of the period, once, and leaves no day out.
+  claim every fact in result {
+    period.from <= fact.date <= period.to
+      and identical(known(timeline, company, fact.date, known_at), some(fact.value))
+  }
+
+  claim every date: Date {
+    if period.from <= date <= period.to and known(timeline, company, date, known_at) is not none {
+      any fact in result { fact.date == date }
+    }
+  }
+
+  claim market.is_by_date(result)
+
+  rows = timeline.entries().filter((((owner, date, at), version)) => {
+    owner == company
+      and period.from <= date <= period.to
+      and is_latest(timeline, company, date, at, known_at)
+      and version.value is not none
+  })
+
+  prove every i in 0..rows.size, j in 0..rows.size {
+    if i < j { rows[i].0 < rows[j].0 }
+  }
+
+  prove every i in 0..rows.size, j in 0..rows.size {
+    if i < j { rows[i].0.1 < rows[j].0.1 }
+  }
+
+  facts = rows.filter_map((((_, date, _), version)) => if version.value is some(value) {
+    some(Dated { date, value })
+  } else {
+    none
+  })
+
+  prove facts.size == rows.size
+  prove every i in 0..rows.size { facts[i].date == rows[i].0.1 }
+  facts
+}
+
 // Returns a company's facts in a period as they were known at a moment, in order of date.
 pub fn during<T: Copy + Owned, In: Place<Version<T>>, By: Indexes<Key, Version<T>>>(
   timeline: Timeline<T, In, By>,
@@ -76,6 +125,7 @@ pub fn during<T: Copy + Owned, In: Place<Version<T>>, By: Indexes<Key, Version<T
   }
 
   claim market.is_by_date(result)
+  claim identical(result, known_during(timeline, company, period, known_at))
 
   rows = versions(timeline, company, period)
   prove every i in 0..rows.size {
@@ -83,7 +133,24 @@ pub fn during<T: Copy + Owned, In: Place<Version<T>>, By: Indexes<Key, Version<T
       == is_latest(timeline, company, date_of(rows[i]), released_at(rows[i]), known_at)
   }
 
-  as_known(rows, known_at)
+  facts = as_known(rows, known_at)
+  prove every fact in facts {
+    period.from <= fact.date <= period.to
+      and identical(known(timeline, company, fact.date, known_at), some(fact.value))
+  }
+
+  prove every date: Date {
+    if period.from <= date <= period.to and known(timeline, company, date, known_at) is not none {
+      any fact in facts { fact.date == date }
+    }
+  }
+
+  proof same_members_sorted(
+    facts,
+    known_during(timeline, company, period, known_at),
+    (a, b) => a.date < b.date,
+  )
+  facts
 }
 
 // Returns every version of a company's facts in a period, by date and then oldest first.
@@ -127,7 +194,7 @@ fn versions<T: Copy + Owned, In: Place<Version<T>>, By: Indexes<Key, Version<T>>
 }
 
 // Returns the start of the keys of one day's versions, for a walk to begin or end at.
-fn bound(company: Text, day: Date) -> Prefix<Key> {
+pub fn bound(company: Text, day: Date) -> Prefix<Key> {
   claim every date: Date, at: Moment { result.follows((company, date, at)) == (date < day) }
   claim every date: Date, at: Moment { result.covers((company, date, at)) == (date == day) }
 
