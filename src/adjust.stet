@@ -14,7 +14,7 @@ fn is_between(split: Split, traded_on: Date, basis: Date) -> Bool {
 
 // What a holding on `traded_on` has become by `basis`: every `old_count` shares are `new_count`.
 // Each split in between counts once.
-spec fn old_count(splits: [Split], traded_on: Date, basis: Date) -> Int {
+pub spec fn old_count(splits: [Split], traded_on: Date, basis: Date) -> Int {
   claim result >= 1
 
   last = splits.last() else return 1
@@ -22,7 +22,7 @@ spec fn old_count(splits: [Split], traded_on: Date, basis: Date) -> Int {
   if traded_on < last.date <= basis { earlier * last.value.old_shares } else { earlier }
 }
 
-spec fn new_count(splits: [Split], traded_on: Date, basis: Date) -> Int {
+pub spec fn new_count(splits: [Split], traded_on: Date, basis: Date) -> Int {
   claim result >= 1
 
   last = splits.last() else return 1

@@ -1,7 +1,7 @@
 // Finds the moves in a price that are too large to pass without a look.
 import json { Json }
 import time { Date }
-import ./adjust
+import ./adjust { Split }
 import ./fraction { Fraction }
 import ./ledger { View }
 import ./market { Dated, Price }
@@ -35,30 +35,150 @@ fn is_jump(previous: Price, factor: Fraction, close: Price) -> Bool {
   now.mul_int(4).compare(was.mul_int(5)) >= 0 or now.mul_int(5).compare(was.mul_int(4)) <= 0
 }
 
+// Whether the company has a close on each of these days, and none between them.
+spec fn is_move(view: View, company: Str, first: Date, last: Date) -> Bool {
+  first < last
+    and view.known_price(company, first) is not none
+    and view.known_price(company, last) is not none
+    and every day: Date {
+      if first < day < last { view.known_price(company, day) is none }
+    }
+}
+
+spec fn has_any_of(days: [Date], first: Date, last: Date) -> Bool {
+  any day in days { first <= day <= last }
+}
+
+// Whether a holding's value jumps from one day's close to the next.
+pub spec fn jumps_between(view: View, company: Str, first: Date, last: Date) -> Bool {
+  splits = view.known_splits(company)
+  is_move(view, company, first, last)
+    and view.known_price(company, first) is some(previous)
+    and view.known_price(company, last) is some(close)
+    and is_large(
+      previous.units * adjust.old_count(splits, first, last),
+      close.units * adjust.new_count(splits, first, last),
+    )
+}
+
+spec fn is_large(was: Int, now: Int) -> Bool { 100 * now >= 125 * was or 100 * now <= 80 * was }
+
 // Returns a company's jumps that start on, end on or pass over one of these days, earliest first.
 // No other move can be affected by the prices and splits of those days.
 pub fn around(view: View, company: Str, days: [Date]) -> List<Jump> {
-  splits = view.splits(company)
-  moves_around(view, company, days).filter_map(((previous, next)) => {
-    factor = adjust.factor(splits, previous.date, next.date)
-    if not is_jump(previous.value, factor, next.value) { return none }
-    Jump {
-      company,
-      previous_date: previous.date,
-      previous_close: previous.value,
-      factor: "{factor}",
-      date: next.date,
-      close: next.value,
+  claim every jump in result {
+    jump.company == company
+      and jumps_between(view, company, jump.previous_date, jump.date)
+      and has_any_of(days, jump.previous_date, jump.date)
+  }
+
+  claim every first: Date, last: Date {
+    if jumps_between(view, company, first, last) and has_any_of(days, first, last) {
+      any jump in result { jump.previous_date == first and jump.date == last }
     }
-  })
+  }
+
+  splits = view.splits(company)
+  moves_around(view, company, days)
+    .filter_map(((previous, next)) => jump_in(company, splits, previous, next))
+}
+
+fn jump_in(company: Str, splits: [Split], previous: Dated<Price>, next: Dated<Price>) -> Jump? {
+  spec old_count = adjust.old_count(splits, previous.date, next.date)
+  spec new_count = adjust.new_count(splits, previous.date, next.date)
+  claim (result is not none)
+    == is_large(previous.value.units * old_count, next.value.units * new_count)
+  claim if result is some(jump) {
+    jump.company == company and jump.previous_date == previous.date and jump.date == next.date
+  }
+
+  factor = adjust.factor(splits, previous.date, next.date)
+  proof is_large_in_any_terms(
+    previous.value.units,
+    next.value.units,
+    factor.numerator.value(),
+    factor.denominator.value(),
+    old_count,
+    new_count,
+  )
+  if not is_jump(previous.value, factor, next.value) { return none }
+  Jump {
+    company,
+    previous_date: previous.date,
+    previous_close: previous.value,
+    factor: "{factor}",
+    date: next.date,
+    close: next.value,
+  }
+}
+
+// It makes no difference that a factor is in its lowest terms.
+proof fn is_large_in_any_terms(
+  was: Int,
+  now: Int,
+  numerator: Int,
+  denominator: Int,
+  old_count: Int,
+  new_count: Int,
+) {
+  require denominator > 0, new_count > 0, numerator * new_count == denominator * old_count
+  claim is_large(was * numerator, now * denominator) == is_large(was * old_count, now * new_count)
+
+  prove (100 * now * denominator - 125 * was * numerator) * new_count
+    == (100 * now * new_count - 125 * was * old_count) * denominator
+  prove (100 * now * denominator - 80 * was * numerator) * new_count
+    == (100 * now * new_count - 80 * was * old_count) * denominator
 }
 
 // This reads only the neighbouring closes, since a day's prices for the whole market would
 // otherwise mean reading every history.
 fn moves_around(view: View, company: Str, days: [Date]) -> List<(Dated<Price>, Dated<Price>)> {
+  // It lists just the moves that meet one of the days, once each, with the closes that were known.
+  claim every (previous, next) in result {
+    is_move(view, company, previous.date, next.date)
+      and has_any_of(days, previous.date, next.date)
+      and view.known_price(company, previous.date) == some(previous.value)
+      and view.known_price(company, next.date) == some(next.value)
+  }
+
+  claim every first: Date, last: Date {
+    if is_move(view, company, first, last) and has_any_of(days, first, last) {
+      any (previous, next) in result { previous.date == first and next.date == last }
+    }
+  }
+
+  claim every i in 1..result.size { result[i - 1].1.date < result[i].1.date }
+
   var moves = List<(Dated<Price>, Dated<Price>)>()
   var reached: Dated<Price>? = none  // The moves up to this close have been listed.
-  for date in days.sorted() {
+  in_order = days.sorted()
+  for done, date in in_order {
+    invariant every (previous, next) in moves {
+      is_move(view, company, previous.date, next.date)
+        and has_any_of(days, previous.date, next.date)
+        and view.known_price(company, previous.date) == some(previous.value)
+        and view.known_price(company, next.date) == some(next.value)
+    }
+
+    invariant every i in 0..done, first: Date, last: Date {
+      if is_move(view, company, first, last) and first <= in_order[i] <= last {
+        any (previous, next) in moves { previous.date == first and next.date == last }
+      }
+    }
+
+    invariant every i in 1..moves.size { moves[i - 1].1.date < moves[i].1.date }
+    invariant if reached is some(close) {
+      done > 0
+        and in_order[done - 1] < close.date
+        and view.known_price(company, close.date) == some(close.value)
+        and (every day: Date {
+          if in_order[done - 1] < day < close.date { view.known_price(company, day) is none }
+        })
+        and every (_, next) in moves { next.date <= close.date }
+    } else {
+      done == 0 and moves.is_empty()
+    }
+
     if reached is some(close) and date < close.date { continue }
 
     var previous = reached

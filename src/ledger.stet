@@ -155,6 +155,10 @@ pub spec fn View.known_price(self, company: Str, date: Date) -> Price? {
   timeline.known(@ledger.prices, company, date, @known_at)
 }
 
+pub spec fn View.known_splits(self, company: Str) -> List<Dated<Ratio>> {
+  timeline.known_during(@ledger.splits, company, market.all_days, @known_at)
+}
+
 spec fn View.is_latest_name(self, company: Str, at: Moment) -> Bool {
   at <= @known_at and @ledger.names.row((company, at)) is not none and every later: Moment {
     if at < later <= @known_at { @ledger.names.row((company, later)) is none }
@@ -311,6 +315,8 @@ pub fn View.price_after(self, company: Str, date: Date) -> Dated<Price>? {
 }
 
 pub fn View.splits(self, company: Str) -> List<Dated<Ratio>> {
+  claim identical(result, @known_splits(company))
+
   timeline.during(@ledger.splits, company, market.all_days, @known_at)
 }
 
