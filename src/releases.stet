@@ -6,6 +6,7 @@ import server/saved_state { Tx }
 import server/verbs { Verbs }
 import ./access { Lead, Role }
 import ./changes { Change }
+import ./ledger { Ledger }
 import ./paging { Page, PageQuery }
 import ./previews { Preview }
 import ./state { database, Release, State }
@@ -57,6 +58,19 @@ fn release(lead: Lead, request: Request, id: Str, approval: Approval) -> Respons
   // and the change checks that it still applies.
   previewed = database.read(request, state => previews.of(state, id))
   database.write(request, lead.caller, (state, tx) => {
+    // Nothing is published until the check has passed for this draft, as it and the history are
+    // now.
+    claim before Ledger.publish(_, changes, _) {
+      any check_approval(approved, preview, revision, latest) returned _ {
+        approved == approval
+          and previewed == some(preview)
+          and (old state).drafts.row(id) is some(draft)
+          and changes == draft.changes
+          and revision == draft.revision
+          and latest == (old state).latest_release()
+      }
+    }
+
     if tx.role < Role.lead.rank { fail error.forbidden() }
     if state.releases.find(it => it.draft, id) is some((number, _)) {
       fail error.conflict("That draft became release {number}.", code: "already_released")

@@ -1,7 +1,7 @@
 // Works out what a draft would do, by releasing it on a copy of the ledger.
 import json { Json }
 import time { Date }
-import ./changes { Change }
+import ./changes { Change, is_price_of, is_split_of }
 import ./jumps { Jump }
 import ./ledger { Ledger, View }
 import ./listings
@@ -45,7 +45,40 @@ pub fn rehearse(ledger: Ledger, changes: [Change]) -> Ledger {
 
 pub fn of(ledger: Ledger, changes: [Change]) -> Review {
   rehearsal = rehearse(ledger, changes)
-  (before, after) = (ledger.latest(), rehearsal.latest())
+  between(ledger.latest(), rehearsal.latest(), changes)
+}
+
+// Whether the draft sets or removes one of the company's prices or splits from `first` to `last`.
+spec fn touches(changes: [Change], company: Str, first: Date, last: Date) -> Bool {
+  any change in changes, day: Date {
+    first <= day <= last
+      and (is_price_of(change, company, day) or is_split_of(change, company, day))
+  }
+}
+
+spec fn explains(changes: [Change], company: Str, date: Date) -> Bool {
+  any change in changes {
+    change is :explain_jump(it) and it.company == company and it.date == date
+  }
+}
+
+spec fn has_jump(found: [Jump], company: Str, first: Date, last: Date) -> Bool {
+  any jump in found {
+    jump.company == company and jump.previous_date == first and jump.date == last
+  }
+}
+
+// `after` is `before` with the changes.
+fn between(before: View, after: View, changes: [Change]) -> Review {
+  // A draft that can be released has no jump that's neither flagged nor explained by the draft.
+  claim every company: Text, first: Date, last: Date {
+    if result.conflicts.is_empty()
+        and jumps.jumps_between(after, company, first, last)
+        and touches(changes, company, first, last) {
+      has_jump(result.unexplained_jumps, company, first, last) or explains(changes, company, last)
+    }
+  }
+
   by_company = changes.group_by(change => Text(change.company()))
   companies = by_company.keys()
 
@@ -57,6 +90,24 @@ pub fn of(ledger: Ledger, changes: [Change]) -> Review {
   }
 
   for company, own_changes in by_company {
+    invariant every done: Text, first: Date, last: Date {
+      if conflicts.is_empty()
+          and not _rest.has(done)
+          and jumps.jumps_between(after, done, first, last)
+          and touches(changes, done, first, last) {
+        has_jump(found, done, first, last)
+      }
+    }
+
+    invariant every jump in found {
+      jump.explanation is none or explains(changes, jump.company, jump.date)
+    }
+
+    prove every change in own_changes { changes.has(change) and change.company() == company }
+    prove every first: Date, last: Date {
+      if touches(changes, company, first, last) { touches(own_changes, company, first, last) }
+    }
+
     if has_too_many_splits(after, company) {
       conflicts.push(:too_many_splits(BadCompany { company }))
     } else {
@@ -118,8 +169,27 @@ fn ticker_conflicts(companies: [Text], before: View, after: View) -> List<Confli
 // Takes one company's changes. An explanation counts only in its own draft, so that an old one
 // can't excuse a new mistake.
 fn jumps_of(company: Str, changes: [Change], after: View) -> List<Jump> {
+  proved require every change in changes { change.company() == company }
+  claim every first: Date, last: Date {
+    if jumps.jumps_between(after, company, first, last) and touches(changes, company, first, last) {
+      has_jump(result, company, first, last)
+    }
+  }
+
+  claim every jump in result {
+    jump.explanation is none or explains(changes, jump.company, jump.date)
+  }
+
   var days = List<Date>(), reasons = Map<Date, Text>()
-  for change in changes {
+  for done, change in changes {
+    invariant every i in 0..done, day: Date {
+      if is_price_of(changes[i], company, day) or is_split_of(changes[i], company, day) {
+        days.has(day)
+      }
+    }
+
+    invariant every date, _ in reasons { explains(changes, company, date) }
+
     match change {
       :price(it) => days.push(it.date)
       :split(it) => days.push(it.date)
