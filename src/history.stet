@@ -23,6 +23,25 @@ pub Profile is Json
 // Returns none if the company wasn't known. Splits after the period count too, so a day's adjusted
 // price doesn't depend on the period.
 pub fn of(view: View, company: Str, period: Period, adjusted_to: Date) -> History? {
+  claim (result is none) == (view.known_name(company) is none)
+
+  // It has just this company's closes as they were known, each adjusted by its own known splits.
+  spec closes = view.known_prices(company, period)
+  claim if result is some(found) {
+    found.profile.adjusted_to == adjusted_to
+      and found.prices.size == closes.size
+      and every i in 0..closes.size {
+        found.prices[i].date == closes[i].date
+          and found.prices[i].close == closes[i].value
+          and adjust.keeps_value(
+            found.prices[i].factor,
+            view.known_splits(company),
+            closes[i].date,
+            adjusted_to,
+          )
+      }
+  }
+
   name = try view.name(company)
   splits = view.splits(company)
   split_rows = splits.map(it => {

@@ -155,6 +155,14 @@ pub spec fn View.known_price(self, company: Str, date: Date) -> Price? {
   timeline.known(@ledger.prices, company, date, @known_at)
 }
 
+pub spec fn View.known_prices(self, company: Str, period: Period) -> List<Dated<Price>> {
+  timeline.known_during(@ledger.prices, company, period, @known_at)
+}
+
+pub spec fn View.known_statuses(self, company: Str) -> List<Dated<Status>> {
+  timeline.known_during(@ledger.tickers, company, market.all_days, @known_at)
+}
+
 pub spec fn View.known_splits(self, company: Str) -> List<Dated<Ratio>> {
   timeline.known_during(@ledger.splits, company, market.all_days, @known_at)
 }
@@ -235,6 +243,8 @@ pub fn View.company_after(self, previous: Str) -> (Text, Label)? {
 }
 
 pub fn View.prices(self, company: Str, period: Period) -> List<Dated<Price>> {
+  claim identical(result, @known_prices(company, period))
+
   timeline.during(@ledger.prices, company, period, @known_at)
 }
 
@@ -329,14 +339,114 @@ pub fn View.status_on(self, company: Str, date: Date) -> Status? {
 }
 
 pub fn View.listings(self, company: Str) -> List<Listing> {
+  claim identical(result, listings.spells(company, @known_statuses(company)))
+
   listings.of(company, timeline.during(@ledger.tickers, company, market.all_days, @known_at))
+}
+
+pub spec fn View.trades_as(self, company: Str, ticker: Str, date: Date) -> Bool {
+  opaque
+  listings.trades_as(@known_statuses(company), ticker, date)
 }
 
 // Returns every company's listings under this ticker, earliest first.
 pub fn View.listings_of_ticker(self, ticker: Str) -> List<Listing> {
-  // The index has later releases too, so it only says where to look.
-  var companies = @ledger.tickers.all_with_key(it => it.ticker, ticker).keys().map(key => key.0)
+  claim every listing in result, date: Date {
+    if listings.holds_on(listing, date) { @trades_as(listing.company, ticker, date) }
+  }
+
+  claim every company: Text, date: Date {
+    if @trades_as(company, ticker, date) {
+      any listing in result {
+        listing.company == company and listings.holds_on(listing, date)
+      }
+    }
+  }
+
+  claim identical(result, listings.earliest_first(@known_listings_of(ticker)))
+
+  companies = @companies_given(ticker)
+  prove every company: Text, date: Date {
+    if @trades_as(company, ticker, date) { companies.has(company) }
+  }
+
+  var found = List<Listing>()
+  for done, company in companies {
+    invariant identical(found, companies[..done].flat_map(it => @known_listings_under(it, ticker)))
+    invariant every listing in found, date: Date {
+      if listings.holds_on(listing, date) { @trades_as(listing.company, ticker, date) }
+    }
+
+    invariant every i in 0..done, date: Date {
+      if @trades_as(companies[i], ticker, date) {
+        any listing in found {
+          listing.company == companies[i] and listings.holds_on(listing, date)
+        }
+      }
+    }
+
+    found.append(@listings_under(company, ticker))
+  }
+
+  listings.earliest_first(found)
+}
+
+fn View.listings_under(self, company: Str, ticker: Str) -> List<Listing> {
+  claim identical(result, @known_listings_under(company, ticker))
+  claim every listing in result, date: Date {
+    if listings.holds_on(listing, date) {
+      listing.company == company and @trades_as(company, ticker, date)
+    }
+  }
+
+  claim every date: Date {
+    if @trades_as(company, ticker, date) {
+      any listing in result { listings.holds_on(listing, date) }
+    }
+  }
+
+  @listings(company).filter(it => it.ticker == ticker)
+}
+
+spec fn View.known_listings_under(self, company: Str, ticker: Str) -> List<Listing> {
+  opaque
+  listings.spells(company, @known_statuses(company)).filter(it => it.ticker == ticker)
+}
+
+pub spec fn View.known_listings_of(self, ticker: Str) -> List<Listing> {
+  opaque
+  companies = @known_grants(ticker).map(key => key.0).deduped()
+  companies.flat_map(it => @known_listings_under(it, ticker))
+}
+
+// The keys of the versions that had given this ticker to a company.
+spec fn View.known_grants(self, ticker: Str) -> List<timeline.Key> {
+  opaque
+
+  claim every key: timeline.Key { result.has(key) == @grants(key, ticker) }
+  claim result.strictly_sorted((a, b) => a < b)
+
+  @ledger.tickers.entries().map(row => row.0).filter(key => @grants(key, ticker))
+}
+
+spec fn View.grants(self, key: timeline.Key, ticker: Str) -> Bool {
+  key.2 <= @known_at and @ledger.tickers.row(key)?.value is some(:listed(given)) and given == ticker
+}
+
+// Returns the companies that had been given this ticker, even if that had since been corrected.
+fn View.companies_given(self, ticker: Str) -> List<Text> {
+  claim identical(result, @known_grants(ticker).map(key => key.0).deduped())
+
+  claim every key: timeline.Key {
+    if @grants(key, ticker) { result.has(key.0) }
+  }
+
+  // The index has later releases too.
+  keys =
+    @ledger.tickers.all_with_key(it => it.ticker, ticker).keys().filter(key => key.2 <= @known_at)
+  prove every key: timeline.Key { keys.has(key) == @grants(key, ticker) }
+  proof same_members_sorted(keys, @known_grants(ticker), (a, b) => a < b)
+  var companies = keys.map(key => key.0)
   companies.dedup()
-  found = companies.flat_map(company => @listings(company).filter(it => it.ticker == ticker))
-  found.sorted_by(it => it.from)
+  companies
 }

@@ -29,8 +29,11 @@ pub fn of(company: Str, statuses: [Dated<Status>]) -> List<Listing> {
     }
   }
 
+  claim identical(result, spells(company, statuses))
+
   var listings = List<Listing>()
   for at, status in statuses {
+    invariant identical(listings, range_list(0, at).filter_map(i => spell(company, statuses, i)))
     invariant every listing in listings {
       listing.company == company and any i in 0..at { is_listing_of(listing, statuses, i) }
     }
@@ -64,6 +67,23 @@ pub spec fn trades_as(statuses: [Dated<Status>], ticker: Str, date: Date) -> Boo
   }
 }
 
+// What `of` returns, for claims to name.
+pub spec fn spells(company: Str, statuses: [Dated<Status>]) -> List<Listing> {
+  opaque
+  range_list(0, statuses.size).filter_map(i => spell(company, statuses, i))
+}
+
+spec fn spell(company: Str, statuses: [Dated<Status>], i: Int) -> Listing? {
+  status = statuses.get(i) else return none
+  until = statuses.get(i + 1)?.date
+  if until is some(end) and end <= status.date { return none }
+  if status.value is :listed(ticker) {
+    Listing { company, ticker, from: status.date, until }
+  } else {
+    none
+  }
+}
+
 // Whether the listing runs from status `i` to the next.
 spec fn is_listing_of(listing: Listing, statuses: [Dated<Status>], i: Int) -> Bool {
   0 <= i < statuses.size
@@ -72,6 +92,8 @@ spec fn is_listing_of(listing: Listing, statuses: [Dated<Status>], i: Int) -> Bo
     and listing.from == statuses[i].date
     and listing.until == statuses.get(i + 1)?.date
 }
+
+pub fn earliest_first(listings: [Listing]) -> List<Listing> { listings.sorted_by(it => it.from) }
 
 fn Listing.covers(self, date: Date) -> Bool {
   @from <= date and (@until is not some(end) or date < end)
