@@ -1,5 +1,7 @@
 // All that has been released. Each row's key ends with the moment of its release, and a correction
 // is a new row. The tables are private, so other modules can only read them as of some moment.
+part view
+
 import time { Date }
 import server/store { InMemory, NoIndexes, OnDisk }
 import ./changes { Change, is_price_of, is_split_of, is_status_of }
@@ -137,316 +139,4 @@ pub fn Ledger.has_changed_only_at(self, released_at: Moment, before: Ledger) -> 
     and prices.all_changes(before.prices, ((_, _, at), _, _) => at == released_at)
     and splits.all_changes(before.splits, ((_, _, at), _, _) => at == released_at)
     and tickers.all_changes(before.tickers, ((_, _, at), _, _) => at == released_at)
-}
-
-// What was known at one moment.
-pub type View { ledger: read Ledger, pub readonly known_at: Moment }
-
-pub fn Ledger.view(self, known_at: Moment) -> View {
-  require known_at <= @settled
-
-  View { ledger: self, known_at }
-}
-
-// Returns a view of all that has been released.
-pub fn Ledger.latest(self) -> View { @view(@settled) }
-
-pub spec fn View.known_price(self, company: Str, date: Date) -> Price? {
-  timeline.known(@ledger.prices, company, date, @known_at)
-}
-
-pub spec fn View.known_prices(self, company: Str, period: Period) -> List<Dated<Price>> {
-  timeline.known_during(@ledger.prices, company, period, @known_at)
-}
-
-pub spec fn View.known_statuses(self, company: Str) -> List<Dated<Status>> {
-  timeline.known_during(@ledger.tickers, company, market.all_days, @known_at)
-}
-
-pub spec fn View.known_splits(self, company: Str) -> List<Dated<Ratio>> {
-  timeline.known_during(@ledger.splits, company, market.all_days, @known_at)
-}
-
-spec fn View.is_latest_name(self, company: Str, at: Moment) -> Bool {
-  at <= @known_at and @ledger.names.row((company, at)) is not none and every later: Moment {
-    if at < later <= @known_at { @ledger.names.row((company, later)) is none }
-  }
-}
-
-// The last name that had been released for a company, or none if none had.
-pub spec fn View.known_name(self, company: Str) -> Label? {
-  opaque
-
-  claim if result is not none {
-    any at: Moment {
-      @is_latest_name(company, at) and @ledger.names.row((company, at)) == result
-    }
-  }
-
-  claim if result is none {
-    every at: Moment {
-      if at <= @known_at { @ledger.names.row((company, at)) is none }
-    }
-  }
-
-  rows = @ledger.names.entries()
-  i = rows.find_last_where(row => row.0.0 == company and row.0.1 <= @known_at) else return none
-  prove @is_latest_name(company, rows[i].0.1)
-  rows[i].1
-}
-
-// Returns none if the company wasn't known.
-pub fn View.name(self, company: Str) -> Label? {
-  claim result == @known_name(company)
-
-  versions = @ledger.names.all().under(company).through((company, @known_at))
-  for row in versions.reversed() {
-    invariant every at: Moment {
-      if at <= @known_at and @ledger.names.row((company, at)) is not none {
-        _rest.rows_left().has((company, at))
-      }
-    }
-
-    prove @is_latest_name(company, row.key().1)
-    return row.value()
-  }
-
-  none
-}
-
-// Returns the id and the name of the first company whose id comes after this one.
-pub fn View.company_after(self, previous: Str) -> (Text, Label)? {
-  claim if result is some((company, name)) {
-    previous < company and @known_name(company) == some(name)
-  }
-
-  claim every other: Text {
-    if previous < other and @known_name(other) is not none {
-      result is some((company, _)) and company <= other
-    }
-  }
-
-  for row in @ledger.names.all().after(previous) {
-    invariant every other: Text, at: Moment {
-      if previous < other
-          and @ledger.names.row((other, at)) is not none
-          and @known_name(other) is not none {
-        _rest.rows_left().has((other, at))
-      }
-    }
-
-    company = row.key().0
-    if @name(company) is some(name) { return (company, name) }
-  }
-
-  none
-}
-
-pub fn View.prices(self, company: Str, period: Period) -> List<Dated<Price>> {
-  claim identical(result, @known_prices(company, period))
-
-  timeline.during(@ledger.prices, company, period, @known_at)
-}
-
-pub fn View.price_on(self, company: Str, date: Date) -> Price? {
-  claim result == @known_price(company, date)
-
-  timeline.on(@ledger.prices, company, date, @known_at)
-}
-
-// Returns the company's last price before this day.
-pub fn View.price_before(self, company: Str, date: Date) -> Dated<Price>? {
-  claim if result is some(close) {
-    close.date < date and @known_price(company, close.date) == some(close.value)
-  }
-
-  claim every day: Date {
-    if day < date and @known_price(company, day) is not none {
-      result is some(close) and day <= close.date
-    }
-  }
-
-  for row in @ledger.prices.all().under(company).before(timeline.bound(company, date)).reversed() {
-    invariant every day: Date, at: Moment {
-      if day < date
-          and @ledger.prices.row((company, day, at)) is not none
-          and @known_price(company, day) is not none {
-        _rest.rows_left().has((company, day, at))
-      }
-    }
-
-    day = row.key().1
-    prove row.key().0 == company
-    prove every other: Date, at: Moment {
-      if day < other < date and @ledger.prices.row((company, other, at)) is not none {
-        @known_price(company, other) is none
-      }
-    }
-
-    if @price_on(company, day) is some(value) { return Dated { date: day, value } }
-  }
-
-  none
-}
-
-// Returns the company's first price after this day.
-pub fn View.price_after(self, company: Str, date: Date) -> Dated<Price>? {
-  claim if result is some(close) {
-    date < close.date and @known_price(company, close.date) == some(close.value)
-  }
-
-  claim every day: Date {
-    if date < day and @known_price(company, day) is not none {
-      result is some(close) and close.date <= day
-    }
-  }
-
-  for row in @ledger.prices.all().under(company).after(timeline.bound(company, date)) {
-    invariant every day: Date, at: Moment {
-      if date < day
-          and @ledger.prices.row((company, day, at)) is not none
-          and @known_price(company, day) is not none {
-        _rest.rows_left().has((company, day, at))
-      }
-    }
-
-    day = row.key().1
-    prove row.key().0 == company
-    prove every other: Date, at: Moment {
-      if date < other < day and @ledger.prices.row((company, other, at)) is not none {
-        @known_price(company, other) is none
-      }
-    }
-
-    if @price_on(company, day) is some(value) { return Dated { date: day, value } }
-  }
-
-  none
-}
-
-pub fn View.splits(self, company: Str) -> List<Dated<Ratio>> {
-  claim identical(result, @known_splits(company))
-
-  timeline.during(@ledger.splits, company, market.all_days, @known_at)
-}
-
-pub fn View.split_on(self, company: Str, date: Date) -> Ratio? {
-  timeline.on(@ledger.splits, company, date, @known_at)
-}
-
-pub fn View.status_on(self, company: Str, date: Date) -> Status? {
-  timeline.on(@ledger.tickers, company, date, @known_at)
-}
-
-pub fn View.listings(self, company: Str) -> List<Listing> {
-  claim identical(result, listings.spells(company, @known_statuses(company)))
-
-  listings.of(company, timeline.during(@ledger.tickers, company, market.all_days, @known_at))
-}
-
-pub spec fn View.trades_as(self, company: Str, ticker: Str, date: Date) -> Bool {
-  opaque
-  listings.trades_as(@known_statuses(company), ticker, date)
-}
-
-// Returns every company's listings under this ticker, earliest first.
-pub fn View.listings_of_ticker(self, ticker: Str) -> List<Listing> {
-  claim every listing in result, date: Date {
-    if listings.holds_on(listing, date) { @trades_as(listing.company, ticker, date) }
-  }
-
-  claim every company: Text, date: Date {
-    if @trades_as(company, ticker, date) {
-      any listing in result {
-        listing.company == company and listings.holds_on(listing, date)
-      }
-    }
-  }
-
-  claim identical(result, listings.earliest_first(@known_listings_of(ticker)))
-
-  companies = @companies_given(ticker)
-  prove every company: Text, date: Date {
-    if @trades_as(company, ticker, date) { companies.has(company) }
-  }
-
-  var found = List<Listing>()
-  for done, company in companies {
-    invariant identical(found, companies[..done].flat_map(it => @known_listings_under(it, ticker)))
-    invariant every listing in found, date: Date {
-      if listings.holds_on(listing, date) { @trades_as(listing.company, ticker, date) }
-    }
-
-    invariant every i in 0..done, date: Date {
-      if @trades_as(companies[i], ticker, date) {
-        any listing in found {
-          listing.company == companies[i] and listings.holds_on(listing, date)
-        }
-      }
-    }
-
-    found.append(@listings_under(company, ticker))
-  }
-
-  listings.earliest_first(found)
-}
-
-fn View.listings_under(self, company: Str, ticker: Str) -> List<Listing> {
-  claim identical(result, @known_listings_under(company, ticker))
-  claim every listing in result, date: Date {
-    if listings.holds_on(listing, date) {
-      listing.company == company and @trades_as(company, ticker, date)
-    }
-  }
-
-  claim every date: Date {
-    if @trades_as(company, ticker, date) {
-      any listing in result { listings.holds_on(listing, date) }
-    }
-  }
-
-  @listings(company).filter(it => it.ticker == ticker)
-}
-
-spec fn View.known_listings_under(self, company: Str, ticker: Str) -> List<Listing> {
-  opaque
-  listings.spells(company, @known_statuses(company)).filter(it => it.ticker == ticker)
-}
-
-pub spec fn View.known_listings_of(self, ticker: Str) -> List<Listing> {
-  opaque
-  companies = @known_grants(ticker).map(key => key.0).deduped()
-  companies.flat_map(it => @known_listings_under(it, ticker))
-}
-
-// The keys of the versions that had given this ticker to a company.
-spec fn View.known_grants(self, ticker: Str) -> List<timeline.Key> {
-  opaque
-
-  claim every key: timeline.Key { result.has(key) == @grants(key, ticker) }
-  claim result.strictly_sorted((a, b) => a < b)
-
-  @ledger.tickers.entries().map(row => row.0).filter(key => @grants(key, ticker))
-}
-
-spec fn View.grants(self, key: timeline.Key, ticker: Str) -> Bool {
-  key.2 <= @known_at and @ledger.tickers.row(key)?.value is some(:listed(given)) and given == ticker
-}
-
-// Returns the companies that had been given this ticker, even if that had since been corrected.
-fn View.companies_given(self, ticker: Str) -> List<Text> {
-  claim identical(result, @known_grants(ticker).map(key => key.0).deduped())
-
-  claim every key: timeline.Key {
-    if @grants(key, ticker) { result.has(key.0) }
-  }
-
-  // The index has later releases too.
-  keys =
-    @ledger.tickers.all_with_key(it => it.ticker, ticker).keys().filter(key => key.2 <= @known_at)
-  prove every key: timeline.Key { keys.has(key) == @grants(key, ticker) }
-  proof same_members_sorted(keys, @known_grants(ticker), (a, b) => a < b)
-  var companies = keys.map(key => key.0)
-  companies.dedup()
-  companies
 }
