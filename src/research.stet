@@ -1,14 +1,9 @@
-// The routes by which researchers read what was known at a moment.
-import error
-import format { Flat }
-import json { Json }
+// The routes by which researchers read what was known at a moment. Each only settles its moments
+// and passes their views to answers.stet.
 import server/http { Request, Response, SignedIn }
 import server/verbs { Verbs }
-import ./comparison { Comparison }
-import ./history { History, Profile, Row }
-import ./ledger { View }
-import ./listings { Listing }
-import ./market { CompanyId, Day, Period, Ticker }
+import ./answers { CompaniesReply, Subject, TickerReply }
+import ./market { CompanyId, Day, Ticker }
 import ./moments { Choice }
 import ./paging { PageSize }
 import ./state { database }
@@ -26,28 +21,14 @@ pub fn add_routes(edit router: http.Router<Text>) {
 // A query's moment has no default, or a misspelling would give a backtest today's knowledge.
 data CompaniesQuery is http.Query { known_at: Choice, cursor: Text = "", limit: PageSize = 50 }
 
-data CompanyRow { company: Text, name: Text }
-data CompaniesReply { known_at: Moment, items: List<CompanyRow>, next: Text? }
-CompaniesReply is Json { writes_null = true }
-
-// This doesn't use the store's pages, whose cursors could give away a company that was added later.
 fn companies(caller: SignedIn<Text>, request: Request, query: CompaniesQuery) -> CompaniesReply {
   known_at = moments.settle(caller, query.known_at)
   database.read(request, state => {
-    view = state.ledger.view(known_at)
-    var items = List<CompanyRow>(), cursor = query.cursor
-    while view.company_after(cursor) is some((company, name)) {
-      if items.size == query.limit { return CompaniesReply { known_at, items, next: cursor } }
-      items.push(CompanyRow { company, name })
-      cursor = company
-    }
-
-    CompaniesReply { known_at, items, next: none }
+    answers.companies(state.ledger.view(known_at), query.cursor, query.limit)
   })
 }
 
 data TickerQuery is http.Query { known_at: Choice }
-data TickerReply is Json { known_at: Moment, listings: List<Listing> }
 
 fn ticker_listings(
   caller: SignedIn<Text>,
@@ -56,48 +37,13 @@ fn ticker_listings(
   query: TickerQuery,
 ) -> TickerReply {
   known_at = moments.settle(caller, query.known_at)
-  held = database.read(request, state => state.ledger.view(known_at).listings_of_ticker(ticker))
-  if held.is_empty() { fail error.not_found() }
-  TickerReply { known_at, listings: held }
-}
-
-// How a request says which company it's about.
-type Subject = company(CompanyId) | ticker(Ticker)
-
-// A ticker has to mean one company throughout the period and in every view, or the answer would
-// join two.
-fn Subject.company_in(self, views: [View], period: Period) -> Text {
-  match self {
-    :company(company) => company
-    :ticker(ticker) => match listings.holder(
-      views.flat_map(it => it.listings_of_ticker(ticker)),
-      period,
-    ) {
-      :one(company) => company
-      :nobody => fail error.not_found()
-      :several => fail error.conflict(
-        "Several companies had that ticker in the period. Ask for one of them.",
-        code: "ambiguous_ticker",
-      )
-    }
-  }
-}
-
-fn history_in(view: View, company: Str, period: Period) -> History? {
-  history.of(view, company, period, history.basis(view))
+  database.read(request, state => answers.ticker_listings(state.ledger.view(known_at), ticker))
 }
 
 data HistoryQuery is http.Query {
   known_at: Choice,
   from: Day = market.first_day,
   to: Day = market.last_day,
-}
-
-data HistoryReply is Json {
-  company: Text,
-  known_at: Moment,
-  profile: Flat<Profile>,
-  prices: List<Row>,
 }
 
 fn company_history(
@@ -128,13 +74,7 @@ fn show_history(
   period = market.period(query.from, query.to)
   known_at = moments.settle(caller, query.known_at)
   database.read(request, state => {
-    view = state.ledger.view(known_at)
-    company = subject.company_in([view], period)
-
-    // A company that was added later gets the same 404 as one that never was.
-    found = error.found(history_in(view, company, period))
-    prices = found.prices.map(history.row)
-    http.json_of(200, HistoryReply { company, known_at, profile: Flat(found.profile), prices })
+    http.json_of(200, answers.history_of(state.ledger.view(known_at), subject, period))
   })
 }
 
@@ -143,13 +83,6 @@ data ComparisonQuery is http.Query {
   after: Choice,
   from: Day = market.first_day,
   to: Day = market.last_day,
-}
-
-data ComparisonReply is Json {
-  company: Text,
-  before_known_at: Moment,
-  after_known_at: Moment,
-  comparison: Flat<Comparison>,
 }
 
 fn company_comparison(
@@ -181,9 +114,6 @@ fn compare(
   after_known_at = moments.settle(caller, query.after)
   database.read(request, state => {
     (before, after) = (state.ledger.view(before_known_at), state.ledger.view(after_known_at))
-    company = subject.company_in([before, after], period)
-    found = comparison.of(history_in(before, company, period), history_in(after, company, period))
-    reply = ComparisonReply { company, before_known_at, after_known_at, comparison: Flat(found) }
-    http.json_of(200, reply)
+    http.json_of(200, answers.comparison_of(before, after, subject, period))
   })
 }

@@ -1,0 +1,100 @@
+// What researchers are told. Each answer is made from views alone, so it has no other way to learn
+// what came later.
+import error
+import format { Flat }
+import json { Json }
+import ./comparison { Comparison }
+import ./history { History, Profile, Row }
+import ./ledger { View }
+import ./listings { Listing }
+import ./market { CompanyId, Period, Ticker }
+import ./paging { PageSize }
+
+pub data CompanyRow { company: Text, name: Text }
+pub data CompaniesReply { known_at: Moment, items: List<CompanyRow>, next: Text? }
+pub CompaniesReply is Json { writes_null = true }
+
+// This doesn't use the store's pages, whose cursors could give away a company that was added later.
+pub fn companies(view: View, after: Str, limit: PageSize) -> CompaniesReply {
+  known_at = view.known_at
+  var items = List<CompanyRow>(), cursor = Text(after)
+  while view.company_after(cursor) is some((company, name)) {
+    if items.size == limit { return CompaniesReply { known_at, items, next: cursor } }
+    items.push(CompanyRow { company, name })
+    cursor = company
+  }
+
+  CompaniesReply { known_at, items, next: none }
+}
+
+pub data TickerReply { known_at: Moment, listings: List<Listing> }
+pub TickerReply is Json
+
+pub fn ticker_listings(view: View, ticker: Str) -> TickerReply {
+  held = view.listings_of_ticker(ticker)
+  if held.is_empty() { fail error.not_found() }
+  TickerReply { known_at: view.known_at, listings: held }
+}
+
+// How a request says which company it's about.
+pub type Subject = company(CompanyId) | ticker(Ticker)
+
+// A ticker has to mean one company throughout the period and in every view, or the answer would
+// join two.
+fn Subject.company_in(self, views: [View], period: Period) -> Text {
+  match self {
+    :company(company) => company
+    :ticker(ticker) => match listings.holder(
+      views.flat_map(it => it.listings_of_ticker(ticker)),
+      period,
+    ) {
+      :one(company) => company
+      :nobody => fail error.not_found()
+      :several => fail error.conflict(
+        "Several companies had that ticker in the period. Ask for one of them.",
+        code: "ambiguous_ticker",
+      )
+    }
+  }
+}
+
+fn history_in(view: View, company: Str, period: Period) -> History? {
+  history.of(view, company, period, history.basis(view))
+}
+
+pub data HistoryReply { company: Text, known_at: Moment, profile: Flat<Profile>, prices: List<Row> }
+pub HistoryReply is Json
+
+pub fn history_of(view: View, subject: Subject, period: Period) -> HistoryReply {
+  company = subject.company_in([view], period)
+
+  // A company that was added later gets the same 404 as one that never was.
+  found = error.found(history_in(view, company, period))
+  prices = found.prices.map(history.row)
+  HistoryReply { company, known_at: view.known_at, profile: Flat(found.profile), prices }
+}
+
+pub data ComparisonReply {
+  company: Text,
+  before_known_at: Moment,
+  after_known_at: Moment,
+  comparison: Flat<Comparison>,
+}
+
+pub ComparisonReply is Json
+
+pub fn comparison_of(
+  before: View,
+  after: View,
+  subject: Subject,
+  period: Period,
+) -> ComparisonReply {
+  company = subject.company_in([before, after], period)
+  found = comparison.of(history_in(before, company, period), history_in(after, company, period))
+  ComparisonReply {
+    company,
+    before_known_at: before.known_at,
+    after_known_at: after.known_at,
+    comparison: Flat(found),
+  }
+}
