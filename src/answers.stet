@@ -1,11 +1,13 @@
 // What researchers are told. Each answer is made from views alone, so it has no other way to learn
 // what came later.
+part proofs/foresight
+
 import error
 import format { Flat }
 import json { Json }
 import ./comparison { Comparison }
 import ./history { History, Profile, Row }
-import ./ledger { View }
+import ./ledger { Ledger, View }
 import ./listings { Listing }
 import ./market { CompanyId, Period, Ticker }
 import ./paging { PageSize }
@@ -16,15 +18,10 @@ pub CompaniesReply is Json { writes_null = true }
 
 // This doesn't use the store's pages, whose cursors could give away a company that was added later.
 pub fn companies(view: View, after: Str, limit: PageSize) -> CompaniesReply {
-  known_at = view.known_at
-  var items = List<CompanyRow>(), cursor = Text(after)
-  while view.company_after(cursor) is some((company, name)) {
-    if items.size == limit { return CompaniesReply { known_at, items, next: cursor } }
-    items.push(CompanyRow { company, name })
-    cursor = company
-  }
-
-  CompaniesReply { known_at, items, next: none }
+  found = view.companies_after(after, limit + 1)
+  items = found.first_items(limit).map(((company, name)) => CompanyRow { company, name })
+  next: Text? = if found.size > limit { items[limit - 1].company } else { none }
+  CompaniesReply { known_at: view.known_at, items, next }
 }
 
 pub data TickerReply { known_at: Moment, listings: List<Listing> }
@@ -39,15 +36,16 @@ pub fn ticker_listings(view: View, ticker: Str) -> TickerReply {
 // How a request says which company it's about.
 pub type Subject = company(CompanyId) | ticker(Ticker)
 
-// A ticker has to mean one company throughout the period and in every view, or the answer would
-// join two.
-fn Subject.company_in(self, views: [View], period: Period) -> Text {
+fn Subject.listings_in(self, view: View) -> List<Listing> {
+  if self is :ticker(ticker) { view.listings_of_ticker(ticker) } else { [] }
+}
+
+// Takes the subject's listings in every view. A ticker has to mean one company in all of them,
+// throughout the period, or the answer would join two.
+fn Subject.company_among(self, held: [Listing], period: Period) -> Text {
   match self {
     :company(company) => company
-    :ticker(ticker) => match listings.holder(
-      views.flat_map(it => it.listings_of_ticker(ticker)),
-      period,
-    ) {
+    :ticker(_) => match listings.holder(held, period) {
       :one(company) => company
       :nobody => fail error.not_found()
       :several => fail error.conflict(
@@ -66,7 +64,7 @@ pub data HistoryReply { company: Text, known_at: Moment, profile: Flat<Profile>,
 pub HistoryReply is Json
 
 pub fn history_of(view: View, subject: Subject, period: Period) -> HistoryReply {
-  company = subject.company_in([view], period)
+  company = subject.company_among(subject.listings_in(view), period)
 
   // A company that was added later gets the same 404 as one that never was.
   found = error.found(history_in(view, company, period))
@@ -89,7 +87,7 @@ pub fn comparison_of(
   subject: Subject,
   period: Period,
 ) -> ComparisonReply {
-  company = subject.company_in([before, after], period)
+  company = subject.company_among(subject.listings_in(before) + subject.listings_in(after), period)
   found = comparison.of(history_in(before, company, period), history_in(after, company, period))
   ComparisonReply {
     company,

@@ -2,11 +2,11 @@
 import big { Integer }
 import json { Json, RawJson }
 import time { Date }
-import ./adjust { Adjusted }
+import ./adjust { Adjusted, Split }
 import ./ledger { View }
 import ./listings { Listing }
 import ./london
-import ./market { Period, Price }
+import ./market { Dated, Period, Price }
 
 // Returns the day whose shares a view's prices are restated in. A split that had been announced
 // but hadn't yet happened adjusts nothing.
@@ -42,15 +42,39 @@ pub fn of(view: View, company: Str, period: Period, adjusted_to: Date) -> Histor
       }
   }
 
+  // So it depends on nothing else.
+  claim if result is some(found) {
+    tickers = listings.spells(company, view.known_statuses(company))
+    view.known_name(company) is some(name)
+      and identical(found, assemble(name, tickers, view.known_splits(company), closes, adjusted_to))
+  }
+
   name = try view.name(company)
-  splits = view.splits(company)
+  assemble(
+    name,
+    view.listings(company),
+    view.splits(company),
+    view.prices(company, period),
+    adjusted_to,
+  )
+}
+
+fn assemble(
+  name: Str,
+  tickers: [Listing],
+  splits: [Split],
+  closes: [Dated<Price>],
+  adjusted_to: Date,
+) -> History {
+  proved require market.is_by_date(closes)
+
   split_rows = splits.map(it => {
     SplitRow { date: it.date, new_shares: it.value.new_shares, old_shares: it.value.old_shares }
   })
 
   History {
-    profile: Profile { name, adjusted_to, tickers: view.listings(company), splits: split_rows },
-    prices: adjust.prices(view.prices(company, period), splits, adjusted_to),
+    profile: Profile { name, adjusted_to, tickers, splits: split_rows },
+    prices: adjust.prices(closes, splits, adjusted_to),
   }
 }
 

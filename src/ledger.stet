@@ -1,6 +1,6 @@
 // All that has been released. Each row's key ends with the moment of its release, and a correction
 // is a new row. The tables are private, so other modules can only read them as of some moment.
-part view
+part view, proofs/views
 
 import time { Date }
 import server/store { InMemory, NoIndexes, OnDisk }
@@ -111,6 +111,18 @@ spec fn Ledger.has_row_for(self, change: Change, at: Moment) -> Bool {
     :remove_ticker(it) => @tickers.row((it.company, it.date, at)) is some(Version { value: none })
     :explain_jump(_) => true
   }
+}
+
+// Whether all that was final in `before` still is, and is just as it was.
+pub spec fn Ledger.has_past_of(self, before: Ledger) -> Bool {
+  Ledger { settled, names, prices, splits, tickers } = self
+  settled >= before.settled
+    and (every company: Text, at: Moment {
+      if at <= before.settled { names.row((company, at)) == before.names.row((company, at)) }
+    })
+    and timeline.agree_until(prices, before.prices, before.settled)
+    and timeline.agree_until(splits, before.splits, before.settled)
+    and timeline.agree_until(tickers, before.tickers, before.settled)
 }
 
 // Returns true if all that was final in `before` still is, and is just as it was.

@@ -99,9 +99,12 @@ pub State is saved_state.Stored {
       tx.keeps_rule("a release uses up a draft, and has its changes", is_from_draft)
     proved require kept_is_from_draft
 
-    // A release's facts are its draft's changes: all of them, and no others. This one is proved for
-    // every route, and isn't checked at each write.
+    // These two are proved for every route, and aren't checked at each write.
     if not tx.skips_proof {
+      // This is the first rule again, in the form that proofs/foresight.stet starts from.
+      proved require ledger.has_past_of(before.ledger)
+
+      // A release's facts are its draft's changes: all of them, and no others.
       proved require every number: Int {
         if before.releases.row(number) is none and releases.row(number) is some(release) {
           before.drafts.row(release.draft) is some(draft)

@@ -289,3 +289,44 @@ pub fn only_grew<T: Copy + Owned + Equal, In: Place<Version<T>>, By: Indexes<Key
     ((_, _, released_at), was, _) => was is none and released_at > settled,
   )
 }
+
+// Whether two timelines have just the same versions up to a moment.
+pub spec fn agree_until<T: Copy + Owned, In: Place<Version<T>>, By: Indexes<Key, Version<T>>>(
+  one: Timeline<T, In, By>,
+  other: Timeline<T, In, By>,
+  moment: Moment,
+) -> Bool {
+  every company: Text, date: Date, at: Moment {
+    if at <= moment {
+      identical(one.row((company, date, at)), other.row((company, date, at)))
+    }
+  }
+}
+
+pub proof fn same_facts_were_known<T: Copy + Owned, In: Place<Version<T>>, By: Indexes<Key, Version<T>>>(
+  one: Timeline<T, In, By>,
+  other: Timeline<T, In, By>,
+  company: Text,
+  period: Period,
+  known_at: Moment,
+) {
+  require agree_until(one, other, known_at)
+  claim identical(
+    known_during(one, company, period, known_at),
+    known_during(other, company, period, known_at),
+  )
+
+  prove every date: Date, at: Moment {
+    is_latest(one, company, date, at, known_at) == is_latest(other, company, date, at, known_at)
+  }
+
+  prove every date: Date {
+    identical(known(one, company, date, known_at), known(other, company, date, known_at))
+  }
+
+  same_members_sorted(
+    known_during(one, company, period, known_at),
+    known_during(other, company, period, known_at),
+    (a, b) => a.date < b.date,
+  )
+}

@@ -77,8 +77,10 @@ pub fn View.name(self, company: Str) -> Label? {
   none
 }
 
-// Returns the id and the name of the first company whose id comes after this one.
-pub fn View.company_after(self, previous: Str) -> (Text, Label)? {
+// The id and the name of the first company whose id comes after this one.
+spec fn View.known_company_after(self, previous: Str) -> (Text, Label)? {
+  opaque
+
   claim if result is some((company, name)) {
     previous < company and @known_name(company) == some(name)
   }
@@ -88,6 +90,43 @@ pub fn View.company_after(self, previous: Str) -> (Text, Label)? {
       result is some((company, _)) and company <= other
     }
   }
+
+  rows = @ledger.names.entries()
+  i = rows.find_where(row => previous < row.0.0 and @known_name(row.0.0) is not none)
+    else return none
+  name = @known_name(rows[i].0.0) else return none
+  (rows[i].0.0, name)
+}
+
+pub spec fn View.known_companies_after(self, previous: Str, count: Int) -> List<(Text, Label)> {
+  decreases count
+
+  if count <= 0 { return [] }
+  next = @known_company_after(previous) else return []
+  [next] + @known_companies_after(next.0, count - 1)
+}
+
+// Returns the ids and the names of the first `count` companies whose ids come after this one.
+pub fn View.companies_after(self, previous: Str, count: Size) -> List<(Text, Label)> {
+  claim identical(result, @known_companies_after(previous, count))
+
+  var found = List<(Text, Label)>(), cursor = Text(previous)
+  while found.size < count {
+    invariant identical(
+      @known_companies_after(previous, count),
+      found + @known_companies_after(cursor, count - found.size),
+    )
+
+    next = @company_after(cursor) else break
+    cursor = next.0
+    found.push(next)
+  }
+
+  found
+}
+
+fn View.company_after(self, previous: Str) -> (Text, Label)? {
+  claim result == @known_company_after(previous)
 
   for row in @ledger.names.all().after(previous) {
     invariant every other: Text, at: Moment {

@@ -1,0 +1,62 @@
+// Proves that a view of a settled moment knows the same things, whatever is released later.
+part of ledger
+
+// Whether `later` is a view of the same moment as this, in a ledger that has kept its past.
+pub spec fn View.is_kept_in(self, later: View) -> Bool {
+  later.known_at == @known_at and @known_at <= @ledger.settled and later.ledger.has_past_of(@ledger)
+}
+
+pub proof fn knows_same_names(a: View, b: View) {
+  require a.is_kept_in(b)
+  claim every company: Text { a.known_name(company) == b.known_name(company) }
+
+  prove every company: Text, at: Moment {
+    a.is_latest_name(company, at) == b.is_latest_name(company, at)
+  }
+}
+
+pub proof fn knows_same_companies(a: View, b: View, previous: Str, count: Int) {
+  require a.is_kept_in(b)
+  claim identical(
+    a.known_companies_after(previous, count),
+    b.known_companies_after(previous, count),
+  )
+  decreases count
+
+  knows_same_names(a, b)
+  prove a.known_company_after(previous) == b.known_company_after(previous)
+  if count > 0 and a.known_company_after(previous) is some((company, _)) {
+    knows_same_companies(a, b, company, count - 1)
+  }
+}
+
+pub proof fn knows_same_history(a: View, b: View, company: Text, period: Period) {
+  require a.is_kept_in(b)
+  claim a.known_name(company) == b.known_name(company)
+  claim identical(a.known_prices(company, period), b.known_prices(company, period))
+  claim identical(a.known_splits(company), b.known_splits(company))
+  claim identical(a.known_statuses(company), b.known_statuses(company))
+
+  knows_same_names(a, b)
+  timeline.same_facts_were_known(a.ledger.prices, b.ledger.prices, company, period, a.known_at)
+  timeline.same_facts_were_known(
+    a.ledger.splits, b.ledger.splits, company, market.all_days, a.known_at,
+  )
+  timeline.same_facts_were_known(
+    a.ledger.tickers, b.ledger.tickers, company, market.all_days, a.known_at,
+  )
+}
+
+pub proof fn knows_same_listings(a: View, b: View, ticker: Str) {
+  require a.is_kept_in(b)
+  claim identical(a.known_listings_of(ticker), b.known_listings_of(ticker))
+
+  prove every key: timeline.Key { a.grants(key, ticker) == b.grants(key, ticker) }
+
+  same_members_sorted(a.known_grants(ticker), b.known_grants(ticker), (x, y) => x < y)
+  prove every company: Text {
+    identical(a.known_listings_under(company, ticker), b.known_listings_under(company, ticker))
+  } by {
+    knows_same_history(a, b, company, market.all_days)
+  }
+}
