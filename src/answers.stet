@@ -1,14 +1,17 @@
 // What researchers are told. Each answer is made from views alone, so it has no other way to learn
 // what came later.
-part proofs/foresight
+part proofs/foresight, proofs/rows
 
 import error
 import format { Flat }
 import json { Json }
+import time { Date }
+import ./adjust { Adjusted }
 import ./comparison { Comparison }
 import ./history { History, Profile, Row }
 import ./ledger { Ledger, View }
 import ./listings { Listing }
+import ./london
 import ./market { CompanyId, Period, Ticker }
 import ./paging { PageSize }
 
@@ -36,7 +39,24 @@ pub fn ticker_listings(view: View, ticker: Str) -> TickerReply {
 // How a request says which company it's about.
 pub type Subject = company(CompanyId) | ticker(Ticker)
 
+// Whether this is the company that was asked for, or else no other had the ticker in the period.
+spec fn Subject.allows(self, company: Str, view: View, period: Period) -> Bool {
+  match self {
+    :company(asked) => company == asked
+    :ticker(ticker) => every holder: Text, date: Date {
+      if period.from <= date <= period.to and view.trades_as(holder, ticker, date) {
+        holder == company
+      }
+    }
+  }
+}
+
 fn Subject.listings_in(self, view: View) -> List<Listing> {
+  claim match self {
+    :company(_) => result.is_empty()
+    :ticker(ticker) => identical(result, listings.earliest_first(view.known_listings_of(ticker)))
+  }
+
   if self is :ticker(ticker) { view.listings_of_ticker(ticker) } else { [] }
 }
 
@@ -64,6 +84,8 @@ pub data HistoryReply { company: Text, known_at: Moment, profile: Flat<Profile>,
 pub HistoryReply is Json
 
 pub fn history_of(view: View, subject: Subject, period: Period) -> HistoryReply {
+  claim if succeeds { subject.allows(result.company, view, period) }
+
   company = subject.company_among(subject.listings_in(view), period)
 
   // A company that was added later gets the same 404 as one that never was.
@@ -87,6 +109,10 @@ pub fn comparison_of(
   subject: Subject,
   period: Period,
 ) -> ComparisonReply {
+  claim if succeeds {
+    subject.allows(result.company, before, period) and subject.allows(result.company, after, period)
+  }
+
   company = subject.company_among(subject.listings_in(before) + subject.listings_in(after), period)
   found = comparison.of(history_in(before, company, period), history_in(after, company, period))
   ComparisonReply {

@@ -34,6 +34,9 @@ pub Choice is FromText {
 // to the disk, or the clock may yet go back. So the first request about a recent moment saves that
 // it's settled. That waits for any release under way, and puts every later one after it.
 pub fn settle(caller: SignedIn<Text>, choice: Choice) -> Moment {
+  claim if succeeds and choice is :at(moment) { result == moment }
+  claim if succeeds and choice is :end_of(date) { result == london.end_of(date) }
+
   now = Clock.now()
   needed = match choice {
     // No release is later than the settled moment, so any that's today will do.

@@ -3,6 +3,7 @@
 import server/http { Request, Response, SignedIn }
 import server/verbs { Verbs }
 import ./answers { CompaniesReply, Subject, TickerReply }
+import ./ledger { Ledger }
 import ./market { CompanyId, Day, Ticker }
 import ./moments { Choice }
 import ./paging { PageSize }
@@ -22,6 +23,8 @@ pub fn add_routes(edit router: http.Router<Text>) {
 data CompaniesQuery is http.Query { known_at: Choice, cursor: Text = "", limit: PageSize = 50 }
 
 fn companies(caller: SignedIn<Text>, request: Request, query: CompaniesQuery) -> CompaniesReply {
+  claim before Ledger.view(_, at) { moments.settle(_, query.known_at) returned at }
+
   known_at = moments.settle(caller, query.known_at)
   database.read(request, state => {
     answers.companies(state.ledger.view(known_at), query.cursor, query.limit)
@@ -36,6 +39,8 @@ fn ticker_listings(
   ticker: Ticker,
   query: TickerQuery,
 ) -> TickerReply {
+  claim before Ledger.view(_, at) { moments.settle(_, query.known_at) returned at }
+
   known_at = moments.settle(caller, query.known_at)
   database.read(request, state => answers.ticker_listings(state.ledger.view(known_at), ticker))
 }
@@ -71,6 +76,8 @@ fn show_history(
   subject: Subject,
   query: HistoryQuery,
 ) -> Response {
+  claim before Ledger.view(_, at) { moments.settle(_, query.known_at) returned at }
+
   period = market.period(query.from, query.to)
   known_at = moments.settle(caller, query.known_at)
   database.read(request, state => {
@@ -109,6 +116,10 @@ fn compare(
   subject: Subject,
   query: ComparisonQuery,
 ) -> Response {
+  claim before Ledger.view(_, at) {
+    moments.settle(_, query.before) returned at or moments.settle(_, query.after) returned at
+  }
+
   period = market.period(query.from, query.to)
   before_known_at = moments.settle(caller, query.before)
   after_known_at = moments.settle(caller, query.after)

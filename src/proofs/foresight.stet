@@ -56,12 +56,17 @@ pub fn history_is_final(
 
   (was, now) = (earlier.view(known_at), later.view(known_at))
   proof knows_same_subject(was, now, subject)
-
-  // This only picks the company for the lemma. If there's none, any will do.
-  company = subject.company_among(subject.listings_in(was), period) catch _ { "" }
-  proof ledger.knows_same_history(was, now, company, period)
   first = outcome(() => history_of(was, subject, period))
   again = outcome(() => history_of(now, subject, period))
+
+  // Both runs choose the same company, or else refuse in the same words.
+  company = subject.company_among(subject.listings_in(was), period) catch refusal {
+    prove first is :refused(x) and identical(x, refusal)
+    prove again is :refused(y) and identical(y, refusal)
+    return proof_only(identical(first, again))
+  }
+
+  proof ledger.knows_same_history(was, now, company, period)
   prove if first is :replied(x) { x.company == company }
   prove if again is :replied(x) { x.company == company }
   prove (first is :replied(_)) == (again is :replied(_))
@@ -86,12 +91,19 @@ pub fn comparison_is_final(
   now = (later.view(before), later.view(after))
   proof knows_same_subject(was.0, now.0, subject)
   proof knows_same_subject(was.1, now.1, subject)
-  held = subject.listings_in(was.0) + subject.listings_in(was.1)
-  company = subject.company_among(held, period) catch _ { "" }
-  proof ledger.knows_same_history(was.0, now.0, company, period)
-  proof ledger.knows_same_history(was.1, now.1, company, period)
   first = outcome(() => comparison_of(was.0, was.1, subject, period))
   again = outcome(() => comparison_of(now.0, now.1, subject, period))
+
+  // Both runs choose the same company, or else refuse in the same words.
+  held = subject.listings_in(was.0) + subject.listings_in(was.1)
+  company = subject.company_among(held, period) catch refusal {
+    prove first is :refused(x) and identical(x, refusal)
+    prove again is :refused(y) and identical(y, refusal)
+    return proof_only(identical(first, again))
+  }
+
+  proof ledger.knows_same_history(was.0, now.0, company, period)
+  proof ledger.knows_same_history(was.1, now.1, company, period)
   prove if first is :replied(x) { x.company == company }
   prove if again is :replied(x) { x.company == company }
   prove (first is :replied(_)) == (again is :replied(_))
