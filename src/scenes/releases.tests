@@ -2,7 +2,7 @@ import json
 import tasks
 import server/scenarios
 import ./helpers {
-  add_company, approval, draft, draft_body, member, price, publish, release, remove_price,
+  add_company, approval, column, draft, draft_body, member, price, publish, release, remove_price,
   with_server,
 }
 
@@ -80,5 +80,30 @@ test "when two leads add the same company at once, only one succeeds" {
     })
 
     expect statuses.has(201) and statuses.has(409)
+  })
+}
+
+test "a draft that's revised during its release is released as approved, or not at all" {
+  with_server(() => {
+    (sam, lea) = (member("sam", "steward"), member("lea", "lead"))
+    _ = publish(lea, [add_company("acme"), price("acme", "2027-01-04", "100")])
+    path = draft(sam, [price("acme", "2027-01-05", "101")])
+
+    // The revision has a jump. The lead may guess its number, but hasn't accepted that.
+    revision = each(1, 2)
+    approved = json.object().put("revision", revision).put("based_on", 1).finish()
+    revised = draft_body([price("acme", "2027-01-05", "1010")])
+    statuses = simulate(only: [], () => tasks.map_index(2, i => if i == 0 {
+      lea.post("{path}/release", approved).status()
+    } else {
+      sam.put(path, revised).status()
+    }))
+
+    closes = column(lea.get("/companies/acme/history?known_at=latest"), "prices", "close")
+    if statuses == [201, 404] {
+      expect revision == 1 and closes == "100.000000 101.000000"
+    } else {
+      expect statuses == [409, 200] and closes == "100.000000"
+    }
   })
 }

@@ -6,7 +6,7 @@ import server/scenarios { TestClient, anonymous, power_loss, start, wait }
 import server/two_worlds
 import ./helpers {
   add_company, add_member, approval, column, draft, draft_body, log_in, member, price, publish,
-  split, ticker, with_server,
+  release, split, ticker, with_server,
 }
 
 with scenarios
@@ -75,6 +75,30 @@ test "researchers can't tell that there's a draft" {
       "/companies/acme/history?known_at=latest",
       "/companies/bolt/history?known_at=latest",
       "/tickers/BLT?known_at=latest",
+    ])
+  })
+}
+
+test "researchers can't tell that a draft was previewed and refused, even from the next release" {
+  two_worlds.run(with_server, worlds => {
+    (lea, ray) = (member("lea", "lead"), member("ray", "researcher"))
+    _ = publish(lea, first_release("acme", "ACM"))
+    _ = worlds.secretly(owner: lea, outsiders: [ray], () => {
+      path = draft(lea, [price("acme", "2027-01-05", "1")] + first_release("bolt", "BLT"))
+      _ = lea.get("{path}/preview/bolt")
+      expect release(lea, path).text_at("error") == "unexplained_jumps"
+      lea.get(path)
+    })
+
+    _ = publish(lea, correction("acme"))
+    _ = ray.put(draft(lea, correction("acme")), draft_body(correction("acme")))
+    worlds.also_get([
+      "/releases/2",
+      "/releases/3",
+      "/companies?known_at=latest",
+      "/companies/acme/comparison?before=2027-02-28&after=latest",
+      "/companies/bolt/history?known_at=latest",
+      "/tickers/BLT/history?known_at=latest",
     ])
   })
 }
