@@ -65,13 +65,11 @@ fn differences_between(before: [Adjusted], after: [Adjusted]) -> List<Difference
     invariant 0 <= i <= before.size and 0 <= j <= after.size
     invariant every a in 0..i, b in j..after.size { before[a].date < after[b].date }
     invariant every b in 0..j, a in i..before.size { after[b].date < before[a].date }
-    invariant every it in differences { shows(it, before, after) }
     invariant every it in differences {
       (i == before.size or it.date < before[i].date)
         and (j == after.size or it.date < after[j].date)
     }
 
-    invariant every k in 1..differences.size { differences[k - 1].date < differences[k].date }
     invariant every date: Date {
       if (i == before.size or date < before[i].date)
           and (j == after.size or date < after[j].date)

@@ -93,14 +93,6 @@ fn jump_in(company: Str, splits: [Split], previous: Dated<Price>, next: Dated<Pr
   }
 
   factor = adjust.factor(splits, previous.date, next.date)
-  proof is_large_in_any_terms(
-    previous.value.units,
-    next.value.units,
-    factor.numerator.value(),
-    factor.denominator.value(),
-    old_count,
-    new_count,
-  )
   if not is_jump(previous.value, factor, next.value) { return none }
   Jump {
     company,
@@ -110,24 +102,6 @@ fn jump_in(company: Str, splits: [Split], previous: Dated<Price>, next: Dated<Pr
     date: next.date,
     close: next.value,
   }
-}
-
-// It makes no difference that a factor is in its lowest terms.
-proof fn is_large_in_any_terms(
-  was: Int,
-  now: Int,
-  numerator: Int,
-  denominator: Int,
-  old_count: Int,
-  new_count: Int,
-) {
-  require denominator > 0, new_count > 0, numerator * new_count == denominator * old_count
-  claim is_large(was * numerator, now * denominator) == is_large(was * old_count, now * new_count)
-
-  prove (100 * now * denominator - 125 * was * numerator) * new_count
-    == (100 * now * new_count - 125 * was * old_count) * denominator
-  prove (100 * now * denominator - 80 * was * numerator) * new_count
-    == (100 * now * new_count - 80 * was * old_count) * denominator
 }
 
 // This reads only the neighbouring closes, since a day's prices for the whole market would

@@ -34,9 +34,6 @@ pub fn of(company: Str, statuses: [Dated<Status>]) -> List<Listing> {
   var listings = List<Listing>()
   for at, status in statuses {
     invariant identical(listings, range_list(0, at).filter_map(i => spell(company, statuses, i)))
-    invariant every listing in listings {
-      listing.company == company and any i in 0..at { is_listing_of(listing, statuses, i) }
-    }
 
     invariant every i in 0..at {
       if statuses[i].value is :listed(_) {

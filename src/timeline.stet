@@ -257,6 +257,8 @@ fn as_known<T: Copy + Owned>(rows: [(Key, Version<T>)], known_at: Moment) -> Lis
     is_replaced = rows.get(i + 1) is some(((_, next_date, next_at), _))
       and next_date == date
       and next_at <= known_at
+
+    // The rows are in order, so only the next one has to be looked at.
     prove is_current(rows, i, known_at) == (at <= known_at and not is_replaced)
     if at <= known_at and not is_replaced and version.value is some(value) {
       facts.push(Dated { date, value })
@@ -318,10 +320,6 @@ pub proof fn same_facts_were_known<T: Copy + Owned, In: Place<Version<T>>, By: I
 
   prove every date: Date, at: Moment {
     is_latest(one, company, date, at, known_at) == is_latest(other, company, date, at, known_at)
-  }
-
-  prove every date: Date {
-    identical(known(one, company, date, known_at), known(other, company, date, known_at))
   }
 
   same_members_sorted(

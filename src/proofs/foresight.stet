@@ -67,6 +67,8 @@ pub fn history_is_final(
   }
 
   proof ledger.knows_same_history(was, now, company, period)
+
+  // The search is close to its limit unless the outcomes are compared a part at a time.
   prove if first is :replied(x) { x.company == company }
   prove if again is :replied(x) { x.company == company }
   prove (first is :replied(_)) == (again is :replied(_))
@@ -104,6 +106,8 @@ pub fn comparison_is_final(
 
   proof ledger.knows_same_history(was.0, now.0, company, period)
   proof ledger.knows_same_history(was.1, now.1, company, period)
+
+  // The search is close to its limit unless the outcomes are compared a part at a time.
   prove if first is :replied(x) { x.company == company }
   prove if again is :replied(x) { x.company == company }
   prove (first is :replied(_)) == (again is :replied(_))

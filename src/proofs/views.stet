@@ -9,10 +9,6 @@ pub spec fn View.is_kept_in(self, later: View) -> Bool {
 pub proof fn knows_same_names(a: View, b: View) {
   require a.is_kept_in(b)
   claim every company: Text { a.known_name(company) == b.known_name(company) }
-
-  prove every company: Text, at: Moment {
-    a.is_latest_name(company, at) == b.is_latest_name(company, at)
-  }
 }
 
 pub proof fn knows_same_companies(a: View, b: View, previous: Str, count: Int) {
@@ -24,7 +20,6 @@ pub proof fn knows_same_companies(a: View, b: View, previous: Str, count: Int) {
   decreases count
 
   knows_same_names(a, b)
-  prove a.known_company_after(previous) == b.known_company_after(previous)
   if count > 0 and a.known_company_after(previous) is some((company, _)) {
     knows_same_companies(a, b, company, count - 1)
   }
@@ -37,7 +32,6 @@ pub proof fn knows_same_history(a: View, b: View, company: Text, period: Period)
   claim identical(a.known_splits(company), b.known_splits(company))
   claim identical(a.known_statuses(company), b.known_statuses(company))
 
-  knows_same_names(a, b)
   timeline.same_facts_were_known(a.ledger.prices, b.ledger.prices, company, period, a.known_at)
   timeline.same_facts_were_known(
     a.ledger.splits, b.ledger.splits, company, market.all_days, a.known_at,
@@ -50,8 +44,6 @@ pub proof fn knows_same_history(a: View, b: View, company: Text, period: Period)
 pub proof fn knows_same_listings(a: View, b: View, ticker: Str) {
   require a.is_kept_in(b)
   claim identical(a.known_listings_of(ticker), b.known_listings_of(ticker))
-
-  prove every key: timeline.Key { a.grants(key, ticker) == b.grants(key, ticker) }
 
   same_members_sorted(a.known_grants(ticker), b.known_grants(ticker), (x, y) => x < y)
   prove every company: Text {
