@@ -86,17 +86,19 @@ A history, a comparison and a company's preview also take `from` and `to`, which
 
 ## What's proved, and what's only tested
 
-The proofs take the store and the big-integer library at their word.
+The proofs take the store and the other libraries at their word. They start after a request has been parsed, and stop before its reply is encoded as JSON. London's calendar is only tested.
 
 | Rule | Proved | Only tested |
 |-|-|-|
-| No foresight | Every price, split and ticker status that's read for a moment was released at or before it. Of the versions that are fetched, each day gets the latest one known then. No route changes a company's name, prices, splits or tickers as of a settled moment | That a route settles and passes the moment asked for, that all of a period's versions are fetched, and reading companies' names |
+| No foresight | No later change alters a history, a comparison, a ticker's listings or a page of companies for a settled moment, or a refusal of one. Each name, price, split and ticker status that's read is its latest version at that moment, and a period has every day that was known. A route reads only at the time or the date that it was asked for | That a route sends that answer, for the period asked for. What `latest` means. That settling holds through a race, a restart or a clock that goes back |
 | Nothing released is lost | No route edits or removes a released fact or a release | Surviving crashes, power cuts and a full disk |
-| Exact splits, once each | A day's factor is exactly the product of the given splits after it, each counted once. Multiplying by a factor rounds to the nearest | Choosing the date to adjust to, and writing the numbers out |
-| Companies stay apart | The prices and splits that are read for a company are its own. Of the listings that were found, a ticker leads to a company only if no other had it in the period, and a day that two share is always noticed | That a route reads the company asked for, finding a ticker's listings, and which tickers a draft's preview checks |
-| Only a lead releases | No route publishes a fact for anyone below a lead. Only its author edits a draft | That researchers can't see drafts, and each route's role |
-| A lead releases what they saw | The release's check passes just when the approval and the preview are current, there's no conflict, and each jump is explained or accepted. Two closes count as a jump exactly at the limits above | That the route makes that check, finding the closes to compare, and the days that a preview or a comparison lists |
+| Exact splits, once each | A history's rows are just the company's known closes. Each factor is exactly the product of its known splits after that day, up to the moment's date, each counted once. `adjusted_close` has the digits of the close times that factor, rounded half to even | That a factor is in its lowest terms. The `adjusted_to` and `splits` that a reply shows. The date that each side of a comparison or a preview is adjusted to |
+| Companies stay apart | A history has one company's prices and splits. A history or a comparison is of the company that was asked for, and if that was by ticker, no other company had the ticker in the period. A ticker's listings cover just the days on which each company was known to have it. A company that was known is never refused its history by id | That a ticker with one holder is answered. That a draft can't give two companies one ticker, though a day that two given listings share is always noticed |
+| Only a lead releases | No route publishes a fact or records a release for anyone below a lead. Only its author edits a draft | That researchers can't tell that there's a draft, and each route's role |
+| A lead releases what they saw | Facts are only published by a release. It uses up one draft, records that draft's changes, and writes all of them and no others, at its own moment. It's only made once its check has passed, which is just when the approval and the preview are current, there's no conflict, and each jump is explained or accepted. A review with no conflicts flags every jump that meets a changed day, unless the draft explains it. Given two histories, a comparison lists just the days that differ, with both sides | That the preview is a review of that draft on the latest history. That no jump can be new without meeting a changed day. Finding conflicts. Which two histories a comparison or a company's preview is given |
 
-The rules on stored data are also checked at every write. That reducing a factor leaves no remainder, and that only a settled moment is read, are checked on every call. The tests compare the server with a plain model, and send it the largest drafts and histories.
+The rules on stored data are also checked at every write, except that a release's facts are just its draft's changes, which is only proved. A steward's limit of 100 drafts is only checked at every write. That reducing a factor leaves no remainder, and that only a settled moment is read, are checked on every call.
 
-To read the code, start with src/ledger.stet, which holds what was released, and src/moments.stet, which says what settling a moment means.
+The tests compare whole replies with a plain model, ask every question again after each kind of release, and send the built server the largest drafts and histories.
+
+To read the code, start with src/ledger.stet, which holds what was released, src/view.stet, which reads it at a moment, and src/moments.stet, which says what settling a moment means. The proofs about whole answers are in src/proofs/.
