@@ -36,6 +36,14 @@ fn start() -> exec.Child {
   server
 }
 
+fn add_company(number: Int) -> Text {
+  json.object()
+    .put("type", "add_company")
+    .put("company", "c{number}")
+    .put("name", "x".repeat(500))
+    .finish()
+}
+
 // Begins a change to the one company, on a day that's counted from the start of 1900.
 fn change(kind: Str, day: Int) -> json.Writer {
   date = Date { year: 1900, month: 1, day: 1 }.plus_days(day) else panic("that's a date")
@@ -70,23 +78,20 @@ fn main() {
   token = api.post_json<Session>("/login", `{"name":"admin","password":"a long password"}`).token
   api.auth = web.bearer_from_secret(copy token, url)
 
-  companies = List.filled_by(max_changes, i => {
-    json.object()
-      .put("type", "add_company")
-      .put("company", "c{i}")
-      .put("name", "x".repeat(500))
-      .finish()
-  })
-
-  _ = release(api, draft(api, companies))
+  _ = release(api, draft(api, [add_company(0)]))
 
   // Every price is a jump, and has 100 splits after it whose ratios hardly cancel.
-  var loaded = release(api, draft(api, List.filled_by(100, i => split(day_count + i, 999_979 - i))))
+  _ = release(api, draft(api, List.filled_by(100, i => split(day_count + i, 999_979 - i))))
   prices = List.filled_by(day_count, day => {
     change("price", day).put("close", if day % 2 == 0 { 1 } else { 999_999_999 }).finish()
   })
 
-  for part in prices.chunks(max_changes) { loaded = release(api, draft(api, part)) }
+  // A release of several megabytes makes each later draft of many prices take seconds, so only one
+  // of those comes after it.
+  last_part = day_count - max_changes
+  for part in prices[..last_part].chunks(max_changes) { _ = release(api, draft(api, part)) }
+  _ = release(api, draft(api, List.filled_by(max_changes, i => add_company(i + 1))))
+  loaded = release(api, draft(api, prices[last_part..]))
 
   id = draft(api, [split(day_count, 2)])
   if get_large<Comparison>(api, "/drafts/{id}/preview/c0").differences.size != day_count {
