@@ -90,10 +90,10 @@ The proofs take the store and the other libraries at their word. They start afte
 
 | Rule | Proved | Only tested |
 |-|-|-|
-| No foresight | No later change alters a history, a comparison, a ticker's listings or a page of companies for a settled moment, or a refusal of one. Each name, price, split and ticker status that's read is its latest version at that moment, and a period has every day that was known. A route reads only at the time or the date that it was asked for | That a route sends that answer, for the period asked for. What `latest` means. That settling holds through a race, a restart or a clock that goes back |
+| No foresight | No later change alters a history, a comparison, a ticker's listings or a page of companies for a settled moment, or a refusal of one. Each name, price, split and ticker status that's read is its latest version at that moment, and a period has every day that was known. A route reads only at the time or the date that it was asked for | That a route passes on the rest of its question, and sends that answer. What `latest` means. That settling holds through a race, a restart or a clock that goes back |
 | Nothing released is lost | No route edits or removes a released fact or a release | Surviving crashes, power cuts and a full disk |
 | Exact splits, once each | A history's rows are just the company's known closes. Each factor is exactly the product of its known splits after that day, up to the moment's date, each counted once. `adjusted_close` has the digits of the close times that factor, rounded half to even | That a factor is in its lowest terms. The `adjusted_to` and `splits` that a reply shows. The date that each side of a comparison or a preview is adjusted to |
-| Companies stay apart | A history has one company's prices and splits. A history or a comparison is of the company that was asked for, and if that was by ticker, no other company had the ticker in the period. A ticker's listings cover just the days on which each company was known to have it. A company that was known is never refused its history by id | That a ticker with one holder is answered. That a draft can't give two companies one ticker, though a day that two given listings share is always noticed |
+| Companies stay apart | A history has one company's prices and splits. A history or a comparison by id is that company's, and one by ticker is only given if no other company had the ticker in the period. A ticker's listings cover just the days on which each company was known to have it. A history by id is found just when the company was known | That a route passes on the id or the ticker asked for, and that a ticker with one holder is answered. That a draft can't give two companies one ticker, though a day that two given listings share is always noticed |
 | Only a lead releases | No route publishes a fact or records a release for anyone below a lead. Only its author edits a draft | That researchers can't tell that there's a draft, and each route's role |
 | A lead releases what they saw | Facts are only published by a release. It uses up one draft, records that draft's changes, and writes all of them and no others, at its own moment. It's only made once its check has passed, which is just when the approval and the preview are current, there's no conflict, and each jump is explained or accepted. A review with no conflicts flags every jump that meets a changed day, unless the draft explains it. Given two histories, a comparison lists just the days that differ, with both sides | That the preview is a review of that draft on the latest history. That no jump can be new without meeting a changed day. Finding conflicts. Which two histories a comparison or a company's preview is given |
 
