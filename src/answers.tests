@@ -1,10 +1,14 @@
+// The proofs assume that memory and time don't run out. These test that corrections, which are kept
+// for good, don't pile up until they do.
 import tasks
-import ./changes { Change, CompanyName, NewPrice }
+import ./changes { Change, CompanyDay, CompanyName, NewPrice, NewSplit, NewTicker }
 import ./market { Day, Price }
 
 fn day(number: Int) -> Day {
   Day(market.first_day.plus_days(number) else panic("that's a date"))
 }
+
+fn add_acme() -> Change { :add_company(CompanyName { company: "acme", name: "Acme" }) }
 
 fn prices(close: Price) -> List<Change> {
   List.filled_by(100, i => Change.price(NewPrice { company: "acme", date: day(i), close }))
@@ -12,8 +16,7 @@ fn prices(close: Price) -> List<Change> {
 
 test "a history can still be read after its prices have been reloaded many times" {
   var ledger = Ledger.new()
-  acme = Change.add_company(CompanyName { company: "acme", name: "Acme" })
-  first = ledger.publish(prices(100) + [acme], Moment.epoch())
+  first = ledger.publish(prices(100) + [add_acme()], Moment.epoch())
   for _ in 0..1_000 { _ = ledger.publish(prices(101), Moment.epoch()) }
 
   reply = tasks.isolated(limits: tasks.Limits { memory: 1 << 20 }, () => {
@@ -21,4 +24,55 @@ test "a history can still be read after its prices have been reloaded many times
   })
 
   expect reply.prices.size == 100 and reply.prices.all(row => row.close == 100)
+}
+
+type Fact = name | price | split | ticker
+
+// Returns changes that set a kind of fact for each of 100 days, or else take them all back.
+fn reload(fact: Fact, removes: Bool) -> List<Change> {
+  if fact is :name {
+    return [:rename_company(CompanyName { company: "acme", name: "Acme" })]
+  }
+
+  List.filled_by(100, i => {
+    (company, date) = (CompanyId("acme"), day(i))
+    match (fact, removes) {
+      (:split, false) => Change.split(NewSplit { company, date, new_shares: 1, old_shares: 1 })
+      (:split, true) => Change.remove_split(CompanyDay { company, date })
+      (:ticker, false) => Change.ticker(NewTicker { company, date, ticker: "ACM" })
+      (:ticker, true) => Change.remove_ticker(CompanyDay { company, date })
+      (_, false) => Change.price(NewPrice { company, date, close: 100 })
+      (_, true) => Change.remove_price(CompanyDay { company, date })
+    }
+  })
+}
+
+// Returns each of a researcher's answers, without the moment that it names.
+fn every_answer(view: View) -> Text {
+  var replies = List<Text>()
+  replies.push(json.encode(companies(view, "", 50)))
+  replies.push(json.encode(ticker_listings(view, "ACM")))
+  for subject in [Subject.company("acme"), Subject.ticker("ACM")] {
+    replies.push(json.encode(history_of(view, subject, market.all_days)))
+    replies.push(json.encode(comparison_of(view, view, subject, market.all_days)))
+  }
+
+  replies.join("\n").replace("{view.known_at}", "")
+}
+
+test "no answer needs memory for the versions that came after it, or that it replaced" {
+  (fact, removes) = (each(Fact.all), each(false, true))
+  var ledger = Ledger.new()
+  facts = reload(:price, false) + reload(:split, false) + reload(:ticker, false)
+  first = ledger.publish(facts + [add_acme()], Moment.epoch())
+  expected = every_answer(ledger.view(first))
+
+  changes = reload(fact, removes)
+  for _ in 0..50_000 / changes.size { _ = ledger.publish(changes, Moment.epoch()) }
+  last = ledger.publish(facts, Moment.epoch())
+
+  for known_at in [first, last] {
+    limits = tasks.Limits { memory: 512 << 10 }
+    expect tasks.isolated(limits: limits, () => every_answer(ledger.view(known_at))) == expected
+  }
 }
