@@ -127,24 +127,8 @@ pub fn during<T: Copy + Owned, In: Place<Version<T>>, By: Indexes<Key, Version<T
   claim market.is_by_date(result)
   claim identical(result, known_during(timeline, company, period, known_at))
 
-  rows = versions(timeline, company, period)
-  prove every i in 0..rows.size {
-    is_current(rows, i, known_at)
-      == is_latest(timeline, company, date_of(rows[i]), released_at(rows[i]), known_at)
-  }
-
-  facts = as_known(rows, known_at)
-  prove every fact in facts {
-    period.from <= fact.date <= period.to
-      and identical(known(timeline, company, fact.date, known_at), some(fact.value))
-  }
-
-  prove every date: Date {
-    if period.from <= date <= period.to and known(timeline, company, date, known_at) is not none {
-      any fact in facts { fact.date == date }
-    }
-  }
-
+  var facts = newest_first(timeline, company, period, known_at)
+  facts.reverse()
   proof same_members_sorted(
     facts,
     known_during(timeline, company, period, known_at),
@@ -153,44 +137,84 @@ pub fn during<T: Copy + Owned, In: Place<Version<T>>, By: Indexes<Key, Version<T
   facts
 }
 
-// Returns every version of a company's facts in a period, by date and then oldest first.
-fn versions<T: Copy + Owned, In: Place<Version<T>>, By: Indexes<Key, Version<T>>>(
+// A day can have any number of versions, so this keeps only the one that it returns. Going
+// backward, that's the first that had been released.
+fn newest_first<T: Copy + Owned, In: Place<Version<T>>, By: Indexes<Key, Version<T>>>(
   timeline: Timeline<T, In, By>,
   company: Text,
   period: Period,
-) -> List<(Key, Version<T>)> {
-  claim every i in 0..result.size {
-    period.from <= date_of(result[i]) <= period.to
-      and identical(
-        timeline.row((company, date_of(result[i]), released_at(result[i]))),
-        some(result[i].1),
-      )
+  known_at: Moment,
+) -> List<Dated<T>> {
+  claim every fact in result {
+    period.from <= fact.date <= period.to
+      and identical(known(timeline, company, fact.date, known_at), some(fact.value))
   }
 
-  claim every date: Date, at: Moment {
-    if period.from <= date <= period.to and timeline.row((company, date, at)) is not none {
-      any i in 0..result.size { date_of(result[i]) == date and released_at(result[i]) == at }
+  claim every date: Date {
+    if period.from <= date <= period.to and known(timeline, company, date, known_at) is not none {
+      any fact in result { fact.date == date }
     }
   }
 
   claim every i in 0..result.size, j in 0..result.size {
-    if i < j {
-      (date_of(result[i]), released_at(result[i])) < (date_of(result[j]), released_at(result[j]))
-    }
+    if i < j { result[j].date < result[i].date }
   }
 
-  walk = timeline.all()
+  versions = timeline.all()
     .under(company)
     .from(bound(company, period.from))
     .through(bound(company, period.to))
+    .reversed()
   prove every date: Date, at: Moment {
-    (walk.plan.rows.get((company, date, at)) is not none)
+    (versions.plan.rows.get((company, date, at)) is not none)
       == (period.from <= date <= period.to and timeline.row((company, date, at)) is not none)
   }
 
-  rows = walk.to_list()
-  prove every i in 0..rows.size { rows[i].0.0 == company }
-  rows
+  var facts = List<Dated<T>>()
+  var reached: Date? = none  // This day and the later ones are done.
+  for row in versions {
+    invariant every fact in facts {
+      period.from <= fact.date <= period.to
+        and identical(known(timeline, company, fact.date, known_at), some(fact.value))
+        and reached is some(day)
+        and day <= fact.date
+    }
+
+    invariant every i in 0..facts.size, j in 0..facts.size {
+      if i < j { facts[j].date < facts[i].date }
+    }
+
+    invariant every date: Date {
+      if reached is some(day)
+          and day <= date <= period.to
+          and known(timeline, company, date, known_at) is not none {
+        any fact in facts { fact.date == date }
+      }
+    }
+
+    invariant every date: Date, at: Moment {
+      if period.from <= date <= period.to
+          and at <= known_at
+          and timeline.row((company, date, at)) is not none
+          and (reached is not some(day) or date < day) {
+        _rest.rows_left().has((company, date, at))
+      }
+    }
+
+    invariant every date: Date, at: Moment {
+      if reached is some(day) and _rest.rows_left().has((company, date, at)) { date <= day }
+    }
+
+    (_, date, at) = row.key()
+    prove row.key().0 == company
+    if at > known_at or reached == date { continue }
+
+    prove is_latest(timeline, company, date, at, known_at)
+    reached = date
+    if row.value().value is some(value) { facts.push(Dated { date, value }) }
+  }
+
+  facts
 }
 
 // Returns the start of the keys of one day's versions, for a walk to begin or end at.
@@ -206,66 +230,6 @@ pub fn bound(company: Text, day: Date) -> Prefix<Key> {
   }
 
   prefix
-}
-
-spec fn date_of<T: Copy + Owned>(row: (Key, Version<T>)) -> Date { row.0.1 }
-spec fn released_at<T: Copy + Owned>(row: (Key, Version<T>)) -> Moment { row.0.2 }
-
-// Whether row `i` had been released by `known_at`, and no later version of its day had.
-spec fn is_current<T: Copy + Owned>(rows: [(Key, Version<T>)], i: Int, known_at: Moment) -> Bool {
-  0 <= i < rows.size and released_at(rows[i]) <= known_at and every j in 0..rows.size {
-    not (date_of(rows[j]) == date_of(rows[i])
-      and released_at(rows[i]) < released_at(rows[j]) <= known_at)
-  }
-}
-
-// Takes the versions of one company's facts, by date and then oldest first.
-fn as_known<T: Copy + Owned>(rows: [(Key, Version<T>)], known_at: Moment) -> List<Dated<T>> {
-  proved require every i in 0..rows.size, j in 0..rows.size {
-    if i < j {
-      (date_of(rows[i]), released_at(rows[i])) < (date_of(rows[j]), released_at(rows[j]))
-    }
-  }
-
-  // The result has each day's current version, once, unless that's a removal, and nothing else.
-  claim every fact in result {
-    any i in 0..rows.size {
-      is_current(rows, i, known_at)
-        and date_of(rows[i]) == fact.date
-        and identical(rows[i].1.value, some(fact.value))
-    }
-  }
-
-  claim every i in 0..rows.size {
-    if is_current(rows, i, known_at) and rows[i].1.value is not none {
-      any fact in result { fact.date == date_of(rows[i]) }
-    }
-  }
-
-  claim market.is_by_date(result)
-
-  var facts = List<Dated<T>>()
-  for i, ((_, date, at), version) in rows {
-    invariant every fact in facts {
-      any j in 0..i {
-        is_current(rows, j, known_at)
-          and date_of(rows[j]) == fact.date
-          and identical(rows[j].1.value, some(fact.value))
-      }
-    }
-
-    is_replaced = rows.get(i + 1) is some(((_, next_date, next_at), _))
-      and next_date == date
-      and next_at <= known_at
-
-    // The rows are in order, so only the next one has to be looked at.
-    prove is_current(rows, i, known_at) == (at <= known_at and not is_replaced)
-    if at <= known_at and not is_replaced and version.value is some(value) {
-      facts.push(Dated { date, value })
-    }
-  }
-
-  facts
 }
 
 // Returns a company's fact for one day, as it was known at a moment.

@@ -317,38 +317,57 @@ spec fn View.known_listings_under(self, company: Str, ticker: Str) -> List<Listi
 
 pub spec fn View.known_listings_of(self, ticker: Str) -> List<Listing> {
   opaque
-  companies = @known_grants(ticker).map(key => key.0).deduped()
-  companies.flat_map(it => @known_listings_under(it, ticker))
+  @known_companies_given(ticker).flat_map(it => @known_listings_under(it, ticker))
 }
 
-// The keys of the versions that had given this ticker to a company.
-spec fn View.known_grants(self, ticker: Str) -> List<timeline.Key> {
+spec fn View.known_companies_given(self, ticker: Str) -> List<Text> {
   opaque
 
-  claim every key: timeline.Key { result.has(key) == @grants(key, ticker) }
+  claim every key: timeline.Key {
+    if @grants(key, ticker) { result.has(key.0) }
+  }
+
+  claim every company in result {
+    any key: timeline.Key { @grants(key, ticker) and key.0 == company }
+  }
+
   claim result.strictly_sorted((a, b) => a < b)
 
-  @ledger.tickers.entries().map(row => row.0).filter(key => @grants(key, ticker))
+  keys = @ledger.tickers.entries().map(row => row.0).filter(key => @grants(key, ticker))
+  prove every key: timeline.Key { keys.has(key) == @grants(key, ticker) }
+  prove keys.strictly_sorted((a, b) => a < b)
+  keys.map(key => key.0).deduped()
 }
 
+// Whether this version had been released, and gave the ticker to its company.
 spec fn View.grants(self, key: timeline.Key, ticker: Str) -> Bool {
   key.2 <= @known_at and @ledger.tickers.row(key)?.value is some(:listed(given)) and given == ticker
 }
 
 // Returns the companies that had been given this ticker, even if that had since been corrected.
 fn View.companies_given(self, ticker: Str) -> List<Text> {
-  claim identical(result, @known_grants(ticker).map(key => key.0).deduped())
+  claim identical(result, @known_companies_given(ticker))
 
-  claim every key: timeline.Key {
-    if @grants(key, ticker) { result.has(key.0) }
+  // The index has every version, even a later one, in order of company.
+  var companies = List<Text>()
+  for row in @ledger.tickers.all_with_key(it => it.ticker, ticker) {
+    invariant companies.strictly_sorted((a, b) => a < b)
+    invariant every company in companies {
+      any key: timeline.Key { @grants(key, ticker) and key.0 == company }
+    }
+
+    invariant every key: timeline.Key {
+      if @grants(key, ticker) { companies.has(key.0) or _rest.rows_left().has(key) }
+    }
+
+    invariant every company in companies, key: timeline.Key {
+      if _rest.rows_left().has(key) { company <= key.0 }
+    }
+
+    (company, _, at) = row.key()
+    if at <= @known_at and companies.last() != company { companies.push(company) }
   }
 
-  // The index has later releases too.
-  keys =
-    @ledger.tickers.all_with_key(it => it.ticker, ticker).keys().filter(key => key.2 <= @known_at)
-  prove every key: timeline.Key { keys.has(key) == @grants(key, ticker) }
-  proof same_members_sorted(keys, @known_grants(ticker), (a, b) => a < b)
-  var companies = keys.map(key => key.0)
-  companies.dedup()
+  proof same_members_sorted(companies, @known_companies_given(ticker), (a, b) => a < b)
   companies
 }

@@ -45,7 +45,11 @@ pub proof fn knows_same_listings(a: View, b: View, ticker: Str) {
   require a.is_kept_in(b)
   claim identical(a.known_listings_of(ticker), b.known_listings_of(ticker))
 
-  same_members_sorted(a.known_grants(ticker), b.known_grants(ticker), (x, y) => x < y)
+  same_members_sorted(
+    a.known_companies_given(ticker),
+    b.known_companies_given(ticker),
+    (x, y) => x < y,
+  )
   prove every company: Text {
     identical(a.known_listings_under(company, ticker), b.known_listings_under(company, ticker))
   } by {
