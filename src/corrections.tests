@@ -1,8 +1,12 @@
 // The proofs assume that memory and time don't run out. These test that corrections, which are kept
 // for good, don't pile up until they do.
+import json
 import tasks
+import ./answers { Subject, companies, comparison_of, history_of, ticker_listings }
 import ./changes { Change, CompanyDay, CompanyName, NewPrice, NewSplit, NewTicker }
-import ./market { Day, Price }
+import ./ledger { Ledger, View }
+import ./market { CompanyId, Day, Price }
+import ./review
 
 fn day(number: Int) -> Day {
   Day(market.first_day.plus_days(number) else panic("that's a date"))
@@ -75,4 +79,14 @@ test "no answer needs memory for the versions that came after it, or that it rep
     limits = tasks.Limits { memory: 512 << 10 }
     expect tasks.isolated(limits: limits, () => every_answer(ledger.view(known_at))) == expected
   }
+}
+
+test "prices that have been reloaded many times can still be withdrawn" {
+  var ledger = Ledger.new()
+  _ = ledger.publish([add_acme()], Moment.epoch())
+  for _ in 0..2_000 { _ = ledger.publish(prices(100), Moment.epoch()) }
+
+  limits = tasks.Limits { cpu: :total(3s) }
+  found = tasks.isolated(limits: limits, () => review.of(ledger, reload(:price, removes: true)))
+  expect found.conflicts.is_empty() and found.unexplained_jumps.is_empty()
 }
