@@ -64,17 +64,22 @@ fn every_answer(view: View) -> Text {
   replies.join("\n").replace("{view.known_at}", "")
 }
 
+fn every_fact() -> List<Change> {
+  reload(:price, false) + reload(:split, false) + reload(:ticker, false)
+}
+
+// Releases the same changes until there are 50,000 versions.
+fn pile_up(edit ledger: Ledger, changes: [Change]) {
+  for _ in 0..50_000 / changes.size { _ = ledger.publish(changes, Moment.epoch()) }
+}
+
 test "no answer needs memory for the versions that came after it, or that it replaced" {
-  (fact, removes) = (each(Fact.all), each(false, true))
   var ledger = Ledger.new()
-  facts = reload(:price, false) + reload(:split, false) + reload(:ticker, false)
-  first = ledger.publish(facts + [add_acme()], Moment.epoch())
+  first = ledger.publish(every_fact() + [add_acme()], Moment.epoch())
   expected = every_answer(ledger.view(first))
 
-  changes = reload(fact, removes)
-  for _ in 0..50_000 / changes.size { _ = ledger.publish(changes, Moment.epoch()) }
-  last = ledger.publish(facts, Moment.epoch())
-
+  pile_up(edit ledger, reload(each(Fact.all), removes: each(false, true)))
+  last = ledger.publish(every_fact(), Moment.epoch())
   for known_at in [first, last] {
     limits = tasks.Limits { memory: 512 << 10 }
     expect tasks.isolated(limits: limits, () => every_answer(ledger.view(known_at))) == expected
@@ -89,4 +94,26 @@ test "prices that have been reloaded many times can still be withdrawn" {
   limits = tasks.Limits { cpu: :total(3s) }
   found = tasks.isolated(limits: limits, () => review.of(ledger, reload(:price, removes: true)))
   expect found.conflicts.is_empty() and found.unexplained_jumps.is_empty()
+}
+
+// A test measures CPU time in steps, so this doesn't depend on the machine.
+test "no review or answer goes through a day's versions more than a few times" {
+  var ledger = Ledger.new()
+  first = ledger.publish(every_fact() + [add_acme()], Moment.epoch())
+  pile_up(edit ledger, reload(each(Fact.all), removes: each(false, true)))
+
+  limits = tasks.Limits { cpu: :total(500ms) }
+  _ = tasks.isolated(limits: limits, () => every_answer(ledger.view(first)))
+
+  // The first draft has to look back over all of the days for its previous close.
+  var drafts: List<List<Change>> = [
+    [:price(NewPrice { company: "acme", date: day(100), close: 1 })],
+  ]
+  for fact in Fact.all {
+    drafts += [reload(fact, removes: false), reload(fact, removes: true)]
+  }
+
+  for draft in drafts {
+    expect tasks.isolated(limits: limits, () => review.of(ledger, draft)).companies == ["acme"]
+  }
 }
