@@ -168,6 +168,7 @@ pub fn View.price_before(self, company: Str, date: Date) -> Dated<Price>? {
     }
   }
 
+  var removed: Date? = none  // A day is only looked up once, however many versions it has.
   for row in @ledger.prices.all().under(company).before(timeline.bound(company, date)).reversed() {
     invariant every day: Date, at: Moment {
       if day < date
@@ -177,6 +178,8 @@ pub fn View.price_before(self, company: Str, date: Date) -> Dated<Price>? {
       }
     }
 
+    invariant if removed is some(day) { @known_price(company, day) is none }
+
     day = row.key().1
     prove row.key().0 == company
     prove every other: Date, at: Moment {
@@ -185,7 +188,9 @@ pub fn View.price_before(self, company: Str, date: Date) -> Dated<Price>? {
       }
     }
 
+    if removed == day { continue }
     if @price_on(company, day) is some(value) { return Dated { date: day, value } }
+    removed = day
   }
 
   none
@@ -203,6 +208,7 @@ pub fn View.price_after(self, company: Str, date: Date) -> Dated<Price>? {
     }
   }
 
+  var removed: Date? = none  // As above.
   for row in @ledger.prices.all().under(company).after(timeline.bound(company, date)) {
     invariant every day: Date, at: Moment {
       if date < day
@@ -212,6 +218,8 @@ pub fn View.price_after(self, company: Str, date: Date) -> Dated<Price>? {
       }
     }
 
+    invariant if removed is some(day) { @known_price(company, day) is none }
+
     day = row.key().1
     prove row.key().0 == company
     prove every other: Date, at: Moment {
@@ -220,7 +228,9 @@ pub fn View.price_after(self, company: Str, date: Date) -> Dated<Price>? {
       }
     }
 
+    if removed == day { continue }
     if @price_on(company, day) is some(value) { return Dated { date: day, value } }
+    removed = day
   }
 
   none
