@@ -68,6 +68,18 @@ fn release(api: web.Client, id: Str) -> Release {
   api.post_json<Release>("/drafts/{id}/release", approval.finish())
 }
 
+// Takes the best of a few tries, since the machine may be busy.
+fn preview_time(api: web.Client, id: Str) -> Duration {
+  var best = forever
+  for _ in 0..3 {
+    began = Clock.monotonic()
+    _ = api.get_json<Preview>("/drafts/{id}/preview")
+    best = min(best, Clock.monotonic() - began)
+  }
+
+  best
+}
+
 fn get_large<T: Json + Owned>(api: web.Client, path: Url) -> T {
   json.decode<T>(api.request(path, web.Request { max_body: 200_000_000 }).body)
 }
@@ -86,12 +98,16 @@ fn main() {
     change("price", day).put("close", if day % 2 == 0 { 1 } else { 999_999_999 }).finish()
   })
 
-  // A release of several megabytes makes each later draft of many prices take seconds, so only one
-  // of those comes after it.
   last_part = day_count - max_changes
   for part in prices[..last_part].chunks(max_changes) { _ = release(api, draft(api, part)) }
+
+  // The largest release doesn't slow the work that comes after it.
+  waiting = draft(api, prices[last_part..])
+  usual = preview_time(api, waiting)
   _ = release(api, draft(api, List.filled_by(max_changes, i => add_company(i + 1))))
-  loaded = release(api, draft(api, prices[last_part..]))
+  later = preview_time(api, waiting)
+  if later > usual * 5 + 500ms { panic("a preview took {usual}, and now takes {later}") }
+  loaded = release(api, waiting)
 
   id = draft(api, [split(day_count, 2)])
   if get_large<Comparison>(api, "/drafts/{id}/preview/c0").differences.size != day_count {
