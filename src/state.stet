@@ -99,7 +99,7 @@ pub State is saved_state.Stored {
       tx.keeps_rule("a release uses up a draft, and has its changes", is_from_draft)
     proved require kept_is_from_draft
 
-    // These two are proved for every route, and aren't checked at each write.
+    // These are proved for every route, and aren't checked at each write.
     if not tx.skips_proof {
       // This is the first rule again, in the form that proofs/foresight.stet starts from.
       proved require ledger.has_past_of(before.ledger)
@@ -109,6 +109,13 @@ pub State is saved_state.Stored {
         if before.releases.row(number) is none and releases.row(number) is some(release) {
           before.drafts.row(release.draft) is some(draft)
             and ledger.adds_just(draft.changes, release.released_at, before.ledger)
+        }
+      }
+
+      // No row on disk grows with a release. The ledger's rows are small by their types.
+      proved require every key: Int {
+        if before.released_changes.row(key) is none and released_changes.row(key) is some(part) {
+          part.size <= 16
         }
       }
     }
