@@ -5,6 +5,7 @@ import server/http { Created, Reply, Request, Response, SignedIn }
 import server/saved_state { Tx }
 import server/verbs { Verbs }
 import ./access { Lead, Role }
+import ./archive
 import ./changes { Change }
 import ./ledger { Ledger }
 import ./paging { Page, PageQuery }
@@ -45,7 +46,8 @@ fn list(_: SignedIn<Text>, request: Request, wanted: PageQuery) -> Page<ReleaseR
 fn show(_: SignedIn<Text>, request: Request, number: Int) -> ReleaseReply {
   database.read(request, state => {
     summary = describe(number, error.found(state.releases.get(number)))
-    changes = state.released_changes.get(number) else panic("a release is saved with its changes")
+    changes = archive.changes_of(state.released_changes, number)
+    if changes.is_empty() { panic("a release is saved with its changes") }
     ReleaseReply { ..summary, changes }
   })
 }
@@ -91,7 +93,7 @@ fn release(lead: Lead, request: Request, id: Str, approval: Approval) -> Respons
     }
 
     state.releases.insert(number, released)
-    state.released_changes.insert(number, draft.changes)
+    archive.add(edit state.released_changes, number, draft.changes)
     state.drafts.remove(id)
     Created(describe(number, released)).respond()
   })

@@ -2,6 +2,7 @@
 import server/saved_state { Tx }
 import server/store
 import ./access { Role }
+import ./archive { Archive }
 import ./changes { Changes }
 import ./ledger { Ledger }
 import ./market { Label }
@@ -37,10 +38,12 @@ pub type State {
 
   // Releases are numbered from 1.
   pub releases: store.Table<Int, Release, store.InMemory, ReleaseIndexes> = store.Table(),
-  pub released_changes: store.Table<Int, Changes, store.OnDisk> = store.Table(),
+  pub released_changes: Archive = store.Table(),
 }
 
-pub State is store.Tables
+pub State is store.Tables {
+  released_changes as store.key_version(2, by: archive.key_of_whole)
+}
 
 // Returns the number of the latest release, or 0 before the first.
 pub fn State.latest_release(self) -> Int { @releases.size() }
@@ -71,7 +74,7 @@ pub State is saved_state.Stored {
     proved require kept_by_lead
 
     is_on_record = (has_new_release or ledger.has_same_facts(before.ledger))
-      and released_changes.all_changes(before.released_changes, (number, _, _) => {
+      and released_changes.all_changes(before.released_changes, ((number, _), _, _) => {
         releases.has(number) and not before.releases.has(number)
       })
 
@@ -91,7 +94,7 @@ pub State is saved_state.Stored {
     is_from_draft = releases.all_changes(before.releases, (number, _, now) => {
       now is some(release)
         and before.drafts.get(release.draft) is some(draft)
-        and released_changes.get(number) == some(draft.changes)
+        and archive.changes_of(released_changes, number) == draft.changes
         and not drafts.has(release.draft)
     })
 
@@ -113,7 +116,7 @@ pub State is saved_state.Stored {
       }
 
       // No row on disk grows with a release. The ledger's rows are small by their types.
-      proved require every key: Int {
+      proved require every key: archive.Key {
         if before.released_changes.row(key) is none and released_changes.row(key) is some(part) {
           part.size <= 16
         }

@@ -25,7 +25,7 @@ fn broken_rule(user_id: Str, role: Role, make_edit: fn(edit State)) -> Text? {
   before.drafts.insert("open", draft_by("sam", 1))
   released_at = before.ledger.publish([add_company("acme")], Moment.epoch())
   before.releases.insert(1, record("done", released_at))
-  before.released_changes.insert(1, [add_company("acme")])
+  before.released_changes.insert((1, 0), [add_company("acme")])
 
   var after = copy before, tx = saved_state.fake_tx(user_id, Moment.epoch(), role: role.rank)
   make_edit(edit after)
@@ -39,7 +39,7 @@ fn is_allowed(user_id: Str, role: Role, make_edit: fn(edit State)) -> Bool {
 
 fn record_draft(edit state: State, number: Int, released_at: Moment) {
   state.releases.insert(number, record("open", released_at))
-  state.released_changes.insert(number, [add_company("bolt")])
+  state.released_changes.insert((number, 0), [add_company("bolt")])
   state.drafts.remove("open")
 }
 
@@ -66,7 +66,7 @@ test "facts and changes aren't published without a release" {
   expect broken_rule("lea", :lead, state => { _ = publish_draft(edit state) }) == rule
   expect broken_rule("lea", :lead, state => {
     release_draft(edit state)
-    state.released_changes.insert(3, [add_company("cask")])
+    state.released_changes.insert((3, 0), [add_company("cask")])
   }) == rule
 }
 
@@ -88,8 +88,8 @@ test "a release's record is its draft, which can't be released again" {
   broken = broken_rule("lea", :lead, state => {
     release_draft(edit state)
     match each(0..4) {
-      0 => state.released_changes.put(2, [add_company("cask")])
-      1 => state.released_changes.remove(2)
+      0 => state.released_changes.put((2, 0), [add_company("cask")])
+      1 => state.released_changes.remove((2, 0))
       2 => state.drafts.insert("open", draft_by("sam", 1))
       else => state.releases.put(2, record("other", state.ledger.settled))
     }
@@ -104,8 +104,9 @@ test "nobody changes what was released" {
 
   rule = "a release is never edited or removed"
   expect broken_rule("ada", :admin, state => state.releases.remove(1)) == rule
-  expect broken_rule("ada", :admin, state => state.released_changes.put(1, [add_company("bolt")]))
-    == rule
+  expect broken_rule("ada", :admin, state => state.released_changes.put((1, 0), [
+    add_company("bolt"),
+  ])) == rule
 }
 
 test "only its author edits a draft, and each edit has a new revision" {

@@ -2,8 +2,8 @@ import json
 import tasks
 import server/scenarios
 import ./helpers {
-  add_company, approval, column, draft, draft_body, member, price, publish, release, remove_price,
-  with_server,
+  add_company, approval, column, draft, draft_body, member, name_company, price, publish, release,
+  remove_price, with_server,
 }
 
 with scenarios
@@ -105,5 +105,18 @@ test "a draft that's revised during its release is released as approved, or not 
     } else {
       expect statuses == [409, 200] and closes == "100.000000"
     }
+  })
+}
+
+test "a release's changes read back in order, however many rows they take" {
+  long = "x".repeat(500)
+  changes =
+    List.filled_by(each(1, 15, 16, 17, 32, 100), i => name_company("add_company", "c{i}", long))
+  with_server(() => {
+    lea = member("lea", "lead")
+    _ = publish(lea, changes)
+    _ = publish(lea, [add_company("bolt")])
+    expect lea.get("/releases/1").json_at("changes") == "[{changes.join(",")}]"
+    expect lea.get("/releases/2").json_at("changes") == "[{add_company("bolt")}]"
   })
 }
