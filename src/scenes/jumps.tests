@@ -49,3 +49,15 @@ test "a jump is released only once it's explained or accepted" {
     expect accepted.int_at("unexplained_jumps") == 1
   })
 }
+
+test "a blank reason explains nothing" {
+  with_server(() => {
+    lea = member("lea", "lead")
+    _ = publish(lea, [add_company("acme"), price("acme", "2027-01-04", "100")])
+    for reason in [" ", "\t\n", "\u{a0}"] {
+      changes = [price("acme", "2027-01-05", "1"), explain_jump("acme", "2027-01-05", reason)]
+      expect flagged(lea, changes) == "2027-01-05"
+      expect release(lea, draft(lea, changes)).text_at("error") == "unexplained_jumps"
+    }
+  })
+}
