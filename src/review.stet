@@ -58,7 +58,10 @@ spec fn touches(changes: [Change], company: Str, first: Date, last: Date) -> Boo
 
 spec fn explains(changes: [Change], company: Str, date: Date) -> Bool {
   any change in changes {
-    change is :explain_jump(it) and it.company == company and it.date == date
+    change is :explain_jump(it)
+      and it.company == company
+      and it.date == date
+      and not it.reason.is_blank()
   }
 }
 
