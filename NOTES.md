@@ -20,7 +20,7 @@
 - A company's id is 1 to 40 of a-z, 0-9 and -. A ticker is 1 to 20 of A-Z, 0-9, . and -, and starts with a letter or a digit. A name, a title or a reason has at most 500 bytes.
 - Each side of a split is 1 to 1,000,000 shares, so a consolidation is a split too. A company has at most one split on a day, 100 splits in all, and 100 spells under a ticker.
 - A draft can't have two changes to the same thing. It can't be released if it adds a company that exists, names one that doesn't, removes what isn't there, or gives two companies one ticker on a day.
-- An explanation covers a jump only in its own draft.
+- An explanation covers a jump only in its own draft, and only if its reason isn't blank.
 - A company's preview applies every split, even one that's still to come, so its `adjusted_to` is 2199-12-31.
 - Any release makes every earlier preview stale, even one about other companies.
 - Only its author edits a draft, and only they or a lead discard it. A steward has at most 100 open.

@@ -197,7 +197,7 @@ fn jumps_of(company: Str, changes: [Change], after: View) -> List<Jump> {
       :price(it) => days.push(it.date)
       :split(it) => days.push(it.date)
       :remove_price(it) | :remove_split(it) => days.push(it.date)
-      :explain_jump(it) => reasons[it.date] = it.reason
+      :explain_jump(it) => if not it.reason.is_blank() { reasons[it.date] = it.reason }
       :add_company(_) | :rename_company(_) | :ticker(_) | :delist(_) | :remove_ticker(_) => {}
     }
   }
