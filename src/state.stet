@@ -91,6 +91,15 @@ pub State is saved_state.Stored {
     kept_is_dated = tx.keeps_rule("a release has the next number, and its facts' moment", is_dated)
     proved require kept_is_dated
 
+    // An earlier date would show it to a researcher who chose a moment before it was made.
+    is_on_time = releases.all_changes(before.releases, (_, _, now) => {
+      now is some(release)
+        and tx.now <= release.released_at <= max(tx.now, before.ledger.settled + 1ms)
+    })
+
+    kept_is_on_time = tx.keeps_rule("a release is dated when it's made", is_on_time)
+    proved require kept_is_on_time
+
     is_from_draft = releases.all_changes(before.releases, (number, _, now) => {
       now is some(release)
         and before.drafts.get(release.draft) is some(draft)

@@ -2,6 +2,8 @@
 // would notice if a rule were weakened or removed.
 import ./changes { Change, CompanyName }
 
+const clock = Moment.from_seconds(5)
+
 fn add_company(company: Str) -> Change { :add_company(CompanyName { company, name: "Plc" }) }
 
 fn draft_by(author: Str, revision: Int) -> Draft {
@@ -27,7 +29,7 @@ fn broken_rule(user_id: Str, role: Role, make_edit: fn(edit State)) -> Text? {
   before.releases.insert(1, record("done", released_at))
   before.released_changes.insert((1, 0), [add_company("acme")])
 
-  var after = copy before, tx = saved_state.fake_tx(user_id, Moment.epoch(), role: role.rank)
+  var after = copy before, tx = saved_state.fake_tx(user_id, clock, role: role.rank)
   make_edit(edit after)
   saved_state.run_rules(before, after, edit tx)
   tx.broken_rule.map(rule => Text(rule.text()))
@@ -43,16 +45,14 @@ fn record_draft(edit state: State, number: Int, released_at: Moment) {
   state.drafts.remove("open")
 }
 
-fn publish_draft(edit state: State) -> Moment {
-  state.ledger.publish([add_company("bolt")], Moment.from_seconds(5))
-}
+fn publish_draft(edit state: State) -> Moment { state.ledger.publish([add_company("bolt")], clock) }
 
 fn release_draft(edit state: State) { record_draft(edit state, 2, publish_draft(edit state)) }
 
 test "only a lead publishes" {
   role = each(Role.all)
   expect is_allowed("sam", role, release_draft) == (role is :lead | :admin)
-  expect is_allowed("ray", role, state => state.ledger.settle(Moment.from_seconds(5)))
+  expect is_allowed("ray", role, state => state.ledger.settle(clock))
 
   // Researchers can read a release's record, so that's published too.
   by_lead = "only a lead publishes anything"
@@ -82,6 +82,15 @@ test "a release has the next number, and the moment of all its facts" {
   })
 
   expect broken == "a release has the next number, and its facts' moment"
+}
+
+test "a release isn't backdated, or held over until later" {
+  broken = broken_rule("lea", :lead, state => {
+    at = state.ledger.publish([add_company("bolt")], each(Moment.epoch(), clock - 1us, clock + 1us))
+    record_draft(edit state, 2, at)
+  })
+
+  expect broken == "a release is dated when it's made"
 }
 
 test "a release's record is its draft, which can't be released again" {
