@@ -21,6 +21,19 @@ pub CompaniesReply is Json { writes_null = true }
 
 // This doesn't use the store's pages, whose cursors could give away a company that was added later.
 pub fn companies(view: View, after: Str, limit: PageSize) -> CompaniesReply {
+  // A page has the next companies that were known, and a cursor just if there are more.
+  spec known = view.known_companies_after(after, limit + 1)
+  claim result.items.size == min(known.size, limit)
+  claim every i in 0..result.items.size {
+    result.items[i].company == known[i].0 and result.items[i].name == known[i].1
+  }
+
+  claim if known.size > limit {
+    result.next == some(known[limit - 1].0)
+  } else {
+    result.next is none
+  }
+
   found = view.companies_after(after, limit + 1)
   items = found.first_items(limit).map(((company, name)) => CompanyRow { company, name })
   next: Text? = if found.size > limit { items[limit - 1].company } else { none }
@@ -31,6 +44,13 @@ pub data TickerReply { known_at: Moment, listings: List<Listing> }
 pub TickerReply is Json
 
 pub fn ticker_listings(view: View, ticker: Str) -> TickerReply {
+  // The listings cover just the days on which each company was known to have the ticker.
+  claim every company: Text, date: Date {
+    view.trades_as(company, ticker, date)
+      == (succeeds
+        and any it in result.listings { it.company == company and listings.holds_on(it, date) })
+  }
+
   held = view.listings_of_ticker(ticker)
   if held.is_empty() { fail error.not_found() }
   TickerReply { known_at: view.known_at, listings: held }

@@ -15,6 +15,14 @@ pub Difference is Json { writes_null = true }
 
 // Fails with 404 if neither side knows the company.
 pub fn of(before: History?, after: History?) -> Comparison {
+  claim fails == (before is none and after is none)
+  claim if succeeds {
+    (was, now) = (before?.prices else [], after?.prices else [])
+    identical(result.before, before?.profile)
+      and identical(result.after, after?.profile)
+      and lists_changed_days(result.differences, was, now)
+  }
+
   if before is none and after is none { fail error.not_found() }
 
   differences = differences_between(before?.prices else [], after?.prices else [])
@@ -47,18 +55,21 @@ spec fn shows_side(side: Row?, price: Adjusted?) -> Bool {
   }
 }
 
+// Whether these are just the days that differ, once each and in order.
+spec fn lists_changed_days(listed: [Difference], before: [Adjusted], after: [Adjusted]) -> Bool {
+  opaque
+  (every difference in listed { shows(difference, before, after) })
+    and (every date: Date {
+      if price_on(before, date) != price_on(after, date) {
+        any it in listed { it.date == date }
+      }
+    })
+    and every k in 1..listed.size { listed[k - 1].date < listed[k].date }
+}
+
 fn differences_between(before: [Adjusted], after: [Adjusted]) -> List<Difference> {
   proved require adjust.is_by_date(before) and adjust.is_by_date(after)
-
-  // It lists just the days that differ, once each and in order.
-  claim every difference in result { shows(difference, before, after) }
-  claim every date: Date {
-    if price_on(before, date) != price_on(after, date) {
-      any it in result { it.date == date }
-    }
-  }
-
-  claim every k in 1..result.size { result[k - 1].date < result[k].date }
+  claim lists_changed_days(result, before, after)
 
   var differences = List<Difference>(), i = 0, j = 0
   while i < before.size or j < after.size {
