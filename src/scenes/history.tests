@@ -1,6 +1,8 @@
 import tasks
 import time
-import server/scenarios { Reply, TestClient, anonymous, kill, move_clock, start, wait }
+import server/scenarios {
+  Reply, TestClient, anonymous, kill, move_clock, set_disk_fault, start, wait,
+}
 import ./helpers {
   add_company, approval, column, draft, member, price, publish, remove_price, with_server,
 }
@@ -90,6 +92,21 @@ test "an answer that's given during a release can be had again" {
     for answer in replies[1..] {
       expect history(ray, answer.text_at("known_at")).body == answer.body
     }
+  })
+}
+
+test "while the disk is full, only a moment that's already settled is answered" {
+  with_server(() => {
+    lea = member("lea", "lead")
+    first = publish(lea, first_prices())
+    wait(16h)
+    set_disk_fault(:full)
+    expect closes(history(lea, first)) == "100.000000 101.000000"
+    for known_at in ["2027-03-01", "latest"] { expect history(lea, known_at).status() == 507 }
+
+    set_disk_fault(:ok)
+    wait(1m)
+    for known_at in ["2027-03-01", "latest"] { expect history(lea, known_at).status() == 200 }
   })
 }
 
