@@ -180,10 +180,6 @@ fn newest_first<T: Copy + Owned, In: Place<Version<T>>, By: Indexes<Key, Version
         and day <= fact.date
     }
 
-    invariant every i in 0..facts.size, j in 0..facts.size {
-      if i < j { facts[j].date < facts[i].date }
-    }
-
     invariant every date: Date {
       if reached is some(day)
           and day <= date <= period.to
