@@ -56,7 +56,7 @@ The roles are researcher, steward, lead and admin, and each may do all that the 
 | researcher | `GET /tickers/:ticker/history`, `…/comparison` | As for a company. It's 409 `ambiguous_ticker` if several had the ticker in the period |
 | researcher | `GET /releases`, `GET /releases/:number` | Says who released what, and when |
 | researcher | `POST /logout`, `POST /password` | The second takes `password` and `new_password` |
-| steward | `POST /drafts`, `PUT /drafts/:id` | Takes a `title` and 1 to 10,000 `changes` |
+| steward | `POST /drafts`, `PUT /drafts/:id` | Takes a `title` and 1 to 10,000 `changes`, in a body of up to 8 MiB |
 | steward | `GET /drafts`, `GET /drafts/:id`, `DELETE /drafts/:id` | Lists, shows and discards drafts |
 | steward | `GET /drafts/:id/preview` | Gives the draft's companies, conflicts and jumps |
 | steward | `GET /drafts/:id/preview/:company` | Gives each day that the draft would change, before and after |
@@ -86,19 +86,19 @@ A history, a comparison and a company's preview also take `from` and `to`, which
 
 ## What's proved, and what's only tested
 
-The proofs take the store and the other libraries at their word. They start after a request has been parsed, and stop before its reply is encoded as JSON. London's calendar is only tested.
+The proofs take the store and the other libraries at their word, and assume that memory and time don't run out. They start after a request has been parsed, and stop before its reply is encoded as JSON. London's calendar is only tested.
 
 | Rule | Proved | Only tested |
 |-|-|-|
-| No foresight | No later change alters a history, a comparison, a ticker's listings or a page of companies for a settled moment, or a refusal of one. Each name, price, split and ticker status that's read is its latest version at that moment, and a period has every day that was known. A route reads only at the time or the date that it was asked for | That a route passes on the rest of its question, and sends that answer. What `latest` means. That settling holds through a race, a restart or a clock that goes back |
+| No foresight | No later change alters a history, a comparison, a ticker's listings or a page of companies for a settled moment, or a refusal of one. Each name, price, split and ticker status that's read is its latest version at that moment, and a period has every day that was known. A page has the next companies that were known. A route reads only at the time or the date that it was asked for. No release is dated earlier than the server's clock when it was made | That a route passes on the rest of its question, and sends that answer. What `latest` means. That settling holds through a race, a restart or a clock that goes back |
 | Nothing released is lost | No route edits or removes a released fact or a release | Surviving crashes, power cuts and a full disk |
 | Exact splits, once each | A history's rows are just the company's known closes. Each factor is exactly the product of its known splits after that day, up to the moment's date, each counted once. `adjusted_close` has the digits of the close times that factor, rounded half to even | That a factor is in its lowest terms. The `adjusted_to` and `splits` that a reply shows. The date that each side of a comparison or a preview is adjusted to |
 | Companies stay apart | A history has one company's prices and splits. A history or a comparison by id is that company's, and one by ticker is only given if no other company had the ticker in the period. A ticker's listings cover just the days on which each company was known to have it. A history by id is found just when the company was known | That a route passes on the id or the ticker asked for, and that a ticker with one holder is answered. That a draft can't give two companies one ticker, though a day that two given listings share is always noticed |
 | Only a lead releases | No route publishes a fact or records a release for anyone below a lead. Only its author edits a draft | That researchers can't tell that there's a draft, and each route's role |
-| A lead releases what they saw | Facts are only published by a release. It uses up one draft, records that draft's changes, and writes all of them and no others, at its own moment. It's only made once its check has passed, which is just when the approval and the preview are current, there's no conflict, and each jump is explained or accepted. A review with no conflicts flags every jump that meets a changed day, unless the draft explains it. Given two histories, a comparison lists just the days that differ, with both sides | That the preview is a review of that draft on the latest history. That no jump can be new without meeting a changed day. Finding conflicts. Which two histories a comparison or a company's preview is given |
+| A lead releases what they saw | Facts are only published by a release. It uses up one draft, records that draft's changes, and writes all of them and no others, at its own moment. It's only made once its check has passed, which is just when the approval and the preview are current, there's no conflict, and each jump is explained or accepted. A review with no conflicts flags every jump that meets a changed day, unless the draft gives it a reason that isn't blank. Given two histories, a comparison lists just the days that differ, with both sides | That the preview is a review of that draft on the latest history. That no jump can be new without meeting a changed day. Finding conflicts. Which two histories a comparison or a company's preview is given |
 
-The rules on stored data are also checked at every write, except that a release's facts are just its draft's changes, which is only proved. A steward's limit of 100 drafts is only checked at every write. That reducing a factor leaves no remainder, and that only a settled moment is read, are checked on every call.
+The rules on stored data are also checked at every write, except for two that are only proved: that a release's facts are just its draft's changes, and that it's recorded in small rows. A steward's limit of 100 drafts is only checked at every write. That reducing a factor leaves no remainder, and that only a settled moment is read, are checked on every call.
 
-The tests compare whole replies with a plain model, ask every question again after each kind of release, and send the built server the largest drafts and histories.
+The tests compare whole replies with a plain model, ask every question again after each kind of release, limit what a pile of corrections may cost in memory and time, and send the built server the largest drafts and histories.
 
 To read the code, start with src/ledger.stet, which holds what was released, src/view.stet, which reads it at a moment, and src/moments.stet, which says what settling a moment means. The proofs about whole answers are in src/proofs/.

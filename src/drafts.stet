@@ -15,7 +15,8 @@ pub fn add_routes(edit router: http.Router<Text>) {
   router.read("GET /drafts/:id", show)
   router.write("DELETE /drafts/:id", discard)
 
-  // There's room for the most changes that a draft may have, each with the longest label.
+  // There's room for the most changes that a draft may have, each with the longest label, unless
+  // the labels are full of escapes.
   router.with(http.Options { max_body: 8 << 20, cpu: 2s }, group => {
     // allow(mass-assignment): every field of a change is the steward's to set.
     group.write("POST /drafts", create)
