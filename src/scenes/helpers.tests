@@ -24,6 +24,11 @@ pub fn add_member(admin: TestClient, name: Str, role: Str) -> Text {
   admin.post("/members", body.finish()).text_at("id")
 }
 
+pub fn set_access(admin: TestClient, id: Str, role: Str, disabled: Bool = false) -> Reply {
+  body = json.object().put("role", role).put("disabled", disabled)
+  admin.put("/members/{id}/access", body.finish())
+}
+
 // Returns a new member who has logged in.
 pub fn member(name: Str, role: Str) -> TestClient {
   _ = add_member(log_in("admin"), name, role)
