@@ -4,7 +4,6 @@
 - **May a lead release a draft that they wrote?** The spec doesn't ask for two people, so they may. Each release records both names.
 - **Does an unexplained jump stop a release?** The spec only says that it's flagged. The release is refused unless the lead says that they accept the jumps, and that's recorded.
 - **Can history from before this service be loaded as known back then?** No. A fact is known from the moment of its release, so a first load of old prices is unknown at any earlier moment.
-- **How does an admin who leaves lose access?** They don't. No admin can disable or demote an admin, even themselves, so they can still log in and release. The alternative is to let admins remove each other, and then one could lock out the rest.
 - **Should the list of releases take a moment too?** It doesn't, so it shows later corrections, and a backtest shouldn't read it.
 - **What should researchers get while the disk is full?** The first question about a new moment has to be saved, so that no release can slip in before it. So it gets 507, and from the next midnight so does `latest`. Moments that are already settled are still answered. The alternative is for `latest` to give the last settled moment, which may lack that day's splits.
 
@@ -15,6 +14,8 @@
 4. A history has one company's prices, even if another company has used its ticker.
 5. Only a lead releases a draft, and researchers see nothing of it until then.
 6. A lead releases just what they previewed, all of it or none, and no unexplained jump gets past them unflagged.
+7. There's always an enabled admin, even when admins remove each other at the same time.
+8. Once someone has been disabled or demoted, they change nothing more with the access that they lost.
 
 ## Other rules
 - A price's unit isn't stored, so stewards keep to one for each company. A company here is one line of shares.
@@ -29,4 +30,5 @@
 - Only its author edits a draft, and only they or a lead discard it. A steward has at most 100 open.
 - A history by ticker is the whole company's for the period, including days under its other tickers.
 - A release is always dated after every moment that has been answered for. So if the server's clock ever ran ahead, releases are dated ahead too, until real time catches up.
-- Members are disabled and never removed. No admin can reset an admin's password.
+- Members are disabled and never removed, and releases go on naming them. Their drafts stay open, for a lead to release or discard.
+- No admin can reset an admin's password, even a disabled one's.

@@ -9,6 +9,8 @@ An HTTP service that publishes corrected share price histories, and gives resear
 
 It listens on http://127.0.0.1:8080 and saves its data in data/. `HOST`, `PORT` and `DATA` change those. The two `ADMIN_` settings make the first account.
 
+**If you're locked out.** One admin can disable or demote all the others. To get back in, restart the server with an `ADMIN_NAME` that no member has ever had, and an `ADMIN_PASSWORD` for it. That adds an admin, who can log in and put everyone's access right. A name that's already in use gets nothing back, neither its access nor a new password. When you remove an admin whom you don't trust, also look for members that they added, or whose passwords they set.
+
 ## An example
 
 Log in, and draft a company whose price halves overnight. The admin can act in every role.
@@ -66,6 +68,8 @@ The roles are researcher, steward, lead and admin, and each may do all that the 
 
 A history, a comparison and a company's preview also take `from` and `to`, which are inclusive.
 
+**Access.** Any admin may set any member's `role` and `disabled`, including another admin's and their own. It applies from that member's next request, and to any write of theirs that's under way. Disabling ends their sessions. A change that would leave no enabled admin gets 409 `last_admin`, and changes nothing.
+
 **Moments.** `known_at`, `before` and `after` are each an RFC 3339 time, a date, which means the end of that day in London, or `latest`. A moment that's still to come is refused. A reply names its exact moment, and asking with that gives the same answer for good.
 
 **Changes.** Each has a `type` and a `company`, which is a permanent id that the steward chooses. A price, split or ticker replaces the one that the company had for that date.
@@ -96,6 +100,7 @@ The proofs take the store and the other libraries at their word, and assume that
 | Companies stay apart | A history has one company's prices and splits. A history or a comparison by id is that company's, and one by ticker is only given if no other company had the ticker in the period. A ticker's listings cover just the days on which each company was known to have it. A history by id is found just when the company was known | That a route passes on the id or the ticker asked for, and that a ticker with one holder is answered. That a draft can't give two companies one ticker, though a day that two given listings share is always noticed |
 | Only a lead releases | No route publishes a fact or records a release for anyone below a lead. Only its author edits a draft | That researchers can't tell that there's a draft, and each route's role |
 | A lead releases what they saw | Facts are only published by a release. It uses up one draft, records that draft's changes, and writes all of them and no others, at its own moment. It's only made once its check has passed, which is just when the approval and the preview are current, there's no conflict, and each jump is explained or accepted. A review with no conflicts flags every jump that meets a changed day, unless the draft gives it a reason that isn't blank. Given two histories, a comparison lists just the days that differ, with both sides | That the preview is a review of that draft on the latest history. That no jump can be new without meeting a changed day. Finding conflicts. Which two histories a comparison or a company's preview is given |
+| Lost access stays lost, and an admin is left | Nothing | That a change of access applies at once, to writes under way and after a restart. That an enabled admin is left, which is also checked at every write by an admin |
 
 The rules on stored data are also checked at every write, except for two that are only proved: that a release's facts are just its draft's changes, and that it's recorded in small rows. A steward's limit of 100 drafts is only checked at every write. That reducing a factor leaves no remainder, and that only a settled moment is read, are checked on every call.
 

@@ -8,6 +8,8 @@ limits src/main.stet
   may edit ($DATA or data) including $MORE_DATA
   // A change that skipped its proof could break the rules in src/state.stet.
   nobody may use saved_state.Tx.skip_proof
+  // This permission covers every member, including admins.
+  only src/accounts may use members.allowed_by_app
   // An answer for a researcher can't read the present, or a draft's rehearsal.
   only src/previews, src/review may use src/ledger.Ledger.latest, src/review.rehearse
   only src/releases, src/review may use src/ledger.Ledger.publish

@@ -72,22 +72,28 @@ fn add(admin: Admin, request: Request, new: NewMember) -> Response {
 data Access is Json { role: Role, disabled: Bool }
 
 // Someone who leaves is disabled and not removed, so that releases go on naming them.
-fn set_access(admin: Admin, request: Request, id: Str, access: Access) -> Response {
+fn set_access(admin: Admin, request: Request, id: Str, wanted: Access) -> Response {
   database.write(request, admin, (_, tx) => {
-    permission = members.as_staff(admin)
-    if access.disabled {
+    // `as_staff` wouldn't cover admins. The store has just checked that the caller is still one.
+    permission = members.allowed_by_app()
+    if wanted.disabled {
       members.disable(edit tx, id, permission, database)
     } else {
       members.enable(edit tx, id, permission, database)
     }
 
-    members.set_role(edit tx, id, access.role.rank, permission, database)
+    members.set_role(edit tx, id, wanted.role.rank, permission, database)
+    if not access.has_enabled_admin(tx.members) {
+      fail error.conflict("That would leave no enabled admin.", code: "last_admin")
+    }
+
     http.json_of(200, describe(error.found(tx.members.get(id))))
   })
 }
 
 data NewPassword is Json { password: Text }
 
+// `as_staff` refuses this for an admin, so that nobody can act under one's name.
 fn reset_password(admin: Admin, request: Request, id: Str, new: NewPassword) -> Response {
   hash = members.hash_password(new.password, database)
   database.write(request, admin, (_, tx) => {

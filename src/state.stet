@@ -161,5 +161,9 @@ pub State is saved_state.Stored {
       within_quota,
       message: "You have too many drafts.",
     )
+
+    // Only an admin can take access away, so nobody else's write pays for the search.
+    keeps_admin = tx.role < Role.admin.rank or access.has_enabled_admin(tx.members)
+    tx.guard_rule("there's always an enabled admin", keeps_admin)
   }
 }

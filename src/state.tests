@@ -1,5 +1,6 @@
 // These tests break each rule in `State.rules` on purpose. The routes never do, so nothing else
 // would notice if a rule were weakened or removed.
+import server/members
 import ./changes { Change, CompanyName }
 
 const clock = Moment.from_seconds(5)
@@ -21,6 +22,14 @@ fn record(draft: Str, released_at: Moment) -> Release {
   }
 }
 
+fn add_member(edit tx: Tx, name: Str, role: Role, disabled: Bool = false) {
+  id = members.add_account(edit tx, name, members.no_password(), database).id
+  members.set_role(edit tx, id, role.rank, members.allowed_by_app(), database)
+  if disabled {
+    members.disable(edit tx, id, members.allowed_by_app(), database)
+  }
+}
+
 // Returns the first rule that this edit breaks, in a State that has one release and a draft by Sam.
 fn broken_rule(user_id: Str, role: Role, make_edit: fn(edit State)) -> Text? {
   var before = State {}
@@ -30,6 +39,7 @@ fn broken_rule(user_id: Str, role: Role, make_edit: fn(edit State)) -> Text? {
   before.released_changes.insert((1, 0), [add_company("acme")])
 
   var after = copy before, tx = saved_state.fake_tx(user_id, clock, role: role.rank)
+  add_member(edit tx, "ada", :admin)
   make_edit(edit after)
   saved_state.run_rules(before, after, edit tx)
   tx.broken_rule.map(rule => Text(rule.text()))
@@ -129,4 +139,13 @@ test "only its author edits a draft, and each edit has a new revision" {
   expect not is_allowed("sue", :steward, state => state.drafts.put("new", draft_by("sam", 1)))
   expect not is_allowed("sue", :steward, state => state.drafts.remove("open"))
   expect is_allowed("lea", :lead, state => state.drafts.remove("open"))
+}
+
+test "an admin's change leaves an enabled admin, however many members come first" {
+  (role, disabled) = (each(Role.all), each(false, true))
+  var tx = saved_state.fake_tx("ada", clock, role: Role.admin.rank)
+  for i in 0..each(0, 100, 250) { add_member(edit tx, "lead{i}", :lead) }
+  add_member(edit tx, "zed", role, disabled)
+  saved_state.run_rules(State {}, State {}, edit tx)
+  expect (tx.broken_rule is none) == (role is :admin and not disabled)
 }
