@@ -39,7 +39,7 @@ fn later_releases() -> List<List<Text>> {
   ]
 }
 
-fn questions(known_at: Str, earlier: Str) -> List<Text> {
+fn market_questions(known_at: Str, earlier: Str) -> List<Text> {
   var paths = List<Text>()
   for cursor in ["", "acme", "bolt", "cask"] {
     for limit in [1, 2] {
@@ -57,6 +57,15 @@ fn questions(known_at: Str, earlier: Str) -> List<Text> {
   }
 
   paths
+}
+
+fn release_questions(known_at: Str) -> List<Text> {
+  [1, 2, 50].map(limit => "/releases?known_at={known_at}&limit={limit}")
+    + List.filled_by(later_releases().size + 1, i => "/releases/{i + 1}?known_at={known_at}")
+}
+
+fn questions(known_at: Str, earlier: Str) -> List<Text> {
+  market_questions(known_at, earlier) + release_questions(known_at)
 }
 
 fn ask(ray: TestClient, path: Str) -> Text {
@@ -83,9 +92,9 @@ test "no later release changes any reply for a moment, even a refusal or a curso
       for (path, answer) in asked { expect ask(ray, path) == answer }
 
       // The questions are sharp enough to see this release, once they're about its moment.
-      expect questions(released_at, first)
-          .map(path => ask(ray, path).replace(released_at, "{latest}"))
-        != asked.map(it => it.1)
+      seen = market_questions(released_at, first)
+        .map(path => ask(ray, path).replace(released_at, "{latest}"))
+      expect seen != asked[..seen.size].map(it => it.1)
 
       answers.append(asked)
       wait(6h)

@@ -5,12 +5,12 @@ import json { Json }
 import random
 import time { Date }
 import server/scenarios { Reply, TestClient, kill, move_clock, start, wait }
-import ./helpers { approval, draft, member, moment_at, with_server }
+import ./helpers { approval, column, draft, member, moment_at, with_server }
 import ./world {
   Company, Days, Jump, Listing, Profile, Row, Symbol, World, all_days, date, last_day, london_day,
 }
 
-data View { known_at: Moment, world: World }
+data View { known_at: Moment, world: World, release_count: Int }
 
 fn View.profile(self, company: Company) -> Profile? {
   @world.profile(company, date(london_day(@known_at)))
@@ -136,6 +136,35 @@ fn check_view(client: TestClient, view: View, other: View, edit rng: random.Rng)
   expect answer_of(page) == companies(view, cursor, limit)
 }
 
+// Pages through the releases that `view` knows, after skipping some of the `total` that there are
+// today, and asks for the last that it knows and the one after.
+fn check_releases(client: TestClient, view: View, total: Int, edit rng: random.Rng) {
+  (skipped, limit) = (rng.below(total), 1 + rng.below(12))
+  var cursor = if skipped == 0 {
+    ""
+  } else {
+    client.get("/releases?limit={skipped}").text_at("next")
+  }
+
+  var left = min(view.release_count, total - skipped)
+  loop {
+    page = client.get("/releases?known_at={view.known_at}&cursor={cursor}&limit={limit}")
+    expected = List.filled_by(min(left, limit), i => "{left - i}")
+    expect column(page, "items", "number") == expected.join(" ")
+    expect moment_at(page, "known_at") == view.known_at
+
+    left -= expected.size
+    expect (page.json_at("next") == "null") == (left == 0)
+    if left == 0 { break }
+    cursor = page.text_at("next")
+  }
+
+  for number in [view.release_count, view.release_count + 1] {
+    expect client.get("/releases/{number}?known_at={view.known_at}").status()
+      == if 1 <= number <= view.release_count { 200 } else { 404 }
+  }
+}
+
 fn check_jumps(preview: Reply, before: World, after: World) {
   var expected = List<Jump>()
   for company in Company.all {
@@ -212,11 +241,12 @@ fn run_drafts(edit rng: random.Rng) {
     views.push(View {
       known_at: if rng.below(2) == 0 { between } else { released_at - 1us },
       world: known,
+      release_count,
     })
 
-    views.push(View { known_at: released_at, world: next })
     known = next
     release_count += 1
+    views.push(View { known_at: released_at, world: known, release_count })
 
     if rng.below(10) == 0 {
       kill()
@@ -227,6 +257,7 @@ fn run_drafts(edit rng: random.Rng) {
   latest = View {
     known_at: moment_at(lea.get("/companies?known_at=latest"), "known_at"),
     world: known,
+    release_count,
   }
 
   for company in Company.all {
@@ -237,6 +268,7 @@ fn run_drafts(edit rng: random.Rng) {
   for view in views {
     other = if rng.below(2) == 0 { latest } else { views[rng.below(views.size)] }
     check_view(lea, view, other, edit rng)
+    check_releases(lea, view, release_count, edit rng)
   }
 }
 
