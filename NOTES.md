@@ -4,11 +4,10 @@
 - **May a lead release a draft that they wrote?** The spec doesn't ask for two people, so they may. Each release records both names.
 - **Does an unexplained jump stop a release?** The spec only says that it's flagged. The release is refused unless the lead says that they accept the jumps, and that's recorded.
 - **Can history from before this service be loaded as known back then?** No. A fact is known from the moment of its release, so a first load of old prices is unknown at any earlier moment.
-- **Should the list of releases take a moment too?** It doesn't, so it shows later corrections, and a backtest shouldn't read it.
 - **What should researchers get while the disk is full?** The first question about a new moment has to be saved, so that no release can slip in before it. So it gets 507, and from the next midnight so does `latest`. Moments that are already settled are still answered. The alternative is for `latest` to give the last settled moment, which may lack that day's splits.
 
 ## Rules that must always hold
-1. Nothing released after the moment that I chose affects my answer, so asking again gives the same answer.
+1. Nothing released after the moment that I chose affects my answer, in the releases too, so asking again gives the same answer.
 2. What was released is never changed or lost. A correction is a new release.
 3. Each split adjusts each earlier price exactly once, by its exact ratio.
 4. A history has one company's prices, even if another company has used its ticker.
@@ -29,6 +28,8 @@
 - Any release makes every earlier preview stale, even one about other companies.
 - Only its author edits a draft, and only they or a lead discard it. A steward has at most 100 open.
 - A history by ticker is the whole company's for the period, including days under its other tickers.
+- An empty `known_at` is refused, even on the releases, where it can be left out.
+- A cursor for the releases works with any `known_at`, or none. One that the server didn't give gets the first page.
 - A release is always dated after every moment that has been answered for. So if the server's clock ever ran ahead, releases are dated ahead too, until real time catches up.
 - Members are disabled and never removed, and releases go on naming them. Their drafts stay open, for a lead to release or discard.
 - No admin can reset an admin's password, even a disabled one's.

@@ -56,7 +56,7 @@ The roles are researcher, steward, lead and admin, and each may do all that the 
 | researcher | `GET /companies/:company/comparison?before=&after=` | Gives the days that differ between two moments |
 | researcher | `GET /tickers/:ticker?known_at=` | Says which companies had a ticker, and when |
 | researcher | `GET /tickers/:ticker/history`, `…/comparison` | As for a company. It's 409 `ambiguous_ticker` if several had the ticker in the period |
-| researcher | `GET /releases`, `GET /releases/:number` | Says who released what, and when |
+| researcher | `GET /releases`, `GET /releases/:number` | Says who released what, and when. Both may take `known_at` |
 | researcher | `POST /logout`, `POST /password` | The second takes `password` and `new_password` |
 | steward | `POST /drafts`, `PUT /drafts/:id` | Takes a `title` and 1 to 10,000 `changes`, in a body of up to 8 MiB |
 | steward | `GET /drafts`, `GET /drafts/:id`, `DELETE /drafts/:id` | Lists, shows and discards drafts |
@@ -71,6 +71,8 @@ A history, a comparison and a company's preview also take `from` and `to`, which
 **Access.** Any admin may set any member's `role` and `disabled`, including another admin's and their own. It applies from that member's next request, and to any write of theirs that's under way. Disabling ends their sessions. A change that would leave no enabled admin gets 409 `last_admin`, and changes nothing.
 
 **Moments.** `known_at`, `before` and `after` are each an RFC 3339 time, a date, which means the end of that day in London, or `latest`. A moment that's still to come is refused. A reply names its exact moment, and asking with that gives the same answer for good.
+
+With `known_at`, the list of releases has just those made at or before that moment, newest first, and a later release gets the same 404 as a number that has never been used. Without it, both routes show every release so far and name no moment, so a backtest should always send it.
 
 **Changes.** Each has a `type` and a `company`, which is a permanent id that the steward chooses. A price, split or ticker replaces the one that the company had for that date.
 

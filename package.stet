@@ -10,6 +10,8 @@ limits src/main.stet
   nobody may use saved_state.Tx.skip_proof
   // This permission covers every member, including admins.
   only src/accounts may use members.allowed_by_app
+  // The only thing that a read may save is that a moment is settled.
+  only src/releases may use http.any_write_in_read
   // An answer for a researcher can't read the present, or a draft's rehearsal.
   only src/previews, src/review may use src/ledger.Ledger.latest, src/review.rehearse
   only src/releases, src/review may use src/ledger.Ledger.publish

@@ -1,5 +1,6 @@
 // The routes by which a lead releases a draft, and anyone reads what was released.
 import error
+import format { Flat }
 import json { Json }
 import server/http { Created, Reply, Request, Response, SignedIn }
 import server/saved_state { Tx }
@@ -8,13 +9,14 @@ import ./access { Lead, Role }
 import ./archive
 import ./changes { Change }
 import ./ledger { Ledger }
-import ./paging { Page, PageQuery }
+import ./moments { Choice }
+import ./paging { Page, PageSize }
 import ./previews { Preview }
 import ./state { database, Release, State }
 
 pub fn add_routes(edit router: http.Router<Text>) {
-  router.read("GET /releases", list)
-  router.read("GET /releases/:number", show)
+  router.read_with_access("GET /releases", list)
+  router.read_with_access("GET /releases/:number", show)
   router.with(http.Options { cpu: 5s }, group => group.write("POST /drafts/:id/release", release))
 }
 
@@ -34,22 +36,65 @@ fn describe(number: Int, release: Release) -> ReleaseReply {
   ReleaseReply { number, released_at, title, draft, drafted_by, released_by, unexplained_jumps }
 }
 
-fn list(_: SignedIn<Text>, request: Request, wanted: PageQuery) -> Page<ReleaseReply> {
-  database.read(request, state => {
-    newest_first = state.releases.all().reversed()
-    paging.reply(
-      newest_first.page(wanted.cursor, wanted.limit, (number, it) => describe(number, it))
-    )
-  })
+// A reply, and the moment that it's for if one was chosen.
+data AsKnown<T> { known_at: Moment?, reply: Flat<T> }
+AsKnown<T: Json> is Json
+
+// A `known_at` that's empty is refused, and isn't taken for one that was left out.
+data ListQuery { known_at: Choice?, cursor: Text = "", limit: PageSize = 50 }
+ListQuery is http.Query { null_is_none = false }
+
+data ReleaseQuery { known_at: Choice? }
+ReleaseQuery is http.Query { null_is_none = false }
+
+fn list(caller: SignedIn<Text>, request: Request, query: ListQuery) -> AsKnown<Page<ReleaseReply>> {
+  known_at = settle_if_chosen(caller, query.known_at)
+  page = database.read(request, state => page_of(state, known_at, query.cursor, query.limit))
+  AsKnown { known_at, reply: Flat(page) }
 }
 
-fn show(_: SignedIn<Text>, request: Request, number: Int) -> ReleaseReply {
-  database.read(request, state => {
-    summary = describe(number, error.found(state.releases.get(number)))
-    changes = archive.changes_of(state.released_changes, number)
-    if changes.is_empty() { panic("a release is saved with its changes") }
-    ReleaseReply { ..summary, changes }
-  })
+fn show(
+  caller: SignedIn<Text>,
+  request: Request,
+  number: Int,
+  query: ReleaseQuery,
+) -> AsKnown<ReleaseReply> {
+  known_at = settle_if_chosen(caller, query.known_at)
+  found = database.read(request, state => in_full(state, known_at, number))
+  AsKnown { known_at, reply: Flat(found) }
+}
+
+// Most requests choose no moment and save nothing, so these routes are reads, and answer HEAD too.
+// Settling is safe in a read, since it's safe to repeat and no cookie signs anyone in.
+fn settle_if_chosen(caller: SignedIn<Text>, choice: Choice?) -> Moment? {
+  var chosen = try choice
+  http.any_write_in_read(edit chosen, it => moments.settle(caller, it))
+}
+
+// With no moment, every release is known.
+fn is_known(release: Release, known_at: Moment?) -> Bool {
+  if known_at is some(moment) { release.released_at <= moment } else { true }
+}
+
+// A cursor only names the last release on its page, so it gives away nothing that came later.
+fn page_of(state: State, known_at: Moment?, cursor: Str, limit: PageSize) -> Page<ReleaseReply> {
+  newest_first = state.releases.all().reversed()
+  paging.reply(newest_first.page<ReleaseReply>(cursor, limit, (number, release) => {
+    if is_known(release, known_at) { describe(number, release) } else { none }
+  }))
+}
+
+// Returns none for a later release, just as for a number that has never been used.
+fn known_release(state: State, known_at: Moment?, number: Int) -> Release? {
+  release = try state.releases.get(number)
+  if is_known(release, known_at) { release } else { none }
+}
+
+fn in_full(state: State, known_at: Moment?, number: Int) -> ReleaseReply {
+  release = error.found(known_release(state, known_at, number))
+  changes = archive.changes_of(state.released_changes, number)
+  if changes.is_empty() { panic("a release is saved with its changes") }
+  ReleaseReply { ..describe(number, release), changes }
 }
 
 // The lead copies `revision` and `based_on` from the preview that they looked at.

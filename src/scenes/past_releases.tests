@@ -1,7 +1,8 @@
 // The releases, as they were known at a moment.
+import tasks
 import time
 import server/scenarios { TestClient, kill, set_disk_fault, start, wait }
-import ./helpers { add_company, column, member, moment_at, publish, with_server }
+import ./helpers { add_company, approval, column, draft, member, moment_at, publish, with_server }
 
 with scenarios
 
@@ -54,6 +55,7 @@ test "a later release is like one that was never made" {
     expect shown.json_at("changes") == "[{add_company("bolt")}]"
     expect shown.body.replace(`"known_at":"` + moments[1] + `",`, "") == ray.get("/releases/2").body
     expect shown.text_at("known_at") == moments[1]
+    for path in ["/releases", "/releases/2"] { expect ray.call("HEAD", path, "").status() == 200 }
 
     (later, unused) =
       (ray.get("/releases/3?known_at={moments[1]}"), ray.get("/releases/99?known_at={moments[1]}"))
@@ -83,6 +85,29 @@ test "the releases take a moment in the same forms as a history, and refuse the 
         expect refused.status() == 400
         expect refused.body == lea.get("/companies/acme/history?known_at={known_at}").body
       }
+    }
+  })
+}
+
+test "a list that's given during a release can be had again" {
+  with_server(() => {
+    (lea, ray) = (member("lea", "lead"), member("ray", "researcher"))
+    path = draft(lea, [add_company("acme")])
+    approved = approval(lea, path)
+    wait(1s)
+
+    replies = simulate(only: [], () => tasks.map_index(4, i => match i {
+      0 => lea.post("{path}/release", approved)
+      1 => ray.get("/releases?known_at=latest")
+      else => {
+        wait(i * 1ms)
+        ray.get("/releases?known_at={Clock.now()}")
+      }
+    }))
+
+    expect replies[0].status() == 201
+    for answer in replies[1..] {
+      expect ray.get("/releases?known_at={answer.text_at("known_at")}").body == answer.body
     }
   })
 }
