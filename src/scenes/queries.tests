@@ -33,3 +33,62 @@ test "a misspelt name is refused, and the reply says which" {
     expect_unknown(lea.get("{path}/preview?from=2024-06-03"), "from")
   })
 }
+
+// Each route, and the names that README.md says that it takes.
+fn routes(draft_path: Str) -> List<(Text, Text)> {
+  [
+    ("/companies", "known_at cursor limit"),
+    ("/companies/acme/history", "known_at from to"),
+    ("/companies/acme/comparison", "before after from to"),
+    ("/tickers/ACM", "known_at"),
+    ("/tickers/ACM/history", "known_at from to"),
+    ("/tickers/ACM/comparison", "before after from to"),
+    ("/releases", "known_at cursor limit"),
+    ("/releases/1", "known_at"),
+    ("/drafts", "cursor limit"),
+    (draft_path, ""),
+    ("{draft_path}/preview", ""),
+    ("{draft_path}/preview/acme", "from to"),
+  ]
+}
+
+table value_for(name: Str) -> Str {
+  "from" or "to" => "2024-06-03"
+  "cursor"       => ""
+  "limit"        => "5"
+  else           => "latest"
+}
+
+test "each route takes its own names, and refuses any other" {
+  set_time_limit(2m)
+  with_server(() => {
+    lea = member("lea", "lead")
+    _ = publish(lea, first_release())
+    known = "known_at before after from to cursor limit".words().list()
+    odd = "company id number ticker known_at[] to.year to;from é &".words().list()
+    others = known.flat_map(name => [Text(name), name.upper_ascii(), name[1..], "{name} "])
+      + odd.map(name => Text(name))
+
+    for (path, names) in routes(draft(lea, [price("acme", "2024-06-05", "102")])) {
+      taken = names.words().list()
+      query = taken.map(name => "{name}={value_for(name)}").join("&")
+      expect lea.get("{path}?{query}").status() == 200
+
+      for name in others.filter(it => not taken.has(it)) {
+        sent = name.percent_encode()
+        for mistaken in ["{query}&{sent}={value_for(name)}", "{sent}=&{query}", "{query}&{sent}"] {
+          expect_unknown(lea.get("{path}?{mistaken}"), name)
+        }
+      }
+    }
+  })
+}
+
+test "a name that's accepted is also read, however it's encoded" {
+  with_server(() => {
+    lea = member("lea", "lead")
+    _ = publish(lea, first_release())
+    reply = lea.get("/companies/acme/history?&known%5Fat=latest&&%74o=2024-06-03&")
+    expect column(reply, "prices", "date") == "2024-06-03"
+  })
+}
