@@ -29,6 +29,7 @@
 - Only its author edits a draft, and only they or a lead discard it. A steward has at most 100 open.
 - A history by ticker is the whole company's for the period, including days under its other tickers.
 - An empty `known_at` is refused, even on the releases, where it can be left out.
+- A query name that a route doesn't take is refused even if it has no value. If the name itself is empty, as in `?=1`, the refusal has no `field`.
 - A cursor for the releases works with any `known_at`, or none. One that the server didn't give gets the first page.
 - A release is always dated after every moment that has been answered for. So if the server's clock ever ran ahead, releases are dated ahead too, until real time catches up.
 - Members are disabled and never removed, and releases go on naming them. Their drafts stay open, for a lead to release or discard.

@@ -66,7 +66,7 @@ The roles are researcher, steward, lead and admin, and each may do all that the 
 | admin | `GET /members`, `POST /members` | The second takes `name`, `password` and `role` |
 | admin | `PUT /members/:id/access`, `PUT /members/:id/password` | The first takes `role` and `disabled`, and the second `password` |
 
-A history, a comparison and a company's preview also take `from` and `to`, which are inclusive.
+A history, a comparison and a company's preview also take `from` and `to`, which are inclusive. Every GET under `/companies`, `/tickers`, `/releases` and `/drafts` refuses a query name that it doesn't take, with 400 `unknown_name` and that name in `field`. Of those, the lists that take `limit` and `cursor` are `/companies`, `/releases` and `/drafts`.
 
 **Access.** Any admin may set any member's `role` and `disabled`, including another admin's and their own. It applies from that member's next request, and to any write of theirs that's under way. Disabling ends their sessions. A change that would leave no enabled admin gets 409 `last_admin`, and changes nothing.
 

@@ -8,6 +8,7 @@ import ./changes { Change, Changes }
 import ./london
 import ./market { Label }
 import ./paging { Page, PageQuery }
+import ./queries
 import ./state { database, Draft }
 
 pub fn add_routes(edit router: http.Router<Text>) {
@@ -34,6 +35,7 @@ fn summary(id: Str, draft: Draft) -> DraftSummary {
 }
 
 fn list(_: Steward, request: Request, wanted: PageQuery) -> Page<DraftSummary> {
+  queries.refuse_other_names(request, wanted)
   database.read(request, state => {
     paging.reply(
       state.drafts.all().page(wanted.cursor, wanted.limit, (id, draft) => summary(id, draft))
@@ -50,6 +52,7 @@ data DraftReply is Json {
 }
 
 fn show(_: Steward, request: Request, id: Str) -> DraftReply {
+  queries.refuse_any_name(request)
   draft = database.read(request, state => error.found(state.drafts.get(id)))
   Draft { title, author, revision, .. } = draft
   DraftReply { id, title, author, revision, changes: draft.changes }

@@ -8,6 +8,7 @@ import ./access { Steward }
 import ./comparison { Comparison }
 import ./history
 import ./market { CompanyId, Day }
+import ./queries
 import ./review { Review }
 import ./state { database, State }
 
@@ -29,6 +30,7 @@ pub fn of(state: State, id: Str) -> Preview? {
 data PreviewReply is Json { revision: Int, based_on: Int, review: Flat<Review> }
 
 fn show(_: Steward, request: Request, id: Str) -> PreviewReply {
+  queries.refuse_any_name(request)
   preview = database.read(request, state => error.found(of(state, id)))
   PreviewReply {
     revision: preview.revision,
@@ -47,6 +49,7 @@ fn show_effect(
   company: CompanyId,
   query: EffectQuery,
 ) -> Response {
+  queries.refuse_other_names(request, query)
   period = market.period(query.from, query.to)
   database.read(request, state => {
     draft = error.found(state.drafts.get(id))

@@ -12,6 +12,7 @@ import ./ledger { Ledger }
 import ./moments { Choice }
 import ./paging { Page, PageSize }
 import ./previews { Preview }
+import ./queries
 import ./state { database, Release, State }
 
 pub fn add_routes(edit router: http.Router<Text>) {
@@ -48,6 +49,7 @@ data ReleaseQuery { known_at: Choice? }
 ReleaseQuery is http.Query { null_is_none = false }
 
 fn list(caller: SignedIn<Text>, request: Request, query: ListQuery) -> AsKnown<Page<ReleaseReply>> {
+  queries.refuse_other_names(request, query)
   known_at = settle_if_chosen(caller, query.known_at)
   page = database.read(request, state => page_of(state, known_at, query.cursor, query.limit))
   AsKnown { known_at, reply: Flat(page) }
@@ -59,6 +61,7 @@ fn show(
   number: Int,
   query: ReleaseQuery,
 ) -> AsKnown<ReleaseReply> {
+  queries.refuse_other_names(request, query)
   known_at = settle_if_chosen(caller, query.known_at)
   found = database.read(request, state => in_full(state, known_at, number))
   AsKnown { known_at, reply: Flat(found) }

@@ -7,6 +7,7 @@ import ./ledger { Ledger }
 import ./market { CompanyId, Day, Ticker }
 import ./moments { Choice }
 import ./paging { PageSize }
+import ./queries
 import ./state { database }
 
 // These are writes only because they may have to settle a moment, which is safe to repeat.
@@ -25,6 +26,7 @@ data CompaniesQuery is http.Query { known_at: Choice, cursor: Text = "", limit: 
 fn companies(caller: SignedIn<Text>, request: Request, query: CompaniesQuery) -> CompaniesReply {
   claim before Ledger.view(_, at) { moments.settle(_, query.known_at) returned at }
 
+  queries.refuse_other_names(request, query)
   known_at = moments.settle(caller, query.known_at)
   database.read(request, state => {
     answers.companies(state.ledger.view(known_at), query.cursor, query.limit)
@@ -41,6 +43,7 @@ fn ticker_listings(
 ) -> TickerReply {
   claim before Ledger.view(_, at) { moments.settle(_, query.known_at) returned at }
 
+  queries.refuse_other_names(request, query)
   known_at = moments.settle(caller, query.known_at)
   database.read(request, state => answers.ticker_listings(state.ledger.view(known_at), ticker))
 }
@@ -78,6 +81,7 @@ fn show_history(
 ) -> Response {
   claim before Ledger.view(_, at) { moments.settle(_, query.known_at) returned at }
 
+  queries.refuse_other_names(request, query)
   period = market.period(query.from, query.to)
   known_at = moments.settle(caller, query.known_at)
   database.read(request, state => {
@@ -120,6 +124,7 @@ fn compare(
     moments.settle(_, query.before) returned at or moments.settle(_, query.after) returned at
   }
 
+  queries.refuse_other_names(request, query)
   period = market.period(query.from, query.to)
   before_known_at = moments.settle(caller, query.before)
   after_known_at = moments.settle(caller, query.after)
