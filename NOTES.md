@@ -1,10 +1,7 @@
 # Notes
 
 ## Open questions
-- **May a lead release a draft that they wrote?** The spec doesn't ask for two people, so they may. Each release records both names.
-- **Does an unexplained jump stop a release?** The spec only says that it's flagged. The release is refused unless the lead says that they accept the jumps, and that's recorded.
-- **Can history from before this service be loaded as known back then?** No. A fact is known from the moment of its release, so a first load of old prices is unknown at any earlier moment.
-- **What should researchers get while the disk is full?** The first question about a new moment has to be saved, so that no release can slip in before it. So it gets 507, and from the next midnight so does `latest`. Moments that are already settled are still answered. The alternative is for `latest` to give the last settled moment, which may lack that day's splits.
+None.
 
 ## Rules that must always hold
 1. Nothing released after the moment that I chose affects my answer, in the releases too, so asking again gives the same answer.
@@ -17,6 +14,10 @@
 8. Once someone has been disabled or demoted, they change nothing more with the access that they lost.
 
 ## Other rules
+- A lead may release their own draft. Each release records both names.
+- An unexplained jump stops a release unless the lead accepts it, and that's recorded.
+- A fact is known from its release, and never earlier. So a first load of old prices is unknown at any earlier moment.
+- While the disk is full, a moment that can't be settled gets 507, and from the next midnight so does `latest`. Moments that are already settled are still answered.
 - A price's unit isn't stored, so stewards keep to one for each company. A company here is one line of shares.
 - A price is above 0 and below 1,000,000,000, and can't be dated after today. Splits and ticker changes can.
 - Dates are in the years 1900 to 2199. There's no trading calendar, and a day without a price is left out.
