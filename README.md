@@ -97,6 +97,8 @@ The proofs take the store and the other libraries at their word, and assume that
 | Rule | Proved | Only tested |
 |-|-|-|
 | No foresight | No later change alters a history, a comparison, a ticker's listings or a page of companies for a settled moment, or a refusal of one. Each name, price, split and ticker status that's read is its latest version at that moment, and a period has every day that was known. A page has the next companies that were known. A route reads only at the time or the date that it was asked for. No release is dated earlier than the server's clock when it was made | That a route passes on the rest of its question, and sends that answer. What `latest` means. That settling holds through a race, a restart or a clock that goes back |
+| No foresight in the releases | No later change adds, edits or removes a release at or before a settled moment. A page has only releases made by its moment, whatever the cursor. One that's asked for by number is found just if it had been made by then. Both routes read at the time or the date that they were asked for | That a page leaves none out and is newest first, and that its cursor stays the same. That the two 404s are alike. The `known_at` and the `changes` that a reply shows |
+| A misspelt question is refused | Nothing | That each route refuses the query names that it doesn't take |
 | Nothing released is lost | No route edits or removes a released fact or a release | Surviving crashes, power cuts and a full disk |
 | Exact splits, once each | A history's rows are just the company's known closes. Each factor is exactly the product of its known splits after that day, up to the moment's date, each counted once. `adjusted_close` has the digits of the close times that factor, rounded half to even | That a factor is in its lowest terms. The `adjusted_to` and `splits` that a reply shows. The date that each side of a comparison or a preview is adjusted to |
 | Companies stay apart | A history has one company's prices and splits. A history or a comparison by id is that company's, and one by ticker is only given if no other company had the ticker in the period. A ticker's listings cover just the days on which each company was known to have it. A history by id is found just when the company was known | That a route passes on the id or the ticker asked for, and that a ticker with one holder is answered. That a draft can't give two companies one ticker, though a day that two given listings share is always noticed |

@@ -49,6 +49,8 @@ data ReleaseQuery { known_at: Choice? }
 ReleaseQuery is http.Query { null_is_none = false }
 
 fn list(caller: SignedIn<Text>, request: Request, query: ListQuery) -> AsKnown<Page<ReleaseReply>> {
+  claim before page_of(_, at, _, _) { settle_if_chosen(_, query.known_at) returned at }
+
   queries.refuse_other_names(request, query)
   known_at = settle_if_chosen(caller, query.known_at)
   page = database.read(request, state => page_of(state, known_at, query.cursor, query.limit))
@@ -61,6 +63,8 @@ fn show(
   number: Int,
   query: ReleaseQuery,
 ) -> AsKnown<ReleaseReply> {
+  claim before in_full(_, at, _) { settle_if_chosen(_, query.known_at) returned at }
+
   queries.refuse_other_names(request, query)
   known_at = settle_if_chosen(caller, query.known_at)
   found = database.read(request, state => in_full(state, known_at, number))
@@ -70,6 +74,13 @@ fn show(
 // Most requests choose no moment and save nothing, so these routes are reads, and answer HEAD too.
 // Settling is safe in a read, since it's safe to repeat and no cookie signs anyone in.
 fn settle_if_chosen(caller: SignedIn<Text>, choice: Choice?) -> Moment? {
+  claim if succeeds {
+    match choice {
+      none => result is none
+      some(chosen) => result is some(at) and moments.settle(_, chosen) returned at
+    }
+  }
+
   var chosen = try choice
   http.any_write_in_read(edit chosen, it => moments.settle(caller, it))
 }
@@ -81,6 +92,13 @@ fn is_known(release: Release, known_at: Moment?) -> Bool {
 
 // A cursor only names the last release on its page, so it gives away nothing that came later.
 fn page_of(state: State, known_at: Moment?, cursor: Str, limit: PageSize) -> Page<ReleaseReply> {
+  // Whatever the cursor is, a page has only releases that had been made by then.
+  claim every item in result.items {
+    state.releases.row(item.number) is some(release)
+      and identical(item, describe(item.number, release))
+      and if known_at is some(moment) { release.released_at <= moment }
+  }
+
   newest_first = state.releases.all().reversed()
   paging.reply(newest_first.page<ReleaseReply>(cursor, limit, (number, release) => {
     if is_known(release, known_at) { describe(number, release) } else { none }
@@ -94,6 +112,11 @@ fn known_release(state: State, known_at: Moment?, number: Int) -> Release? {
 }
 
 fn in_full(state: State, known_at: Moment?, number: Int) -> ReleaseReply {
+  // A release is shown just if it had been made by then.
+  claim succeeds
+    == (state.releases.row(number) is some(made)
+      and if known_at is some(moment) { made.released_at <= moment })
+
   release = error.found(known_release(state, known_at, number))
   changes = archive.changes_of(state.released_changes, number)
   if changes.is_empty() { panic("a release is saved with its changes") }

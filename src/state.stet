@@ -116,6 +116,14 @@ pub State is saved_state.Stored {
       // This is the first rule again, in the form that proofs/foresight.stet starts from.
       proved require ledger.has_past_of(before.ledger)
 
+      // It follows from the rules above that the releases up to a settled moment are final too.
+      proved require every number: Int {
+        releases.row(number) == before.releases.row(number)
+          or (before.releases.row(number) is none
+            and releases.row(number) is some(release)
+            and release.released_at > before.ledger.settled)
+      }
+
       // A release's facts are its draft's changes: all of them, and no others.
       proved require every number: Int {
         if before.releases.row(number) is none and releases.row(number) is some(release) {
