@@ -137,3 +137,27 @@ test "no release is saved after its lead has lost access, however the two are or
     expect replies[0].status() == if is_released { 201 } else if disabled { 401 } else { 403 }
   })
 }
+
+test "a session that begins while its member is being disabled ends too" {
+  logs_in = each(true, false)
+  with_server(() => {
+    admin = log_in("admin")
+    bob_id = add_member(admin, "bob", "admin")
+    bob = log_in("bob")
+    replies = simulate(only: [], () => tasks.map_index(2, i => if i == 0 {
+      set_access(admin, bob_id, "admin", disabled: true)
+    } else if logs_in {
+      try_log_in("bob", "bob password")
+    } else {
+      bob.post("/password", `{"password":"bob password","new_password":"another password"}`)
+    }))
+
+    // It doesn't come back when he's enabled again.
+    expect replies[0].status() == 200 and set_access(admin, bob_id, "admin").status() == 200
+    if replies[1].status() == 200 {
+      expect scenarios.as_user("bob").with_login(replies[1]).get("/releases").status() == 401
+    } else {
+      expect replies[1].status() == if logs_in { 403 } else { 401 }
+    }
+  })
+}
