@@ -1,7 +1,7 @@
 # Notes
 
 ## Open questions
-None.
+- **Should removing an admin also touch the accounts that they set up?** It doesn't. Someone who added a member or reset a password may know that password, and can log in with it after they've been removed. README.md says to look for those, and the server's log is the only record of who set them.
 
 ## Rules that must always hold
 1. Nothing released after the moment that I chose affects my answer, in the releases too, so asking again gives the same answer.
@@ -34,4 +34,4 @@ None.
 - A cursor for the releases works with any `known_at`, or none. One that the server didn't give gets the first page.
 - A release is always dated after every moment that has been answered for. So if the server's clock ever ran ahead, releases are dated ahead too, until real time catches up.
 - Members are disabled and never removed, and releases go on naming them. Their drafts stay open, for a lead to release or discard.
-- No admin can reset an admin's password, even a disabled one's.
+- No admin can reset an admin's password, even a disabled one's. It can be reset once they've been demoted.

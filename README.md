@@ -104,9 +104,9 @@ The proofs take the store and the other libraries at their word, and assume that
 | Companies stay apart | A history has one company's prices and splits. A history or a comparison by id is that company's, and one by ticker is only given if no other company had the ticker in the period. A ticker's listings cover just the days on which each company was known to have it. A history by id is found just when the company was known | That a route passes on the id or the ticker asked for, and that a ticker with one holder is answered. That a draft can't give two companies one ticker, though a day that two given listings share is always noticed |
 | Only a lead releases | No route publishes a fact or records a release for anyone below a lead. Only its author edits a draft | That researchers can't tell that there's a draft, and each route's role |
 | A lead releases what they saw | Facts are only published by a release. It uses up one draft, records that draft's changes, and writes all of them and no others, at its own moment. It's only made once its check has passed, which is just when the approval and the preview are current, there's no conflict, and each jump is explained or accepted. A review with no conflicts flags every jump that meets a changed day, unless the draft gives it a reason that isn't blank. Given two histories, a comparison lists just the days that differ, with both sides | That the preview is a review of that draft on the latest history. That no jump can be new without meeting a changed day. Finding conflicts. Which two histories a comparison or a company's preview is given |
-| Lost access stays lost, and an admin is left | Nothing | That a change of access applies at once, to writes under way and after a restart. That an enabled admin is left, which is also checked at every write by an admin |
+| Lost access stays lost, and an admin is left | Nothing | That a change of access applies at once, to writes under way and after a restart. That an enabled admin is left, even in a race |
 
-The rules on stored data are also checked at every write, except for two that are only proved: that a release's facts are just its draft's changes, and that it's recorded in small rows. A steward's limit of 100 drafts is only checked at every write. That reducing a factor leaves no remainder, and that only a settled moment is read, are checked on every call.
+The rules on stored data are also checked at every write, except for two that are only proved: that a release's facts are just its draft's changes, and that it's recorded in small rows. A steward's limit of 100 drafts is only checked at every write. That an admin is left is only checked at an admin's writes. That reducing a factor leaves no remainder, and that only a settled moment is read, are checked on every call.
 
 The tests compare whole replies with a plain model, ask every question again after each kind of release, limit what a pile of corrections may cost in memory and time, and send the built server the largest drafts and histories.
 

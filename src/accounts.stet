@@ -93,7 +93,7 @@ fn set_access(admin: Admin, request: Request, id: Str, wanted: Access) -> Respon
 
 data NewPassword is Json { password: Text }
 
-// `as_staff` refuses this for an admin, so that nobody can act under one's name.
+// `as_staff` refuses this for anyone who is an admin.
 fn reset_password(admin: Admin, request: Request, id: Str, new: NewPassword) -> Response {
   hash = members.hash_password(new.password, database)
   database.write(request, admin, (_, tx) => {
