@@ -11,6 +11,8 @@ pub type Change =
   | remove_price(CompanyDay)
   | split(NewSplit)
   | remove_split(CompanyDay)
+  | dividend(NewDividend)
+  | remove_dividend(CompanyDay)
   | ticker(NewTicker)
   | delist(CompanyDay)
   | remove_ticker(CompanyDay)  // This takes back a `ticker` or a `delist`.
@@ -23,6 +25,7 @@ pub data CompanyName { company: CompanyId, name: Label }
 pub data CompanyDay { company: CompanyId, date: Day }
 pub data NewPrice { company: CompanyId, date: Day, close: Price }
 pub data NewSplit { company: CompanyId, date: Day, new_shares: Shares, old_shares: Shares }
+pub data NewDividend { company: CompanyId, date: Day, amount: Price }
 pub data NewTicker { company: CompanyId, date: Day, ticker: Ticker }
 pub data Explanation { company: CompanyId, date: Day, reason: Label }
 
@@ -30,6 +33,7 @@ pub CompanyName is Json
 pub CompanyDay is Json
 pub NewPrice is Json
 pub NewSplit is Json
+pub NewDividend is Json
 pub NewTicker is Json
 pub Explanation is Json
 
@@ -43,13 +47,16 @@ pub fn Change.company(self) -> Str {
     :add_company(it) | :rename_company(it) => it.company
     :price(it) => it.company
     :split(it) => it.company
+    :dividend(it) => it.company
     :ticker(it) => it.company
     :explain_jump(it) => it.company
-    :remove_price(it) | :remove_split(it) | :delist(it) | :remove_ticker(it) => it.company
+    :remove_price(it) | :remove_split(it) | :remove_dividend(it) => it.company
+    :delist(it) | :remove_ticker(it) => it.company
   }
 }
 
-// Whether a change sets or removes one company's price, split or ticker status on one day.
+// Whether a change sets or removes one company's price, split, dividend or ticker status on one
+// day.
 pub spec fn is_price_of(change: Change, company: Str, date: Date) -> Bool {
   (change is :price(new) and new.company == company and new.date == date)
     or (change is :remove_price(day) and day.company == company and day.date == date)
@@ -58,6 +65,11 @@ pub spec fn is_price_of(change: Change, company: Str, date: Date) -> Bool {
 pub spec fn is_split_of(change: Change, company: Str, date: Date) -> Bool {
   (change is :split(new) and new.company == company and new.date == date)
     or (change is :remove_split(day) and day.company == company and day.date == date)
+}
+
+pub spec fn is_dividend_of(change: Change, company: Str, date: Date) -> Bool {
+  (change is :dividend(new) and new.company == company and new.date == date)
+    or (change is :remove_dividend(day) and day.company == company and day.date == date)
 }
 
 pub spec fn is_status_of(change: Change, company: Str, date: Date) -> Bool {
@@ -72,6 +84,7 @@ type Subject =
   | name(CompanyId)
   | price(CompanyId, Day)
   | split(CompanyId, Day)
+  | dividend(CompanyId, Day)
   | ticker(CompanyId, Day)
   | jump(CompanyId, Day)
 
@@ -82,6 +95,8 @@ fn Change.subject(self) -> Subject {
     :remove_price(it) => :price(it.company, it.date)
     :split(it) => :split(it.company, it.date)
     :remove_split(it) => :split(it.company, it.date)
+    :dividend(it) => :dividend(it.company, it.date)
+    :remove_dividend(it) => :dividend(it.company, it.date)
     :ticker(it) => :ticker(it.company, it.date)
     :delist(it) | :remove_ticker(it) => :ticker(it.company, it.date)
     :explain_jump(it) => :jump(it.company, it.date)

@@ -4,7 +4,7 @@ part view, proofs/views
 
 import time { Date }
 import server/store { InMemory, NoIndexes, OnDisk }
-import ./changes { Change, is_price_of, is_split_of, is_status_of }
+import ./changes { Change, is_dividend_of, is_price_of, is_split_of, is_status_of }
 import ./listings { Listing, Status }
 import ./market { Dated, Label, Period, Price, Ratio }
 import ./timeline { Timeline, Version }
@@ -16,8 +16,10 @@ pub type Ledger {
   names: store.Table<(Text, Moment), Label> = store.Table(),
   prices: Timeline<Price, OnDisk, NoIndexes> = store.Table(),
 
-  // A company has one split at most on a day, so a split that's released again replaces itself.
+  // A company has one split and one dividend at most on a day, so one that's released again
+  // replaces itself.
   splits: Timeline<Ratio, InMemory, NoIndexes> = store.Table(),
+  dividends: Timeline<Price, InMemory, NoIndexes> = store.Table(),
   tickers: Timeline<Status, InMemory, TickerIndexes> = store.Table(),
 }
 
@@ -59,6 +61,8 @@ pub fn Ledger.publish(edit self, changes: [Change], now: Moment) -> Moment {
         @splits.insert((it.company, it.date, at), Version { value: ratio })
       }
       :remove_split(it) => @splits.insert((it.company, it.date, at), Version { value: none })
+      :dividend(it) => @dividends.insert((it.company, it.date, at), Version { value: it.amount })
+      :remove_dividend(it) => @dividends.insert((it.company, it.date, at), Version { value: none })
       :ticker(it) =>
         @tickers.insert((it.company, it.date, at), Version { value: :listed(it.ticker) })
       :delist(it) => @tickers.insert((it.company, it.date, at), Version { value: :delisted })
@@ -74,7 +78,7 @@ pub fn Ledger.publish(edit self, changes: [Change], now: Moment) -> Moment {
 // Whether this is `before` with a row for each of the changes, released `at`, and no other edit.
 pub spec fn Ledger.adds_just(self, changes: [Change], at: Moment, before: Ledger) -> Bool {
   // A new table won't compile until it's listed here.
-  Ledger { settled: _, names, prices, splits, tickers } = self
+  Ledger { settled: _, names, prices, splits, dividends, tickers } = self
   (every change in changes { @has_row_for(change, at) })
     and (every key: (Text, Moment) {
       names.row(key) == before.names.row(key)
@@ -91,6 +95,10 @@ pub spec fn Ledger.adds_just(self, changes: [Change], at: Moment, before: Ledger
         or (key.2 == at and any change in changes { is_split_of(change, key.0, key.1) })
     })
     and (every key: timeline.Key {
+      dividends.row(key) == before.dividends.row(key)
+        or (key.2 == at and any change in changes { is_dividend_of(change, key.0, key.1) })
+    })
+    and (every key: timeline.Key {
       tickers.row(key) == before.tickers.row(key)
         or (key.2 == at and any change in changes { is_status_of(change, key.0, key.1) })
     })
@@ -103,11 +111,14 @@ spec fn Ledger.has_row_for(self, change: Change, at: Moment) -> Bool {
     :split(it) => @splits.row((it.company, it.date, at))?.value is some(ratio)
       and ratio.new_shares == it.new_shares
       and ratio.old_shares == it.old_shares
+    :dividend(it) => @dividends.row((it.company, it.date, at))?.value == some(it.amount)
     :ticker(it) => @tickers.row((it.company, it.date, at))?.value is some(:listed(ticker))
       and ticker == it.ticker
     :delist(it) => @tickers.row((it.company, it.date, at))?.value is some(:delisted)
     :remove_price(it) => @prices.row((it.company, it.date, at)) is some(Version { value: none })
     :remove_split(it) => @splits.row((it.company, it.date, at)) is some(Version { value: none })
+    :remove_dividend(it) =>
+      @dividends.row((it.company, it.date, at)) is some(Version { value: none })
     :remove_ticker(it) => @tickers.row((it.company, it.date, at)) is some(Version { value: none })
     :explain_jump(_) => true
   }
@@ -115,40 +126,44 @@ spec fn Ledger.has_row_for(self, change: Change, at: Moment) -> Bool {
 
 // Whether all that was final in `before` still is, and is just as it was.
 pub spec fn Ledger.has_past_of(self, before: Ledger) -> Bool {
-  Ledger { settled, names, prices, splits, tickers } = self
+  Ledger { settled, names, prices, splits, dividends, tickers } = self
   settled >= before.settled
     and (every company: Text, at: Moment {
       if at <= before.settled { names.row((company, at)) == before.names.row((company, at)) }
     })
     and timeline.agree_until(prices, before.prices, before.settled)
     and timeline.agree_until(splits, before.splits, before.settled)
+    and timeline.agree_until(dividends, before.dividends, before.settled)
     and timeline.agree_until(tickers, before.tickers, before.settled)
 }
 
 // Returns true if all that was final in `before` still is, and is just as it was.
 pub fn Ledger.keeps_past_of(self, before: Ledger) -> Bool {
   // A new table won't compile until it's listed here.
-  Ledger { settled, names, prices, splits, tickers } = self
+  Ledger { settled, names, prices, splits, dividends, tickers } = self
   settled >= before.settled
     and names.all_changes(before.names, ((_, at), was, _) => was is none and at > before.settled)
     and timeline.only_grew(prices, before.prices, before.settled)
     and timeline.only_grew(splits, before.splits, before.settled)
+    and timeline.only_grew(dividends, before.dividends, before.settled)
     and timeline.only_grew(tickers, before.tickers, before.settled)
 }
 
 pub fn Ledger.has_same_facts(self, before: Ledger) -> Bool {
-  Ledger { settled: _, names, prices, splits, tickers } = self
+  Ledger { settled: _, names, prices, splits, dividends, tickers } = self
   names.all_changes(before.names, (_, _, _) => false)
     and prices.all_changes(before.prices, (_, _, _) => false)
     and splits.all_changes(before.splits, (_, _, _) => false)
+    and dividends.all_changes(before.dividends, (_, _, _) => false)
     and tickers.all_changes(before.tickers, (_, _, _) => false)
 }
 
 // Returns true if each fact that has changed since `before` is dated `released_at`.
 pub fn Ledger.has_changed_only_at(self, released_at: Moment, before: Ledger) -> Bool {
-  Ledger { settled: _, names, prices, splits, tickers } = self
+  Ledger { settled: _, names, prices, splits, dividends, tickers } = self
   names.all_changes(before.names, ((_, at), _, _) => at == released_at)
     and prices.all_changes(before.prices, ((_, _, at), _, _) => at == released_at)
     and splits.all_changes(before.splits, ((_, _, at), _, _) => at == released_at)
+    and dividends.all_changes(before.dividends, ((_, _, at), _, _) => at == released_at)
     and tickers.all_changes(before.tickers, ((_, _, at), _, _) => at == released_at)
 }

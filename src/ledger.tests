@@ -66,7 +66,7 @@ test "an edit of the past is noticed" {
   )
 
   var after = copy before
-  match each(0..8) {
+  match each(0..9) {
     0 => after.settled = at - 1us
     1 => after.prices.put(("a", day(1), at), Version { value: 6 })
     2 => after.prices.remove(("a", day(1), at))
@@ -74,6 +74,7 @@ test "an edit of the past is noticed" {
     4 => after.names.put(("a", at), "B")
     5 => after.splits.put(("a", day(1), at), Version { value: none })
     6 => after.tickers.put(("a", day(1), at), Version { value: :delisted })
+    7 => after.dividends.put(("a", day(1), at), Version { value: 1 })
     else => after.names.put(("b", at), "B")
   }
 
@@ -83,10 +84,11 @@ test "an edit of the past is noticed" {
 test "a fact of any kind that's dated at another moment is noticed" {
   (before, at) = (Ledger {}, Moment.from_seconds(1))
   var after = copy before
-  match each(0..4) {
+  match each(0..5) {
     0 => after.names.put(("a", at), "A")
     1 => after.prices.put(("a", day(1), at), Version { value: 6 })
     2 => after.splits.put(("a", day(1), at), Version { value: none })
+    3 => after.dividends.put(("a", day(1), at), Version { value: 1 })
     else => after.tickers.put(("a", day(1), at), Version { value: :delisted })
   }
 

@@ -142,6 +142,8 @@ fn conflict_of(change: Change, place: BadChange, before: View, after: View) -> C
     // This is likely to be a mistyped date, which would leave the wrong fact in place.
     :remove_price(it) if before.price_on(company, it.date) is none => :nothing_to_remove(place)
     :remove_split(it) if before.split_on(company, it.date) is none => :nothing_to_remove(place)
+    :remove_dividend(it) if before.dividend_on(company, it.date) is none =>
+      :nothing_to_remove(place)
     :remove_ticker(it) if before.status_on(company, it.date) is none => :nothing_to_remove(place)
     else => none
   }
@@ -197,6 +199,7 @@ fn jumps_of(company: Str, changes: [Change], after: View) -> List<Jump> {
       :price(it) => days.push(it.date)
       :split(it) => days.push(it.date)
       :remove_price(it) | :remove_split(it) => days.push(it.date)
+      :dividend(_) | :remove_dividend(_) => {}
       :explain_jump(it) => if not it.reason.is_blank() { reasons[it.date] = it.reason }
       :add_company(_) | :rename_company(_) | :ticker(_) | :delist(_) | :remove_ticker(_) => {}
     }

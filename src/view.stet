@@ -30,6 +30,10 @@ pub spec fn View.known_splits(self, company: Str) -> List<Dated<Ratio>> {
   timeline.known_during(@ledger.splits, company, market.all_days, @known_at)
 }
 
+pub spec fn View.known_dividends(self, company: Str) -> List<Dated<Price>> {
+  timeline.known_during(@ledger.dividends, company, market.all_days, @known_at)
+}
+
 spec fn View.is_latest_name(self, company: Str, at: Moment) -> Bool {
   at <= @known_at and @ledger.names.row((company, at)) is not none and every later: Moment {
     if at < later <= @known_at { @ledger.names.row((company, later)) is none }
@@ -244,6 +248,16 @@ pub fn View.splits(self, company: Str) -> List<Dated<Ratio>> {
 
 pub fn View.split_on(self, company: Str, date: Date) -> Ratio? {
   timeline.on(@ledger.splits, company, date, @known_at)
+}
+
+pub fn View.dividends(self, company: Str) -> List<Dated<Price>> {
+  claim identical(result, @known_dividends(company))
+
+  timeline.during(@ledger.dividends, company, market.all_days, @known_at)
+}
+
+pub fn View.dividend_on(self, company: Str, date: Date) -> Price? {
+  timeline.on(@ledger.dividends, company, date, @known_at)
 }
 
 pub fn View.status_on(self, company: Str, date: Date) -> Status? {

@@ -59,6 +59,12 @@ pub fn split(company: Str, date: Str, new_shares: Int, old_shares: Int) -> Text 
 
 pub fn remove_split(company: Str, date: Str) -> Text { dated("remove_split", company, date) }
 
+pub fn dividend(company: Str, date: Str, amount: Str) -> Text {
+  dated("dividend", company, date, ",\"amount\":{amount}")
+}
+
+pub fn remove_dividend(company: Str, date: Str) -> Text { dated("remove_dividend", company, date) }
+
 pub fn ticker(company: Str, date: Str, symbol: Str) -> Text {
   dated("ticker", company, date, ",\"ticker\":\"{symbol}\"")
 }
