@@ -53,9 +53,14 @@ fn show_effect(
   period = market.period(query.from, query.to)
   database.read(request, state => {
     draft = error.found(state.drafts.get(id))
-    rehearsal = review.rehearse(state.ledger, draft.changes.filter(it => it.company() == company))
-    if review.has_too_many_splits(rehearsal.latest(), company) {
-      fail error.conflict("The draft gives that company too many splits.", code: "conflicts")
+    changes = draft.changes.filter(it => it.company() == company)
+    rehearsal = review.rehearse(state.ledger, changes)
+    match review.adjustment_conflicts(company, changes, rehearsal.latest()) {
+      [] => {}
+      [:too_many_splits(_), ..] =>
+        fail error.conflict("The draft gives that company too many splits.", code: "conflicts")
+      else =>
+        fail error.conflict("The draft conflicts with that company's dividends.", code: "conflicts")
     }
 
     // Both sides apply every split, or one that's still to come would seem to have no effect.

@@ -1,7 +1,8 @@
 // Works out what a draft would do, by releasing it on a copy of the ledger.
 import json { Json }
 import time { Date }
-import ./changes { Change, is_price_of, is_split_of }
+import ./carry
+import ./changes { Change, is_dividend_of, is_price_of, is_split_of }
 import ./jumps { Jump }
 import ./ledger { Ledger, View }
 import ./listings
@@ -12,6 +13,8 @@ pub type Conflict =
   | unknown_company(BadChange)
   | nothing_to_remove(BadChange)
   | too_many_splits(BadCompany)
+  | too_many_dividends(BadCompany)
+  | dividend_too_large(BadDividend)
   | too_many_tickers(BadCompany)
   | ticker_shared(BadTicker)
 
@@ -19,10 +22,14 @@ pub Conflict is Json { tag = :member("type") }
 
 pub data BadChange { change: Int }  // This is a position in the draft's list.
 pub data BadCompany { company: Text }
+pub data BadDividend { company: Text, date: Date }
 pub data BadTicker { ticker: Text, date: Date }
 
 // Each split lengthens the exact factor of every earlier price.
 const max_splits = 100
+
+// Each dividend lengthens the exact total return of every earlier price.
+const max_dividends = 1_000
 
 // Each of a company's tickers is checked against its other holders when one of them changes.
 const max_listings = 100
@@ -48,12 +55,16 @@ pub fn of(ledger: Ledger, changes: [Change]) -> Review {
   between(ledger.latest(), rehearsal.latest(), changes)
 }
 
-// Whether the draft sets or removes one of the company's prices or splits from `first` to `last`.
+spec fn is_trading_of(change: Change, company: Str, day: Date) -> Bool {
+  is_price_of(change, company, day)
+    or is_split_of(change, company, day)
+    or is_dividend_of(change, company, day)
+}
+
+// Whether the draft sets or removes one of the company's prices, splits or dividends from `first`
+// to `last`.
 spec fn touches(changes: [Change], company: Str, first: Date, last: Date) -> Bool {
-  any change in changes, day: Date {
-    first <= day <= last
-      and (is_price_of(change, company, day) or is_split_of(change, company, day))
-  }
+  any change in changes, day: Date { first <= day <= last and is_trading_of(change, company, day) }
 }
 
 spec fn explains(changes: [Change], company: Str, date: Date) -> Bool {
@@ -111,10 +122,11 @@ fn between(before: View, after: View, changes: [Change]) -> Review {
       if touches(changes, company, first, last) { touches(own_changes, company, first, last) }
     }
 
-    if has_too_many_splits(after, company) {
-      conflicts.push(:too_many_splits(BadCompany { company }))
-    } else {
+    obstacles = adjustment_conflicts(company, own_changes, after)
+    if obstacles.is_empty() {
       found.append(jumps_of(company, own_changes, after))
+    } else {
+      conflicts.append(obstacles)
     }
   }
 
@@ -126,8 +138,43 @@ fn between(before: View, after: View, changes: [Change]) -> Review {
   }
 }
 
-pub fn has_too_many_splits(view: View, company: Str) -> Bool {
-  view.splits(company).size > max_splits
+// Takes one company's changes, and returns the reasons why its prices couldn't be adjusted.
+pub fn adjustment_conflicts(company: Str, changes: [Change], after: View) -> List<Conflict> {
+  var conflicts = List<Conflict>()
+  if after.splits(company).size > max_splits {
+    conflicts.push(:too_many_splits(BadCompany { company }))
+  }
+
+  // A dividend that's earlier than every change has the base that it was released with.
+  if after.dividends(company).size > max_dividends {
+    conflicts.push(:too_many_dividends(BadCompany { company }))
+  } else if changed_days(changes).min() is some(from)
+      and carry.first_too_large(after, company, from) is some(date) {
+    conflicts.push(:dividend_too_large(BadDividend { company, date }))
+  }
+
+  conflicts
+}
+
+// Returns the days whose price, split or dividend is set or removed.
+fn changed_days(changes: [Change]) -> List<Date> {
+  claim every change in changes, day: Date {
+    if is_trading_of(change, change.company(), day) { result.has(day) }
+  }
+
+  var days = List<Date>()
+  for change in changes {
+    match change {
+      :price(it) => days.push(it.date)
+      :split(it) => days.push(it.date)
+      :dividend(it) => days.push(it.date)
+      :remove_price(it) | :remove_split(it) | :remove_dividend(it) => days.push(it.date)
+      :add_company(_) | :rename_company(_) | :explain_jump(_) => {}
+      :ticker(_) | :delist(_) | :remove_ticker(_) => {}
+    }
+  }
+
+  days
 }
 
 fn conflict_of(change: Change, place: BadChange, before: View, after: View) -> Conflict? {
@@ -185,26 +232,13 @@ fn jumps_of(company: Str, changes: [Change], after: View) -> List<Jump> {
     jump.explanation is none or explains(changes, jump.company, jump.date)
   }
 
-  var days = List<Date>(), reasons = Map<Date, Text>()
-  for done, change in changes {
-    invariant every i in 0..done, day: Date {
-      if is_price_of(changes[i], company, day) or is_split_of(changes[i], company, day) {
-        days.has(day)
-      }
-    }
-
+  var reasons = Map<Date, Text>()
+  for change in changes {
     invariant every date, _ in reasons { explains(changes, company, date) }
 
-    match change {
-      :price(it) => days.push(it.date)
-      :split(it) => days.push(it.date)
-      :remove_price(it) | :remove_split(it) => days.push(it.date)
-      :dividend(_) | :remove_dividend(_) => {}
-      :explain_jump(it) => if not it.reason.is_blank() { reasons[it.date] = it.reason }
-      :add_company(_) | :rename_company(_) | :ticker(_) | :delist(_) | :remove_ticker(_) => {}
-    }
+    if change is :explain_jump(it) and not it.reason.is_blank() { reasons[it.date] = it.reason }
   }
 
-  jumps.around(after, company, days)
+  jumps.around(after, company, changed_days(changes))
     .map(jump => Jump { ..jump, explanation: reasons.get(jump.date) })
 }
