@@ -3,6 +3,7 @@
 import big { Integer }
 import time { Date }
 import ./adjust { Split }
+import ./fraction { Fraction }
 import ./ledger { View }
 import ./market { Dated, Price, Ratio }
 
@@ -18,9 +19,30 @@ pub fn in_order(splits: [Split], dividends: [Dated<Price>]) -> List<Action> {
   actions.sorted_by(action => (action.date, action.value is :split(_)))
 }
 
+pub spec fn known_actions(view: View, company: Str) -> List<Action> {
+  in_order(view.known_splits(company), view.known_dividends(company))
+}
+
 // Returns how many of the actions are on or before this day.
 fn count_through(actions: [Action], date: Date) -> Int {
   actions.partition_point(action => action.date <= date)
+}
+
+// A close after `actions[start..end]`, as what some shares are worth and how many they are.
+pub spec fn carried(close: Price, actions: [Action], start: Int, end: Int) -> (Int, Int) {
+  decreases end
+
+  if end <= max(start, 0) or end > actions.size { return (close.units, 1) }
+  (worth, shares) = carried(close, actions, start, end - 1)
+  match actions[end - 1].value {
+    :dividend(amount) => (worth - amount.units * shares, shares)
+    :split(ratio) => (worth * ratio.old_shares, shares * ratio.new_shares)
+  }
+}
+
+// The same, for the actions after the close's day and up to another.
+pub spec fn carried_through(close: Dated<Price>, actions: [Action], day: Date) -> (Int, Int) {
+  carried(close.value, actions, count_through(actions, close.date), count_through(actions, day))
 }
 
 // An exact price, as what some shares are worth in millionths.
@@ -39,6 +61,19 @@ fn Holding.apply(edit self, kind: Kind) {
       @shares = @shares.mul_int(ratio.new_shares)
     }
   }
+}
+
+// Returns what the close is multiplied by, to compare it with a price on `through`. There must be
+// no close in between. Each dividend's base is then what the action before it left, so their
+// ratios and the splits' multiply to the carried price over the close.
+pub fn factor(close: Dated<Price>, actions: [Action], through: Date) -> Fraction {
+  var holding = Holding(close.value)
+  for at in count_through(actions, close.date)..count_through(actions, through) {
+    holding.apply(actions[at].value)
+  }
+
+  if holding.worth.sign() <= 0 { panic("every dividend has been checked against its base") }
+  Fraction(holding.worth, holding.shares.mul_int(close.value.units))
 }
 
 // Returns the date of the company's earliest dividend that's at or above its base. It needn't look

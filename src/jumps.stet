@@ -1,12 +1,12 @@
 // Finds the moves in a price that are too large to pass without a look.
 import json { Json }
 import time { Date }
-import ./adjust { Split }
+import ./carry { Action }
 import ./fraction { Fraction }
 import ./ledger { View }
 import ./market { Dated, Price }
 
-// A move from one close to the next. `factor` is that of the splits between the two.
+// A move from one close to the next. `factor` is that of the splits and dividends between the two.
 pub data Jump {
   company: Text,
   previous_date: Date,
@@ -27,7 +27,7 @@ fn is_jump(previous: Price, factor: Fraction, close: Price) -> Bool {
   spec scaled = close.units * factor.denominator.value()
   claim result == (100 * scaled >= 125 * adjusted or 100 * scaled <= 80 * adjusted)
 
-  // A move that the splits account for is never flagged.
+  // A move that the splits and dividends account for is never flagged.
   claim if scaled == adjusted { not result }
 
   was = factor.numerator.mul_int(previous.units)
@@ -49,22 +49,20 @@ spec fn has_any_of(days: [Date], first: Date, last: Date) -> Bool {
   any day in days { first <= day <= last }
 }
 
-// Whether a holding's value jumps from one day's close to the next.
+// Whether the second day's close is a jump from the first's, once that has been carried through the
+// splits and dividends between them.
 pub spec fn jumps_between(view: View, company: Str, first: Date, last: Date) -> Bool {
-  splits = view.known_splits(company)
-  is_move(view, company, first, last)
-    and view.known_price(company, first) is some(previous)
-    and view.known_price(company, last) is some(close)
-    and is_large(
-      previous.units * adjust.old_count(splits, first, last),
-      close.units * adjust.new_count(splits, first, last),
-    )
+  previous = view.known_price(company, first) else return false
+  close = view.known_price(company, last) else return false
+  actions = carry.known_actions(view, company)
+  (worth, shares) = carry.carried_through(Dated { date: first, value: previous }, actions, last)
+  is_move(view, company, first, last) and is_large(worth, close.units * shares)
 }
 
 spec fn is_large(was: Int, now: Int) -> Bool { 100 * now >= 125 * was or 100 * now <= 80 * was }
 
 // Returns a company's jumps that start on, end on or pass over one of these days, earliest first.
-// No other move can be affected by the prices and splits of those days.
+// No other move can be affected by the prices, splits and dividends of those days.
 pub fn around(view: View, company: Str, days: [Date]) -> List<Jump> {
   claim every jump in result {
     jump.company == company
@@ -78,21 +76,19 @@ pub fn around(view: View, company: Str, days: [Date]) -> List<Jump> {
     }
   }
 
-  splits = view.splits(company)
+  actions = carry.in_order(view.splits(company), view.dividends(company))
   moves_around(view, company, days)
-    .filter_map(((previous, next)) => jump_in(company, splits, previous, next))
+    .filter_map(((previous, next)) => jump_in(company, actions, previous, next))
 }
 
-fn jump_in(company: Str, splits: [Split], previous: Dated<Price>, next: Dated<Price>) -> Jump? {
-  spec old_count = adjust.old_count(splits, previous.date, next.date)
-  spec new_count = adjust.new_count(splits, previous.date, next.date)
-  claim (result is not none)
-    == is_large(previous.value.units * old_count, next.value.units * new_count)
+fn jump_in(company: Str, actions: [Action], previous: Dated<Price>, next: Dated<Price>) -> Jump? {
+  spec carried = carry.carried_through(previous, actions, next.date)
+  claim (result is not none) == is_large(carried.0, next.value.units * carried.1)
   claim if result is some(jump) {
     jump.company == company and jump.previous_date == previous.date and jump.date == next.date
   }
 
-  factor = adjust.factor(splits, previous.date, next.date)
+  factor = carry.factor(previous, actions, next.date)
   if not is_jump(previous.value, factor, next.value) { return none }
   Jump {
     company,

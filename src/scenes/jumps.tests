@@ -1,7 +1,7 @@
 import server/scenarios { TestClient }
 import ./helpers {
-  add_company, approval, column, draft, draft_body, explain_jump, member, price, publish, release,
-  remove_price, remove_split, split, with_server,
+  add_company, approval, column, dividend, draft, draft_body, explain_jump, member, price, publish,
+  release, remove_dividend, remove_price, remove_split, split, with_server,
 }
 
 with scenarios
@@ -26,6 +26,47 @@ test "a wrong price, and a split that's missing, misplaced or doubled, are flagg
     expect flagged(lea, [split("acme", "2027-01-08", 2, 1)]) == "2027-01-08"
     expect flagged(lea, [remove_split("acme", "2027-01-07")]) == "2027-01-08"
     expect flagged(lea, [remove_price("acme", "2027-01-11")]) == "2027-01-12"
+  })
+}
+
+fn flagged_factors(client: TestClient, changes: [Text]) -> Text {
+  column(client.get("{draft(client, changes)}/preview"), "unexplained_jumps", "factor")
+}
+
+test "a move that a dividend accounts for isn't a jump, until the dividend is removed" {
+  with_server(() => {
+    lea = member("lea", "lead")
+    changes = [
+      add_company("acme"),
+      price("acme", "2024-06-03", "240"),
+      price("acme", "2024-06-04", "240"),
+      dividend("acme", "2024-06-04", "60"),
+      split("acme", "2024-06-04", 3, 4),
+    ]
+    expect flagged(lea, changes) == ""
+
+    _ = publish(lea, changes)
+    removed = [remove_dividend("acme", "2024-06-04")]
+    expect flagged(lea, removed) == "2024-06-04" and flagged_factors(lea, removed) == "4/3"
+    expect flagged_factors(lea, [dividend("acme", "2024-06-04", "120")]) == "2/3"
+
+    // One on the first day of a move, or after its last, is no part of it.
+    expect flagged(lea, ["03", "05"].map(day => dividend("acme", "2024-06-{day}", "120"))) == ""
+  })
+}
+
+test "a jump's factor has every split and dividend that it passes over" {
+  with_server(() => {
+    lea = member("lea", "lead")
+    others = [
+      add_company("acme"),
+      price("acme", "2024-06-03", "100"),
+      dividend("acme", "2024-06-04", "10"),
+      split("acme", "2024-06-05", 2, 1),
+      dividend("acme", "2024-06-06", "5"),
+    ]
+    expect flagged(lea, others + [price("acme", "2024-06-07", "40")]) == ""
+    expect flagged_factors(lea, others + [price("acme", "2024-06-07", "50")]) == "2/5"
   })
 }
 
