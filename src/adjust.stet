@@ -60,8 +60,9 @@ pub fn factor(splits: [Split], traded_on: Date, basis: Date) -> Fraction {
   Fraction(old_shares, new_shares)
 }
 
-// The exact adjusted price is `close` times `factor`.
-pub data Adjusted { date: Date, close: Price, factor: Fraction }
+// The exact adjusted price is `close` times `factor`. `total_return` is in millionths, and is only
+// there if dividends were asked for.
+pub data Adjusted { date: Date, close: Price, factor: Fraction, total_return: Integer? = none }
 
 pub spec fn is_by_date(prices: [Adjusted]) -> Bool {
   every i in 0..prices.size, j in 0..prices.size {
@@ -102,7 +103,7 @@ fn has_same_splits(splits: [Split], one: Date, other: Date, basis: Date) -> Bool
   splits.all(split => is_between(split, one, basis) == is_between(split, other, basis))
 }
 
-// Returns the adjusted price in millionths. This is the only place where anything is rounded.
+// Returns the adjusted price in millionths. Nothing is rounded before this.
 pub fn Adjusted.millionths(self) -> Integer {
   claim @rounds_to(result.value())
 

@@ -96,20 +96,29 @@ fn Subject.company_among(self, held: [Listing], period: Period) -> Text {
   }
 }
 
-fn history_in(view: View, company: Str, period: Period) -> History? {
-  history.of(view, company, period, history.basis(view))
+fn history_in(view: View, company: Str, period: Period, has_dividends: Bool) -> History? {
+  if has_dividends {
+    history.with_dividends(view, company, period, history.basis(view))
+  } else {
+    history.of(view, company, period, history.basis(view))
+  }
 }
 
 pub data HistoryReply { company: Text, known_at: Moment, profile: Flat<Profile>, prices: List<Row> }
 pub HistoryReply is Json
 
-pub fn history_of(view: View, subject: Subject, period: Period) -> HistoryReply {
+pub fn history_of(
+  view: View,
+  subject: Subject,
+  period: Period,
+  has_dividends: Bool,
+) -> HistoryReply {
   claim if succeeds { subject.allows(result.company, view, period) }
 
   company = subject.company_among(subject.listings_in(view), period)
 
   // A company that was added later gets the same 404 as one that never was.
-  found = error.found(history_in(view, company, period))
+  found = error.found(history_in(view, company, period, has_dividends))
   prices = found.prices.map(history.row)
   HistoryReply { company, known_at: view.known_at, profile: Flat(found.profile), prices }
 }
@@ -128,13 +137,17 @@ pub fn comparison_of(
   after: View,
   subject: Subject,
   period: Period,
+  has_dividends: Bool,
 ) -> ComparisonReply {
   claim if succeeds {
     subject.allows(result.company, before, period) and subject.allows(result.company, after, period)
   }
 
   company = subject.company_among(subject.listings_in(before) + subject.listings_in(after), period)
-  found = comparison.of(history_in(before, company, period), history_in(after, company, period))
+  found = comparison.of(
+    history_in(before, company, period, has_dividends),
+    history_in(after, company, period, has_dividends),
+  )
   ComparisonReply {
     company,
     before_known_at: before.known_at,

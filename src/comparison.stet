@@ -9,7 +9,8 @@ import ./history { History, Profile, Row }
 pub data Comparison { before: Profile?, after: Profile?, differences: List<Difference> }
 pub Comparison is Json { writes_null = true }
 
-// A day whose close or exact factor differs. A side is null if it has no price for the day.
+// A day whose close, exact factor or rounded total return differs. A side is null if it has no
+// price for the day.
 pub data Difference { date: Date, before: Row?, after: Row? }
 pub Difference is Json { writes_null = true }
 

@@ -24,7 +24,7 @@ test "a history can still be read after its prices have been reloaded many times
   for _ in 0..1_000 { _ = ledger.publish(prices(101), Moment.epoch()) }
 
   reply = tasks.isolated(limits: tasks.Limits { memory: 1 << 20 }, () => {
-    history_of(ledger.view(first), :company("acme"), market.all_days)
+    history_of(ledger.view(first), :company("acme"), market.all_days, has_dividends: false)
   })
 
   expect reply.prices.size == 100 and reply.prices.all(row => row.close == 100)
@@ -57,8 +57,10 @@ fn every_answer(view: View) -> Text {
   replies.push(json.encode(companies(view, "", 50)))
   replies.push(json.encode(ticker_listings(view, "ACM")))
   for subject in [Subject.company("acme"), Subject.ticker("ACM")] {
-    replies.push(json.encode(history_of(view, subject, market.all_days)))
-    replies.push(json.encode(comparison_of(view, view, subject, market.all_days)))
+    replies.push(json.encode(history_of(view, subject, market.all_days, has_dividends: false)))
+    replies.push(
+      json.encode(comparison_of(view, view, subject, market.all_days, has_dividends: false))
+    )
   }
 
   replies.join("\n").replace("{view.known_at}", "")

@@ -3,21 +3,31 @@ import big { Integer }
 import json { Json, RawJson }
 import time { Date }
 import ./adjust { Adjusted, Split }
+import ./carry
 import ./ledger { View }
 import ./listings { Listing }
 import ./london
 import ./market { Dated, Period, Price }
+import ./total_return
 
-// Returns the day whose shares a view's prices are restated in. A split that had been announced
-// but hadn't yet happened adjusts nothing.
+// Returns the day whose shares a view's prices are restated in. A split or a dividend that had been
+// announced but hadn't yet happened adjusts nothing.
 pub fn basis(view: View) -> Date { london.date_at(view.known_at) }
 
 pub type History { pub readonly profile: Profile, pub readonly prices: List<Adjusted> }
   claim adjust.is_by_date(@prices)
 
 // All that's known of a company apart from its prices, whatever the period.
-pub data Profile { name: Text, adjusted_to: Date, tickers: List<Listing>, splits: List<SplitRow> }
+pub data Profile {
+  name: Text,
+  adjusted_to: Date,
+  tickers: List<Listing>,
+  splits: List<SplitRow>,
+  dividends: List<DividendRow>? = none,
+}
+
 pub data SplitRow { date: Date, new_shares: Int, old_shares: Int }
+pub data DividendRow { date: Date, amount: Price }
 pub Profile is Json
 
 // Returns none if the company wasn't known. Splits after the period count too, so a day's adjusted
@@ -78,7 +88,41 @@ fn assemble(
   }
 }
 
-pub data Row { date: Date, close: Price, factor: Text, adjusted_close: RawJson }
+// The same as `of`, but with the company's dividends, and a total return for each day.
+pub fn with_dividends(view: View, company: Str, period: Period, adjusted_to: Date) -> History? {
+  plain = try of(view, company, period, adjusted_to)
+
+  // A dividend after the period counts too, and its base may be a close after the period.
+  onward = Period { from: period.to, to: max(period.to, adjusted_to) }
+  later = view.prices(company, onward).filter(close => close.date > period.to)
+  add_dividends(plain, later, view.splits(company), view.dividends(company))
+}
+
+fn add_dividends(
+  take plain: History,
+  later: [Dated<Price>],
+  splits: [Split],
+  dividends: [Dated<Price>],
+) -> History {
+  History { profile, prices } = take plain
+  closes = prices.map(it => Dated { date: it.date, value: it.close }) + later
+  actions = carry.in_order(splits, dividends)
+  totals = total_return.millionths(closes, prices.size, actions, profile.adjusted_to)
+
+  var counted = prices
+  for at, total in take totals { counted[at].total_return = total }
+  rows = dividends.map(it => DividendRow { date: it.date, amount: it.value })
+  History { profile: Profile { ..profile, dividends: rows }, prices: counted }
+}
+
+pub data Row {
+  date: Date,
+  close: Price,
+  factor: Text,
+  adjusted_close: RawJson,
+  total_return_close: RawJson?,
+}
+
 pub Row is Json
 
 // Whether the row has this day's close and exact factor, and their product to six places.
@@ -105,9 +149,17 @@ spec fn millionths_in(number: [u8]) -> Int? {
 pub fn row(price: Adjusted) -> Row {
   claim result.shows(price)
 
-  number = with_six_places(price.millionths())
-  adjusted_close = RawJson.read_json(number) else panic("that's a number")
-  Row { date: price.date, close: price.close, factor: "{price.factor}", adjusted_close }
+  Row {
+    date: price.date,
+    close: price.close,
+    factor: "{price.factor}",
+    adjusted_close: figure(price.millionths()),
+    total_return_close: price.total_return.map(total => figure(total)),
+  }
+}
+
+fn figure(millionths: Integer) -> RawJson {
+  RawJson.read_json(with_six_places(millionths)) else panic("that's a number")
 }
 
 fn with_six_places(millionths: Integer) -> Text {

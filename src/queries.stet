@@ -24,3 +24,22 @@ fn refuse_all_but(request: Request, names: [Str]) {
     }
   }
 }
+
+// A value that's exactly `true` or `false`. The library's Bool takes other spellings too.
+pub data Flag { is_set: Bool }
+
+pub Flag is Shown {
+  fn text(self) -> Text { "{@is_set}" }
+}
+
+pub Flag is FromText {
+  misfit = "must be true or false"
+
+  fn read(text: Str) -> Flag? {
+    match text {
+      "true" => Flag { is_set: true }
+      "false" => Flag { is_set: false }
+      else => none
+    }
+  }
+}

@@ -7,7 +7,7 @@ import ./ledger { Ledger }
 import ./market { CompanyId, Day, Ticker }
 import ./moments { Choice }
 import ./paging { PageSize }
-import ./queries
+import ./queries { Flag }
 import ./state { database }
 
 // These are writes only because they may have to settle a moment, which is safe to repeat.
@@ -52,6 +52,7 @@ data HistoryQuery is http.Query {
   known_at: Choice,
   from: Day = market.first_day,
   to: Day = market.last_day,
+  dividends: Flag = Flag { is_set: false },
 }
 
 fn company_history(
@@ -85,7 +86,8 @@ fn show_history(
   period = market.period(query.from, query.to)
   known_at = moments.settle(caller, query.known_at)
   database.read(request, state => {
-    http.json_of(200, answers.history_of(state.ledger.view(known_at), subject, period))
+    view = state.ledger.view(known_at)
+    http.json_of(200, answers.history_of(view, subject, period, query.dividends.is_set))
   })
 }
 
@@ -94,6 +96,7 @@ data ComparisonQuery is http.Query {
   after: Choice,
   from: Day = market.first_day,
   to: Day = market.last_day,
+  dividends: Flag = Flag { is_set: false },
 }
 
 fn company_comparison(
@@ -130,6 +133,6 @@ fn compare(
   after_known_at = moments.settle(caller, query.after)
   database.read(request, state => {
     (before, after) = (state.ledger.view(before_known_at), state.ledger.view(after_known_at))
-    http.json_of(200, answers.comparison_of(before, after, subject, period))
+    http.json_of(200, answers.comparison_of(before, after, subject, period, query.dividends.is_set))
   })
 }

@@ -50,14 +50,15 @@ pub fn history_is_final(
   known_at: Moment,
   subject: Subject,
   period: Period,
+  has_dividends: Bool,
 ) -> ProofOnly<Bool> fails nothing {
   proved require later.has_past_of(earlier) and known_at <= earlier.settled
   claim result
 
   (was, now) = (earlier.view(known_at), later.view(known_at))
   proof knows_same_subject(was, now, subject)
-  first = outcome(() => history_of(was, subject, period))
-  again = outcome(() => history_of(now, subject, period))
+  first = outcome(() => history_of(was, subject, period, has_dividends))
+  again = outcome(() => history_of(now, subject, period, has_dividends))
 
   // Both runs choose the same company, or else refuse in the same words.
   company = subject.company_among(subject.listings_in(was), period) catch refusal {
@@ -85,6 +86,7 @@ pub fn comparison_is_final(
   after: Moment,
   subject: Subject,
   period: Period,
+  has_dividends: Bool,
 ) -> ProofOnly<Bool> fails nothing {
   proved require later.has_past_of(earlier) and max(before, after) <= earlier.settled
   claim result
@@ -93,8 +95,8 @@ pub fn comparison_is_final(
   now = (later.view(before), later.view(after))
   proof knows_same_subject(was.0, now.0, subject)
   proof knows_same_subject(was.1, now.1, subject)
-  first = outcome(() => comparison_of(was.0, was.1, subject, period))
-  again = outcome(() => comparison_of(now.0, now.1, subject, period))
+  first = outcome(() => comparison_of(was.0, was.1, subject, period, has_dividends))
+  again = outcome(() => comparison_of(now.0, now.1, subject, period, has_dividends))
 
   // Both runs choose the same company, or else refuse in the same words.
   held = subject.listings_in(was.0) + subject.listings_in(was.1)

@@ -2,7 +2,12 @@
 // on `history_of` itself, since they'd crowd the searches for the proofs in foresight.stet.
 part of answers
 
-pub fn rows_are_exact(view: View, subject: Subject, period: Period) -> HistoryReply {
+pub fn rows_are_exact(
+  view: View,
+  subject: Subject,
+  period: Period,
+  has_dividends: Bool,
+) -> HistoryReply {
   // A company is refused only if it wasn't known.
   claim if subject is :company(company) { succeeds == (view.known_name(company) is not none) }
 
@@ -21,5 +26,5 @@ pub fn rows_are_exact(view: View, subject: Subject, period: Period) -> HistoryRe
     }
   }
 
-  history_of(view, subject, period)
+  history_of(view, subject, period, has_dividends)
 }

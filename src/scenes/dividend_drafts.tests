@@ -1,8 +1,7 @@
 // Drafting and releasing dividends, and what stops a release.
-import time { Date }
 import server/scenarios { TestClient, kill, start }
 import ./helpers {
-  add_company, approval, column, dividend, draft, draft_body, member, price, publish,
+  add_company, approval, column, day, dividend, draft, draft_body, member, price, publish,
   remove_dividend, remove_price, remove_split, split, with_server,
 }
 
@@ -139,11 +138,6 @@ test "two drafts that are each safe can't together leave a dividend too large" {
     expect lea.post("{paths[1]}/release", approved).text_at("error") == "stale_preview"
     expect lea.get("{paths[1]}/preview").json_at("conflicts") == too_large("2024-06-05")
   })
-}
-
-// The days are counted from the start of 2000.
-fn day(number: Int) -> Text {
-  "{Date { year: 2000, month: 1, day: 1 }.plus_days(number) else panic("that's a date")}"
 }
 
 test "a company has at most 1,000 dividends" {

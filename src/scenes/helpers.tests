@@ -1,7 +1,7 @@
 // Helpers for the scenes, which run the real server on a simulated network, disk and clock. Each
 // scene starts on Monday 2027-03-01, just after 09:00 UTC.
 import json
-import time
+import time { Date }
 import server/scenarios { Reply, TestClient, anonymous, as_user }
 
 import ../main
@@ -41,6 +41,11 @@ pub fn name_company(kind: Str, company: Str, name: Str) -> Text {
 }
 
 pub fn add_company(company: Str) -> Text { name_company("add_company", company, "{company} plc") }
+
+// Returns a date that's counted from the start of 2000.
+pub fn day(number: Int) -> Text {
+  "{Date { year: 2000, month: 1, day: 1 }.plus_days(number) else panic("that's a date")}"
+}
 
 // A change about one day. `rest` has its other fields, each after a comma.
 fn dated(kind: Str, company: Str, date: Str, rest: Str = "") -> Text {
