@@ -63,10 +63,11 @@ fn show_effect(
         fail error.conflict("The draft conflicts with that company's dividends.", code: "conflicts")
     }
 
-    // Both sides apply every split, or one that's still to come would seem to have no effect.
+    // Both sides apply every split and dividend, or one that's still to come would seem to have no
+    // effect.
     found = comparison.of(
-      history.of(state.ledger.latest(), company, period, market.last_day),
-      history.of(rehearsal.latest(), company, period, market.last_day),
+      history.with_dividends(state.ledger.latest(), company, period, market.last_day),
+      history.with_dividends(rehearsal.latest(), company, period, market.last_day),
     )
     (revision, based_on) = (draft.revision, state.latest_release())
     http.json_of(200, Effect { revision, based_on, company, comparison: Flat(found) })

@@ -12,12 +12,15 @@ import ./world {
 
 data View { known_at: Moment, world: World, release_count: Int }
 
-fn View.profile(self, company: Company) -> Profile? {
-  @world.profile(company, date(london_day(@known_at)))
+// What a history or a comparison asks for.
+data Scope { days: Days, has_dividends: Bool }
+
+fn View.profile(self, company: Company, scope: Scope) -> Profile? {
+  @world.profile(company, date(london_day(@known_at)), scope.has_dividends)
 }
 
-fn View.rows(self, company: Company, days: Days) -> List<Row?> {
-  days.list().map(day => @world.row(company, day, london_day(@known_at)))
+fn View.rows(self, company: Company, scope: Scope) -> List<Row?> {
+  scope.days.list().map(day => @world.row(company, day, london_day(@known_at), scope.has_dividends))
 }
 
 // A reply's body, or else the status of its refusal.
@@ -29,9 +32,9 @@ fn answer_of(reply: Reply) -> Answer {
 
 data History is Json { company: Text, known_at: Moment, profile: Flat<Profile>, prices: List<Row> }
 
-fn history(view: View, company: Company, days: Days) -> Answer {
-  profile = Flat(view.profile(company) else return :refused(404))
-  prices = view.rows(company, days).filter_map(row => row)
+fn history(view: View, company: Company, scope: Scope) -> Answer {
+  profile = Flat(view.profile(company, scope) else return :refused(404))
+  prices = view.rows(company, scope).filter_map(row => row)
   :found(json.encode(History { company: company.name, known_at: view.known_at, profile, prices }))
 }
 
@@ -58,11 +61,11 @@ data Comparison is Json {
   sides: Flat<Sides>,
 }
 
-fn comparison(before: View, after: View, company: Company, days: Days) -> Answer {
+fn comparison(before: View, after: View, company: Company, scope: Scope) -> Answer {
   sides = Sides {
-    before: before.profile(company),
-    after: after.profile(company),
-    differences: differences(days, before.rows(company, days), after.rows(company, days)),
+    before: before.profile(company, scope),
+    after: after.profile(company, scope),
+    differences: differences(scope.days, before.rows(company, scope), after.rows(company, scope)),
   }
 
   if sides.before is none and sides.after is none { return :refused(404) }
@@ -104,6 +107,27 @@ fn companies(view: View, cursor: Str, limit: Int) -> Answer {
   :found(json.encode(Page { known_at: view.known_at, items: rest.first_items(limit), next }))
 }
 
+fn check_prices(client: TestClient, view: View, other: View, scope: Scope) {
+  days = scope.days
+  flag = if scope.has_dividends { "&dividends=true" } else { "" }
+  query = "from={date(days.from)}&to={date(days.to)}{flag}"
+  as_known = "history?known_at={view.known_at}&{query}"
+  compared = "comparison?before={view.known_at}&after={other.known_at}&{query}"
+  for company in Company.all {
+    path = "/companies/{company}"
+    expect answer_of(client.get("{path}/{as_known}")) == history(view, company, scope)
+    expect answer_of(client.get("{path}/{compared}")) == comparison(view, other, company, scope)
+  }
+
+  for symbol in Symbol.all {
+    path = "/tickers/{symbol.ticker()}"
+    expect answer_of(client.get("{path}/{as_known}"))
+      == by_ticker([view], symbol, days, company => history(view, company, scope))
+    expect answer_of(client.get("{path}/{compared}"))
+      == by_ticker([view, other], symbol, days, company => comparison(view, other, company, scope))
+  }
+}
+
 // Asks each of the researchers' routes about `view`, and has it compared with `other`.
 fn check_view(client: TestClient, view: View, other: View, edit rng: random.Rng) {
   from = 1 + rng.below(last_day)
@@ -113,22 +137,13 @@ fn check_view(client: TestClient, view: View, other: View, edit rng: random.Rng)
     Days { from, to: from + rng.below(last_day - from + 1) }
   }
 
-  period = "from={date(days.from)}&to={date(days.to)}"
-  as_known = "history?known_at={view.known_at}&{period}"
-  compared = "comparison?before={view.known_at}&after={other.known_at}&{period}"
-  for company in Company.all {
-    path = "/companies/{company}"
-    expect answer_of(client.get("{path}/{as_known}")) == history(view, company, days)
-    expect answer_of(client.get("{path}/{compared}")) == comparison(view, other, company, days)
+  for has_dividends in [false, true] {
+    check_prices(client, view, other, Scope { days, has_dividends })
   }
 
   for symbol in Symbol.all {
-    path = "/tickers/{symbol.ticker()}"
-    expect answer_of(client.get("{path}?known_at={view.known_at}")) == listings(view, symbol)
-    expect answer_of(client.get("{path}/{as_known}"))
-      == by_ticker([view], symbol, days, company => history(view, company, days))
-    expect answer_of(client.get("{path}/{compared}"))
-      == by_ticker([view, other], symbol, days, company => comparison(view, other, company, days))
+    reply = client.get("/tickers/{symbol.ticker()}?known_at={view.known_at}")
+    expect answer_of(reply) == listings(view, symbol)
   }
 
   (cursor, limit) = (["", "a", "aa", "ab"][rng.below(4)], 1 + rng.below(3))
@@ -167,7 +182,7 @@ fn check_releases(client: TestClient, view: View, total: Int, edit rng: random.R
 
 fn check_jumps(preview: Reply, before: World, after: World) {
   var expected = List<Jump>()
-  for company in Company.all {
+  for company in Company.all.filter(it => after.too_large(it) is none) {
     for (days, jump) in after.jumps(company) {
       is_touched = days.list().any(day => not world.has_same_trading(before, after, company, day))
       if is_touched { expected.push(jump) }
@@ -180,19 +195,30 @@ fn check_jumps(preview: Reply, before: World, after: World) {
   expect preview.json_at("unexplained_jumps") == json.encode(expected)
 }
 
+// The model checks every dividend, and not just those that the draft could have affected.
+fn check_dividends(preview: Reply, after: World) {
+  expected = Company.all.filter_map(company => "{company} {date(try after.too_large(company))}")
+  found = List
+    .filled_by(preview.int_at("conflicts.size"), i => "conflicts.{i}")
+    .filter(it => preview.text_at("{it}.type") == "dividend_too_large")
+    .map(it => "{preview.text_at("{it}.company")} {preview.text_at("{it}.date")}")
+  expect found == expected
+}
+
 data Effect is Json { revision: Int, based_on: Int, company: Text, sides: Flat<Sides> }
 
-// A preview applies every split, even one that's still to come.
+// A preview applies every split and dividend, even one that's still to come.
 fn effect(before: World, after: World, company: Company, based_on: Int) -> Answer {
   if not after.names.has(company) { return :refused(404) }
+  if after.too_large(company) is not none { return :refused(409) }
   end = Date { year: 2199, month: 12, day: 31 }
   sides = Sides {
-    before: before.profile(company, end),
-    after: after.profile(company, end),
+    before: before.profile(company, end, has_dividends: true),
+    after: after.profile(company, end, has_dividends: true),
     differences: differences(
       all_days,
-      all_days.list().map(day => before.row(company, day, last_day)),
-      all_days.list().map(day => after.row(company, day, last_day)),
+      all_days.list().map(day => before.row(company, day, last_day, has_dividends: true)),
+      all_days.list().map(day => after.row(company, day, last_day, has_dividends: true)),
     ),
   }
 
@@ -206,13 +232,16 @@ fn release(lea: TestClient, known: World, next: World, based_on: Int) -> Moment?
   if changes.is_empty() { return none }
 
   path = draft(lea, changes)
-  check_jumps(lea.get("{path}/preview"), known, next)
+  preview = lea.get("{path}/preview")
+  check_jumps(preview, known, next)
+  check_dividends(preview, next)
   for company in Company.all {
     expect answer_of(lea.get("{path}/preview/{company}")) == effect(known, next, company, based_on)
   }
 
   reply = lea.post("{path}/release", approval(lea, path, accepts_jumps: true))
-  if Symbol.all.any(symbol => all_days.list().any(day => next.holders(symbol, day).size > 1)) {
+  if Symbol.all.any(symbol => all_days.list().any(day => next.holders(symbol, day).size > 1))
+      or Company.all.any(company => next.too_large(company) is not none) {
     expect reply.text_at("error") == "conflicts"
     return none
   }
@@ -262,7 +291,8 @@ fn run_drafts(edit rng: random.Rng) {
 
   for company in Company.all {
     reply = lea.get("/companies/{company}/history?known_at=latest")
-    expect answer_of(reply) == history(latest, company, all_days)
+    expect answer_of(reply)
+      == history(latest, company, Scope { days: all_days, has_dividends: false })
   }
 
   for view in views {

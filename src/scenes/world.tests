@@ -4,7 +4,8 @@ import json { Json }
 import random
 import time { Date }
 import ./helpers {
-  delist, name_company, price, remove_price, remove_split, remove_ticker, split, ticker,
+  delist, dividend, name_company, price, remove_dividend, remove_price, remove_split, remove_ticker,
+  split, ticker,
 }
 
 // With so few values, the edits often meet. One company's id begins with another's.
@@ -12,6 +13,7 @@ pub type Company = a | ab | b
 pub type Symbol = x | y
 type Close = Int where 3 <= it <= 10
 type Shares = Int where 1 <= it <= 3
+type Amount = Int where 1 <= it <= 3
 type Status = listed(Symbol) | delisted
 
 pub fn Symbol.ticker(self) -> Text { @name.upper_ascii() }
@@ -34,6 +36,7 @@ pub data World {
   names: Map<Company, Text> = Map(),
   prices: Map<(Company, Int), Close?> = Map(),
   splits: Map<(Company, Int), (Shares, Shares)?> = Map(),
+  dividends: Map<(Company, Int), Amount?> = Map(),
   statuses: Map<(Company, Int), Status?> = Map(),
 }
 
@@ -42,6 +45,8 @@ fn World.close(self, company: Company, day: Int) -> Close? { try @prices.get((co
 fn World.ratio(self, company: Company, day: Int) -> (Shares, Shares)? {
   try @splits.get((company, day))
 }
+
+fn World.amount(self, company: Company, day: Int) -> Amount? { try @dividends.get((company, day)) }
 
 fn World.status(self, company: Company, day: Int) -> Status? { try @statuses.get((company, day)) }
 
@@ -55,7 +60,7 @@ pub fn World.edit_at_random(edit self, edit rng: random.Rng, today: Int) {
   }
 
   key = (company, 1 + rng.below(last_day))
-  match rng.below(13) {
+  match rng.below(16) {
     0..=4 => @prices[(company, 1 + rng.below(min(today, last_day)))] = Close(3 + rng.below(8))
     5 => @prices[key] = none
     6 => @splits[key] = (Shares(1 + rng.below(3)), Shares(1 + rng.below(3)))
@@ -63,6 +68,8 @@ pub fn World.edit_at_random(edit self, edit rng: random.Rng, today: Int) {
     8 | 9 => @statuses[key] = Status.listed(Symbol.all[rng.below(2)])
     10 => @statuses[key] = Status.delisted
     11 => @statuses[key] = none
+    12 | 13 => @dividends[key] = Amount(1 + rng.below(3))
+    14 => @dividends[key] = none
     else => @names[company] = "Name {rng.below(100)}"
   }
 }
@@ -93,6 +100,13 @@ pub fn changes_between(before: World, after: World) -> List<Text> {
         })
       }
 
+      if after.amount(company, day) != before.amount(company, day) {
+        changes.push(match after.amount(company, day) {
+          some(amount) => dividend(id, on, "{amount}.000000")
+          none => remove_dividend(id, on)
+        })
+      }
+
       if after.status(company, day) != before.status(company, day) {
         changes.push(match after.status(company, day) {
           some(:listed(symbol)) => ticker(id, on, symbol.ticker())
@@ -109,6 +123,7 @@ pub fn changes_between(before: World, after: World) -> List<Text> {
 pub fn has_same_trading(one: World, other: World, company: Company, day: Int) -> Bool {
   one.close(company, day) == other.close(company, day)
     and one.ratio(company, day) == other.ratio(company, day)
+    and one.amount(company, day) == other.amount(company, day)
 }
 
 // Returns how many old shares became how many new ones, after one day and up to another.
@@ -125,19 +140,68 @@ fn World.shares(self, company: Company, after: Int, through: Int) -> (Int, Int) 
   (old_count / divisor, new_count / divisor)
 }
 
-type Money = Decimal(6)
-pub data Row is Json { date: Date, close: Money, factor: Text, adjusted_close: Money }
+// Returns the base of a dividend on this day, as a numerator and a denominator.
+fn World.base(self, company: Company, day: Int) -> (Int, Int)? {
+  last = try all_days.list().last_where(it => it < day and @close(company, it) is not none)
+  var top: Int = try @close(company, last), bottom = 1
+  for between in last + 1..day {
+    if @amount(company, between) is some(amount) { top -= amount * bottom }
+    if @ratio(company, between) is some((new_shares, old_shares)) {
+      top *= old_shares
+      bottom *= new_shares
+    }
+  }
 
-pub fn World.row(self, company: Company, day: Int, today: Int) -> Row? {
+  (top, bottom)
+}
+
+// Returns the first day whose dividend is at or above its base.
+pub fn World.too_large(self, company: Company) -> Int? {
+  all_days.list().first_where(day => {
+    @amount(company, day) is some(amount)
+      and @base(company, day) is some((top, bottom))
+      and amount * bottom >= top
+  })
+}
+
+// Returns the splits' factor times each dividend's ratio, after one day and up to another.
+fn World.total_factor(self, company: Company, after: Int, through: Int) -> (Int, Int) {
+  var factor = @shares(company, after, through)
+  for day in after + 1..=through {
+    amount = @amount(company, day) else continue
+    (top, bottom) = @base(company, day) else continue
+    (numerator, denominator) = (factor.0 * (top - amount * bottom), factor.1 * top)
+    divisor = numerator.gcd(denominator)
+    factor = (numerator / divisor, denominator / divisor)
+  }
+
+  factor
+}
+
+type Money = Decimal(6)
+
+fn times(close: Int, factor: (Int, Int)) -> Money {
+  Money.units((close * 1_000_000).mul_div(factor.0, factor.1, :half_even) else panic("it's small"))
+}
+
+pub data Row is Json {
+  date: Date,
+  close: Money,
+  factor: Text,
+  adjusted_close: Money,
+  total_return_close: Money?,
+}
+
+pub fn World.row(self, company: Company, day: Int, today: Int, has_dividends: Bool) -> Row? {
   close = try @close(company, day)
   (old_count, new_count) = @shares(company, day, today)
-  millionths =
-    (close * 1_000_000).mul_div(old_count, new_count, :half_even) else panic("it's small")
+  total = times(close, @total_factor(company, day, today))
   Row {
     date: date(day),
     close: Money(close),
     factor: "{old_count}/{new_count}",
-    adjusted_close: Money.units(millionths),
+    adjusted_close: times(close, (old_count, new_count)),
+    total_return_close: if has_dividends { total } else { none },
   }
 }
 
@@ -167,10 +231,19 @@ pub fn World.holders(self, symbol: Symbol, day: Int) -> List<Company> {
 }
 
 pub data Split { date: Date, new_shares: Int, old_shares: Int }
-pub data Profile { name: Text, adjusted_to: Date, tickers: List<Listing>, splits: List<Split> }
+pub data Dividend { date: Date, amount: Money }
+
+pub data Profile {
+  name: Text,
+  adjusted_to: Date,
+  tickers: List<Listing>,
+  splits: List<Split>,
+  dividends: List<Dividend>?,
+}
+
 pub Profile is Json
 
-pub fn World.profile(self, company: Company, adjusted_to: Date) -> Profile? {
+pub fn World.profile(self, company: Company, adjusted_to: Date, has_dividends: Bool) -> Profile? {
   name = try @names.get(company)
   tickers = all_days.list().filter_map(day => @listing(company, day))
   splits = all_days.list().filter_map(day => {
@@ -178,7 +251,11 @@ pub fn World.profile(self, company: Company, adjusted_to: Date) -> Profile? {
     Split { date: date(day), new_shares, old_shares }
   })
 
-  Profile { name, adjusted_to, tickers, splits }
+  paid = all_days.list().filter_map(day => {
+    Dividend { date: date(day), amount: Money(try @amount(company, day)) }
+  })
+
+  Profile { name, adjusted_to, tickers, splits, dividends: if has_dividends { paid } else { none } }
 }
 
 pub data Jump {
@@ -199,13 +276,13 @@ pub fn World.jumps(self, company: Company) -> List<(Days, Jump)> {
   for day in 1..=last_day {
     close = @close(company, day) else continue
     if previous is some((earlier, earlier_close)) {
-      (old_count, new_count) = @shares(company, earlier, day)
-      (was, now) = (earlier_close * old_count, close * new_count)
+      (numerator, denominator) = @total_factor(company, earlier, day)
+      (was, now) = (earlier_close * numerator, close * denominator)
       jump = Jump {
         company: company.name,
         previous_date: date(earlier),
         previous_close: Money(earlier_close),
-        factor: "{old_count}/{new_count}",
+        factor: "{numerator}/{denominator}",
         date: date(day),
         close: Money(close),
       }
