@@ -3,7 +3,7 @@
 import json
 import tasks
 import ./answers { Subject, companies, comparison_of, history_of, ticker_listings }
-import ./changes { Change, CompanyDay, CompanyName, NewPrice, NewSplit, NewTicker }
+import ./changes { Change, CompanyDay, CompanyName, NewDividend, NewPrice, NewSplit, NewTicker }
 import ./ledger { Ledger, View }
 import ./market { CompanyId, Day, Price }
 import ./review
@@ -30,7 +30,7 @@ test "a history can still be read after its prices have been reloaded many times
   expect reply.prices.size == 100 and reply.prices.all(row => row.close == 100)
 }
 
-type Fact = name | price | split | ticker
+type Fact = name | price | split | dividend | ticker
 
 // Returns changes that set a kind of fact for each of 100 days, or else take them all back.
 fn reload(fact: Fact, removes: Bool) -> List<Change> {
@@ -43,6 +43,8 @@ fn reload(fact: Fact, removes: Bool) -> List<Change> {
     match (fact, removes) {
       (:split, false) => Change.split(NewSplit { company, date, new_shares: 1, old_shares: 1 })
       (:split, true) => Change.remove_split(CompanyDay { company, date })
+      (:dividend, false) => Change.dividend(NewDividend { company, date, amount: 0.5 })
+      (:dividend, true) => Change.remove_dividend(CompanyDay { company, date })
       (:ticker, false) => Change.ticker(NewTicker { company, date, ticker: "ACM" })
       (:ticker, true) => Change.remove_ticker(CompanyDay { company, date })
       (_, false) => Change.price(NewPrice { company, date, close: 100 })
@@ -52,22 +54,20 @@ fn reload(fact: Fact, removes: Bool) -> List<Change> {
 }
 
 // Returns each of a researcher's answers, without the moment that it names.
-fn every_answer(view: View) -> Text {
+fn every_answer(view: View, has_dividends: Bool) -> Text {
   var replies = List<Text>()
   replies.push(json.encode(companies(view, "", 50)))
   replies.push(json.encode(ticker_listings(view, "ACM")))
   for subject in [Subject.company("acme"), Subject.ticker("ACM")] {
-    replies.push(json.encode(history_of(view, subject, market.all_days, has_dividends: false)))
-    replies.push(
-      json.encode(comparison_of(view, view, subject, market.all_days, has_dividends: false))
-    )
+    replies.push(json.encode(history_of(view, subject, market.all_days, has_dividends)))
+    replies.push(json.encode(comparison_of(view, view, subject, market.all_days, has_dividends)))
   }
 
   replies.join("\n").replace("{view.known_at}", "")
 }
 
 fn every_fact() -> List<Change> {
-  reload(:price, false) + reload(:split, false) + reload(:ticker, false)
+  reload(:price, false) + reload(:split, false) + reload(:dividend, false) + reload(:ticker, false)
 }
 
 // Releases the same changes until there are 50,000 versions.
@@ -78,13 +78,16 @@ fn pile_up(edit ledger: Ledger, changes: [Change]) {
 test "no answer needs memory for the versions that came after it, or that it replaced" {
   var ledger = Ledger.new()
   first = ledger.publish(every_fact() + [add_acme()], Moment.epoch())
-  expected = every_answer(ledger.view(first))
+  expected = [false, true].map(flag => (flag, every_answer(ledger.view(first), flag)))
 
   pile_up(edit ledger, reload(each(Fact.all), removes: each(false, true)))
   last = ledger.publish(every_fact(), Moment.epoch())
   for known_at in [first, last] {
     limits = tasks.Limits { memory: 512 << 10 }
-    expect tasks.isolated(limits: limits, () => every_answer(ledger.view(known_at))) == expected
+    for (has_dividends, answers) in expected {
+      view = ledger.view(known_at)
+      expect tasks.isolated(limits: limits, () => every_answer(view, has_dividends)) == answers
+    }
   }
 }
 
@@ -105,7 +108,9 @@ test "no review or answer goes through a day's versions more than a few times" {
   pile_up(edit ledger, reload(each(Fact.all), removes: each(false, true)))
 
   limits = tasks.Limits { cpu: :total(500ms) }
-  _ = tasks.isolated(limits: limits, () => every_answer(ledger.view(first)))
+  for has_dividends in [false, true] {
+    _ = tasks.isolated(limits: limits, () => every_answer(ledger.view(first), has_dividends))
+  }
 
   // The first draft has to look back over all of the days for its previous close.
   var drafts: List<List<Change>> = [
@@ -118,4 +123,20 @@ test "no review or answer goes through a day's versions more than a few times" {
   for draft in drafts {
     expect tasks.isolated(limits: limits, () => review.of(ledger, draft)).companies == ["acme"]
   }
+}
+
+test "dividends that share a base don't each search for it" {
+  var ledger = Ledger.new()
+  _ = ledger.publish([add_acme()] + prices(100), Moment.epoch())
+  withdrawn = List.filled_by(10_000, i => {
+    Change.remove_price(CompanyDay { company: "acme", date: day(100 + i) })
+  })
+
+  _ = ledger.publish(withdrawn, Moment.epoch())
+  draft = List.filled_by(1_000, i => {
+    Change.dividend(NewDividend { company: "acme", date: day(20_000 + i), amount: 0.01 })
+  })
+
+  limits = tasks.Limits { cpu: :total(500ms) }
+  expect tasks.isolated(limits: limits, () => review.of(ledger, draft)).conflicts.is_empty()
 }

@@ -109,6 +109,13 @@ fn main() {
   if later > usual * 5 + 500ms { panic("a preview took {usual}, and now takes {later}") }
   loaded = release(api, waiting)
 
+  // Each dividend has its own base, so none of their ratios cancel.
+  dividends = List.filled_by(1_000, i => {
+    change("dividend", 46 * i + 2).put("amount", 999_983 - i).finish()
+  })
+
+  _ = release(api, draft(api, dividends))
+
   id = draft(api, [split(day_count, 2)])
   if get_large<Comparison>(api, "/drafts/{id}/preview/c0").differences.size != day_count {
     panic("the preview leaves out some days")
@@ -118,13 +125,16 @@ fn main() {
   _ = exec.stop(server, :kill, 0s)
   server = start()
 
-  if get_large<History>(api, "/companies/c0/history?known_at=latest").prices.size != day_count {
-    panic("some prices are lost")
-  }
+  for flag in ["false", "true"] {
+    history = get_large<History>(api, "/companies/c0/history?known_at=latest&dividends={flag}")
+    if history.prices.size != day_count { panic("some prices are lost") }
 
-  compared =
-    get_large<Comparison>(api, "/companies/c0/comparison?before={loaded.released_at}&after=latest")
-  if compared.differences.size != day_count { panic("the comparison leaves out some days") }
+    compared = get_large<Comparison>(
+      api,
+      "/companies/c0/comparison?before={loaded.released_at}&after=latest&dividends={flag}",
+    )
+    if compared.differences.size != day_count { panic("the comparison leaves out some days") }
+  }
 
   // On Windows, :term is a kill.
   stopped = exec.stop(server, :term, 10s)

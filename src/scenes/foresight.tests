@@ -2,8 +2,8 @@
 // again. This knows nothing of what the answers should be.
 import server/scenarios { TestClient, power_loss, start, wait }
 import ./helpers {
-  add_company, delist, member, moment_at, name_company, price, publish, remove_price, remove_split,
-  remove_ticker, split, ticker, with_server,
+  add_company, delist, dividend, member, moment_at, name_company, price, publish, remove_dividend,
+  remove_price, remove_split, remove_ticker, split, ticker, with_server,
 }
 
 with scenarios
@@ -18,6 +18,8 @@ fn first_release() -> List<Text> {
     price("acme", "2027-01-06", "50"),
     split("acme", "2027-01-06", 2, 1),
     split("acme", "2027-03-03", 3, 1),
+    dividend("acme", "2027-01-08", "5"),
+    dividend("acme", "2027-03-02", "1"),
     add_company("cask"),
     ticker("cask", "2027-01-06", "ABC"),
     price("cask", "2027-01-06", "7"),
@@ -28,6 +30,9 @@ fn first_release() -> List<Text> {
 fn later_releases() -> List<List<Text>> {
   [
     [price("acme", "2027-01-04", "99"), price("acme", "2027-01-05", "98")],
+    [price("acme", "2027-01-07", "45")],  // This is a dividend's new base.
+    [dividend("acme", "2027-01-08", "4"), dividend("cask", "2027-01-07", "1")],
+    [remove_dividend("acme", "2027-03-02")],
     [remove_price("acme", "2027-01-06"), remove_price("cask", "2027-01-06")],
     [split("acme", "2027-01-06", 4, 1), split("cask", "2027-01-07", 1, 10)],
     [remove_split("acme", "2027-01-06"), remove_split("acme", "2027-03-03")],
@@ -50,9 +55,9 @@ fn market_questions(known_at: Str, earlier: Str) -> List<Text> {
   tickers = ["ABC", "ACM", "DRT"].map(symbol => "/tickers/{symbol}")
   for path in tickers { paths.push("{path}?known_at={known_at}") }
   for path in tickers + ["acme", "bolt", "cask", "dart"].map(id => "/companies/{id}") {
-    for period in ["", "&from=2027-01-06", "&to=2019-12-31"] {
-      paths.push("{path}/history?known_at={known_at}{period}")
-      paths.push("{path}/comparison?before={earlier}&after={known_at}{period}")
+    for rest in ["", "&from=2027-01-06", "&to=2019-12-31", "&dividends=true&to=2027-01-06"] {
+      paths.push("{path}/history?known_at={known_at}{rest}")
+      paths.push("{path}/comparison?before={earlier}&after={known_at}{rest}")
     }
   }
 

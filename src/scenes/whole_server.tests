@@ -113,7 +113,9 @@ fn set_up_team(name: Str) -> Customer {
 
   symbol = name.upper_ascii()
   first = publish(lead, first_release(name, symbol))
-  _ = steward.get("{draft(steward, correction(name))}/preview/{name}")
+  drafted = draft(steward, correction(name))
+  _ = steward.put(drafted, draft_body(correction(name)))
+  _ = steward.get("{drafted}/preview/{name}")
   for path in [
     "/companies",
     "/companies/{name}/history",
