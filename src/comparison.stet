@@ -5,6 +5,10 @@ import time { Date }
 import ./adjust { Adjusted }
 import ./history { History, Profile, Row }
 
+// What a request for a comparison may use. In the largest, both sides of every day have a factor,
+// an adjusted close and a total return of 600 digits each, which is too much for the usual limit.
+pub const max_memory = 512 << 20
+
 // A side is null if it doesn't know the company.
 pub data Comparison { before: Profile?, after: Profile?, differences: List<Difference> }
 pub Comparison is Json { writes_null = true }

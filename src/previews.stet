@@ -14,7 +14,9 @@ import ./state { database, State }
 
 pub fn add_routes(edit router: http.Router<Text>) {
   router.read("GET /drafts/:id/preview", show)
-  router.read("GET /drafts/:id/preview/:company", show_effect)
+  router.with(http.Options { memory: comparison.max_memory }, group => {
+    group.read("GET /drafts/:id/preview/:company", show_effect)
+  })
 }
 
 // It's true of one revision of a draft, for as long as release `based_on` is the latest.

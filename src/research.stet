@@ -3,6 +3,7 @@
 import server/http { Request, Response, SignedIn }
 import server/verbs { Verbs }
 import ./answers { CompaniesReply, Subject, TickerReply }
+import ./comparison
 import ./ledger { Ledger }
 import ./market { CompanyId, Day, Ticker }
 import ./moments { Choice }
@@ -14,10 +15,12 @@ import ./state { database }
 pub fn add_routes(edit router: http.Router<Text>) {
   router.write("GET /companies", companies)
   router.write("GET /companies/:company/history", company_history)
-  router.write("GET /companies/:company/comparison", company_comparison)
   router.write("GET /tickers/:ticker", ticker_listings)
   router.write("GET /tickers/:ticker/history", ticker_history)
-  router.write("GET /tickers/:ticker/comparison", ticker_comparison)
+  router.with(http.Options { memory: comparison.max_memory }, group => {
+    group.write("GET /companies/:company/comparison", company_comparison)
+    group.write("GET /tickers/:ticker/comparison", ticker_comparison)
+  })
 }
 
 // A query's moment has no default, or a misspelling would give a backtest today's knowledge.

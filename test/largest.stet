@@ -50,8 +50,8 @@ fn change(kind: Str, day: Int) -> json.Writer {
   json.object().put("type", kind).put("company", "c0").put("date", "{date}")
 }
 
-fn split(day: Int, old_shares: Int) -> Text {
-  change("split", day).put("new_shares", 999_983).put("old_shares", old_shares).finish()
+fn split(day: Int, old_shares: Int, new_shares: Int = 999_983) -> Text {
+  change("split", day).put("new_shares", new_shares).put("old_shares", old_shares).finish()
 }
 
 fn draft(api: web.Client, changes: [Text]) -> Text {
@@ -135,6 +135,21 @@ fn main() {
     )
     if compared.differences.size != day_count { panic("the comparison leaves out some days") }
   }
+
+  // Consolidations make each day's figures as long as they can be.
+  consolidations = List.filled_by(100, i => split(day_count + i, 1_000_000, new_shares: 1))
+  consolidated = release(api, draft(api, consolidations))
+  last = draft(api, [split(day_count, 999_999, new_shares: 1)])
+  if get_large<Comparison>(api, "/drafts/{last}/preview/c0").differences.size != day_count {
+    panic("the longest preview leaves out some days")
+  }
+
+  _ = release(api, last)
+  longest = get_large<Comparison>(
+    api,
+    "/companies/c0/comparison?before={consolidated.released_at}&after=latest&dividends=true",
+  )
+  if longest.differences.size != day_count { panic("the longest comparison leaves out some days") }
 
   // On Windows, :term is a kill.
   stopped = exec.stop(server, :term, 10s)
