@@ -7,13 +7,15 @@ import format { Flat }
 import json { Json }
 import time { Date }
 import ./adjust { Adjusted }
+import ./carry
 import ./comparison { Comparison }
 import ./history { History, Profile, Row }
 import ./ledger { Ledger, View }
 import ./listings { Listing }
 import ./london
-import ./market { CompanyId, Period, Ticker }
+import ./market { CompanyId, Dated, Period, Ticker }
 import ./paging { PageSize }
+import ./total_return
 
 pub data CompanyRow { company: Text, name: Text }
 pub data CompaniesReply { known_at: Moment, items: List<CompanyRow>, next: Text? }

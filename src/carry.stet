@@ -11,25 +11,97 @@ import ./market { Dated, Price, Ratio }
 pub type Kind = dividend(Price) | split(Ratio)
 pub type Action = Dated<Kind>
 
-// Returns a company's splits and dividends in the order in which they apply. A dividend comes
-// before a split on the same date, since it's paid on the old shares.
-pub fn in_order(splits: [Split], dividends: [Dated<Price>]) -> List<Action> {
-  actions = dividends.map(it => Dated { date: it.date, value: Kind.dividend(it.value) })
-    + splits.map(it => Dated { date: it.date, value: Kind.split(it.value) })
-  actions.sorted_by(action => (action.date, action.value is :split(_)))
+// A dividend comes before a split on the same date, since it's paid on the old shares.
+spec fn precedes(one: Action, other: Action) -> Bool {
+  one.date < other.date
+    or (one.date == other.date and one.value is :dividend(_) and other.value is :split(_))
+}
+
+pub spec fn is_in_order(actions: [Action]) -> Bool {
+  every i in 0..actions.size, j in 0..actions.size {
+    if i < j { precedes(actions[i], actions[j]) }
+  }
+}
+
+// Whether these are just the splits and the dividends, once each and in order.
+pub spec fn lists_all(actions: [Action], splits: [Split], dividends: [Dated<Price>]) -> Bool {
+  is_in_order(actions)
+    and (every action in actions {
+      match action.value {
+        :dividend(amount) => any it in dividends { it.date == action.date and it.value == amount }
+        :split(ratio) => any it in splits { it.date == action.date and it.value == ratio }
+      }
+    })
+    and (every it in dividends {
+      any action in actions {
+        action.date == it.date and action.value == :dividend(it.value)
+      }
+    })
+    and every it in splits {
+      any action in actions { action.date == it.date and action.value == :split(it.value) }
+    }
+}
+
+pub spec fn actions_of(splits: [Split], dividends: [Dated<Price>]) -> List<Action> {
+  opaque
+
+  claim if market.is_by_date(splits) and market.is_by_date(dividends) {
+    lists_all(result, splits, dividends)
+  }
+
+  decreases splits.size + dividends.size
+
+  if dividends.last() is some(paid)
+      and (splits.last() is not some(split) or split.date < paid.date) {
+    return actions_of(splits, dividends[..dividends.size - 1])
+      + [Dated { date: paid.date, value: Kind.dividend(paid.value) }]
+  }
+
+  split = splits.last() else return []
+  actions_of(splits[..splits.size - 1], dividends)
+    + [Dated { date: split.date, value: Kind.split(split.value) }]
 }
 
 pub spec fn known_actions(view: View, company: Str) -> List<Action> {
-  in_order(view.known_splits(company), view.known_dividends(company))
+  actions_of(view.known_splits(company), view.known_dividends(company))
+}
+
+// Returns a company's splits and dividends in the order in which they apply.
+pub fn in_order(splits: [Split], dividends: [Dated<Price>]) -> List<Action> {
+  proved require market.is_by_date(splits) and market.is_by_date(dividends)
+  claim is_in_order(result) and identical(result, actions_of(splits, dividends))
+
+  actions = dividends.map(it => Dated { date: it.date, value: Kind.dividend(it.value) })
+    + splits.map(it => Dated { date: it.date, value: Kind.split(it.value) })
+  sorted = actions.sorted_by(action => (action.date, action.value is :split(_)))
+  prove lists_all(sorted, splits, dividends)
+  proof same_members_sorted(sorted, actions_of(splits, dividends), precedes)
+  sorted
+}
+
+// Where the actions after this day begin.
+pub spec fn first_after(actions: [Action], date: Date) -> Int {
+  opaque
+
+  claim 0 <= result <= actions.size
+  claim if is_in_order(actions) {
+    every i in 0..actions.size { (i < result) == (actions[i].date <= date) }
+  }
+
+  actions.find_where(action => action.date > date) else actions.size
 }
 
 // Returns how many of the actions are on or before this day.
 fn count_through(actions: [Action], date: Date) -> Int {
+  proved require is_in_order(actions)
+  claim result == first_after(actions, date)
+
   actions.partition_point(action => action.date <= date)
 }
 
 // A close after `actions[start..end]`, as what some shares are worth and how many they are.
 pub spec fn carried(close: Price, actions: [Action], start: Int, end: Int) -> (Int, Int) {
+  claim result.1 >= 1
   decreases end
 
   if end <= max(start, 0) or end > actions.size { return (close.units, 1) }
@@ -42,7 +114,7 @@ pub spec fn carried(close: Price, actions: [Action], start: Int, end: Int) -> (I
 
 // The same, for the actions after the close's day and up to another.
 pub spec fn carried_through(close: Dated<Price>, actions: [Action], day: Date) -> (Int, Int) {
-  carried(close.value, actions, count_through(actions, close.date), count_through(actions, day))
+  carried(close.value, actions, first_after(actions, close.date), first_after(actions, day))
 }
 
 // An exact price, as what some shares are worth in millionths.
@@ -51,6 +123,8 @@ data Holding { worth: Integer, shares: Integer }
 fn Holding.new(close: Price) -> Holding {
   Holding { worth: Integer.from_int(close.units), shares: Integer.from_int(1) }
 }
+
+spec fn Holding.value(self) -> (Int, Int) { (@worth.value(), @shares.value()) }
 
 // A split rescales the price, and a dividend is taken off it.
 fn Holding.apply(edit self, kind: Kind) {
@@ -67,8 +141,17 @@ fn Holding.apply(edit self, kind: Kind) {
 // no close in between. Each dividend's base is then what the action before it left, so their
 // ratios and the splits' multiply to the carried price over the close.
 pub fn factor(close: Dated<Price>, actions: [Action], through: Date) -> Fraction {
+  proved require is_in_order(actions)
+  spec left = carried_through(close, actions, through)
+  claim left.0 > 0
+  claim result.numerator.value() * (left.1 * close.value.units)
+    == result.denominator.value() * left.0
+
   var holding = Holding(close.value)
-  for at in count_through(actions, close.date)..count_through(actions, through) {
+  start = count_through(actions, close.date)
+  for at in start..count_through(actions, through) {
+    invariant holding.value() == carried(close.value, actions, start, at)
+
     holding.apply(actions[at].value)
   }
 
@@ -76,16 +159,51 @@ pub fn factor(close: Dated<Price>, actions: [Action], through: Date) -> Fraction
   Fraction(holding.worth, holding.shares.mul_int(close.value.units))
 }
 
+// Whether `actions[at]` is a dividend that's at or above the close, once that has been carried
+// through `actions[start..at]`.
+spec fn uses_up(close: Price, actions: [Action], start: Int, at: Int) -> Bool {
+  (worth, shares) = carried(close, actions, start, at)
+  actions.get(at)?.value is some(:dividend(amount)) and amount.units * shares >= worth
+}
+
+// Whether the company's action at this position is a dividend that's at or above its base.
+pub spec fn is_too_large(view: View, company: Str, at: Int) -> Bool {
+  actions = known_actions(view, company)
+  action = actions.get(at) else return false
+  close = view.known_price_before(company, action.date) else return false
+  uses_up(close.value, actions, first_after(actions, close.date), at)
+}
+
 // Returns the date of the company's earliest dividend that's at or above its base. It needn't look
 // at those before `from`, so that a day's prices for the whole market don't mean finding every
 // base.
 pub fn first_too_large(view: View, company: Str, from: Date) -> Date? {
+  spec known = known_actions(view, company)
+  claim if result is some(date) {
+    any at in 0..known.size { known[at].date == date and is_too_large(view, company, at) }
+  }
+
+  claim every at in 0..known.size {
+    if known[at].date >= from and is_too_large(view, company, at) {
+      result is some(date) and date <= known[at].date
+    }
+  }
+
   actions = in_order(view.splits(company), view.dividends(company))
   var earliest: Date? = none
 
   // Going backward, each close is looked up once, however many dividends follow it.
   var end = actions.size
   while end > 0 and actions[end - 1].date >= from {
+    invariant 0 <= end <= actions.size
+    invariant if earliest is some(date) {
+      any at in end..known.size { known[at].date == date and is_too_large(view, company, at) }
+    }
+
+    invariant every at in end..known.size {
+      if is_too_large(view, company, at) { earliest is some(date) and date <= known[at].date }
+    }
+
     if actions[end - 1].value is :split(_) {
       end -= 1
       continue
@@ -93,6 +211,10 @@ pub fn first_too_large(view: View, company: Str, from: Date) -> Date? {
 
     close = view.price_before(company, actions[end - 1].date) else break
     start = count_through(actions, close.date)
+    prove every at in start..end {
+      view.known_price_before(company, actions[at].date) == some(close)
+    }
+
     earliest = first_to_use_up(close.value, actions, start, end) else earliest
     end = start
   }
@@ -102,8 +224,22 @@ pub fn first_too_large(view: View, company: Str, from: Date) -> Date? {
 
 // Returns the date of the first of `actions[start..end]` that leaves nothing of the close.
 fn first_to_use_up(close: Price, actions: [Action], start: Int, end: Int) -> Date? {
+  proved require is_in_order(actions) and 0 <= start <= end <= actions.size
+  claim if result is some(date) {
+    any at in start..end {
+      actions[at].date == date and uses_up(close, actions, start, at)
+    }
+  }
+
+  claim every at in start..end {
+    if uses_up(close, actions, start, at) { result is some(date) and date <= actions[at].date }
+  }
+
   var holding = Holding(close)
   for at in start..end {
+    invariant holding.value() == carried(close, actions, start, at) and holding.worth.value() > 0
+    invariant every earlier in start..at { not uses_up(close, actions, start, earlier) }
+
     holding.apply(actions[at].value)
     if holding.worth.sign() <= 0 { return actions[at].date }
   }

@@ -8,7 +8,7 @@ import ./ledger { View }
 import ./listings { Listing }
 import ./london
 import ./market { Dated, Period, Price }
-import ./total_return
+import ./total_return { is_total }
 
 // Returns the day whose shares a view's prices are restated in. A split or a dividend that had been
 // announced but hadn't yet happened adjusts nothing.
@@ -56,6 +56,7 @@ pub fn of(view: View, company: Str, period: Period, adjusted_to: Date) -> Histor
   claim if result is some(found) {
     tickers = listings.spells(company, view.known_statuses(company))
     view.known_name(company) is some(name)
+      and tickers.size <= Size.max_items()
       and identical(found, assemble(name, tickers, view.known_splits(company), closes, adjusted_to))
   }
 
@@ -90,27 +91,112 @@ fn assemble(
 
 // The same as `of`, but with the company's dividends, and a total return for each day.
 pub fn with_dividends(view: View, company: Str, period: Period, adjusted_to: Date) -> History? {
-  plain = try of(view, company, period, adjusted_to)
+  // Each total is by all of the company's known closes, splits and dividends, whatever the period.
+  spec all = view.known_prices(company, market.all_days)
+  spec actions = carry.known_actions(view, company)
+  spec is_in_range =
+    market.first_day <= period.from and max(period.to, adjusted_to) <= market.last_day
+  claim if result is some(found) and is_in_range {
+    every price in found.prices {
+      price.total_return is some(total)
+        and total.value() >= 0
+        and is_total(
+          total.value(),
+          Dated { date: price.date, value: price.close },
+          all,
+          actions,
+          adjusted_to,
+        )
+    }
+  }
 
-  // A dividend after the period counts too, and its base may be a close after the period.
-  onward = Period { from: period.to, to: max(period.to, adjusted_to) }
-  later = view.prices(company, onward).filter(close => close.date > period.to)
-  add_dividends(plain, later, view.splits(company), view.dividends(company))
+  // It depends on nothing but what was known.
+  claim (result is none) == (view.known_name(company) is none)
+  claim if result is some(found) {
+    tickers = listings.spells(company, view.known_statuses(company))
+    splits = view.known_splits(company)
+    view.known_name(company) is some(name)
+      and identical(
+        found,
+        add_dividends(
+          assemble(name, tickers, splits, view.known_prices(company, period), adjusted_to),
+          view.known_prices(company, onward(period, adjusted_to)),
+          splits,
+          view.known_dividends(company),
+        ),
+      )
+  }
+
+  plain = try of(view, company, period, adjusted_to)
+  closes = view.prices(company, onward(period, adjusted_to))
+  proof begins_with(closes, view.known_prices(company, period), period.to)
+  counted = add_dividends(plain, closes, view.splits(company), view.dividends(company))
+  prove every i, price in counted.prices {
+    if is_in_range and price.total_return is some(total) {
+      is_total(total.value(), closes[i], all, actions, adjusted_to)
+    }
+  } by {
+    if is_in_range and price.total_return is some(total) {
+      total_return.needs_only_later_closes(total.value(), i, closes, all, actions, adjusted_to)
+    }
+  }
+
+  counted
 }
 
+// A dividend after the period counts too, and its base may be a close after the period.
+pub fn onward(period: Period, adjusted_to: Date) -> Period {
+  Period { from: period.from, to: max(period.to, adjusted_to) }
+}
+
+proof fn begins_with(long: [Dated<Price>], short: [Dated<Price>], end: Date) {
+  require market.is_by_date(long) and market.is_by_date(short)
+  require every close in short { close.date <= end and long.has(close) }
+  require every close in long {
+    if close.date <= end { short.has(close) }
+  }
+
+  claim short.size <= long.size and identical(long[..short.size], short)
+
+  size = long.find_where(close => close.date > end) else long.size
+  same_members_sorted(long[..size], short, (a, b) => a.date < b.date)
+}
+
+// `closes` begins with the history's own.
 fn add_dividends(
   take plain: History,
-  later: [Dated<Price>],
+  closes: [Dated<Price>],
   splits: [Split],
   dividends: [Dated<Price>],
 ) -> History {
+  proved require market.is_by_date(splits) and market.is_by_date(dividends)
+  proved require market.is_by_date(closes)
+  require plain.prices.size <= closes.size
+  spec was = (old plain).prices
+  spec basis = (old plain).profile.adjusted_to
+  claim result.prices.size == was.size
+  claim every i, price in result.prices {
+    identical(price, Adjusted { ..was[i], total_return: price.total_return })
+      and price.total_return is some(total)
+      and total.value() >= 0
+      and is_total(total.value(), closes[i], closes, carry.actions_of(splits, dividends), basis)
+  }
+
   History { profile, prices } = take plain
-  closes = prices.map(it => Dated { date: it.date, value: it.close }) + later
   actions = carry.in_order(splits, dividends)
   totals = total_return.millionths(closes, prices.size, actions, profile.adjusted_to)
 
   var counted = prices
-  for at, total in take totals { counted[at].total_return = total }
+  for at, total in totals {
+    invariant counted.size == was.size
+    invariant every i, price in counted {
+      identical(price, Adjusted { ..was[i], total_return: price.total_return })
+        and if i < at { identical(price.total_return, some(totals[i])) }
+    }
+
+    counted[at].total_return = total
+  }
+
   rows = dividends.map(it => DividendRow { date: it.date, amount: it.value })
   History { profile: Profile { ..profile, dividends: rows }, prices: counted }
 }
@@ -125,18 +211,30 @@ pub data Row {
 
 pub Row is Json
 
-// Whether the row has this day's close and exact factor, and their product to six places.
+// Whether the row has this day's close and exact factor, their product to six places, and any
+// total return.
 pub spec fn Row.shows(self, price: Adjusted) -> Bool {
   opaque
   (numerator, denominator) = (price.factor.numerator.value(), price.factor.denominator.value())
   @date == price.date
     and @close == price.close
     and @factor.bytes == signed_decimal(numerator) + "/" + signed_decimal(denominator)
-    and any number: Text {
+    and (any number: Text {
       identical(RawJson.read_json(number), some(@adjusted_close))
         and millionths_in(number) is some(millionths)
         and price.rounds_to(millionths)
+    })
+    and match (@total_return_close, price.total_return) {
+      (some(shown), some(total)) => total.value() < 0 or is_figure(shown, total.value())
+      (none, none) => true
+      _ => false
     }
+}
+
+spec fn is_figure(shown: RawJson, millionths: Int) -> Bool {
+  any number: Text {
+    identical(RawJson.read_json(number), some(shown)) and millionths_in(number) == some(millionths)
+  }
 }
 
 // Reads a number that has six decimal places.
@@ -159,6 +257,8 @@ pub fn row(price: Adjusted) -> Row {
 }
 
 fn figure(millionths: Integer) -> RawJson {
+  claim if millionths.value() >= 0 { is_figure(result, millionths.value()) }
+
   RawJson.read_json(with_six_places(millionths)) else panic("that's a number")
 }
 

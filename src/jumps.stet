@@ -77,11 +77,29 @@ pub fn around(view: View, company: Str, days: [Date]) -> List<Jump> {
   }
 
   actions = carry.in_order(view.splits(company), view.dividends(company))
-  moves_around(view, company, days)
-    .filter_map(((previous, next)) => jump_in(company, actions, previous, next))
+  moves = moves_around(view, company, days)
+  var found = List<Jump>()
+  for done, (previous, next) in moves {
+    invariant every jump in found {
+      jump.company == company
+        and jumps_between(view, company, jump.previous_date, jump.date)
+        and has_any_of(days, jump.previous_date, jump.date)
+    }
+
+    invariant every (first, last) in moves[..done] {
+      if jumps_between(view, company, first.date, last.date) {
+        any jump in found { jump.previous_date == first.date and jump.date == last.date }
+      }
+    }
+
+    if jump_in(company, actions, previous, next) is some(jump) { found.push(jump) }
+  }
+
+  found
 }
 
 fn jump_in(company: Str, actions: [Action], previous: Dated<Price>, next: Dated<Price>) -> Jump? {
+  proved require carry.is_in_order(actions)
   spec carried = carry.carried_through(previous, actions, next.date)
   claim (result is not none) == is_large(carried.0, next.value.units * carried.1)
   claim if result is some(jump) {
@@ -89,6 +107,12 @@ fn jump_in(company: Str, actions: [Action], previous: Dated<Price>, next: Dated<
   }
 
   factor = carry.factor(previous, actions, next.date)
+  proof is_large_alike(
+    previous.value.units,
+    next.value.units,
+    (factor.numerator.value(), factor.denominator.value()),
+    carried,
+  )
   if not is_jump(previous.value, factor, next.value) { return none }
   Jump {
     company,
@@ -98,6 +122,17 @@ fn jump_in(company: Str, actions: [Action], previous: Dated<Price>, next: Dated<
     date: next.date,
     close: next.value,
   }
+}
+
+// It makes no difference whether the close is carried, or multiplied by the factor.
+proof fn is_large_alike(was: Int, now: Int, factor: (Int, Int), carried: (Int, Int)) {
+  require factor.1 > 0 and carried.1 > 0 and factor.0 * (carried.1 * was) == factor.1 * carried.0
+  claim is_large(was * factor.0, now * factor.1) == is_large(carried.0, now * carried.1)
+
+  prove (100 * now * factor.1 - 125 * was * factor.0) * carried.1
+    == (100 * now * carried.1 - 125 * carried.0) * factor.1
+  prove (100 * now * factor.1 - 80 * was * factor.0) * carried.1
+    == (100 * now * carried.1 - 80 * carried.0) * factor.1
 }
 
 // This reads only the neighbouring closes, since a day's prices for the whole market would

@@ -67,6 +67,14 @@ spec fn touches(changes: [Change], company: Str, first: Date, last: Date) -> Boo
   any change in changes, day: Date { first <= day <= last and is_trading_of(change, company, day) }
 }
 
+// Whether one of the company's dividends is too large, on or after a day that the draft changes.
+spec fn spoils(changes: [Change], after: View, company: Str, at: Int) -> Bool {
+  action = carry.known_actions(after, company).get(at) else return false
+  carry.is_too_large(after, company, at) and any change in changes, day: Date {
+    day <= action.date and is_trading_of(change, company, day)
+  }
+}
+
 spec fn explains(changes: [Change], company: Str, date: Date) -> Bool {
   any change in changes {
     change is :explain_jump(it)
@@ -93,6 +101,11 @@ fn between(before: View, after: View, changes: [Change]) -> Review {
     }
   }
 
+  // Nor does it leave a dividend at or above its base, from the first day that it changes.
+  claim every company: Text, at: Int {
+    if result.conflicts.is_empty() { not spoils(changes, after, company, at) }
+  }
+
   by_company = changes.group_by(change => Text(change.company()))
   companies = by_company.keys()
 
@@ -113,6 +126,10 @@ fn between(before: View, after: View, changes: [Change]) -> Review {
       }
     }
 
+    invariant every done: Text, at: Int {
+      if conflicts.is_empty() and not _rest.has(done) { not spoils(changes, after, done, at) }
+    }
+
     invariant every jump in found {
       jump.explanation is none or explains(changes, jump.company, jump.date)
     }
@@ -120,6 +137,10 @@ fn between(before: View, after: View, changes: [Change]) -> Review {
     prove every change in own_changes { changes.has(change) and change.company() == company }
     prove every first: Date, last: Date {
       if touches(changes, company, first, last) { touches(own_changes, company, first, last) }
+    }
+
+    prove every at: Int {
+      if spoils(changes, after, company, at) { spoils(own_changes, after, company, at) }
     }
 
     obstacles = adjustment_conflicts(company, own_changes, after)
@@ -140,6 +161,20 @@ fn between(before: View, after: View, changes: [Change]) -> Review {
 
 // Takes one company's changes, and returns the reasons why its prices couldn't be adjusted.
 pub fn adjustment_conflicts(company: Str, changes: [Change], after: View) -> List<Conflict> {
+  claim if result.is_empty() {
+    every at: Int { not spoils(changes, after, company, at) }
+  }
+
+  // No dividend is named unless it's too large.
+  spec actions = carry.known_actions(after, company)
+  claim every conflict in result {
+    if conflict is :dividend_too_large(it) {
+      any at in 0..actions.size {
+        actions[at].date == it.date and carry.is_too_large(after, company, at)
+      }
+    }
+  }
+
   var conflicts = List<Conflict>()
   if after.splits(company).size > max_splits {
     conflicts.push(:too_many_splits(BadCompany { company }))

@@ -160,6 +160,27 @@ pub fn View.price_on(self, company: Str, date: Date) -> Price? {
   timeline.on(@ledger.prices, company, date, @known_at)
 }
 
+pub spec fn View.known_price_before(self, company: Str, date: Date) -> Dated<Price>? {
+  opaque
+
+  claim if result is some(close) {
+    close.date < date and @known_price(company, close.date) == some(close.value)
+  }
+
+  claim every day: Date {
+    if day < date and @known_price(company, day) is not none {
+      result is some(close) and day <= close.date
+    }
+  }
+
+  rows = @ledger.prices.entries()
+  i = rows.find_last_where(row => {
+    row.0.0 == company and row.0.1 < date and @known_price(company, row.0.1) is not none
+  }) else return none
+
+  Dated { date: rows[i].0.1, value: try @known_price(company, rows[i].0.1) }
+}
+
 // Returns the company's last price before this day.
 pub fn View.price_before(self, company: Str, date: Date) -> Dated<Price>? {
   claim if result is some(close) {

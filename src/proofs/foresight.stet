@@ -68,6 +68,7 @@ pub fn history_is_final(
   }
 
   proof ledger.knows_same_history(was, now, company, period)
+  proof ledger.knows_same_history(was, now, company, history.onward(period, history.basis(was)))
 
   // The search is close to its limit unless the outcomes are compared a part at a time.
   prove if first is :replied(x) { x.company == company }
@@ -107,7 +108,19 @@ pub fn comparison_is_final(
   }
 
   proof ledger.knows_same_history(was.0, now.0, company, period)
+  proof ledger.knows_same_history(
+    was.0,
+    now.0,
+    company,
+    history.onward(period, history.basis(was.0)),
+  )
   proof ledger.knows_same_history(was.1, now.1, company, period)
+  proof ledger.knows_same_history(
+    was.1,
+    now.1,
+    company,
+    history.onward(period, history.basis(was.1)),
+  )
 
   // The search is close to its limit unless the outcomes are compared a part at a time.
   prove if first is :replied(x) { x.company == company }

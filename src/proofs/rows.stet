@@ -28,3 +28,26 @@ pub fn rows_are_exact(
 
   history_of(view, subject, period, has_dividends)
 }
+
+pub fn totals_are_exact(view: View, subject: Subject, period: Period) -> HistoryReply {
+  spec basis = london.date_at(view.known_at)
+  proved require market.first_day <= period.from and max(period.to, basis) <= market.last_day
+
+  // Each row shows its close times the ratio of each known split and dividend after that day, up to
+  // the moment's date in London. The period has no part in that.
+  claim if succeeds {
+    closes = view.known_prices(result.company, market.all_days)
+    actions = carry.known_actions(view, result.company)
+    every row in result.prices {
+      any price: Adjusted {
+        close = Dated { date: price.date, value: price.close }
+        row.shows(price)
+          and price.total_return is some(total)
+          and total.value() >= 0
+          and total_return.is_total(total.value(), close, closes, actions, basis)
+      }
+    }
+  }
+
+  history_of(view, subject, period, has_dividends: true)
+}

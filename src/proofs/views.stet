@@ -30,11 +30,15 @@ pub proof fn knows_same_history(a: View, b: View, company: Text, period: Period)
   claim a.known_name(company) == b.known_name(company)
   claim identical(a.known_prices(company, period), b.known_prices(company, period))
   claim identical(a.known_splits(company), b.known_splits(company))
+  claim identical(a.known_dividends(company), b.known_dividends(company))
   claim identical(a.known_statuses(company), b.known_statuses(company))
 
   timeline.same_facts_were_known(a.ledger.prices, b.ledger.prices, company, period, a.known_at)
   timeline.same_facts_were_known(
     a.ledger.splits, b.ledger.splits, company, market.all_days, a.known_at,
+  )
+  timeline.same_facts_were_known(
+    a.ledger.dividends, b.ledger.dividends, company, market.all_days, a.known_at,
   )
   timeline.same_facts_were_known(
     a.ledger.tickers, b.ledger.tickers, company, market.all_days, a.known_at,
