@@ -1,8 +1,11 @@
 // Carries a close forward through the splits and dividends that follow it. That gives each
 // dividend its base.
+part proofs/bases
+
 import big { Integer }
 import time { Date }
 import ./adjust { Split }
+import ./changes { Change, is_trading_of }
 import ./fraction { Fraction }
 import ./ledger { View }
 import ./market { Dated, Price, Ratio }

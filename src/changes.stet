@@ -79,6 +79,13 @@ pub spec fn is_status_of(change: Change, company: Str, date: Date) -> Bool {
       and day.date == date)
 }
 
+// The same, for any of the three that an adjusted price depends on.
+pub spec fn is_trading_of(change: Change, company: Str, day: Date) -> Bool {
+  is_price_of(change, company, day)
+    or is_split_of(change, company, day)
+    or is_dividend_of(change, company, day)
+}
+
 // What a change sets or removes.
 type Subject =
   | name(CompanyId)

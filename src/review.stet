@@ -2,7 +2,7 @@
 import json { Json }
 import time { Date }
 import ./carry
-import ./changes { Change, is_dividend_of, is_price_of, is_split_of }
+import ./changes { Change, is_trading_of }
 import ./jumps { Jump }
 import ./ledger { Ledger, View }
 import ./listings
@@ -53,12 +53,6 @@ pub fn rehearse(ledger: Ledger, changes: [Change]) -> Ledger {
 pub fn of(ledger: Ledger, changes: [Change]) -> Review {
   rehearsal = rehearse(ledger, changes)
   between(ledger.latest(), rehearsal.latest(), changes)
-}
-
-spec fn is_trading_of(change: Change, company: Str, day: Date) -> Bool {
-  is_price_of(change, company, day)
-    or is_split_of(change, company, day)
-    or is_dividend_of(change, company, day)
 }
 
 // Whether the draft sets or removes one of the company's prices, splits or dividends from `first`

@@ -288,3 +288,29 @@ pub proof fn same_facts_were_known<T: Copy + Owned, In: Place<Version<T>>, By: I
     (a, b) => a.date < b.date,
   )
 }
+
+pub proof fn same_days_were_known<T: Copy + Owned, In: Place<Version<T>>, By: Indexes<Key, Version<T>>>(
+  one: Timeline<T, In, By>,
+  other: Timeline<T, In, By>,
+  company: Text,
+  last: Date,
+  known_at: Moment,
+) {
+  require every date: Date, at: Moment {
+    if date <= last {
+      identical(one.row((company, date, at)), other.row((company, date, at)))
+    }
+  }
+
+  claim every date: Date {
+    if date <= last {
+      identical(known(one, company, date, known_at), known(other, company, date, known_at))
+    }
+  }
+
+  prove every date: Date, at: Moment {
+    if date <= last {
+      is_latest(one, company, date, at, known_at) == is_latest(other, company, date, at, known_at)
+    }
+  }
+}

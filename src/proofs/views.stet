@@ -1,4 +1,5 @@
-// Proves that a view of a settled moment knows the same things, whatever is released later.
+// Proves that a view of a settled moment knows the same things, whatever is released later, and
+// that a release alters only the days that it names.
 part of ledger
 
 // Whether `later` is a view of the same moment as this, in a ledger that has kept its past.
@@ -59,4 +60,41 @@ pub proof fn knows_same_listings(a: View, b: View, ticker: Str) {
   } by {
     knows_same_history(a, b, company, market.all_days)
   }
+}
+
+// Whether `after` is a view of a release's moment, and this is the same but without that release.
+pub spec fn View.lacks_just(self, changes: [Change], after: View) -> Bool {
+  after.known_at == @known_at and after.ledger.adds_just(changes, @known_at, @ledger)
+}
+
+// Whether the two have the same facts up to this day.
+pub spec fn agree_through<T: Copy + Owned>(one: [Dated<T>], other: [Dated<T>], date: Date) -> Bool {
+  (every fact in one {
+    if fact.date <= date {
+      any it in other { identical(it, fact) }
+    }
+  })
+    and every fact in other {
+      if fact.date <= date {
+        any it in one { identical(it, fact) }
+      }
+    }
+}
+
+pub proof fn knows_same_until(a: View, b: View, changes: [Change], company: Text, date: Date) {
+  require a.lacks_just(changes, b)
+  require every change in changes, day: Date {
+    if is_trading_of(change, company, day) { date < day }
+  }
+
+  claim every day: Date {
+    if day <= date { a.known_price(company, day) == b.known_price(company, day) }
+  }
+
+  claim agree_through(a.known_splits(company), b.known_splits(company), date)
+  claim agree_through(a.known_dividends(company), b.known_dividends(company), date)
+
+  timeline.same_days_were_known(a.ledger.prices, b.ledger.prices, company, date, a.known_at)
+  timeline.same_days_were_known(a.ledger.splits, b.ledger.splits, company, date, a.known_at)
+  timeline.same_days_were_known(a.ledger.dividends, b.ledger.dividends, company, date, a.known_at)
 }
