@@ -1,6 +1,6 @@
 # Market History as Known
 
-An HTTP service that publishes corrected share price histories, and gives researchers exactly what was known at any earlier moment. Stewards draft prices, splits and ticker changes. The service previews their effect and flags unexplained jumps, and a lead releases them.
+An HTTP service that publishes corrected share price histories, and gives researchers exactly what was known at any earlier moment. Stewards draft prices, splits, dividends and ticker changes. The service previews their effect and flags unexplained jumps, and a lead releases them.
 
 ## Running it
 
@@ -43,6 +43,22 @@ api "/tickers/ACM/history?known_at=latest"    # 150, 151.5
 api "/tickers/ACM/comparison?before=$first&after=latest"
 ```
 
+Then Acme pays a dividend of 1.5, and its price falls by just that. The adjusted close shows a loss, and the total return close shows none.
+
+```sh
+draft=$(api /drafts --json '{"title": "Dividend", "changes": [
+  {"type": "dividend", "company": "acme", "date": "2024-06-05", "amount": 1.5},
+  {"type": "price", "company": "acme", "date": "2024-06-05", "close": 150}]}' | field id)
+api /drafts/$draft/release --json '{"revision": 1, "based_on": 2}'
+api "/tickers/ACM/history?known_at=latest&dividends=true"
+```
+
+| `date` | `close` | `factor` | `adjusted_close` | The dividend's ratio | `total_return_close` |
+|-|-|-|-|-|-|
+| 2024-06-03 | 300 | 1/2 | 150 | 150/151.5 | 148.514851 |
+| 2024-06-04 | 151.5 | 1/1 | 151.5 | 150/151.5 | 150 |
+| 2024-06-05 | 150 | 1/1 | 150 | | 150 |
+
 ## Routes
 
 The roles are researcher, steward, lead and admin, and each may do all that the ones before it may. A refusal looks like `{"error": "stale_preview", "message": "…"}`. Lists take `limit` and `cursor`, and give the `next` cursor. A write to a draft or a release can be retried safely under an `Idempotency-Key` header.
@@ -52,7 +68,7 @@ The roles are researcher, steward, lead and admin, and each may do all that the 
 | anyone | `POST /login` | Takes `name` and `password`, and gives a bearer `token` |
 | anyone | `GET /healthz` | Says that the server is up |
 | researcher | `GET /companies?known_at=` | Lists the companies |
-| researcher | `GET /companies/:company/history?known_at=` | Gives prices, splits and tickers |
+| researcher | `GET /companies/:company/history?known_at=` | Gives prices, splits and tickers, and maybe dividends |
 | researcher | `GET /companies/:company/comparison?before=&after=` | Gives the days that differ between two moments |
 | researcher | `GET /tickers/:ticker?known_at=` | Says which companies had a ticker, and when |
 | researcher | `GET /tickers/:ticker/history`, `…/comparison` | As for a company. It's 409 `ambiguous_ticker` if several had the ticker in the period |
@@ -61,12 +77,12 @@ The roles are researcher, steward, lead and admin, and each may do all that the 
 | steward | `POST /drafts`, `PUT /drafts/:id` | Takes a `title` and 1 to 10,000 `changes`, in a body of up to 8 MiB |
 | steward | `GET /drafts`, `GET /drafts/:id`, `DELETE /drafts/:id` | Lists, shows and discards drafts |
 | steward | `GET /drafts/:id/preview` | Gives the draft's companies, conflicts and jumps |
-| steward | `GET /drafts/:id/preview/:company` | Gives each day that the draft would change, before and after |
+| steward | `GET /drafts/:id/preview/:company` | Gives each day that the draft would change, before and after, always with dividends |
 | lead | `POST /drafts/:id/release` | Takes the preview's `revision` and `based_on`, and maybe `accept_unexplained_jumps` |
 | admin | `GET /members`, `POST /members` | The second takes `name`, `password` and `role` |
 | admin | `PUT /members/:id/access`, `PUT /members/:id/password` | The first takes `role` and `disabled`, and the second `password` |
 
-A history, a comparison and a company's preview also take `from` and `to`, which are inclusive. Every GET under `/companies`, `/tickers`, `/releases` and `/drafts` refuses a query name that it doesn't take, with 400 `unknown_name` and that name in `field`. Of those, the lists that take `limit` and `cursor` are `/companies`, `/releases` and `/drafts`.
+A history, a comparison and a company's preview also take `from` and `to`, which are inclusive. A history and a comparison take `dividends`, which is `true` or `false`. Every GET under `/companies`, `/tickers`, `/releases` and `/drafts` refuses a query name that it doesn't take, with 400 `unknown_name` and that name in `field`. Of those, the lists that take `limit` and `cursor` are `/companies`, `/releases` and `/drafts`.
 
 **Access.** Any admin may set any member's `role` and `disabled`, including another admin's and their own. It applies from that member's next request, and to any write of theirs that's under way. Disabling ends their sessions. A change that would leave no enabled admin gets 409 `last_admin`, and changes nothing.
 
@@ -74,21 +90,28 @@ A history, a comparison and a company's preview also take `from` and `to`, which
 
 With `known_at`, the list of releases has just those made at or before that moment, newest first, and a later release gets the same 404 as a number that has never been used. Without it, both routes show every release so far and name no moment, so a backtest should always send it.
 
-**Changes.** Each has a `type` and a `company`, which is a permanent id that the steward chooses. A price, split or ticker replaces the one that the company had for that date.
+**Changes.** Each has a `type` and a `company`, which is a permanent id that the steward chooses. A price, split, dividend or ticker replaces the one that the company had for that date.
 
 | `type` | Other fields |
 |-|-|
 | `add_company`, `rename_company` | `name` |
 | `price` | `date`, and `close` as it traded, with up to six decimal places |
 | `split` | `date`, the first day in the new shares, and `new_shares` for each `old_shares` |
+| `dividend` | `date`, the first day that trades without it, and `amount`, the cash for each share. With a split on that date, it's paid on the old shares |
 | `ticker` | `date`, from which the company has it, and `ticker` |
 | `delist` | `date`, from which the company has no ticker |
-| `remove_price`, `remove_split`, `remove_ticker` | `date`. The last also takes back a `delist` |
+| `remove_price`, `remove_split`, `remove_dividend`, `remove_ticker` | `date`. The last also takes back a `delist` |
 | `explain_jump` | `date`, on which the jump ends, and `reason` |
 
 **Adjusted prices.** Each day has its `close`, an exact `factor` such as `"2/3"`, and their product `adjusted_close`, rounded half to even at six places. The factor has every known split after that day, up to the London date of the chosen moment.
 
-**Jumps.** A jump is a rise of 25% or more, or a fall of 20% or more, from one close to the next, after allowing for splits. A preview flags those that start on, end on or pass over a day whose price or split the draft changes.
+**Total returns.** With `dividends=true`, each day also has a `total_return_close`, which allows for cash dividends as well as splits, so it's the figure for a backtest's gains and losses. It's the close, times its `factor`, times the ratio of every dividend after that day up to `adjusted_to`, rounded once, half to even, at six places. `from` and `to` never change it. The reply then has `dividends` beside `splits`, with every known one's `date` and `amount`, and a comparison also lists the days whose total differs.
+
+A dividend's ratio is exactly (base − amount) / base. Its base is the company's last close before its date, carried in date order through the splits and dividends in between: a split rescales it, and a dividend is taken off it. One with no earlier close adjusts nothing. So if a share closes at 240, pays 60, consolidates 3 for 4 and closes at 240 again, its adjusted closes are 320 and 240, and its totals are 240 and 240.
+
+A draft has the conflict `dividend_too_large` if it would leave a dividend at or above its base, even one that's still to come. That names the `company` and the earliest such `date`. It has `too_many_dividends` if a company would have more than 1,000. Either stops the release, that company's jumps aren't listed, and its own preview gets 409 `conflicts`.
+
+**Jumps.** A jump is a rise of 25% or more, or a fall of 20% or more, from one close to the next, after allowing for splits and dividends. Its `factor` has those after its first day, up to and including its last. A preview flags those that start on, end on or pass over a day whose price, split or dividend the draft changes.
 
 ## What's proved, and what's only tested
 
@@ -96,18 +119,20 @@ The proofs take the store and the other libraries at their word, and assume that
 
 | Rule | Proved | Only tested |
 |-|-|-|
-| No foresight | No later change alters a history, a comparison, a ticker's listings or a page of companies for a settled moment, or a refusal of one. Each name, price, split and ticker status that's read is its latest version at that moment, and a period has every day that was known. A page has the next companies that were known. A route reads only at the time or the date that it was asked for. No release is dated earlier than the server's clock when it was made | That a route passes on the rest of its question, and sends that answer. What `latest` means. That settling holds through a race, a restart or a clock that goes back |
+| No foresight | No later change alters a history, a comparison, a ticker's listings or a page of companies for a settled moment, or a refusal of one, with dividends or without. Each name, price, split, dividend and ticker status that's read is its latest version at that moment, and a period has every day that was known. A page has the next companies that were known. A route reads only at the time or the date that it was asked for. No release is dated earlier than the server's clock when it was made | That a route passes on the rest of its question, and sends that answer. What `latest` means. That settling holds through a race, a restart or a clock that goes back |
 | No foresight in the releases | No later change adds, edits or removes a release at or before a settled moment. A page has only releases made by its moment, whatever the cursor. One that's asked for by number is found just if it had been made by then. Both routes read at the time or the date that they were asked for | That a page leaves none out and is newest first, and that its cursor stays the same. That the two 404s are alike. The `known_at` and the `changes` that a reply shows |
 | A misspelt question is refused | Nothing | That each route refuses the query names that it doesn't take |
 | Nothing released is lost | No route edits or removes a released fact or a release | Surviving crashes, power cuts and a full disk |
 | Exact splits, once each | A history's rows are just the company's known closes. Each factor is exactly the product of its known splits after that day, up to the moment's date, each counted once. `adjusted_close` has the digits of the close times that factor, rounded half to even | That a factor is in its lowest terms. The `adjusted_to` and `splits` that a reply shows. The date that each side of a comparison or a preview is adjusted to |
-| Companies stay apart | A history has one company's prices and splits. A history or a comparison by id is that company's, and one by ticker is only given if no other company had the ticker in the period. A ticker's listings cover just the days on which each company was known to have it. A history by id is found just when the company was known | That a route passes on the id or the ticker asked for, and that a ticker with one holder is answered. That a draft can't give two companies one ticker, though a day that two given listings share is always noticed |
+| Exact dividends, once each | In a history with dividends, `total_return_close` has the digits of the close times one ratio for each known split and dividend after that day, up to the moment's date, rounded half to even. Each base comes from all of the company's known closes, whatever the period. If a close is just the one before it, carried through the splits and dividends between them, and neither is after that date, their totals are equal | The `dividends` that a reply shows. That a reply has nothing of dividends unless they're asked for. The digits of a jump's `factor` |
+| No dividend reaches its base | A review with no conflicts leaves no dividend at or above its base, from the first day on which the draft changes that company's prices, splits or dividends. A release can't make an earlier dividend too large. A dividend that's named is too large, and no earlier one from that day on is | That the preview is a review of that draft on the latest history, which is what joins those into a rule for every release. The limit of 1,000. What a company's preview refuses |
+| Companies stay apart | A history has one company's prices, splits and dividends. A history or a comparison by id is that company's, and one by ticker is only given if no other company had the ticker in the period. A ticker's listings cover just the days on which each company was known to have it. A history by id is found just when the company was known | That a route passes on the id or the ticker asked for, and that a ticker with one holder is answered. That a draft can't give two companies one ticker, though a day that two given listings share is always noticed |
 | Only a lead releases | No route publishes a fact or records a release for anyone below a lead. Only its author edits a draft | That researchers can't tell that there's a draft, and each route's role |
 | A lead releases what they saw | Facts are only published by a release. It uses up one draft, records that draft's changes, and writes all of them and no others, at its own moment. It's only made once its check has passed, which is just when the approval and the preview are current, there's no conflict, and each jump is explained or accepted. A review with no conflicts flags every jump that meets a changed day, unless the draft gives it a reason that isn't blank. Given two histories, a comparison lists just the days that differ, with both sides | That the preview is a review of that draft on the latest history. That no jump can be new without meeting a changed day. Finding conflicts. Which two histories a comparison or a company's preview is given |
 | Lost access stays lost, and an admin is left | Nothing | That a change of access applies at once, to writes under way and after a restart. That an enabled admin is left, even in a race |
 
-The rules on stored data are also checked at every write, except for two that are only proved: that a release's facts are just its draft's changes, and that it's recorded in small rows. A steward's limit of 100 drafts is only checked at every write. That an admin is left is only checked at an admin's writes. That reducing a factor leaves no remainder, and that only a settled moment is read, are checked on every call.
+The rules on stored data are also checked at every write, except for two that are only proved: that a release's facts are just its draft's changes, and that it's recorded in small rows. A steward's limit of 100 drafts is only checked at every write. That an admin is left is only checked at an admin's writes. That reducing a factor leaves no remainder, that the dividends in a total or a jump leave something of their close, and that only a settled moment is read, are checked on every call.
 
 The tests compare whole replies with a plain model, ask every question again after each kind of release, limit what a pile of corrections may cost in memory and time, and send the built server the largest drafts and histories.
 
-To read the code, start with src/ledger.stet, which holds what was released, src/view.stet, which reads it at a moment, and src/moments.stet, which says what settling a moment means. The proofs about whole answers are in src/proofs/.
+To read the code, start with src/ledger.stet, which holds what was released, src/view.stet, which reads it at a moment, and src/moments.stet, which says what settling a moment means. src/carry.stet has the rule for a dividend's base, and src/proofs/ratios.stet says what a total return is. The proofs about whole answers are in src/proofs/.
