@@ -198,11 +198,6 @@ pub fn first_too_large(view: View, company: Str, from: Date) -> Date? {
   // Going backward, each close is looked up once, however many dividends follow it.
   var end = actions.size
   while end > 0 and actions[end - 1].date >= from {
-    invariant 0 <= end <= actions.size
-    invariant if earliest is some(date) {
-      any at in end..known.size { known[at].date == date and is_too_large(view, company, at) }
-    }
-
     invariant every at in end..known.size {
       if is_too_large(view, company, at) { earliest is some(date) and date <= known[at].date }
     }

@@ -187,15 +187,7 @@ fn add_dividends(
   totals = total_return.millionths(closes, prices.size, actions, profile.adjusted_to)
 
   var counted = prices
-  for at, total in totals {
-    invariant counted.size == was.size
-    invariant every i, price in counted {
-      identical(price, Adjusted { ..was[i], total_return: price.total_return })
-        and if i < at { identical(price.total_return, some(totals[i])) }
-    }
-
-    counted[at].total_return = total
-  }
+  for at, total in totals { counted[at].total_return = total }
 
   rows = dividends.map(it => DividendRow { date: it.date, amount: it.value })
   History { profile: Profile { ..profile, dividends: rows }, prices: counted }

@@ -80,12 +80,6 @@ pub fn around(view: View, company: Str, days: [Date]) -> List<Jump> {
   moves = moves_around(view, company, days)
   var found = List<Jump>()
   for done, (previous, next) in moves {
-    invariant every jump in found {
-      jump.company == company
-        and jumps_between(view, company, jump.previous_date, jump.date)
-        and has_any_of(days, jump.previous_date, jump.date)
-    }
-
     invariant every (first, last) in moves[..done] {
       if jumps_between(view, company, first.date, last.date) {
         any jump in found { jump.previous_date == first.date and jump.date == last.date }
@@ -128,11 +122,6 @@ fn jump_in(company: Str, actions: [Action], previous: Dated<Price>, next: Dated<
 proof fn is_large_alike(was: Int, now: Int, factor: (Int, Int), carried: (Int, Int)) {
   require factor.1 > 0 and carried.1 > 0 and factor.0 * (carried.1 * was) == factor.1 * carried.0
   claim is_large(was * factor.0, now * factor.1) == is_large(carried.0, now * carried.1)
-
-  prove (100 * now * factor.1 - 125 * was * factor.0) * carried.1
-    == (100 * now * carried.1 - 125 * carried.0) * factor.1
-  prove (100 * now * factor.1 - 80 * was * factor.0) * carried.1
-    == (100 * now * carried.1 - 80 * carried.0) * factor.1
 }
 
 // This reads only the neighbouring closes, since a day's prices for the whole market would

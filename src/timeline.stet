@@ -307,10 +307,4 @@ pub proof fn same_days_were_known<T: Copy + Owned, In: Place<Version<T>>, By: In
       identical(known(one, company, date, known_at), known(other, company, date, known_at))
     }
   }
-
-  prove every date: Date, at: Moment {
-    if date <= last {
-      is_latest(one, company, date, at, known_at) == is_latest(other, company, date, at, known_at)
-    }
-  }
 }

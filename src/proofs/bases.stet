@@ -21,6 +21,8 @@ pub proof fn leaves_earlier_dividends(
 
   (earlier, date) = (known_actions(before, company), actions[at].date)
   ledger.knows_same_until(before, after, changes, company, date)
+
+  // Up to that date each has all of the other's actions, so the two lists begin alike.
   has_same_actions(before, after, company, date)
   has_same_actions(after, before, company, date)
   begin_alike(earlier, actions, date)
@@ -54,7 +56,6 @@ proof fn begin_alike(one: [Action], other: [Action], date: Date) {
 
   (a, b) = (one[..first_after(one, date)], other[..first_after(other, date)])
   same_members_sorted(a, b, precedes)
-  prove every i in 0..a.size { identical(a[i], b[i]) }
 }
 
 proof fn carries_alike(close: Price, one: [Action], other: [Action], start: Int, end: Int) {

@@ -100,9 +100,7 @@ pub proof fn shows_no_gain_or_loss(
   step = (next.value.units, close.value.units)
   steps_back(closes, actions, at, next.date, basis, step, later)
   (exact, next_exact) = ((close.value.units * own.0, own.1), (next.value.units * later.0, later.1))
-  prove is_same(exact, next_exact)
   rounds_alike(total, exact, next_exact)
-  rounds_one_way(total, next_total, next_exact)
 }
 
 // One close's product is the next one's, times the move from the first to the second.
@@ -128,9 +126,6 @@ proof fn steps_back(
 
   start = first_after(actions, closes[at].date)
   (middle, end) = (first_after(actions, reached), first_after(actions, basis))
-  is_no_earlier(actions, closes[at].date, reached)
-  is_no_earlier(actions, reached, basis)
-  prove every k in start..middle { last_before(closes, actions[k].date) == at }
   cancels_out(closes, actions, at, middle)
   splits_at(closes, actions, start, middle, end)
   is_transitive(
@@ -149,9 +144,6 @@ proof fn steps_back(
 proof fn is_no_earlier(actions: [Action], day: Date, later: Date) {
   require carry.is_in_order(actions) and day <= later
   claim first_after(actions, day) <= first_after(actions, later)
-
-  at = first_after(actions, later)
-  prove if at < actions.size { actions[at].date > later }
 }
 
 // The ratios of the actions that share a close multiply to the carried price over that close.
@@ -173,17 +165,13 @@ proof fn cancels_out(closes: [Dated<Price>], actions: [Action], at: Int, end: In
 
   if end > start {
     before = carried(closes[at].value, actions, start, end - 1)
-    prove before.0 > 0
     cancels_out(closes, actions, at, end - 1)
     last = ratio(closes, actions, end - 1)
     was = (before.0, before.1 * closes[at].value.units)
     now = (left.0, left.1 * closes[at].value.units)
-    prove last.0 > 0 and last.1 > 0 and is_same(now, times(was, last)) by {
-      unfold ratio(closes, actions, end - 1) 1
-    }
+    prove last.0 > 0 and last.1 > 0 and is_same(now, times(was, last))
 
     multiplies(was, product(closes, actions, start, end - 1), last, last)
-    is_transitive(now, times(was, last), product(closes, actions, start, end))
   }
 }
 
@@ -199,8 +187,6 @@ proof fn splits_at(closes: [Dated<Price>], actions: [Action], start: Int, middle
 proof fn is_transitive(a: (Int, Int), b: (Int, Int), c: (Int, Int)) {
   require is_same(a, b) and is_same(b, c)
   claim is_same(a, c)
-
-  prove a.0 * c.1 * b.1 == a.1 * c.0 * b.1
 }
 
 proof fn multiplies(a: (Int, Int), b: (Int, Int), c: (Int, Int), d: (Int, Int)) {
@@ -213,12 +199,6 @@ proof fn rounds_alike(rounded: Int, one: (Int, Int), other: (Int, Int)) {
   claim big.is_rounded_quotient(rounded, other.0, other.1, :half_even)
 
   prove (rounded * one.1 - one.0) * other.1 == (rounded * other.1 - other.0) * one.1
-}
-
-proof fn rounds_one_way(one: Int, other: Int, exact: (Int, Int)) {
-  require exact.1 > 0 and big.is_rounded_quotient(one, exact.0, exact.1, :half_even)
-  require big.is_rounded_quotient(other, exact.0, exact.1, :half_even)
-  claim one == other
 }
 
 // Any fraction that equals the product gives the total.
@@ -236,9 +216,6 @@ proof fn is_total_by(
   require big.is_rounded_quotient(total, factor.0 * close.value.units, factor.1, :half_even)
 
   claim total >= 0 and is_total(total, close, closes, actions, basis)
-
-  units = close.value.units
-  rounds_alike(total, (factor.0 * units, factor.1), (units * exact.0, exact.1))
 }
 
 // A total needs only the closes from its own day up to `basis`, so a period never changes it.
@@ -261,26 +238,7 @@ pub proof fn needs_only_later_closes(
 
   (start, end) = (first_after(actions, used[at].date), first_after(actions, basis))
   prove every k in start..end { ratio(used, actions, k) == ratio(all, actions, k) } by {
-    prove last_before(used, actions[k].date) >= at
     prove all.has(used[last_before(used, actions[k].date)])
-    prove last_before(all, actions[k].date) >= 0
     prove used.has(all[last_before(all, actions[k].date)])
-    prove used[last_before(used, actions[k].date)] == all[last_before(all, actions[k].date)]
   }
-
-  has_same_product(used, all, actions, start, end)
-}
-
-proof fn has_same_product(
-  one: [Dated<Price>],
-  other: [Dated<Price>],
-  actions: [Action],
-  start: Int,
-  end: Int,
-) {
-  require every at in start..end { ratio(one, actions, at) == ratio(other, actions, at) }
-  claim product(one, actions, start, end) == product(other, actions, start, end)
-  decreases end - start
-
-  if end > start { has_same_product(one, other, actions, start, end - 1) }
 }
