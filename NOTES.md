@@ -1,7 +1,7 @@
 # Notes
 
 ## Open questions
-None.
+- Is a company filled after a `delist` if it has never had a ticker? The ticket on filling says that nothing is filled from the date of a `delist`, and also that a company that hasn't had a ticker yet is filled as usual. For now the `delist` wins, since a hole does a backtest less harm than a price that couldn't be traded at.
 
 ## Rules that must always hold
 1. Nothing released after the moment that I chose affects my answer, in the releases too, so asking again gives the same answer. That includes a later dividend, or a correction to its base.
@@ -14,6 +14,9 @@ None.
 8. Once someone has been disabled or demoted, they change nothing more with the access that they lost.
 9. Each dividend adjusts each earlier price exactly once, so a price that moves by just its dividends and splits shows no gain or loss.
 10. No release leaves a dividend at or above its base.
+11. A day with a price of its own is the same with `fill=true` as without it.
+12. A filled day always says that it's filled, and from when.
+13. `from` and `to` choose which days I get, and never change a day's figures.
 
 ## Other rules
 - A lead may release their own draft. Each release records both names.
@@ -22,7 +25,9 @@ None.
 - While the disk is full, a moment that can't be settled gets 507, and from the next midnight so does `latest`. Moments that are already settled are still answered.
 - A price's unit isn't stored, so stewards keep to one for each company. A company here is one line of shares.
 - A price is above 0 and below 1,000,000,000, and can't be dated after today. Splits, dividends and ticker changes can.
-- Dates are in the years 1900 to 2199. There's no trading calendar, and a day without a price is left out.
+- Dates are in the years 1900 to 2199. There's no trading calendar, and a day without a price is left out, unless it's a weekday and a history asks for `fill=true`.
+- A filled day has all the figures of the close that it repeats. So a split or a dividend between the two still adjusts that close once, as rules 3 and 9 need, and a filled day never shows a gain or a loss.
+- A day is still to come, and so isn't filled, if it's after the chosen moment's date in London, whatever today is. Rule 1 needs that. The moment's own date is filled, even if its close hasn't been released yet.
 - A company's id is 1 to 40 of a-z, 0-9 and -. A ticker is 1 to 20 of A-Z, 0-9, . and -, and starts with a letter or a digit. A name, a title or a reason has at most 500 bytes.
 - Each side of a split is 1 to 1,000,000 shares, so a consolidation is a split too. A company has at most one split on a day, 100 splits in all, and 100 spells under a ticker.
 - A dividend's amount has a price's unit and limits. A company has at most one dividend on a day, and 1,000 in all, counting those that are still to come.
@@ -33,9 +38,9 @@ None.
 - A company's preview applies every split and dividend, even one that's still to come, so its `adjusted_to` is 2199-12-31. It always shows dividends, so it refuses `dividends` as a name that it doesn't take.
 - Any release makes every earlier preview stale, even one about other companies.
 - Only its author edits a draft, and only they or a lead discard it. A steward has at most 100 open.
-- A history by ticker is the whole company's for the period, including days under its other tickers.
+- A history by ticker is the whole company's for the period, including days under its other tickers. Filling doesn't change which company that is, even if it repeats a close from when another company had the ticker.
 - An empty `known_at` is refused, even on the releases, where it can be left out.
-- `dividends` is exactly `true` or `false`. An empty one is refused.
+- `dividends` and `fill` are each exactly `true` or `false`. An empty one is refused.
 - A query name that a route doesn't take is refused even if it has no value. If the name itself is empty, as in `?=1`, the refusal has no `field`.
 - A cursor for the releases works with any `known_at`, or none. One that the server didn't give gets the first page.
 - A release is always dated after every moment that has been answered for. So if the server's clock ever ran ahead, releases are dated ahead too, until real time catches up.
