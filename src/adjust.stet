@@ -61,8 +61,14 @@ pub fn factor(splits: [Split], traded_on: Date, basis: Date) -> Fraction {
 }
 
 // The exact adjusted price is `close` times `factor`. `total_return` is in millionths, and is only
-// there if dividends were asked for.
-pub data Adjusted { date: Date, close: Price, factor: Fraction, total_return: Integer? = none }
+// there if dividends were asked for. A filled day has the figures of the day `filled_from`.
+pub data Adjusted {
+  date: Date,
+  close: Price,
+  factor: Fraction,
+  total_return: Integer? = none,
+  filled_from: Date? = none,
+}
 
 pub spec fn is_by_date(prices: [Adjusted]) -> Bool {
   every i in 0..prices.size, j in 0..prices.size {

@@ -9,6 +9,7 @@ import time { Date }
 import ./adjust { Adjusted }
 import ./carry
 import ./comparison { Comparison }
+import ./fill
 import ./history { History, Profile, Row }
 import ./ledger { Ledger, View }
 import ./listings { Listing }
@@ -114,14 +115,21 @@ pub fn history_of(
   subject: Subject,
   period: Period,
   has_dividends: Bool,
+  is_filled: Bool,
 ) -> HistoryReply {
   claim if succeeds { subject.allows(result.company, view, period) }
 
   company = subject.company_among(subject.listings_in(view), period)
+  needed = if is_filled { fill.with_previous_close(view, company, period) } else { period }
 
   // A company that was added later gets the same 404 as one that never was.
-  found = error.found(history_in(view, company, period, has_dividends))
-  prices = found.prices.map(history.row)
+  found = error.found(history_in(view, company, needed, has_dividends))
+  prices = if is_filled {
+    fill.days(found.prices, view.statuses(company), period, history.basis(view)).map(history.row)
+  } else {
+    found.prices.map(history.row)
+  }
+
   HistoryReply { company, known_at: view.known_at, profile: Flat(found.profile), prices }
 }
 

@@ -24,7 +24,8 @@ test "a history can still be read after its prices have been reloaded many times
   for _ in 0..1_000 { _ = ledger.publish(prices(101), Moment.epoch()) }
 
   reply = tasks.isolated(limits: tasks.Limits { memory: 1 << 20 }, () => {
-    history_of(ledger.view(first), :company("acme"), market.all_days, has_dividends: false)
+    view = ledger.view(first)
+    history_of(view, :company("acme"), market.all_days, has_dividends: false, is_filled: false)
   })
 
   expect reply.prices.size == 100 and reply.prices.all(row => row.close == 100)
@@ -59,7 +60,8 @@ fn every_answer(view: View, has_dividends: Bool) -> Text {
   replies.push(json.encode(companies(view, "", 50)))
   replies.push(json.encode(ticker_listings(view, "ACM")))
   for subject in [Subject.company("acme"), Subject.ticker("ACM")] {
-    replies.push(json.encode(history_of(view, subject, market.all_days, has_dividends)))
+    plain = history_of(view, subject, market.all_days, has_dividends, is_filled: false)
+    replies.push(json.encode(plain))
     replies.push(json.encode(comparison_of(view, view, subject, market.all_days, has_dividends)))
   }
 

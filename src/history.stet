@@ -199,6 +199,7 @@ pub data Row {
   factor: Text,
   adjusted_close: RawJson,
   total_return_close: RawJson?,
+  filled_from: Date?,
 }
 
 pub Row is Json
@@ -245,6 +246,7 @@ pub fn row(price: Adjusted) -> Row {
     factor: "{price.factor}",
     adjusted_close: figure(price.millionths()),
     total_return_close: price.total_return.map(total => figure(total)),
+    filled_from: price.filled_from,
   }
 }
 

@@ -64,6 +64,12 @@ pub spec fn trades_as(statuses: [Dated<Status>], ticker: Str, date: Date) -> Boo
   }
 }
 
+// Takes one company's statuses, in order of date. One that has none yet isn't delisted.
+pub fn is_delisted(statuses: [Dated<Status>], date: Date) -> Bool {
+  latest = statuses.get(statuses.partition_point(status => status.date <= date) - 1)
+  latest?.value is some(:delisted)
+}
+
 // What `of` returns, for claims to name.
 pub spec fn spells(company: Str, statuses: [Dated<Status>]) -> List<Listing> {
   opaque

@@ -56,6 +56,7 @@ data HistoryQuery is http.Query {
   from: Day = market.first_day,
   to: Day = market.last_day,
   dividends: Flag = Flag { is_set: false },
+  fill: Flag = Flag { is_set: false },
 }
 
 fn company_history(
@@ -90,7 +91,8 @@ fn show_history(
   known_at = moments.settle(caller, query.known_at)
   database.read(request, state => {
     view = state.ledger.view(known_at)
-    http.json_of(200, answers.history_of(view, subject, period, query.dividends.is_set))
+    reply = answers.history_of(view, subject, period, query.dividends.is_set, query.fill.is_set)
+    http.json_of(200, reply)
   })
 }
 

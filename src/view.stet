@@ -281,6 +281,12 @@ pub fn View.dividend_on(self, company: Str, date: Date) -> Price? {
   timeline.on(@ledger.dividends, company, date, @known_at)
 }
 
+pub fn View.statuses(self, company: Str) -> List<Dated<Status>> {
+  claim identical(result, @known_statuses(company))
+
+  timeline.during(@ledger.tickers, company, market.all_days, @known_at)
+}
+
 pub fn View.status_on(self, company: Str, date: Date) -> Status? {
   timeline.on(@ledger.tickers, company, date, @known_at)
 }
@@ -288,7 +294,7 @@ pub fn View.status_on(self, company: Str, date: Date) -> Status? {
 pub fn View.listings(self, company: Str) -> List<Listing> {
   claim identical(result, listings.spells(company, @known_statuses(company)))
 
-  listings.of(company, timeline.during(@ledger.tickers, company, market.all_days, @known_at))
+  listings.of(company, @statuses(company))
 }
 
 pub spec fn View.trades_as(self, company: Str, ticker: Str, date: Date) -> Bool {

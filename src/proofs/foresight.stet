@@ -51,14 +51,15 @@ pub fn history_is_final(
   subject: Subject,
   period: Period,
   has_dividends: Bool,
+  is_filled: Bool,
 ) -> ProofOnly<Bool> fails nothing {
   proved require later.has_past_of(earlier) and known_at <= earlier.settled
   claim result
 
   (was, now) = (earlier.view(known_at), later.view(known_at))
   proof knows_same_subject(was, now, subject)
-  first = outcome(() => history_of(was, subject, period, has_dividends))
-  again = outcome(() => history_of(now, subject, period, has_dividends))
+  first = outcome(() => history_of(was, subject, period, has_dividends, is_filled))
+  again = outcome(() => history_of(now, subject, period, has_dividends, is_filled))
 
   // Both runs choose the same company, or else refuse in the same words.
   company = subject.company_among(subject.listings_in(was), period) catch refusal {

@@ -26,7 +26,7 @@ pub fn rows_are_exact(
     }
   }
 
-  history_of(view, subject, period, has_dividends)
+  history_of(view, subject, period, has_dividends, is_filled: false)
 }
 
 pub fn totals_are_exact(view: View, subject: Subject, period: Period) -> HistoryReply {
@@ -49,5 +49,5 @@ pub fn totals_are_exact(view: View, subject: Subject, period: Period) -> History
     }
   }
 
-  history_of(view, subject, period, has_dividends: true)
+  history_of(view, subject, period, has_dividends: true, is_filled: false)
 }

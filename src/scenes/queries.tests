@@ -38,10 +38,10 @@ test "a misspelt name is refused, and the reply says which" {
 fn routes(draft_path: Str) -> List<(Text, Text)> {
   [
     ("/companies", "known_at cursor limit"),
-    ("/companies/acme/history", "known_at from to dividends"),
+    ("/companies/acme/history", "known_at from to dividends fill"),
     ("/companies/acme/comparison", "before after from to dividends"),
     ("/tickers/ACM", "known_at"),
-    ("/tickers/ACM/history", "known_at from to dividends"),
+    ("/tickers/ACM/history", "known_at from to dividends fill"),
     ("/tickers/ACM/comparison", "before after from to dividends"),
     ("/releases", "known_at cursor limit"),
     ("/releases/1", "known_at"),
@@ -53,11 +53,11 @@ fn routes(draft_path: Str) -> List<(Text, Text)> {
 }
 
 table value_for(name: Str) -> Str {
-  "from" or "to" => "2024-06-03"
-  "cursor"       => ""
-  "dividends"    => "true"
-  "limit"        => "5"
-  else           => "latest"
+  "from" or "to"        => "2024-06-03"
+  "cursor"              => ""
+  "dividends" or "fill" => "true"
+  "limit"               => "5"
+  else                  => "latest"
 }
 
 test "each route takes its own names, and refuses any other" {
@@ -65,7 +65,7 @@ test "each route takes its own names, and refuses any other" {
   with_server(() => {
     lea = member("lea", "lead")
     _ = publish(lea, first_release())
-    known = "known_at before after from to dividends cursor limit".words().list()
+    known = "known_at before after from to dividends fill cursor limit".words().list()
     odd = "company id number ticker known_at[] to.year to;from é &".words().list()
     others = known.flat_map(name => [Text(name), name.upper_ascii(), name[1..], "{name} "])
       + odd.map(name => Text(name))
