@@ -5,7 +5,7 @@ import tasks
 import ./answers { Subject, companies, comparison_of, history_of, ticker_listings }
 import ./changes { Change, CompanyDay, CompanyName, NewDividend, NewPrice, NewSplit, NewTicker }
 import ./ledger { Ledger, View }
-import ./market { CompanyId, Day, Price }
+import ./market { CompanyId, Day, Period, Price }
 import ./review
 
 fn day(number: Int) -> Day {
@@ -56,12 +56,16 @@ fn reload(fact: Fact, removes: Bool) -> List<Change> {
 
 // Returns each of a researcher's answers, without the moment that it names.
 fn every_answer(view: View, has_dividends: Bool) -> Text {
+  after_prices = Period { from: day(200), to: day(210) }
   var replies = List<Text>()
   replies.push(json.encode(companies(view, "", 50)))
   replies.push(json.encode(ticker_listings(view, "ACM")))
   for subject in [Subject.company("acme"), Subject.ticker("ACM")] {
     plain = history_of(view, subject, market.all_days, has_dividends, is_filled: false)
     replies.push(json.encode(plain))
+    replies.push(
+      json.encode(history_of(view, subject, after_prices, has_dividends, is_filled: true))
+    )
     replies.push(json.encode(comparison_of(view, view, subject, market.all_days, has_dividends)))
   }
 
@@ -141,4 +145,24 @@ test "dividends that share a base don't each search for it" {
 
   limits = tasks.Limits { cpu: :total(500ms) }
   expect tasks.isolated(limits: limits, () => review.of(ledger, draft)).conflicts.is_empty()
+}
+
+test "filled days don't each search the withdrawn prices, or the delistings" {
+  var ledger = Ledger.new()
+  _ = ledger.publish([add_acme()] + prices(100), Moment.epoch())
+  withdrawn = List.filled_by(10_000, i => {
+    Change.remove_price(CompanyDay { company: "acme", date: day(100 + i) })
+  })
+
+  delistings =
+    List.filled_by(10_000, i => { Change.delist(CompanyDay { company: "acme", date: day(i) }) })
+
+  relisted = Change.ticker(NewTicker { company: "acme", date: day(10_000), ticker: "ACM" })
+  view = ledger.view(ledger.publish(withdrawn + delistings + [relisted], Moment.epoch()))
+  period = Period { from: day(9_000), to: day(16_999) }
+  reply = tasks.isolated(limits: tasks.Limits { cpu: :total(500ms) }, () => {
+    history_of(view, :company("acme"), period, has_dividends: true, is_filled: true)
+  })
+
+  expect reply.prices.size == 5_000 and reply.prices.all(row => row.filled_from == day(99))
 }

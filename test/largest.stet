@@ -151,6 +151,10 @@ fn main() {
   )
   if longest.differences.size != day_count { panic("the longest comparison leaves out some days") }
 
+  // Filling adds the weekdays since the last price, to the longest history.
+  filled = get_large<History>(api, "/companies/c0/history?known_at=latest&dividends=true&fill=true")
+  if filled.prices.size <= day_count { panic("the longest history isn't filled") }
+
   // On Windows, :term is a kill.
   stopped = exec.stop(server, :term, 10s)
   if stopped is not :exited(0) and Process.system() is not :windows {

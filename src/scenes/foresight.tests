@@ -59,6 +59,11 @@ fn market_questions(known_at: Str, earlier: Str) -> List<Text> {
       paths.push("{path}/history?known_at={known_at}{rest}")
       paths.push("{path}/comparison?before={earlier}&after={known_at}{rest}")
     }
+
+    // These run on past the moment, and begin with a close from before the period.
+    for rest in ["&from=2027-01-05", "&from=2027-02-26&dividends=true"] {
+      paths.push("{path}/history?known_at={known_at}&fill=true{rest}")
+    }
   }
 
   paths

@@ -32,9 +32,18 @@ fn answer_of(reply: Reply) -> Answer {
 
 data History is Json { company: Text, known_at: Moment, profile: Flat<Profile>, prices: List<Row> }
 
-fn history(view: View, company: Company, scope: Scope) -> Answer {
+fn history(view: View, company: Company, scope: Scope, is_filled: Bool = false) -> Answer {
   profile = Flat(view.profile(company, scope) else return :refused(404))
-  prices = view.rows(company, scope).filter_map(row => row)
+  today = london_day(view.known_at)
+  prices = scope.days.list().filter_map(day => {
+    own = view.world.row(company, day, today, scope.has_dividends)
+    if own is none and is_filled {
+      view.world.filled_row(company, day, today, scope.has_dividends)
+    } else {
+      own
+    }
+  })
+
   :found(json.encode(History { company: company.name, known_at: view.known_at, profile, prices }))
 }
 
@@ -116,6 +125,8 @@ fn check_prices(client: TestClient, view: View, other: View, scope: Scope) {
   for company in Company.all {
     path = "/companies/{company}"
     expect answer_of(client.get("{path}/{as_known}")) == history(view, company, scope)
+    expect answer_of(client.get("{path}/{as_known}&fill=true"))
+      == history(view, company, scope, is_filled: true)
     expect answer_of(client.get("{path}/{compared}")) == comparison(view, other, company, scope)
   }
 
@@ -123,6 +134,8 @@ fn check_prices(client: TestClient, view: View, other: View, scope: Scope) {
     path = "/tickers/{symbol.ticker()}"
     expect answer_of(client.get("{path}/{as_known}"))
       == by_ticker([view], symbol, days, company => history(view, company, scope))
+    expect answer_of(client.get("{path}/{as_known}&fill=true"))
+      == by_ticker([view], symbol, days, company => history(view, company, scope, is_filled: true))
     expect answer_of(client.get("{path}/{compared}"))
       == by_ticker([view, other], symbol, days, company => comparison(view, other, company, scope))
   }

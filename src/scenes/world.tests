@@ -18,7 +18,7 @@ type Status = listed(Symbol) | delisted
 
 pub fn Symbol.ticker(self) -> Text { @name.upper_ascii() }
 
-// The days are numbered from 1. London's clocks go forward on day 5.
+// The days are numbered from 1. Days 4 and 5 are a weekend, in which London's clocks go forward.
 pub const last_day = 8
 pub data Days { from: Int, to: Int }
 pub const all_days = Days { from: 1, to: last_day }
@@ -49,6 +49,16 @@ fn World.ratio(self, company: Company, day: Int) -> (Shares, Shares)? {
 fn World.amount(self, company: Company, day: Int) -> Amount? { try @dividends.get((company, day)) }
 
 fn World.status(self, company: Company, day: Int) -> Status? { try @statuses.get((company, day)) }
+
+fn World.latest_status(self, company: Company, day: Int) -> Status? {
+  var latest: Status? = none
+  for earlier in 1..=day { latest = @status(company, earlier) else latest }
+  latest
+}
+
+fn World.last_priced_before(self, company: Company, day: Int) -> Int? {
+  all_days.list().last_where(it => it < day and @close(company, it) is not none)
+}
 
 // Sets or removes one fact. A company that isn't there yet is only sometimes added, so that some
 // are unknown for a long time.
@@ -142,7 +152,7 @@ fn World.shares(self, company: Company, after: Int, through: Int) -> (Int, Int) 
 
 // Returns the base of a dividend on this day, as a numerator and a denominator.
 fn World.base(self, company: Company, day: Int) -> (Int, Int)? {
-  last = try all_days.list().last_where(it => it < day and @close(company, it) is not none)
+  last = try @last_priced_before(company, day)
   var top: Int = try @close(company, last), bottom = 1
   for between in last + 1..day {
     if @amount(company, between) is some(amount) { top -= amount * bottom }
@@ -190,6 +200,7 @@ pub data Row is Json {
   factor: Text,
   adjusted_close: Money,
   total_return_close: Money?,
+  filled_from: Date? = none,
 }
 
 pub fn World.row(self, company: Company, day: Int, today: Int, has_dividends: Bool) -> Row? {
@@ -203,6 +214,14 @@ pub fn World.row(self, company: Company, day: Int, today: Int, has_dividends: Bo
     adjusted_close: times(close, (old_count, new_count)),
     total_return_close: if has_dividends { total } else { none },
   }
+}
+
+// Returns the row of a day that has no price, if it's filled.
+pub fn World.filled_row(self, company: Company, day: Int, today: Int, has_dividends: Bool) -> Row? {
+  if day is 4 | 5 or day > today or @latest_status(company, day) == :delisted { return none }
+  last = try @last_priced_before(company, day)
+  repeated = try @row(company, last, today, has_dividends)
+  Row { ..repeated, date: date(day), filled_from: date(last) }
 }
 
 pub data Listing { company: Text, ticker: Text, from: Date, until: Date? }
@@ -223,11 +242,7 @@ pub fn World.listings_of(self, symbol: Symbol) -> List<Listing> {
 }
 
 pub fn World.holders(self, symbol: Symbol, day: Int) -> List<Company> {
-  Company.all.filter(company => {
-    var latest: Status? = none
-    for earlier in 1..=day { latest = @status(company, earlier) else latest }
-    latest == :listed(symbol)
-  })
+  Company.all.filter(company => @latest_status(company, day) == :listed(symbol))
 }
 
 pub data Split { date: Date, new_shares: Int, old_shares: Int }
