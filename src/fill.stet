@@ -9,6 +9,9 @@ import ./market { Dated, Period }
 
 // Extends a period back to the close that its first days may have to repeat.
 pub fn with_previous_close(view: View, company: Str, period: Period) -> Period {
+  claim result.to == period.to
+  claim result.from == (view.known_price_before(company, period.from)?.date else period.from)
+
   close = view.price_before(company, period.from) else return period
   Period { from: close.date, to: period.to }
 }

@@ -68,8 +68,15 @@ pub fn history_is_final(
     return proof_only(identical(first, again))
   }
 
-  proof ledger.knows_same_history(was, now, company, period)
-  proof ledger.knows_same_history(was, now, company, history.onward(period, history.basis(was)))
+  needed = if is_filled { fill.with_previous_close(was, company, period) } else { period }
+  proof ledger.knows_same_price_before(was, now, company, period.from)
+  needed_now = if is_filled { fill.with_previous_close(now, company, period) } else { period }
+  prove identical(needed, needed_now)
+  proof ledger.knows_same_history(was, now, company, needed)
+  proof ledger.knows_same_history(was, now, company, history.onward(needed, history.basis(was)))
+  found = history_in(was, company, needed, has_dividends)
+  found_now = history_in(now, company, needed_now, has_dividends)
+  prove identical(found, found_now)
 
   // The search is close to its limit unless the outcomes are compared a part at a time.
   prove if first is :replied(x) { x.company == company }

@@ -46,6 +46,15 @@ pub proof fn knows_same_history(a: View, b: View, company: Text, period: Period)
   )
 }
 
+pub proof fn knows_same_price_before(a: View, b: View, company: Text, date: Date) {
+  require a.is_kept_in(b)
+  claim identical(a.known_price_before(company, date), b.known_price_before(company, date))
+
+  prove every day: Date { a.known_price(company, day) == b.known_price(company, day) } by {
+    knows_same_history(a, b, company, Period { from: day, to: day })
+  }
+}
+
 pub proof fn knows_same_listings(a: View, b: View, ticker: Str) {
   require a.is_kept_in(b)
   claim identical(a.known_listings_of(ticker), b.known_listings_of(ticker))
