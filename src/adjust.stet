@@ -81,6 +81,7 @@ pub fn prices(closes: [Dated<Price>], splits: [Split], basis: Date) -> List<Adju
   claim every i in 0..closes.size {
     result[i].date == closes[i].date
       and result[i].close == closes[i].value
+      and result[i].filled_from is none
       and keeps_value(result[i].factor, splits, closes[i].date, basis)
   }
 

@@ -16,6 +16,30 @@ pub fn with_previous_close(view: View, company: Str, period: Period) -> Period {
   Period { from: close.date, to: period.to }
 }
 
+// Whether this day is filled, if it has no price and there's an earlier one.
+pub spec fn may_fill(statuses: [Dated<Status>], date: Date, today: Date) -> Bool {
+  time.weekday_of(date) <= 5 and date <= today and not listings.delisted_on(statuses, date)
+}
+
+// Whether the day has the figures of the latest price on or before it, and says so if it's filled.
+spec fn repeats(it: Adjusted, prices: [Adjusted], at: Int) -> Bool {
+  0 <= at < prices.size
+    and prices[at].date <= it.date
+    and (at == prices.size - 1 or it.date < prices[at + 1].date)
+    and if it.date == prices[at].date {
+      identical(it, prices[at])
+    } else {
+      identical(it, Adjusted { ..prices[at], date: it.date, filled_from: prices[at].date })
+    }
+}
+
+// Whether the day has a price, or else is to be filled.
+spec fn is_shown(prices: [Adjusted], statuses: [Dated<Status>], date: Date, today: Date) -> Bool {
+  any price in prices {
+    price.date == date or (price.date < date and may_fill(statuses, date, today))
+  }
+}
+
 // Returns the period's days, both priced and filled. `prices` has to begin with the last one before
 // the period, if there is one. `today` is the date of the chosen moment, and not of the clock.
 pub fn days(
@@ -24,16 +48,65 @@ pub fn days(
   period: Period,
   today: Date,
 ) -> List<Adjusted> {
+  proved require adjust.is_by_date(prices) and market.is_by_date(statuses)
+  claim adjust.is_by_date(result)
+  claim every it in result {
+    period.from <= it.date <= period.to
+      and is_shown(prices, statuses, it.date, today)
+      and any at in 0..prices.size { repeats(it, prices, at) }
+  }
+
+  claim every date: Date {
+    if period.from <= date <= period.to and is_shown(prices, statuses, date, today) {
+      any it in result { it.date == date }
+    }
+  }
+
   [first, ..] = prices else return []
 
   // A price can be after `today` if the clock went back before its release.
   last = max(prices[prices.size - 1].date, today)
-  max(period.from, first.date)
-    .through(min(period.to, last))
-    .filter_map(date => day(prices, statuses, date, today))
+  dates = dates_in(max(period.from, first.date), min(period.to, last))
+  var found = List<Adjusted>()
+  for done, date in dates {
+    invariant adjust.is_by_date(found)
+    invariant every it in found, i in done..dates.size { it.date < dates[i] }
+    invariant every it in found {
+      period.from <= it.date <= period.to
+        and is_shown(prices, statuses, it.date, today)
+        and any at in 0..prices.size { repeats(it, prices, at) }
+    }
+
+    invariant every i in 0..done {
+      if is_shown(prices, statuses, dates[i], today) {
+        any it in found { it.date == dates[i] }
+      }
+    }
+
+    if day(prices, statuses, date, today) is some(it) { found.push(it) }
+  }
+
+  found
+}
+
+fn dates_in(first: Date, last: Date) -> List<Date> {
+  claim every date: Date { result.has(date) == (first <= date <= last) }
+  claim result.strictly_sorted((a, b) => a < b)
+
+  prove every a: Date, b: Date { (time.epoch_day(a) < time.epoch_day(b)) == (a < b) } by {
+    time.epoch_day_is_monotonic(a, b)
+  }
+
+  first.through(last)
 }
 
 fn day(prices: [Adjusted], statuses: [Dated<Status>], date: Date, today: Date) -> Adjusted? {
+  proved require adjust.is_by_date(prices) and market.is_by_date(statuses)
+  claim (result is not none) == is_shown(prices, statuses, date, today)
+  claim if result is some(it) {
+    it.date == date and any at in 0..prices.size { repeats(it, prices, at) }
+  }
+
   latest = try prices.get(prices.partition_point(price => price.date <= date) - 1)
   if latest.date == date { return latest }
   if date.weekday() > 5 or date > today or listings.is_delisted(statuses, date) { return none }

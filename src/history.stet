@@ -43,6 +43,7 @@ pub fn of(view: View, company: Str, period: Period, adjusted_to: Date) -> Histor
       and every i in 0..closes.size {
         found.prices[i].date == closes[i].date
           and found.prices[i].close == closes[i].value
+          and found.prices[i].filled_from is none
           and adjust.keeps_value(
             found.prices[i].factor,
             view.known_splits(company),
@@ -204,12 +205,13 @@ pub data Row {
 
 pub Row is Json
 
-// Whether the row has this day's close and exact factor, their product to six places, and any
-// total return.
+// Whether the row has this day's close and exact factor, their product to six places, any total
+// return, and any date that it was filled from.
 pub spec fn Row.shows(self, price: Adjusted) -> Bool {
   opaque
   (numerator, denominator) = (price.factor.numerator.value(), price.factor.denominator.value())
   @date == price.date
+    and @filled_from == price.filled_from
     and @close == price.close
     and @factor.bytes == signed_decimal(numerator) + "/" + signed_decimal(denominator)
     and (any number: Text {

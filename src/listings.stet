@@ -64,8 +64,21 @@ pub spec fn trades_as(statuses: [Dated<Status>], ticker: Str, date: Date) -> Boo
   }
 }
 
+// Whether the company had been delisted by this day, and hadn't had a ticker since.
+pub spec fn delisted_on(statuses: [Dated<Status>], date: Date) -> Bool {
+  opaque
+  any status in statuses {
+    status.date <= date and status.value is :delisted and every other in statuses {
+      other.value is :delisted or not (status.date < other.date <= date)
+    }
+  }
+}
+
 // Takes one company's statuses, in order of date. One that has none yet isn't delisted.
 pub fn is_delisted(statuses: [Dated<Status>], date: Date) -> Bool {
+  proved require market.is_by_date(statuses)
+  claim result == delisted_on(statuses, date)
+
   latest = statuses.get(statuses.partition_point(status => status.date <= date) - 1)
   latest?.value is some(:delisted)
 }

@@ -21,6 +21,7 @@ pub fn rows_are_exact(
         result.prices[i].shows(price)
           and price.date == closes[i].date
           and price.close == closes[i].value
+          and price.filled_from is none
           and adjust.keeps_value(price.factor, splits, price.date, london.date_at(view.known_at))
       }
     }
