@@ -125,7 +125,7 @@ pub fn history_of(
   // A company that was added later gets the same 404 as one that never was.
   found = error.found(history_in(view, company, needed, has_dividends))
   prices = if is_filled {
-    fill.days(found.prices, view.statuses(company), period, history.basis(view)).map(history.row)
+    fill.of(found.prices, view, company, period).map(history.row)
   } else {
     found.prices.map(history.row)
   }

@@ -1,23 +1,70 @@
 // Fills the weekdays that have no price. It works on prices that are already adjusted, so a filled
 // day keeps the figures of the close that it repeats. Adjusting that close from the filled day
 // would miss a split or a dividend between the two, and show a gain that nobody made.
+part proofs/filled
+
 import time { Date }
 import ./adjust { Adjusted }
+import ./carry
+import ./history
 import ./ledger { View }
 import ./listings { Status }
+import ./london
 import ./market { Dated, Period }
+import ./total_return
 
 // Extends a period back to the close that its first days may have to repeat.
 pub fn with_previous_close(view: View, company: Str, period: Period) -> Period {
-  claim result.to == period.to
-  claim result.from == (view.known_price_before(company, period.from)?.date else period.from)
+  claim identical(result, extended(view, company, period))
 
   close = view.price_before(company, period.from) else return period
   Period { from: close.date, to: period.to }
 }
 
+// Returns the period's days, both priced and filled. `prices` is the company's history for the
+// period that `with_previous_close` returns.
+pub fn of(prices: [Adjusted], view: View, company: Str, period: Period) -> List<Adjusted> {
+  proved require adjust.is_by_date(prices)
+  claim adjust.is_by_date(result)
+  claim if are_needed(prices, view, company, period) {
+    has_just_days(result, view, company, period)
+      and every it in result { is_exact(it, view, company) }
+  }
+
+  claim if (every it in prices {
+    it.filled_from is none and has_exact_total(it, view, company)
+  }) {
+    every it in result { has_exact_total(it, view, company) }
+  }
+
+  // It depends on nothing but what was known.
+  claim identical(result, days(prices, view.known_statuses(company), period, history.basis(view)))
+
+  found = days(prices, view.statuses(company), period, history.basis(view))
+  prove every date: Date {
+    if are_needed(prices, view, company, period) and period.from <= date <= period.to {
+      is_shown(prices, view.known_statuses(company), date, history.basis(view))
+        == has_day(view, company, date)
+    }
+  } by {
+    if are_needed(prices, view, company, period) and period.from <= date <= period.to {
+      has_same_day(prices, view, company, period, date)
+    }
+  }
+
+  prove every it in found {
+    if are_needed(prices, view, company, period) { is_exact(it, view, company) }
+  } by {
+    if are_needed(prices, view, company, period) {
+      repeats_known(it, prices, view, company, period)
+    }
+  }
+
+  found
+}
+
 // Whether this day is filled, if it has no price and there's an earlier one.
-pub spec fn may_fill(statuses: [Dated<Status>], date: Date, today: Date) -> Bool {
+spec fn may_fill(statuses: [Dated<Status>], date: Date, today: Date) -> Bool {
   time.weekday_of(date) <= 5 and date <= today and not listings.delisted_on(statuses, date)
 }
 
@@ -40,9 +87,8 @@ spec fn is_shown(prices: [Adjusted], statuses: [Dated<Status>], date: Date, toda
   }
 }
 
-// Returns the period's days, both priced and filled. `prices` has to begin with the last one before
-// the period, if there is one. `today` is the date of the chosen moment, and not of the clock.
-pub fn days(
+// `today` is the date of the chosen moment, and not of the clock.
+fn days(
   prices: [Adjusted],
   statuses: [Dated<Status>],
   period: Period,

@@ -90,8 +90,33 @@ fn assemble(
   }
 }
 
+// Whether these are just the company's known closes in the period, adjusted and not filled.
+pub spec fn are_known(
+  prices: [Adjusted],
+  view: View,
+  company: Str,
+  period: Period,
+  adjusted_to: Date,
+) -> Bool {
+  opaque
+  closes = view.known_prices(company, period)
+  prices.size == closes.size and every i in 0..closes.size {
+    prices[i].date == closes[i].date
+      and prices[i].close == closes[i].value
+      and prices[i].filled_from is none
+      and adjust.keeps_value(
+        prices[i].factor,
+        view.known_splits(company),
+        closes[i].date,
+        adjusted_to,
+      )
+  }
+}
+
 // The same as `of`, but with the company's dividends, and a total return for each day.
 pub fn with_dividends(view: View, company: Str, period: Period, adjusted_to: Date) -> History? {
+  claim if result is some(found) { are_known(found.prices, view, company, period, adjusted_to) }
+
   // Each total is by all of the company's known closes, splits and dividends, whatever the period.
   spec all = view.known_prices(company, market.all_days)
   spec actions = carry.known_actions(view, company)
@@ -240,7 +265,7 @@ spec fn millionths_in(number: [u8]) -> Int? {
 }
 
 pub fn row(price: Adjusted) -> Row {
-  claim result.shows(price)
+  claim result.shows(price) and result.date == price.date
 
   Row {
     date: price.date,

@@ -52,3 +52,54 @@ pub fn totals_are_exact(view: View, subject: Subject, period: Period) -> History
 
   history_of(view, subject, period, has_dividends: true, is_filled: false)
 }
+
+pub fn filled_rows_are_exact(
+  view: View,
+  subject: Subject,
+  period: Period,
+  has_dividends: Bool,
+) -> HistoryReply {
+  // A company is refused only if it wasn't known.
+  claim if subject is :company(company) { succeeds == (view.known_name(company) is not none) }
+
+  // The rows are just the period's days that have a price or are to be filled, in order.
+  claim if succeeds {
+    every row in result.prices {
+      period.from <= row.date <= period.to and fill.has_day(view, result.company, row.date)
+    }
+  }
+
+  claim if succeeds {
+    every date: Date {
+      if period.from <= date <= period.to and fill.has_day(view, result.company, date) {
+        any row in result.prices { row.date == date }
+      }
+    }
+  }
+
+  claim if succeeds {
+    every i in 1..result.prices.size { result.prices[i - 1].date < result.prices[i].date }
+  }
+
+  claim if succeeds {
+    every row in result.prices {
+      any price: Adjusted {
+        row.shows(price) and fill.is_exact(price, view, result.company)
+      }
+    }
+  }
+
+  history_of(view, subject, period, has_dividends, is_filled: true)
+}
+
+pub fn filled_totals_are_exact(view: View, subject: Subject, period: Period) -> HistoryReply {
+  claim if succeeds and fill.is_in_range(view, result.company, period) {
+    every row in result.prices {
+      any price: Adjusted {
+        row.shows(price) and fill.has_exact_total(price, view, result.company)
+      }
+    }
+  }
+
+  history_of(view, subject, period, has_dividends: true, is_filled: true)
+}
