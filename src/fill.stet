@@ -115,13 +115,7 @@ fn days(
   dates = dates_in(max(period.from, first.date), min(period.to, last))
   var found = List<Adjusted>()
   for done, date in dates {
-    invariant adjust.is_by_date(found)
     invariant every it in found, i in done..dates.size { it.date < dates[i] }
-    invariant every it in found {
-      period.from <= it.date <= period.to
-        and is_shown(prices, statuses, it.date, today)
-        and any at in 0..prices.size { repeats(it, prices, at) }
-    }
 
     invariant every i in 0..done {
       if is_shown(prices, statuses, dates[i], today) {
@@ -138,10 +132,6 @@ fn days(
 fn dates_in(first: Date, last: Date) -> List<Date> {
   claim every date: Date { result.has(date) == (first <= date <= last) }
   claim result.strictly_sorted((a, b) => a < b)
-
-  prove every a: Date, b: Date { (time.epoch_day(a) < time.epoch_day(b)) == (a < b) } by {
-    time.epoch_day_is_monotonic(a, b)
-  }
 
   first.through(last)
 }

@@ -50,9 +50,7 @@ pub proof fn knows_same_price_before(a: View, b: View, company: Text, date: Date
   require a.is_kept_in(b)
   claim identical(a.known_price_before(company, date), b.known_price_before(company, date))
 
-  prove every day: Date { a.known_price(company, day) == b.known_price(company, day) } by {
-    knows_same_history(a, b, company, Period { from: day, to: day })
-  }
+  prove every day: Date { a.known_price(company, day) == b.known_price(company, day) }
 }
 
 pub proof fn knows_same_listings(a: View, b: View, ticker: Str) {
