@@ -82,7 +82,7 @@ The roles are researcher, steward, lead and admin, and each may do all that the 
 | admin | `GET /members`, `POST /members` | The second takes `name`, `password` and `role` |
 | admin | `PUT /members/:id/access`, `PUT /members/:id/password` | The first takes `role` and `disabled`, and the second `password` |
 
-A history, a comparison and a company's preview also take `from` and `to`, which are inclusive. A history and a comparison take `dividends`, which is `true` or `false`. Every GET under `/companies`, `/tickers`, `/releases` and `/drafts` refuses a query name that it doesn't take, with 400 `unknown_name` and that name in `field`. Of those, the lists that take `limit` and `cursor` are `/companies`, `/releases` and `/drafts`.
+A history, a comparison and a company's preview also take `from` and `to`, which are inclusive. A history and a comparison take `dividends`, and a history takes `fill`. Each is `true` or `false`. Every GET under `/companies`, `/tickers`, `/releases` and `/drafts` refuses a query name that it doesn't take, with 400 `unknown_name` and that name in `field`. Of those, the lists that take `limit` and `cursor` are `/companies`, `/releases` and `/drafts`.
 
 **Access.** Any admin may set any member's `role` and `disabled`, including another admin's and their own. It applies from that member's next request, and to any write of theirs that's under way. Disabling ends their sessions. A change that would leave no enabled admin gets 409 `last_admin`, and changes nothing.
 
@@ -111,6 +111,8 @@ A dividend's ratio is exactly (base − amount) / base. Its base is the company'
 
 A draft has the conflict `dividend_too_large` if it would leave a dividend at or above its base, even one that's still to come. That names the `company` and the earliest such `date`. It has `too_many_dividends` if a company would have more than 1,000. Either stops the release, that company's jumps aren't listed, and its own preview gets 409 `conflicts`.
 
+**Filled days.** With `fill=true`, a history also has a row for each Monday to Friday in the period that has no price, bank holidays included. It repeats the company's last earlier close, even one from before `from` or from a weekend, and gives that close's date in `filled_from`. Its `factor`, `adjusted_close` and any `total_return_close` are that close's too, so a split or a dividend in the gap shows no gain or loss. Nothing is filled before the first close, after `adjusted_to`, or from a `delist` until the company next has a ticker. A day with a price of its own is always shown, just as it is without `fill`, and has no `filled_from`.
+
 **Jumps.** A jump is a rise of 25% or more, or a fall of 20% or more, from one close to the next, after allowing for splits and dividends. Its `factor` has those after its first day, up to and including its last. A preview flags those that start on, end on or pass over a day whose price, split or dividend the draft changes.
 
 ## What's proved, and what's only tested
@@ -119,12 +121,13 @@ The proofs take the store and the other libraries at their word, and assume that
 
 | Rule | Proved | Only tested |
 |-|-|-|
-| No foresight | No later change alters a history, a comparison, a ticker's listings or a page of companies for a settled moment, or a refusal of one, with dividends or without. Each name, price, split, dividend and ticker status that's read is its latest version at that moment, and a period has every day that was known. A page has the next companies that were known. A route reads only at the time or the date that it was asked for. No release is dated earlier than the server's clock when it was made | That a route passes on the rest of its question, and sends that answer. What `latest` means. That settling holds through a race, a restart or a clock that goes back |
+| No foresight | No later change alters a history, a comparison, a ticker's listings or a page of companies for a settled moment, or a refusal of one, with dividends or without, and filled or not. Each name, price, split, dividend and ticker status that's read is its latest version at that moment, and a period has every day that was known. A page has the next companies that were known. A route reads only at the time or the date that it was asked for. No release is dated earlier than the server's clock when it was made | That a route passes on the rest of its question, and sends that answer. What `latest` means. That settling holds through a race, a restart or a clock that goes back |
 | No foresight in the releases | No later change adds, edits or removes a release at or before a settled moment. A page has only releases made by its moment, whatever the cursor. One that's asked for by number is found just if it had been made by then. Both routes read at the time or the date that they were asked for | That a page leaves none out and is newest first, and that its cursor stays the same. That the two 404s are alike. The `known_at` and the `changes` that a reply shows |
 | A misspelt question is refused | Nothing | That each route refuses the query names that it doesn't take |
 | Nothing released is lost | No route edits or removes a released fact or a release | Surviving crashes, power cuts and a full disk |
-| Exact splits, once each | A history's rows are just the company's known closes. Each factor is exactly the product of its known splits after that day, up to the moment's date, each counted once. `adjusted_close` has the digits of the close times that factor, rounded half to even | That a factor is in its lowest terms. The `adjusted_to` and `splits` that a reply shows. The date that each side of a comparison or a preview is adjusted to |
-| Exact dividends, once each | In a history with dividends, `total_return_close` has the digits of the close times one ratio for each known split and dividend after that day, up to the moment's date, rounded half to even. Each base comes from all of the company's known closes, whatever the period. If a close is just the one before it, carried through the splits and dividends between them, and neither is after that date, their totals are equal | The `dividends` that a reply shows. That a reply has nothing of dividends unless they're asked for. The digits of a jump's `factor` |
+| Exact splits, once each | Without `fill`, a history's rows are just the company's known closes. Each factor is exactly the product of its known splits after that day, up to the moment's date, each counted once. `adjusted_close` has the digits of the close times that factor, rounded half to even | That a factor is in its lowest terms. The `adjusted_to` and `splits` that a reply shows. The date that each side of a comparison or a preview is adjusted to |
+| Exact dividends, once each | In a history with dividends and without `fill`, `total_return_close` has the digits of the close times one ratio for each known split and dividend after that day, up to the moment's date, rounded half to even. Each base comes from all of the company's known closes, whatever the period. If a close is just the one before it, carried through the splits and dividends between them, and neither is after that date, their totals are equal | The `dividends` that a reply shows. That a reply has nothing of dividends unless they're asked for. The digits of a jump's `factor` |
+| Filled days | With `fill=true`, the rows are, in order, just the period's days that have a known close, and its weekdays that follow one, up to the moment's date, while the company isn't delisted. A row has `filled_from` just if its day has no close, and that's the date of the last earlier one. Without `fill`, no row has it. Each row's figures are those of its own close or of that one, by the two rules above, whatever the period. The proof for totals assumes that closes are dated from 1900 on | That a day with a price is written in just the same way with `fill` as without, since the proof gives its factor's value and not its terms. That a filled history has a total only if it's asked for. Which values of `fill` are refused, and on which routes |
 | No dividend reaches its base | A review with no conflicts leaves no dividend at or above its base, from the first day on which the draft changes that company's prices, splits or dividends. A release can't make an earlier dividend too large. A dividend that's named is too large, and no earlier one from that day on is | That the preview is a review of that draft on the latest history, which is what joins those into a rule for every release. The limit of 1,000. What a company's preview refuses |
 | Companies stay apart | A history has one company's prices, splits and dividends. A history or a comparison by id is that company's, and one by ticker is only given if no other company had the ticker in the period. A ticker's listings cover just the days on which each company was known to have it. A history by id is found just when the company was known | That a route passes on the id or the ticker asked for, and that a ticker with one holder is answered. That a draft can't give two companies one ticker, though a day that two given listings share is always noticed |
 | Only a lead releases | No route publishes a fact or records a release for anyone below a lead. Only its author edits a draft | That researchers can't tell that there's a draft, and each route's role |
@@ -135,4 +138,4 @@ The rules on stored data are also checked at every write, except for two that ar
 
 The tests compare whole replies with a plain model, ask every question again after each kind of release, limit what a pile of corrections may cost in memory and time, and send the built server the largest drafts and histories.
 
-To read the code, start with src/ledger.stet, which holds what was released, src/view.stet, which reads it at a moment, and src/moments.stet, which says what settling a moment means. src/carry.stet has the rule for a dividend's base, and src/proofs/ratios.stet says what a total return is. The proofs about whole answers are in src/proofs/.
+To read the code, start with src/ledger.stet, which holds what was released, src/view.stet, which reads it at a moment, and src/moments.stet, which says what settling a moment means. src/carry.stet has the rule for a dividend's base, and src/proofs/ratios.stet says what a total return is. src/fill.stet fills the days that have no price. The proofs about whole answers are in src/proofs/.
