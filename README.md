@@ -117,24 +117,71 @@ A draft has the conflict `dividend_too_large` if it would leave a dividend at or
 
 ## What's proved, and what's only tested
 
-The proofs take the store and the other libraries at their word, and assume that memory and time don't run out. They start after a request has been parsed, and stop before its reply is encoded as JSON. London's calendar is only tested.
+The proofs take the store and the other libraries at their word, and assume that memory and time don't run out. They start after a request has been parsed, and stop before its reply is encoded as JSON.
 
-| Rule | Proved | Only tested |
-|-|-|-|
-| No foresight | No later change alters a history, a comparison, a ticker's listings or a page of companies for a settled moment, or a refusal of one, with dividends or without, and filled or not. Each name, price, split, dividend and ticker status that's read is its latest version at that moment, and a period has every day that was known. A page has the next companies that were known. A route reads only at the time or the date that it was asked for. No release is dated earlier than the server's clock when it was made | That a route passes on the rest of its question, and sends that answer. What `latest` means. That settling holds through a race, a restart or a clock that goes back |
-| No foresight in the releases | No later change adds, edits or removes a release at or before a settled moment. A page has only releases made by its moment, whatever the cursor. One that's asked for by number is found just if it had been made by then. Both routes read at the time or the date that they were asked for | That a page leaves none out and is newest first, and that its cursor stays the same. That the two 404s are alike. The `known_at` and the `changes` that a reply shows |
-| A misspelt question is refused | Nothing | That each route refuses the query names that it doesn't take |
-| Nothing released is lost | No route edits or removes a released fact or a release | Surviving crashes, power cuts and a full disk |
-| Exact splits, once each | Without `fill`, a history's rows are just the company's known closes. Each factor is exactly the product of its known splits after that day, up to the moment's date, each counted once. `adjusted_close` has the digits of the close times that factor, rounded half to even | That a factor is in its lowest terms. The `adjusted_to` and `splits` that a reply shows. The date that each side of a comparison or a preview is adjusted to |
-| Exact dividends, once each | In a history with dividends and without `fill`, `total_return_close` has the digits of the close times one ratio for each known split and dividend after that day, up to the moment's date, rounded half to even. Each base comes from all of the company's known closes, whatever the period. If a close is just the one before it, carried through the splits and dividends between them, and neither is after that date, their totals are equal | The `dividends` that a reply shows. That a reply has nothing of dividends unless they're asked for. The digits of a jump's `factor` |
-| Filled days | With `fill=true`, the rows are, in order, just the period's days that have a known close, and its weekdays that follow one, up to the moment's date, while the company isn't delisted. A row has `filled_from` just if its day has no close, and that's the date of the last earlier one. Without `fill`, no row has it. Each row's figures are those of its own close or of that one, by the two rules above, whatever the period. The proof for totals assumes that closes are dated from 1900 on | That a day with a price is written in just the same way with `fill` as without, since the proof gives its factor's value and not its terms. That a filled history has a total only if it's asked for. Which values of `fill` are refused, and on which routes |
-| No dividend reaches its base | A review with no conflicts leaves no dividend at or above its base, from the first day on which the draft changes that company's prices, splits or dividends. A release can't make an earlier dividend too large. A dividend that's named is too large, and no earlier one from that day on is | That the preview is a review of that draft on the latest history, which is what joins those into a rule for every release. The limit of 1,000. What a company's preview refuses |
-| Companies stay apart | A history has one company's prices, splits and dividends. A history or a comparison by id is that company's, and one by ticker is only given if no other company had the ticker in the period. A ticker's listings cover just the days on which each company was known to have it. A history by id is found just when the company was known | That a route passes on the id or the ticker asked for, and that a ticker with one holder is answered. That a draft can't give two companies one ticker, though a day that two given listings share is always noticed |
-| Only a lead releases | No route publishes a fact or records a release for anyone below a lead. Only its author edits a draft | That researchers can't tell that there's a draft, and each route's role |
-| A lead releases what they saw | Facts are only published by a release. It uses up one draft, records that draft's changes, and writes all of them and no others, at its own moment. It's only made once its check has passed, which is just when the approval and the preview are current, there's no conflict, and each jump is explained or accepted. A review with no conflicts flags every jump that meets a changed day, unless the draft gives it a reason that isn't blank. Given two histories, a comparison lists just the days that differ, with both sides | That the preview is a review of that draft on the latest history. That no jump can be new without meeting a changed day. Finding conflicts. Which two histories a comparison or a company's preview is given |
-| Lost access stays lost, and an admin is left | Nothing | That a change of access applies at once, to writes under way and after a restart. That an enabled admin is left, even in a race |
+Several rules share these gaps, which are only tested:
+- **Routes.** That a route passes on the company, ticker, period and options that were asked for, and sends the answer that it gets.
+- **The two sides of a comparison or a company's preview.** Given two histories, it's proved that just the days that differ are listed, each with both sides. It isn't proved that they're the right two: the right company, period and figures, with `before` and `after` each at its own moment and adjusted to the right date.
+- **Previews.** The checks on a draft are proved. That a preview runs them on that draft and the latest history isn't, and a release relies on that preview.
+- **Dates and details.** London's calendar, and the `adjusted_to`, `splits` and `dividends` that a reply shows beside its prices.
 
-The rules on stored data are also checked at every write, except for two that are only proved: that a release's facts are just its draft's changes, and that it's recorded in small rows. A steward's limit of 100 drafts is only checked at every write. That an admin is left is only checked at an admin's writes. That reducing a factor leaves no remainder, that the dividends in a total or a jump leave something of their close, and that only a settled moment is read, are checked on every call.
+**No foresight.** Before the server answers for a moment, it settles it, which means that no release can be dated at or before it from then on.
+- Proved: Nothing released later alters an answer for a settled moment, or a refusal. That covers histories, filled or not, comparisons, a ticker's listings and pages of companies, with dividends or without.
+- Proved: Each name, price, split, dividend and ticker is read as it stood at that moment. A period leaves out no price that was known, and a page skips no company.
+- Proved: A route reads only at a time or a date that it was asked for. No release is dated earlier than the server's clock.
+- Only tested: What `latest` means. That a moment stays settled through a race, a restart or a clock that goes back.
+
+**No foresight in the releases.**
+- Proved: The releases up to a settled moment never change. With a time or a date in `known_at`, a page has only releases made by then, whatever the cursor, and one that's asked for by number is found just if it had been made by then.
+- Only tested: That a page leaves none out, is newest first and keeps the same cursor. That a later release gets the same 404 as an unused number. The `known_at` that a reply shows, and the details and `changes` of a release that's asked for by number.
+
+**Nothing released is lost.**
+- Proved: No route edits or removes a release, or anything that it published.
+- Only tested: Surviving crashes, power cuts and a full disk.
+
+**Exact splits, once each.**
+- Proved: Without `fill`, a history's rows are just the company's known closes. Each `factor` is exact, and counts each known split after that day once, up to the moment's date. `adjusted_close` is the close times that factor, rounded half to even.
+- Only tested: That a factor is in its lowest terms.
+
+**Exact dividends, once each.**
+- Proved: In a history without `fill`, `total_return_close` counts each known split and dividend after that day once, up to the moment's date, and is rounded half to even. The period never changes it.
+- Proved: If a price moves by just its splits and dividends from one close to the next, and neither is after the moment's date, their totals are equal.
+- Only tested: That a reply has nothing of dividends unless they're asked for. The `factor` that a jump shows.
+
+**Filled days.**
+- Proved: With `fill=true`, a history has just these days of the period, in order: each day with a known close, and each weekday after the first close, up to the moment's date, on which the company isn't delisted.
+- Proved: A row has `filled_from` just if its day has no close, and that's the date of the last earlier one. Without `fill`, no row has it.
+- Proved: Each row has the figures of its own close, or of the one that it repeats, whatever the period. For totals, the proof assumes that closes are dated from 1900 on.
+- Only tested: That a day with a price has the very same text with `fill` as without. Which values of `fill` are refused, and on which routes.
+
+**No dividend reaches its base.**
+- Proved: If the checks on a draft find no conflict, it leaves no dividend at or above its base, from the first day on which it changes that company's prices, splits or dividends. It can't make an earlier dividend too large.
+- Proved: The search for a dividend that's too large names only one that is, and misses no earlier one from that day on.
+- Only tested: The limit of 1,000 dividends. What a company's preview refuses.
+
+**Companies stay apart.**
+- Proved: A history's rows come from the prices, splits and dividends of the one company that it names. By id, that's the company that was asked for, and it's found just if it was known.
+- Proved: By ticker, a history or a comparison is only given if no company but the one that it names had the ticker in the period. A ticker's listings cover just the days on which each company was known to have it.
+- Only tested: That a comparison's prices are those of the company that it names. That a ticker is answered if one company had it in the period, and refused if none did. That a draft can't give two companies one ticker.
+
+**Only a lead releases.**
+- Proved: No route publishes anything, or records a release, for anyone below a lead. Only its author edits a draft.
+- Only tested: That researchers can't tell that there's a draft. Which role each route needs.
+
+**A lead releases what they saw.**
+- Proved: Only a release publishes anything. It uses up one draft, and records and publishes all of that draft's changes and no others, at one moment.
+- Proved: A release is only made if neither the draft nor the history has changed since the preview that the lead names, there's no conflict, and each flagged jump is explained or accepted. Its check refuses nothing else.
+- Proved: If the checks on a draft find no conflict, they flag every jump that starts on, ends on or passes over a changed day, unless the draft gives it a reason that isn't blank.
+- Only tested: That a draft can't cause a jump anywhere else. Finding conflicts, other than a dividend that's too large. The two names and the count of accepted jumps that a release records.
+
+**Lost access stays lost, and an admin is left.** Nothing is proved. It's tested that a change of access applies at once, to writes under way and after a restart, and that an enabled admin is left, even in a race.
+
+**A misspelt question is refused.** Nothing is proved. It's tested that each route refuses the query names that it doesn't take.
+
+The server also checks some rules as it runs:
+- Every write is checked against the rules on stored data, in src/state.stet. Two of them are only proved: that a release publishes just its draft's changes, and that it's recorded in small rows. A steward's limit of 100 drafts is only checked.
+- Every write by an admin is checked to leave an enabled admin.
+- Every call is checked to read only a settled moment, to reduce a factor with no remainder, and to leave something of a close after the dividends in a total or a jump.
 
 The tests compare whole replies with a plain model, ask every question again after each kind of release, limit what a pile of corrections may cost in memory and time, and send the built server the largest drafts and histories.
 
