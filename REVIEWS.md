@@ -30,3 +30,27 @@ README.md or NOTES.md names each of these, so they aren't counted as bugs. Each 
 - 64 histories or comparisons of 46,000 days at once, with 100 splits and 1,000 dividends, and a store of 23 million prices.
 
 Not tried: a full disk, and data from an earlier build.
+
+## 2027-01-07, at 19ade3a
+
+A second review, of what the first left out. It found no new bug. The code hasn't changed, so the bug and the four questions above are still open.
+
+### For the owner to decide
+
+An owner could fairly have wanted each of these, so they aren't counted as bugs. Each was tried, and could hurt a user.
+
+5. **A small split can be counted twice, with no flag.** A company closes at 110, 100 and 100 from 06-03 to 06-05, and its 11-for-10 split was released for 06-05 by mistake. A steward drafts it for 06-04, and forgets `remove_split`. The preview has no conflict or jump, and once it's released, 06-03 has the `factor` 100/121, so the history shows a gain of 10% that nobody made. That's under the 25% that makes a jump. Should a preview flag two equal splits that are a few days apart?
+6. **An older draft can undo a newer correction.** A draft sets a close to 111, and then another release corrects that day to 112. The first draft's new preview has no conflict, and releasing it leaves 111. A lead would have to notice that in the company's own preview.
+7. **While nothing can be written to the disk, nobody can be disabled.** Disabling a lead got 507, and their session went on reading. A question about a moment that wasn't yet settled got 507 too, as NOTES.md says. `/healthz` still gave 200, so a monitor wouldn't show either.
+8. **A member's 21st login ends one of their other sessions.** After 25 logins by one researcher, the first five tokens got 401. So a backtest whose workers each log in can sign its own workers out. The limit is the library's default, and neither README.md nor NOTES.md gives it.
+
+### What was tried
+
+- **Data from earlier builds,** 19c242a and 9e79160, each with 200,000 prices, an open draft and a disabled member, and one store that went through both. None of the 165 to 328 answers changed in an upgrade, and the old draft could be released. Going back after a dividend was refused, and lost nothing.
+- **A full disk,** both simulated and as a limit on the built server's file size. Refused releases left nothing behind, acknowledged ones survived a kill, and releases went on once there was room. A file system that's really full wasn't tried.
+- **Full memory,** with `STET_MEMORY` at 256M and 512M. Researchers were still answered, and nothing was lost. In one mix, drafts of 5 MB couldn't be discarded (507) until smaller ones had been.
+- **Moments on different dates,** against an independent model in exact fractions: 54 releases and 270 filled histories with dividends, on a simulated clock. They ran through both of London's clock changes, close to either side of each midnight, and through power cuts. All agreed.
+- **The prices' own file,** removed, cut short, altered, or restored from an older copy than the journal. The server refused to start, or gave 500 for the one damaged answer. It gave no wrong figure.
+- **Load.** With 128 researchers reading 30-year histories, a release for 10,000 companies took about 1 s, and no request failed. Also 30,000 releases, 100 of the largest drafts, 5,000 holders of one ticker, and a draft of 9,998 splits.
+- **Retries** of a large release under one key, after a hang-up, after SIGTERM, and overlapping the first try. Each was released once, and whole.
+- **Accounts and odd input.** Names that differ by case or accents, odd passwords, sessions after a change of password, and a key that's replayed by another member or after a demotion. Prices, dates and flags of the wrong type, bad UTF-8, invisible reasons, and ids and cursors of 20,000 bytes. README.md's example gave the figures that it shows.
