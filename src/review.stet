@@ -78,6 +78,17 @@ spec fn explains(changes: [Change], company: Str, date: Date) -> Bool {
   }
 }
 
+// Whether the company has a split on this date, and another of equal ratio at most 30 days away.
+spec fn repeats_split(view: View, company: Str, date: Date) -> Bool {
+  any one in view.known_splits(company), other in view.known_splits(company) {
+    one.date == date
+      and other.date != date
+      and -30 <= other.date.day_number() - date.day_number() <= 30
+      and one.value.new_shares * other.value.old_shares
+        == other.value.new_shares * one.value.old_shares
+  }
+}
+
 spec fn has_jump(found: [Jump], company: Str, first: Date, last: Date) -> Bool {
   any jump in found {
     jump.company == company and jump.previous_date == first and jump.date == last
@@ -98,6 +109,15 @@ fn between(before: View, after: View, changes: [Change]) -> Review {
   // Nor does it leave a dividend at or above its base, from the first day that it changes.
   claim every company: Text, at: Int {
     if result.conflicts.is_empty() { not spoils(changes, after, company, at) }
+  }
+
+  // Nor does it repeat a split without a reason.
+  claim every change in changes {
+    if result.conflicts.is_empty()
+        and change is :split(it)
+        and repeats_split(after, it.company, it.date) {
+      explains(changes, it.company, it.date)
+    }
   }
 
   by_company = changes.group_by(change => Text(change.company()))

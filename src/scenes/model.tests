@@ -208,14 +208,18 @@ fn check_jumps(preview: Reply, before: World, after: World) {
   expect preview.json_at("unexplained_jumps") == json.encode(expected)
 }
 
+// Returns the company and the date of each of a preview's conflicts of this type.
+fn dated_conflicts(preview: Reply, kind: Str) -> List<Text> {
+  List
+    .filled_by(preview.int_at("conflicts.size"), i => "conflicts.{i}")
+    .filter(it => preview.text_at("{it}.type") == kind)
+    .map(it => "{preview.text_at("{it}.company")} {preview.text_at("{it}.date")}")
+}
+
 // The model checks every dividend, and not just those that the draft could have affected.
 fn check_dividends(preview: Reply, after: World) {
   expected = Company.all.filter_map(company => "{company} {date(try after.too_large(company))}")
-  found = List
-    .filled_by(preview.int_at("conflicts.size"), i => "conflicts.{i}")
-    .filter(it => preview.text_at("{it}.type") == "dividend_too_large")
-    .map(it => "{preview.text_at("{it}.company")} {preview.text_at("{it}.date")}")
-  expect found == expected
+  expect dated_conflicts(preview, "dividend_too_large") == expected
 }
 
 data Effect is Json { revision: Int, based_on: Int, company: Text, sides: Flat<Sides> }
@@ -248,13 +252,19 @@ fn release(lea: TestClient, known: World, next: World, based_on: Int) -> Moment?
   preview = lea.get("{path}/preview")
   check_jumps(preview, known, next)
   check_dividends(preview, next)
+  repeats = Company.all.flat_map(company => {
+    world.repeated_splits(known, next, company).map(day => "{company} {date(day)}")
+  })
+
+  expect dated_conflicts(preview, "repeated_split") == repeats
   for company in Company.all {
     expect answer_of(lea.get("{path}/preview/{company}")) == effect(known, next, company, based_on)
   }
 
   reply = lea.post("{path}/release", approval(lea, path, accepts_jumps: true))
   if Symbol.all.any(symbol => all_days.list().any(day => next.holders(symbol, day).size > 1))
-      or Company.all.any(company => next.too_large(company) is not none) {
+      or Company.all.any(company => next.too_large(company) is not none)
+      or not repeats.is_empty() {
     expect reply.text_at("error") == "conflicts"
     return none
   }

@@ -136,6 +136,20 @@ pub fn has_same_trading(one: World, other: World, company: Company, day: Int) ->
     and one.amount(company, day) == other.amount(company, day)
 }
 
+// Returns the days on which `after` has a new split, of the same ratio as another of its splits.
+// No two of the model's days are more than 30 apart.
+pub fn repeated_splits(before: World, after: World, company: Company) -> List<Int> {
+  all_days.list().filter(day => {
+    after.ratio(company, day) is not none
+      and after.ratio(company, day) != before.ratio(company, day)
+      and all_days.list().any(other => {
+        other != day
+          and after.ratio(company, other) is not none
+          and after.shares(company, other - 1, other) == after.shares(company, day - 1, day)
+      })
+  })
+}
+
 // Returns how many old shares became how many new ones, after one day and up to another.
 fn World.shares(self, company: Company, after: Int, through: Int) -> (Int, Int) {
   var old_count = 1, new_count = 1
