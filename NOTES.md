@@ -17,6 +17,7 @@
 11. A day with a price of its own is the same with `fill=true` as without it.
 12. A filled day always says that it's filled, and from when.
 13. `from` and `to` choose which days I get, and never change a day's figures.
+14. No release repeats a split within 30 days without a reason.
 
 ## Other rules
 - A lead may release their own draft. Each release records both names.
@@ -34,7 +35,8 @@
 - A company with too many dividends isn't checked for `dividend_too_large`. One with too many splits is, so it can have both conflicts.
 - A dividend that's still to come has the latest close as its base. So a close that's at or below it can't be released until the dividend is corrected or removed, which the same draft can do.
 - A draft can't have two changes to the same thing. It can't be released if it adds a company that exists, names one that doesn't, removes what isn't there, or gives two companies one ticker on a day.
-- An explanation covers a jump only in its own draft, and only if its reason isn't blank.
+- An explanation covers a jump or a repeated split only in its own draft, and only if its reason isn't blank. One explanation covers both, if they have the same date.
+- If a draft has both splits of a repeated pair, each needs a reason. A pair that's already released stops no draft, unless that sets one of them again.
 - A company's preview applies every split and dividend, even one that's still to come, so its `adjusted_to` is 2199-12-31. It always shows dividends, so it refuses `dividends` as a name that it doesn't take.
 - Any release makes every earlier preview stale, even one about other companies.
 - Only its author edits a draft, and only they or a lead discard it. A steward has at most 100 open.

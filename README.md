@@ -101,9 +101,11 @@ With `known_at`, the list of releases has just those made at or before that mome
 | `ticker` | `date`, from which the company has it, and `ticker` |
 | `delist` | `date`, from which the company has no ticker |
 | `remove_price`, `remove_split`, `remove_dividend`, `remove_ticker` | `date`. The last also takes back a `delist` |
-| `explain_jump` | `date`, on which the jump ends, and `reason` |
+| `explain_jump` | `date`, on which the jump ends or the repeated split falls, and `reason` |
 
 **Adjusted prices.** Each day has its `close`, an exact `factor` such as `"2/3"`, and their product `adjusted_close`, rounded half to even at six places. The factor has every known split after that day, up to the London date of the chosen moment.
+
+**Repeated splits.** A split in a draft has the conflict `repeated_split`, with its `company` and `date`, if the draft would leave that company another split of equal ratio at most 30 days away. So to move a split, also send `remove_split` for its old date. If both are real, an `explain_jump` for that company and date, with a reason that isn't blank, lifts the conflict. It stops the release, even with `accept_unexplained_jumps`, but the jumps and the company's own preview are still given. A company with over 100 splits has `too_many_splits`, and isn't checked for repeats.
 
 **Total returns.** With `dividends=true`, each day also has a `total_return_close`, which allows for cash dividends as well as splits, so it's the figure for a backtest's gains and losses. It's the close, times its `factor`, times the ratio of every dividend after that day up to `adjusted_to`, rounded once, half to even, at six places. `from` and `to` never change it. The reply then has `dividends` beside `splits`, with every known one's `date` and `amount`, and a comparison also lists the days whose total differs.
 
@@ -143,6 +145,10 @@ Several rules share these gaps, which are only tested:
 - Proved: Without `fill`, a history's rows are just the company's known closes. Each `factor` is exact, and counts each known split after that day once, up to the moment's date. `adjusted_close` is the close times that factor, rounded half to even.
 - Only tested: That a factor is in its lowest terms.
 
+**No split is repeated without a reason.**
+- Proved: If the checks on a draft find no conflict, none of its splits has another of equal ratio within 30 days, unless the draft gives it a reason that isn't blank. The search for repeats names no other split.
+- Only tested: That each of several repeats is listed. That a repeat hides no jump, and doesn't refuse a company's preview.
+
 **Exact dividends, once each.**
 - Proved: In a history without `fill`, `total_return_close` counts each known split and dividend after that day once, up to the moment's date, and is rounded half to even. The period never changes it.
 - Proved: If a price moves by just its splits and dividends from one close to the next, and neither is after the moment's date, their totals are equal.
@@ -172,7 +178,7 @@ Several rules share these gaps, which are only tested:
 - Proved: Only a release publishes anything. It uses up one draft, and records and publishes all of that draft's changes and no others, at one moment.
 - Proved: A release is only made if neither the draft nor the history has changed since the preview that the lead names, there's no conflict, and each flagged jump is explained or accepted. Its check refuses nothing else.
 - Proved: If the checks on a draft find no conflict, they flag every jump that starts on, ends on or passes over a changed day, unless the draft gives it a reason that isn't blank.
-- Only tested: That a draft can't cause a jump anywhere else. Finding conflicts, other than a dividend that's too large. The two names and the count of accepted jumps that a release records.
+- Only tested: That a draft can't cause a jump anywhere else. Finding conflicts, other than a dividend that's too large or a repeated split. The two names and the count of accepted jumps that a release records.
 
 **Lost access stays lost, and an admin is left.** Nothing is proved. It's tested that a change of access applies at once, to writes under way and after a restart, and that an enabled admin is left, even in a race.
 

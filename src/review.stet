@@ -1,11 +1,13 @@
 // Works out what a draft would do, by releasing it on a copy of the ledger.
 import json { Json }
 import time { Date }
+import ./adjust { Split }
 import ./carry
 import ./changes { Change, is_trading_of }
 import ./jumps { Jump }
 import ./ledger { Ledger, View }
 import ./listings
+import ./market
 
 // Why a draft can't be released as it stands.
 pub type Conflict =
@@ -13,8 +15,9 @@ pub type Conflict =
   | unknown_company(BadChange)
   | nothing_to_remove(BadChange)
   | too_many_splits(BadCompany)
+  | repeated_split(BadDay)
   | too_many_dividends(BadCompany)
-  | dividend_too_large(BadDividend)
+  | dividend_too_large(BadDay)
   | too_many_tickers(BadCompany)
   | ticker_shared(BadTicker)
 
@@ -22,11 +25,14 @@ pub Conflict is Json { tag = :member("type") }
 
 pub data BadChange { change: Int }  // This is a position in the draft's list.
 pub data BadCompany { company: Text }
-pub data BadDividend { company: Text, date: Date }
+pub data BadDay { company: Text, date: Date }
 pub data BadTicker { ticker: Text, date: Date }
 
 // Each split lengthens the exact factor of every earlier price.
 const max_splits = 100
+
+// Two equal splits this many days apart, or fewer, are likely to be one split with two dates.
+const repeat_days = 30
 
 // Each dividend lengthens the exact total return of every earlier price.
 const max_dividends = 1_000
@@ -78,15 +84,22 @@ spec fn explains(changes: [Change], company: Str, date: Date) -> Bool {
   }
 }
 
-// Whether the company has a split on this date, and another of equal ratio at most 30 days away.
-spec fn repeats_split(view: View, company: Str, date: Date) -> Bool {
-  any one in view.known_splits(company), other in view.known_splits(company) {
+// Whether there's a split on this date, and another of equal ratio at most 30 days away.
+spec fn repeats_split(splits: [Split], date: Date) -> Bool {
+  opaque
+  any one in splits, other in splits {
     one.date == date
       and other.date != date
       and -30 <= other.date.day_number() - date.day_number() <= 30
       and one.value.new_shares * other.value.old_shares
         == other.value.new_shares * one.value.old_shares
   }
+}
+
+spec fn repeats_unexplained(changes: [Change], after: View, change: Change) -> Bool {
+  change is :split(it)
+    and repeats_split(after.known_splits(it.company), it.date)
+    and not explains(changes, it.company, it.date)
 }
 
 spec fn has_jump(found: [Jump], company: Str, first: Date, last: Date) -> Bool {
@@ -113,11 +126,7 @@ fn between(before: View, after: View, changes: [Change]) -> Review {
 
   // Nor does it repeat a split without a reason.
   claim every change in changes {
-    if result.conflicts.is_empty()
-        and change is :split(it)
-        and repeats_split(after, it.company, it.date) {
-      explains(changes, it.company, it.date)
-    }
+    if result.conflicts.is_empty() { not repeats_unexplained(changes, after, change) }
   }
 
   by_company = changes.group_by(change => Text(change.company()))
@@ -144,6 +153,12 @@ fn between(before: View, after: View, changes: [Change]) -> Review {
       if conflicts.is_empty() and not _rest.has(done) { not spoils(changes, after, done, at) }
     }
 
+    invariant every change in changes {
+      if conflicts.is_empty() and not _rest.has(change.company()) {
+        not repeats_unexplained(changes, after, change)
+      }
+    }
+
     invariant every jump in found {
       jump.explanation is none or explains(changes, jump.company, jump.date)
     }
@@ -157,12 +172,20 @@ fn between(before: View, after: View, changes: [Change]) -> Review {
       if spoils(changes, after, company, at) { spoils(own_changes, after, company, at) }
     }
 
+    prove every change in changes {
+      if change.company() == company and repeats_unexplained(changes, after, change) {
+        own_changes.has(change) and repeats_unexplained(own_changes, after, change)
+      }
+    }
+
     obstacles = adjustment_conflicts(company, own_changes, after)
     if obstacles.is_empty() {
       found.append(jumps_of(company, own_changes, after))
     } else {
       conflicts.append(obstacles)
     }
+
+    conflicts.append(repeated_splits(company, own_changes, after))
   }
 
   Review {
@@ -178,6 +201,8 @@ pub fn adjustment_conflicts(company: Str, changes: [Change], after: View) -> Lis
   claim if result.is_empty() {
     every at: Int { not spoils(changes, after, company, at) }
   }
+
+  claim if result.is_empty() { after.known_splits(company).size <= max_splits }
 
   // No dividend is named unless it's too large.
   spec actions = carry.known_actions(after, company)
@@ -199,10 +224,62 @@ pub fn adjustment_conflicts(company: Str, changes: [Change], after: View) -> Lis
     conflicts.push(:too_many_dividends(BadCompany { company }))
   } else if changed_days(changes).min() is some(from)
       and carry.first_too_large(after, company, from) is some(date) {
-    conflicts.push(:dividend_too_large(BadDividend { company, date }))
+    conflicts.push(:dividend_too_large(BadDay { company, date }))
   }
 
   conflicts
+}
+
+// Takes one company's changes, and returns a conflict for each split that would repeat another.
+fn repeated_splits(company: Str, changes: [Change], after: View) -> List<Conflict> {
+  proved require every change in changes { change.company() == company }
+  claim if result.is_empty() and after.known_splits(company).size <= max_splits {
+    every change in changes { not repeats_unexplained(changes, after, change) }
+  }
+
+  // No split is named unless it's a repeat that has no reason.
+  claim every conflict in result {
+    conflict is :repeated_split(it)
+      and repeats_split(after.known_splits(company), it.date)
+      and not explains(changes, company, it.date)
+  }
+
+  if not changes.any(change => change is :split(_)) { return [] }
+  splits = after.splits(company)
+  if splits.size > max_splits { return [] }
+
+  reasons = reasons_of(changes)
+  prove every date: Date { reasons.has(date) == explains(changes, company, date) }
+  var conflicts = List<Conflict>()
+  for done, change in changes {
+    invariant if conflicts.is_empty() {
+      every earlier in changes[..done] { not repeats_unexplained(changes, after, earlier) }
+    }
+
+    invariant every conflict in conflicts {
+      conflict is :repeated_split(it)
+        and repeats_split(after.known_splits(company), it.date)
+        and not explains(changes, company, it.date)
+    }
+
+    if change is :split(it) and is_repeated(splits, it.date) and not reasons.has(it.date) {
+      conflicts.push(:repeated_split(BadDay { company, date: it.date }))
+    }
+  }
+
+  conflicts
+}
+
+fn is_repeated(splits: [Split], date: Date) -> Bool {
+  proved require market.is_by_date(splits)
+  claim result == repeats_split(splits, date)
+
+  split = splits.first_where(it => it.date == date) else return false
+  splits.any(other => {
+    1 <= (other.date.day_number() - date.day_number()).abs() <= repeat_days
+      and other.value.new_shares * split.value.old_shares
+        == split.value.new_shares * other.value.old_shares
+  })
 }
 
 // Returns the days whose price, split or dividend is set or removed.
@@ -267,8 +344,7 @@ fn ticker_conflicts(companies: [Text], before: View, after: View) -> List<Confli
   conflicts
 }
 
-// Takes one company's changes. An explanation counts only in its own draft, so that an old one
-// can't excuse a new mistake.
+// Takes one company's changes.
 fn jumps_of(company: Str, changes: [Change], after: View) -> List<Jump> {
   proved require every change in changes { change.company() == company }
   claim every first: Date, last: Date {
@@ -281,13 +357,24 @@ fn jumps_of(company: Str, changes: [Change], after: View) -> List<Jump> {
     jump.explanation is none or explains(changes, jump.company, jump.date)
   }
 
+  reasons = reasons_of(changes)
+  jumps.around(after, company, changed_days(changes))
+    .map(jump => Jump { ..jump, explanation: reasons.get(jump.date) })
+}
+
+// Takes one company's changes. An explanation counts only in its own draft, so that an old one
+// can't excuse a new mistake.
+fn reasons_of(changes: [Change]) -> Map<Date, Text> {
+  claim every date: Date {
+    result.has(date) == any change in changes {
+      change is :explain_jump(it) and it.date == date and not it.reason.is_blank()
+    }
+  }
+
   var reasons = Map<Date, Text>()
   for change in changes {
-    invariant every date, _ in reasons { explains(changes, company, date) }
-
     if change is :explain_jump(it) and not it.reason.is_blank() { reasons[it.date] = it.reason }
   }
 
-  jumps.around(after, company, changed_days(changes))
-    .map(jump => Jump { ..jump, explanation: reasons.get(jump.date) })
+  reasons
 }

@@ -54,6 +54,10 @@ fn split(day: Int, old_shares: Int, new_shares: Int = 999_983) -> Text {
   change("split", day).put("new_shares", new_shares).put("old_shares", old_shares).finish()
 }
 
+fn explain(day: Int) -> Text {
+  change("explain_jump", day).put("reason", "It's real").finish()
+}
+
 fn draft(api: web.Client, changes: [Text]) -> Text {
   body: Text = `{"title":"Load","changes":[` + changes.join(",") + `]}`
   api.post_json<Draft>("/drafts", body).id
@@ -136,8 +140,10 @@ fn main() {
     if compared.differences.size != day_count { panic("the comparison leaves out some days") }
   }
 
-  // Consolidations make each day's figures as long as they can be.
+  // Consolidations make each day's figures as long as they can be. They're equal, so each needs a
+  // reason.
   consolidations = List.filled_by(100, i => split(day_count + i, 1_000_000, new_shares: 1))
+    + List.filled_by(100, i => explain(day_count + i))
   consolidated = release(api, draft(api, consolidations))
   last = draft(api, [split(day_count, 999_999, new_shares: 1)])
   if get_large<Comparison>(api, "/drafts/{last}/preview/c0").differences.size != day_count {
