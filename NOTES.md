@@ -18,6 +18,7 @@
 12. A filled day always says that it's filled, and from when.
 13. `from` and `to` choose which days I get, and never change a day's figures.
 14. No release repeats a split within 30 days without a reason.
+15. No draft replaces something that was released after it was last saved.
 
 ## Other rules
 - A lead may release their own draft. Each release records both names.
@@ -38,6 +39,8 @@
 - An explanation covers a jump or a repeated split only in its own draft, and only if its reason isn't blank. One explanation covers both, if they have the same date.
 - If a draft has both splits of a repeated pair, each needs a reason. A pair that's already released stops no draft, unless that sets one of them again.
 - A company's preview applies every split and dividend, even one that's still to come, so its `adjusted_to` is 2199-12-31. It always shows dividends, so it refuses `dividends` as a name that it doesn't take.
+- A draft that was open at the upgrade that brought in `overtaken` isn't checked for it until it's next saved.
+- Adding a company sets its name, so it overtakes an earlier draft that renames it.
 - Any release makes every earlier preview stale, even one about other companies.
 - Only its author edits a draft, and only they or a lead discard it. A steward has at most 100 open.
 - A history by ticker is the whole company's for the period, including days under its other tickers. Filling doesn't change which company that is, even if it repeats a close from when another company had the ticker.

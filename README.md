@@ -103,6 +103,8 @@ With `known_at`, the list of releases has just those made at or before that mome
 | `remove_price`, `remove_split`, `remove_dividend`, `remove_ticker` | `date`. The last also takes back a `delist` |
 | `explain_jump` | `date`, on which the jump ends or the repeated split falls, and `reason` |
 
+**Overtaken drafts.** A change has the conflict `overtaken`, with its position in `change`, if a release since the draft was last saved has set or removed the same price, split, dividend, ticker or name, even to the same value. A change that has `company_exists`, `unknown_company` or `nothing_to_remove` keeps just that one. It stops the release, but the jumps and each company's own preview are still given, so the author can see what the draft would replace. Saving the draft again clears it, even with no edit.
+
 **Adjusted prices.** Each day has its `close`, an exact `factor` such as `"2/3"`, and their product `adjusted_close`, rounded half to even at six places. The factor has every known split after that day, up to the London date of the chosen moment.
 
 **Repeated splits.** A split in a draft has the conflict `repeated_split`, with its `company` and `date`, if the draft would leave that company another split of equal ratio at most 30 days away. So to move a split, also send `remove_split` for its old date. If both are real, an `explain_jump` for that company and date, with a reason that isn't blank, lifts the conflict. It stops the release, even with `accept_unexplained_jumps`, but the jumps and the company's own preview are still given. A company with over 100 splits has `too_many_splits`, and isn't checked for repeats.
@@ -178,7 +180,12 @@ Several rules share these gaps, which are only tested:
 - Proved: Only a release publishes anything. It uses up one draft, and records and publishes all of that draft's changes and no others, at one moment.
 - Proved: A release is only made if neither the draft nor the history has changed since the preview that the lead names, there's no conflict, and each flagged jump is explained or accepted. Its check refuses nothing else.
 - Proved: If the checks on a draft find no conflict, they flag every jump that starts on, ends on or passes over a changed day, unless the draft gives it a reason that isn't blank.
-- Only tested: That a draft can't cause a jump anywhere else. Finding conflicts, other than a dividend that's too large or a repeated split. The two names and the count of accepted jumps that a release records.
+- Only tested: That a draft can't cause a jump anywhere else. Finding conflicts, other than a dividend that's too large, a repeated split or an overtaken change. The two names and the count of accepted jumps that a release records.
+
+**No draft undoes a newer release.**
+- Proved: Every route that saves a draft records how far the history had got, and every later release is dated after that, whatever the clock does.
+- Proved: If the checks on a draft find no conflict, no release since then has set or removed anything that it changes. No other change is called `overtaken`. This leaves out a draft that was last saved by a build without the check.
+- Only tested: Which conflict a change gets if it could have two, and the position that it names.
 
 **Lost access stays lost, and an admin is left.** Nothing is proved. It's tested that a change of access applies at once, to writes under way and after a restart, and that an enabled admin is left, even in a race.
 

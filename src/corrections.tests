@@ -97,13 +97,18 @@ test "no answer needs memory for the versions that came after it, or that it rep
   }
 }
 
+// Reviews a draft that has just been saved.
+fn review_of(ledger: Ledger, changes: [Change]) -> review.Review {
+  review.of(ledger, changes, saved_after: ledger.settled)
+}
+
 test "prices that have been reloaded many times can still be withdrawn" {
   var ledger = Ledger.new()
   _ = ledger.publish([add_acme()], Moment.epoch())
   for _ in 0..2_000 { _ = ledger.publish(prices(100), Moment.epoch()) }
 
   limits = tasks.Limits { cpu: :total(3s) }
-  found = tasks.isolated(limits: limits, () => review.of(ledger, reload(:price, removes: true)))
+  found = tasks.isolated(limits: limits, () => review_of(ledger, reload(:price, removes: true)))
   expect found.conflicts.is_empty() and found.unexplained_jumps.is_empty()
 }
 
@@ -126,8 +131,10 @@ test "no review or answer goes through a day's versions more than a few times" {
     drafts += [reload(fact, removes: false), reload(fact, removes: true)]
   }
 
+  // Each was saved before the versions piled up.
   for draft in drafts {
-    expect tasks.isolated(limits: limits, () => review.of(ledger, draft)).companies == ["acme"]
+    found = tasks.isolated(limits: limits, () => review.of(ledger, draft, saved_after: first))
+    expect found.companies == ["acme"]
   }
 }
 
@@ -144,7 +151,7 @@ test "dividends that share a base don't each search for it" {
   })
 
   limits = tasks.Limits { cpu: :total(500ms) }
-  expect tasks.isolated(limits: limits, () => review.of(ledger, draft)).conflicts.is_empty()
+  expect tasks.isolated(limits: limits, () => review_of(ledger, draft)).conflicts.is_empty()
 }
 
 test "filled days don't each search the withdrawn prices, or the delistings" {

@@ -64,7 +64,14 @@ fn create(steward: Steward, request: Request, new: NewDraft) -> Response {
   changes.check(new.changes, london.date_at(Clock.now()))
   database.write(request, steward.caller, (state, tx) => {
     id = tx.new_id()
-    draft = Draft { title: new.title, author: tx.user_id, revision: 1, changes: new.changes }
+    draft = Draft {
+      title: new.title,
+      author: tx.user_id,
+      revision: 1,
+      changes: new.changes,
+      saved_after: state.ledger.settled,
+    }
+
     state.drafts.insert(id, draft)
     Created(summary(id, draft)).respond()
   })
@@ -78,7 +85,14 @@ fn revise(steward: Steward, request: Request, id: Str, new: NewDraft) -> Respons
       fail error.forbidden("Only its author can edit a draft.", code: "not_author")
     }
 
-    draft = Draft { title: new.title, author, revision: revision + 1, changes: new.changes }
+    draft = Draft {
+      title: new.title,
+      author,
+      revision: revision + 1,
+      changes: new.changes,
+      saved_after: state.ledger.settled,
+    }
+
     state.drafts.put(id, draft)
     http.json_of(200, summary(id, draft))
   })

@@ -25,7 +25,7 @@ pub data Preview { revision: Int, based_on: Int, review: Review }
 // Returns none if there's no such draft.
 pub fn of(state: State, id: Str) -> Preview? {
   draft = try state.drafts.get(id)
-  found = review.of(state.ledger, draft.changes)
+  found = review.of(state.ledger, draft.changes, draft.saved_after)
   Preview { revision: draft.revision, based_on: state.latest_release(), review: found }
 }
 

@@ -14,6 +14,7 @@ pub type Conflict =
   | company_exists(BadChange)
   | unknown_company(BadChange)
   | nothing_to_remove(BadChange)
+  | overtaken(BadChange)
   | too_many_splits(BadCompany)
   | repeated_split(BadDay)
   | too_many_dividends(BadCompany)
@@ -56,9 +57,10 @@ pub fn rehearse(ledger: Ledger, changes: [Change]) -> Ledger {
   rehearsal
 }
 
-pub fn of(ledger: Ledger, changes: [Change]) -> Review {
+// `saved_after` is the draft's.
+pub fn of(ledger: Ledger, changes: [Change], saved_after: Moment?) -> Review {
   rehearsal = rehearse(ledger, changes)
-  between(ledger.latest(), rehearsal.latest(), changes)
+  between(ledger.latest(), rehearsal.latest(), changes, saved_after)
 }
 
 // Whether the draft sets or removes one of the company's prices, splits or dividends from `first`
@@ -102,6 +104,10 @@ spec fn repeats_unexplained(changes: [Change], after: View, change: Change) -> B
     and not explains(changes, it.company, it.date)
 }
 
+spec fn is_overtaken(change: Change, before: View, saved_after: Moment?) -> Bool {
+  saved_after is some(since) and before.has_version_since(change, since)
+}
+
 spec fn has_jump(found: [Jump], company: Str, first: Date, last: Date) -> Bool {
   any jump in found {
     jump.company == company and jump.previous_date == first and jump.date == last
@@ -109,7 +115,7 @@ spec fn has_jump(found: [Jump], company: Str, first: Date, last: Date) -> Bool {
 }
 
 // `after` is `before` with the changes.
-fn between(before: View, after: View, changes: [Change]) -> Review {
+fn between(before: View, after: View, changes: [Change], saved_after: Moment?) -> Review {
   // A draft that can be released has no jump that's neither flagged nor explained by the draft.
   claim every company: Text, first: Date, last: Date {
     if result.conflicts.is_empty()
@@ -129,12 +135,21 @@ fn between(before: View, after: View, changes: [Change]) -> Review {
     if result.conflicts.is_empty() { not repeats_unexplained(changes, after, change) }
   }
 
+  // Nor does it replace anything that was released after it was last saved.
+  claim every change in changes {
+    if result.conflicts.is_empty() { not is_overtaken(change, before, saved_after) }
+  }
+
   by_company = changes.group_by(change => Text(change.company()))
   companies = by_company.keys()
 
   var conflicts = List<Conflict>(), found = List<Jump>()
   for at, change in changes {
-    if conflict_of(change, BadChange { change: at }, before, after) is some(conflict) {
+    invariant if conflicts.is_empty() {
+      every earlier in changes[..at] { not is_overtaken(earlier, before, saved_after) }
+    }
+
+    if conflict_of(change, BadChange { change: at }, before, after, saved_after) is some(conflict) {
       conflicts.push(conflict)
     }
   }
@@ -303,7 +318,16 @@ fn changed_days(changes: [Change]) -> List<Date> {
   days
 }
 
-fn conflict_of(change: Change, place: BadChange, before: View, after: View) -> Conflict? {
+fn conflict_of(
+  change: Change,
+  place: BadChange,
+  before: View,
+  after: View,
+  saved_after: Moment?,
+) -> Conflict? {
+  claim if result is none { not is_overtaken(change, before, saved_after) }
+  claim if result is some(:overtaken(_)) { is_overtaken(change, before, saved_after) }
+
   company = change.company()
   if after.name(company) is none { return :unknown_company(place) }
 
@@ -318,6 +342,8 @@ fn conflict_of(change: Change, place: BadChange, before: View, after: View) -> C
     :remove_dividend(it) if before.dividend_on(company, it.date) is none =>
       :nothing_to_remove(place)
     :remove_ticker(it) if before.status_on(company, it.date) is none => :nothing_to_remove(place)
+
+    _ if saved_after is some(since) and before.was_changed_since(change, since) => :overtaken(place)
     else => none
   }
 }

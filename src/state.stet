@@ -8,7 +8,16 @@ import ./ledger { Ledger }
 import ./market { Label }
 
 // Changes that are waiting for a lead. `author` is a member's id, and `revision` counts from 1.
-pub data Draft { title: Label, author: Text, revision: Int, changes: Changes }
+pub data Draft {
+  title: Label,
+  author: Text,
+  revision: Int,
+  changes: Changes,
+
+  // The ledger's settled moment when this was last saved. Just the later releases are dated after
+  // that, whatever the clock has done. It's none in a draft from a build that didn't record it.
+  saved_after: Moment? = none,
+}
 
 pub data DraftIndexes { author: store.Index<Text> }
 
@@ -158,6 +167,13 @@ pub State is saved_state.Stored {
 
     kept_is_revised = tx.keeps_rule("an edited draft has a new revision", is_revised)
     proved require kept_is_revised
+
+    is_marked = drafts.all_changes(before.drafts, (_, _, now) => {
+      now is not some(draft) or draft.saved_after == before.ledger.settled
+    })
+
+    kept_is_marked = tx.keeps_rule("a saved draft notes what had been released", is_marked)
+    proved require kept_is_marked
 
     within_quota = drafts.all_new_values(
       before.drafts,

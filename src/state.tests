@@ -5,10 +5,19 @@ import ./changes { Change, CompanyName }
 
 const clock = Moment.from_seconds(5)
 
+// The moment of the one release that each test starts with.
+const first_released_at = Moment.epoch() + 1ms
+
 fn add_company(company: Str) -> Change { :add_company(CompanyName { company, name: "Plc" }) }
 
 fn draft_by(author: Str, revision: Int) -> Draft {
-  Draft { title: "Fixes", author, revision, changes: [add_company("bolt")] }
+  Draft {
+    title: "Fixes",
+    author,
+    revision,
+    changes: [add_company("bolt")],
+    saved_after: first_released_at,
+  }
 }
 
 fn record(draft: Str, released_at: Moment) -> Release {
@@ -139,6 +148,13 @@ test "only its author edits a draft, and each edit has a new revision" {
   expect not is_allowed("sue", :steward, state => state.drafts.put("new", draft_by("sam", 1)))
   expect not is_allowed("sue", :steward, state => state.drafts.remove("open"))
   expect is_allowed("lea", :lead, state => state.drafts.remove("open"))
+}
+
+test "a saved draft notes just what had been released" {
+  marks: List<Moment?> = [none, first_released_at - 1us, first_released_at + 1us, clock]
+  saved = Draft { ..draft_by("sam", 2), saved_after: marks[each(0..marks.size)] }
+  expect broken_rule("sam", :steward, state => state.drafts.put(each("open", "new"), saved))
+    == "a saved draft notes what had been released"
 }
 
 test "an admin's change leaves an enabled admin, however many members come first" {

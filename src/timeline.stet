@@ -240,6 +240,43 @@ pub fn on<T: Copy + Owned, In: Place<Version<T>>, By: Indexes<Key, Version<T>>>(
   during(timeline, company, Period { from: date, to: date }, known_at).first()?.value
 }
 
+// Returns true if a day has a version that was released after `since`, and by `known_at`.
+pub fn has_version_since<T: Copy + Owned, In: Place<Version<T>>, By: Indexes<Key, Version<T>>>(
+  timeline: Timeline<T, In, By>,
+  company: Text,
+  date: Date,
+  since: Moment,
+  known_at: Moment,
+) -> Bool {
+  claim result == any at: Moment {
+    since < at <= known_at and timeline.row((company, date, at)) is not none
+  }
+
+  versions = timeline.all()
+    .under(company)
+    .from(bound(company, date))
+    .through(bound(company, date))
+    .reversed()
+  prove every day: Date, at: Moment {
+    (versions.plan.rows.get((company, day, at)) is not none)
+      == (day == date and timeline.row((company, day, at)) is not none)
+  }
+
+  for row in versions {
+    invariant every at: Moment {
+      if since < at <= known_at and timeline.row((company, date, at)) is not none {
+        _rest.rows_left().has((company, date, at))
+      }
+    }
+
+    (_, day, at) = row.key()
+    prove row.key().0 == company and day == date
+    if at <= known_at { return at > since }
+  }
+
+  false
+}
+
 // Returns true if the only edits since `before` are new rows, all released after `settled`.
 pub fn only_grew<T: Copy + Owned + Equal, In: Place<Version<T>>, By: Indexes<Key, Version<T>>>(
   timeline: Timeline<T, In, By>,

@@ -291,6 +291,65 @@ pub fn View.status_on(self, company: Str, date: Date) -> Status? {
   timeline.on(@ledger.tickers, company, date, @known_at)
 }
 
+// Whether a release after `since` set or removed the name, price, split, dividend or ticker that
+// this change is about.
+pub spec fn View.has_version_since(self, change: Change, since: Moment) -> Bool {
+  opaque
+  (any at: Moment {
+    since < at <= @known_at
+      and change is :add_company(it) | :rename_company(it)
+      and @ledger.names.row((it.company, at)) is not none
+  })
+    or any company: Text, date: Date, at: Moment {
+      key = (company, date, at)
+      since < at <= @known_at
+        and ((is_price_of(change, company, date) and @ledger.prices.row(key) is not none)
+          or (is_split_of(change, company, date) and @ledger.splits.row(key) is not none)
+          or (is_dividend_of(change, company, date) and @ledger.dividends.row(key) is not none)
+          or (is_status_of(change, company, date) and @ledger.tickers.row(key) is not none))
+    }
+}
+
+pub fn View.was_changed_since(self, change: Change, since: Moment) -> Bool {
+  claim result == @has_version_since(change, since)
+
+  if since >= @known_at { return false }
+  company = Text(change.company())
+  match change {
+    :add_company(_) | :rename_company(_) => @was_named_since(company, since)
+    :price(NewPrice { date, .. }) | :remove_price(CompanyDay { date, .. }) =>
+      timeline.has_version_since(@ledger.prices, company, date, since, @known_at)
+    :split(NewSplit { date, .. }) | :remove_split(CompanyDay { date, .. }) =>
+      timeline.has_version_since(@ledger.splits, company, date, since, @known_at)
+    :dividend(NewDividend { date, .. }) | :remove_dividend(CompanyDay { date, .. }) =>
+      timeline.has_version_since(@ledger.dividends, company, date, since, @known_at)
+    :ticker(NewTicker { date, .. })
+      | :delist(CompanyDay { date, .. })
+      | :remove_ticker(CompanyDay { date, .. }) =>
+        timeline.has_version_since(@ledger.tickers, company, date, since, @known_at)
+    :explain_jump(_) => false
+  }
+}
+
+fn View.was_named_since(self, company: Text, since: Moment) -> Bool {
+  claim result == any at: Moment {
+    since < at <= @known_at and @ledger.names.row((company, at)) is not none
+  }
+
+  for row in @ledger.names.all().after((company, since)).through((company, @known_at)) {
+    invariant every at: Moment {
+      if since < at <= @known_at and @ledger.names.row((company, at)) is not none {
+        _rest.rows_left().has((company, at))
+      }
+    }
+
+    prove @ledger.names.row((company, row.key().1)) is not none
+    return true
+  }
+
+  false
+}
+
 pub fn View.listings(self, company: Str) -> List<Listing> {
   claim identical(result, listings.spells(company, @known_statuses(company)))
 
