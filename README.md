@@ -196,6 +196,8 @@ The server also checks some rules as it runs:
 - Every write by an admin is checked to leave an enabled admin.
 - Every call is checked to read only a settled moment, to reduce a factor with no remainder, and to leave something of a close after the dividends in a total or a jump.
 
-The tests compare whole replies with a plain model, ask every question again after each kind of release, limit what a pile of corrections may cost in memory and time, and send the built server the largest drafts and histories.
+The tests compare whole replies with a plain model, ask every question again after each kind of release, limit what a pile of corrections may cost in memory and time, and send the built server the largest drafts and histories. slow/market.stet times corrections of old days for 10,000 companies. It takes a few minutes, so run it by hand after `stet build`:
+
+    PROGRAM=$PWD/tmp/main PORT=8099 URL=http://127.0.0.1:8099 DATA=$(mktemp -d) stet run slow/market.stet
 
 To read the code, start with src/ledger.stet, which holds what was released, src/view.stet, which reads it at a moment, and src/moments.stet, which says what settling a moment means. src/carry.stet has the rule for a dividend's base, and src/proofs/ratios.stet says what a total return is. src/fill.stet fills the days that have no price. The proofs about whole answers are in src/proofs/.

@@ -10,7 +10,7 @@ import web
 data Session is Json { token: Text }
 data Draft is Json { id: Text }
 data Preview is Json { revision: Int, based_on: Int }
-data Release is Json { number: Int, released_at: Text }
+pub data Release is Json { number: Int, released_at: Text }
 data Row { date: Text }
 data History is Json { prices: List<Row> }
 data Comparison is Json { differences: List<Row> }
@@ -19,7 +19,7 @@ const max_changes = 10_000
 const day_count = 46_000  // This reaches from 1900 to the end of 2025.
 
 // Starts the server, and waits until it says that it's ready.
-fn start() -> exec.Child {
+pub fn start() -> exec.Child {
   program = settings.program("PROGRAM") else panic("PROGRAM isn't set")
   options = exec.Start {
     output: :pipe,
@@ -36,7 +36,15 @@ fn start() -> exec.Child {
   server
 }
 
-fn add_company(number: Int) -> Text {
+pub fn log_in() -> web.Client {
+  url = settings.url("URL") else panic("URL isn't set")
+  var api = web.Client { site: web.site(url), timeout: 60s }
+  token = api.post_json<Session>("/login", `{"name":"admin","password":"a long password"}`).token
+  api.auth = web.bearer_from_secret(copy token, url)
+  api
+}
+
+pub fn add_company(number: Int) -> Text {
   json.object()
     .put("type", "add_company")
     .put("company", "c{number}")
@@ -58,12 +66,12 @@ fn explain(day: Int) -> Text {
   change("explain_jump", day).put("reason", "It's real").finish()
 }
 
-fn draft(api: web.Client, changes: [Text]) -> Text {
+pub fn draft(api: web.Client, changes: [Text]) -> Text {
   body: Text = `{"title":"Load","changes":[` + changes.join(",") + `]}`
   api.post_json<Draft>("/drafts", body).id
 }
 
-fn release(api: web.Client, id: Str) -> Release {
+pub fn release(api: web.Client, id: Str) -> Release {
   preview = api.get_json<Preview>("/drafts/{id}/preview")
   approval = json.object()
     .put("revision", preview.revision)
@@ -73,7 +81,7 @@ fn release(api: web.Client, id: Str) -> Release {
 }
 
 // Takes the best of a few tries, since the machine may be busy.
-fn preview_time(api: web.Client, id: Str) -> Duration {
+pub fn preview_time(api: web.Client, id: Str) -> Duration {
   var best = forever
   for _ in 0..3 {
     began = Clock.monotonic()
@@ -89,11 +97,8 @@ fn get_large<T: Json + Owned>(api: web.Client, path: Url) -> T {
 }
 
 fn main() {
-  url = settings.url("URL") else panic("URL isn't set")
-  var api = web.Client { site: web.site(url), timeout: 60s }, server = start()
-  token = api.post_json<Session>("/login", `{"name":"admin","password":"a long password"}`).token
-  api.auth = web.bearer_from_secret(copy token, url)
-
+  var server = start()
+  api = log_in()
   _ = release(api, draft(api, [add_company(0)]))
 
   // Every price is a jump, and has 100 splits after it whose ratios hardly cancel.
