@@ -1,5 +1,6 @@
 // A change to an old day should cost no more to review than one to the latest, however much history
 // follows it.
+import random
 import tasks
 import ./changes { Change, CompanyDay, CompanyName, NewDividend, NewPrice, NewSplit }
 import ./ledger { Ledger }
@@ -59,4 +60,14 @@ test "a correction of the first close doesn't search for every later dividend's 
   ledger = long_history()
   (first, last) = (change(:price, 0), change(:price, period_count - 1))
   for changes in [[last][..], [first][..], [first, last][..]] { expect_quick(ledger, changes) }
+}
+
+test "a review's cost doesn't depend on where its changes fall, or how far apart" (seed: u64) {
+  var rng = random.new(seed)
+  ledger = long_history()
+  for _ in 0..20 {
+    periods = Set.of(List.filled_by(1 + rng.below(3), _ => rng.below(period_count))).keys()
+
+    expect_quick(ledger, periods.map(period => change(Kind.all[rng.below(Kind.all.size)], period)))
+  }
 }
