@@ -163,8 +163,8 @@ Several rules share these gaps, which are only tested:
 - Only tested: That a day with a price has the very same text with `fill` as without. Which values of `fill` are refused, and on which routes.
 
 **No dividend reaches its base.**
-- Proved: If the checks on a draft find no conflict, it leaves no dividend at or above its base, from the first day on which it changes that company's prices, splits or dividends. It can't make an earlier dividend too large.
-- Proved: The search for a dividend that's too large names only one that is, and misses no earlier one from that day on.
+- Proved: If the checks on a draft find no conflict, it leaves no dividend at or above its base, among those that it reaches. A draft reaches a dividend if it changes one of that company's prices, splits or dividends on a day from the base's close to the dividend's date. It can't make any other dividend too large.
+- Proved: The search for a dividend that's too large names only one that is, and misses no earlier one that the draft reaches.
 - Only tested: The limit of 1,000 dividends. What a company's preview refuses.
 
 **Companies stay apart.**

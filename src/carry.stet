@@ -8,7 +8,7 @@ import ./adjust { Split }
 import ./changes { Change, is_trading_of }
 import ./fraction { Fraction }
 import ./ledger { View }
-import ./market { Dated, Price, Ratio }
+import ./market { Dated, Period, Price, Ratio }
 
 // A dividend is cash for each share.
 pub type Kind = dividend(Price) | split(Ratio)
@@ -177,37 +177,49 @@ pub spec fn is_too_large(view: View, company: Str, at: Int) -> Bool {
   uses_up(close.value, actions, first_after(actions, close.date), at)
 }
 
+// Whether a change to `day` could alter a dividend on `date`, or its base. A close in between would
+// be the base in its place.
+pub spec fn reaches(view: View, company: Str, day: Date, date: Date) -> Bool {
+  day <= date and (view.known_price_before(company, date) is not some(close) or close.date <= day)
+}
+
 // Returns the date of the company's earliest dividend that's at or above its base. It needn't look
-// at those before `from`, so that a day's prices for the whole market don't mean finding every
-// base.
-pub fn first_too_large(view: View, company: Str, from: Date) -> Date? {
+// at those that none of the changed `days` reaches, so that a day's prices for the whole market
+// don't mean finding every base.
+pub fn first_too_large(view: View, company: Str, days: [Date]) -> Date? {
   spec known = known_actions(view, company)
   claim if result is some(date) {
     any at in 0..known.size { known[at].date == date and is_too_large(view, company, at) }
   }
 
-  claim every at in 0..known.size {
-    if known[at].date >= from and is_too_large(view, company, at) {
+  claim every at in 0..known.size, day in days {
+    if reaches(view, company, day, known[at].date) and is_too_large(view, company, at) {
       result is some(date) and date <= known[at].date
     }
   }
 
+  if days.is_empty() { return none }
   actions = in_order(view.splits(company), view.dividends(company))
+  sorted_days = days.sorted()
   var earliest: Date? = none
 
   // Going backward, each close is looked up once, however many dividends follow it.
   var end = actions.size
-  while end > 0 and actions[end - 1].date >= from {
-    invariant every at in end..known.size {
-      if is_too_large(view, company, at) { earliest is some(date) and date <= known[at].date }
+  while end > 0 {
+    invariant every at in end..known.size, day in days {
+      if reaches(view, company, day, known[at].date) and is_too_large(view, company, at) {
+        earliest is some(date) and date <= known[at].date
+      }
     }
 
-    if actions[end - 1].value is :split(_) {
+    action = actions[end - 1]
+    changed = last_through(sorted_days, action.date) else break
+    if action.value is :split(_) {
       end -= 1
       continue
     }
 
-    close = view.price_before(company, actions[end - 1].date) else break
+    close = view.price_before(company, action.date) else break
     start = count_through(actions, close.date)
     prove every at in start..end {
       view.known_price_before(company, actions[at].date) == some(close)
@@ -215,9 +227,24 @@ pub fn first_too_large(view: View, company: Str, from: Date) -> Date? {
 
     earliest = first_to_use_up(close.value, actions, start, end) else earliest
     end = start
+
+    // No change reaches past the first close that follows it.
+    if changed < close.date and view.price_after(company, changed) is some(next) {
+      end = count_through(actions, next.date)
+    }
   }
 
   earliest
+}
+
+// Returns the last of the days that's on or before `date`.
+fn last_through(days: [Date], date: Date) -> Date? {
+  proved require days.is_sorted()
+  claim every day in days {
+    if day <= date { result is some(last) and day <= last }
+  }
+
+  days[..days.partition_point(day => day <= date)].last()
 }
 
 // Returns the date of the first of `actions[start..end]` that leaves nothing of the close.

@@ -69,11 +69,12 @@ spec fn touches(changes: [Change], company: Str, first: Date, last: Date) -> Boo
   any change in changes, day: Date { first <= day <= last and is_trading_of(change, company, day) }
 }
 
-// Whether one of the company's dividends is too large, on or after a day that the draft changes.
+// Whether one of the company's dividends is too large, and the draft could have altered it or its
+// base. proofs/bases.stet shows that a draft can't make any other too large.
 spec fn spoils(changes: [Change], after: View, company: Str, at: Int) -> Bool {
   action = carry.known_actions(after, company).get(at) else return false
   carry.is_too_large(after, company, at) and any change in changes, day: Date {
-    day <= action.date and is_trading_of(change, company, day)
+    carry.reaches(after, company, day, action.date) and is_trading_of(change, company, day)
   }
 }
 
@@ -125,7 +126,7 @@ fn between(before: View, after: View, changes: [Change], saved_after: Moment?) -
     }
   }
 
-  // Nor does it leave a dividend at or above its base, from the first day that it changes.
+  // Nor does it leave a dividend at or above its base, if it could have altered either.
   claim every company: Text, at: Int {
     if result.conflicts.is_empty() { not spoils(changes, after, company, at) }
   }
@@ -234,11 +235,10 @@ pub fn adjustment_conflicts(company: Str, changes: [Change], after: View) -> Lis
     conflicts.push(:too_many_splits(BadCompany { company }))
   }
 
-  // A dividend that's earlier than every change has the base that it was released with.
+  // A dividend that no change reaches has the base that it was released with.
   if after.dividends(company).size > max_dividends {
     conflicts.push(:too_many_dividends(BadCompany { company }))
-  } else if changed_days(changes).min() is some(from)
-      and carry.first_too_large(after, company, from) is some(date) {
+  } else if carry.first_too_large(after, company, changed_days(changes)) is some(date) {
     conflicts.push(:dividend_too_large(BadDay { company, date }))
   }
 

@@ -330,17 +330,17 @@ pub proof fn same_days_were_known<T: Copy + Owned, In: Place<Version<T>>, By: In
   one: Timeline<T, In, By>,
   other: Timeline<T, In, By>,
   company: Text,
-  last: Date,
+  days: Period,
   known_at: Moment,
 ) {
   require every date: Date, at: Moment {
-    if date <= last {
+    if days.from <= date <= days.to {
       identical(one.row((company, date, at)), other.row((company, date, at)))
     }
   }
 
   claim every date: Date {
-    if date <= last {
+    if days.from <= date <= days.to {
       identical(known(one, company, date, known_at), known(other, company, date, known_at))
     }
   }

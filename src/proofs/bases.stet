@@ -1,9 +1,9 @@
-// Proves that a release can't make a dividend too large unless it changes that day or an earlier
-// one. So a review needn't look at the earlier dividends.
+// Proves that a release can't make a dividend too large unless it changes a day from the close
+// that's its base to its own date. So a review needn't look at the other dividends.
 part of carry
 
 // `before` and `after` are the ledger without the changes and with them.
-pub proof fn leaves_earlier_dividends(
+pub proof fn leaves_other_dividends(
   before: View,
   after: View,
   changes: [Change],
@@ -11,58 +11,97 @@ pub proof fn leaves_earlier_dividends(
   at: Int,
 ) {
   spec actions = known_actions(after, company)
+  spec earlier = known_actions(before, company)
 
   require before.lacks_just(changes, after) and 0 <= at < actions.size
   require every change in changes, day: Date {
-    if is_trading_of(change, company, day) { actions[at].date < day }
+    if is_trading_of(change, company, day) { not reaches(after, company, day, actions[at].date) }
   }
 
-  claim is_too_large(after, company, at) == is_too_large(before, company, at)
-
-  (earlier, date) = (known_actions(before, company), actions[at].date)
-  ledger.knows_same_until(before, after, changes, company, date)
-
-  // Up to that date each has all of the other's actions, so the two lists begin alike.
-  has_same_actions(before, after, company, date)
-  has_same_actions(after, before, company, date)
-  begin_alike(earlier, actions, date)
-  prove before.known_price_before(company, date) == after.known_price_before(company, date)
-  if after.known_price_before(company, date) is some(close) {
-    begin_alike(earlier, actions, close.date)
-    carries_alike(close.value, earlier, actions, first_after(actions, close.date), at)
+  claim if is_too_large(after, company, at) {
+    any was in 0..earlier.size {
+      identical(earlier[was], actions[at]) and is_too_large(before, company, was)
+    }
   }
+
+  date = actions[at].date
+  close = after.known_price_before(company, date) else return
+  days = Period { from: close.date, to: date }
+  ledger.knows_same_during(before, after, changes, company, days)
+  prove before.known_price_before(company, date) == some(close)
+
+  // On those days each has all of the other's actions, so the two lists run alike there.
+  has_same_actions(before, after, company, days)
+  has_same_actions(after, before, company, days)
+  run_alike(earlier, actions, days)
+
+  (earlier_start, start) = (first_after(earlier, close.date), first_after(actions, close.date))
+  was = earlier_start + (at - start)
+  prove start <= at < first_after(actions, date)
+  prove identical(earlier[was], actions[at])
+  carries_alike(close.value, earlier, actions, earlier_start, start, at - start)
+  prove is_too_large(before, company, was) == is_too_large(after, company, at)
 }
 
-proof fn has_same_actions(one: View, other: View, company: Text, date: Date) {
-  require ledger.agree_through(one.known_splits(company), other.known_splits(company), date)
-  require ledger.agree_through(one.known_dividends(company), other.known_dividends(company), date)
+proof fn has_same_actions(one: View, other: View, company: Text, days: Period) {
+  require ledger.agree_during(one.known_splits(company), other.known_splits(company), days)
+  require ledger.agree_during(one.known_dividends(company), other.known_dividends(company), days)
   claim every action in known_actions(one, company) {
-    if action.date <= date { known_actions(other, company).has(action) }
+    if days.from < action.date <= days.to { known_actions(other, company).has(action) }
   }
 }
 
-proof fn begin_alike(one: [Action], other: [Action], date: Date) {
+// The actions after a period's first day, and up to its last.
+spec fn run_of(actions: [Action], days: Period) -> [Action] {
+  start = first_after(actions, days.from)
+  actions[start..max(start, first_after(actions, days.to))]
+}
+
+proof fn run_alike(one: [Action], other: [Action], days: Period) {
   require is_in_order(one) and is_in_order(other)
   require every action in one {
-    if action.date <= date { other.has(action) }
+    if days.from < action.date <= days.to { other.has(action) }
   }
 
   require every action in other {
-    if action.date <= date { one.has(action) }
+    if days.from < action.date <= days.to { one.has(action) }
   }
 
-  claim first_after(one, date) == first_after(other, date)
-  claim every i in 0..first_after(one, date) { identical(one[i], other[i]) }
+  claim identical(run_of(one, days), run_of(other, days))
 
-  (a, b) = (one[..first_after(one, date)], other[..first_after(other, date)])
-  same_members_sorted(a, b, precedes)
+  has_run(one, days)
+  has_run(other, days)
+  same_members_sorted(run_of(one, days), run_of(other, days), precedes)
 }
 
-proof fn carries_alike(close: Price, one: [Action], other: [Action], start: Int, end: Int) {
-  require end <= one.size and end <= other.size
-  require every i in 0..end { identical(one[i], other[i]) }
-  claim carried(close, one, start, end) == carried(close, other, start, end)
-  decreases end
+proof fn has_run(actions: [Action], days: Period) {
+  require is_in_order(actions)
+  claim is_in_order(run_of(actions, days))
+  claim every action in actions {
+    if days.from < action.date <= days.to { run_of(actions, days).has(action) }
+  }
 
-  if end > 0 { carries_alike(close, one, other, start, end - 1) }
+  claim every action in run_of(actions, days) {
+    days.from < action.date <= days.to and actions.has(action)
+  }
+}
+
+proof fn carries_alike(
+  close: Price,
+  one: [Action],
+  other: [Action],
+  one_start: Int,
+  other_start: Int,
+  count: Int,
+) {
+  require 0 <= one_start and 0 <= other_start and 0 <= count
+  require one_start + count <= one.size and other_start + count <= other.size
+  require identical(one[one_start..one_start + count], other[other_start..other_start + count])
+  claim carried(close, one, one_start, one_start + count)
+    == carried(close, other, other_start, other_start + count)
+  decreases count
+
+  if count > 0 {
+    carries_alike(close, one, other, one_start, other_start, count - 1)
+  }
 }

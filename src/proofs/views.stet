@@ -74,34 +74,38 @@ pub spec fn View.lacks_just(self, changes: [Change], after: View) -> Bool {
   after.known_at == @known_at and after.ledger.adds_just(changes, @known_at, @ledger)
 }
 
-// Whether the two have the same facts up to this day.
-pub spec fn agree_through<T: Copy + Owned>(one: [Dated<T>], other: [Dated<T>], date: Date) -> Bool {
+// Whether the two have the same facts on these days.
+pub spec fn agree_during<T: Copy + Owned>(
+  one: [Dated<T>],
+  other: [Dated<T>],
+  days: Period,
+) -> Bool {
   (every fact in one {
-    if fact.date <= date {
+    if days.from <= fact.date <= days.to {
       any it in other { identical(it, fact) }
     }
   })
     and every fact in other {
-      if fact.date <= date {
+      if days.from <= fact.date <= days.to {
         any it in one { identical(it, fact) }
       }
     }
 }
 
-pub proof fn knows_same_until(a: View, b: View, changes: [Change], company: Text, date: Date) {
+pub proof fn knows_same_during(a: View, b: View, changes: [Change], company: Text, days: Period) {
   require a.lacks_just(changes, b)
   require every change in changes, day: Date {
-    if is_trading_of(change, company, day) { date < day }
+    if is_trading_of(change, company, day) { day < days.from or days.to < day }
   }
 
   claim every day: Date {
-    if day <= date { a.known_price(company, day) == b.known_price(company, day) }
+    if days.from <= day <= days.to { a.known_price(company, day) == b.known_price(company, day) }
   }
 
-  claim agree_through(a.known_splits(company), b.known_splits(company), date)
-  claim agree_through(a.known_dividends(company), b.known_dividends(company), date)
+  claim agree_during(a.known_splits(company), b.known_splits(company), days)
+  claim agree_during(a.known_dividends(company), b.known_dividends(company), days)
 
-  timeline.same_days_were_known(a.ledger.prices, b.ledger.prices, company, date, a.known_at)
-  timeline.same_days_were_known(a.ledger.splits, b.ledger.splits, company, date, a.known_at)
-  timeline.same_days_were_known(a.ledger.dividends, b.ledger.dividends, company, date, a.known_at)
+  timeline.same_days_were_known(a.ledger.prices, b.ledger.prices, company, days, a.known_at)
+  timeline.same_days_were_known(a.ledger.splits, b.ledger.splits, company, days, a.known_at)
+  timeline.same_days_were_known(a.ledger.dividends, b.ledger.dividends, company, days, a.known_at)
 }
