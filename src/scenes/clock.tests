@@ -1,0 +1,126 @@
+// The server's clock runs ahead, and is then put right.
+import time
+import server/scenarios { Reply, TestClient, kill, move_clock, start, wait }
+import ./helpers {
+  add_company, approval, draft, member, moment_at, price, publish, release, split, ticker,
+  with_server,
+}
+
+with scenarios
+
+fn history(client: TestClient, known_at: Str) -> Reply {
+  client.get("/companies/acme/history?known_at={known_at}&fill=true")
+}
+
+fn first_release(lea: TestClient) -> Text {
+  publish(lea, [
+    add_company("acme"),
+    ticker("acme", "2020-01-02", "ACM"),
+    price("acme", "2027-02-26", "100"),
+    split("acme", "2027-03-05", 2, 1),
+  ])
+}
+
+// Returns the history that's given for `known_at` while the clock is this far ahead.
+fn ask_while_fast(client: TestClient, ahead: Duration, known_at: Str = "latest") -> Reply {
+  move_clock(ahead)
+  reply = history(client, known_at)
+  move_clock(-ahead)
+  reply
+}
+
+fn correction(lea: TestClient) -> Text { draft(lea, [price("acme", "2027-02-26", "101")]) }
+
+fn expect_behind(reply: Reply, newest: Str) {
+  expect reply.status() == 503 and reply.text_at("error") == "clock_behind"
+  expect reply.text_at("message").contains(newest)
+}
+
+test "after the clock has run a week ahead, `latest` and releasing are refused" {
+  restarts = each(false, true)
+  with_server(() => {
+    lea = member("lea", "lead")
+    first = first_release(lea)
+    (early, ahead) = (history(lea, first), ask_while_fast(lea, 24h * 7))
+    newest = ahead.text_at("known_at")
+    if restarts {
+      kill()
+      start([])
+    }
+
+    var paths = ["/companies", "/tickers/ACM", "/releases", "/releases/1"].map(
+      path => "{path}?known_at=latest"
+    )
+    for subject in ["/companies/acme", "/tickers/ACM"] {
+      paths.push("{subject}/history?known_at=latest")
+      paths.push("{subject}/comparison?before={first}&after=latest")
+      paths.push("{subject}/comparison?before=latest&after={first}")
+    }
+
+    for path in paths { expect_behind(lea.get(path), newest) }
+
+    path = correction(lea)
+    expect lea.get("{path}/preview/acme").status() == 200
+    expect_behind(release(lea, path), newest)
+    expect lea.get(path).status() == 200 and lea.get("/releases").int_at("items.size") == 1
+
+    expect history(lea, first).body == early.body and history(lea, newest).body == ahead.body
+    expect history(lea, "2027-03-02").text_at("adjusted_to") == "2027-03-02"
+  })
+}
+
+test "the refusal can be turned off, and ends once the clock is within 24 hours" {
+  way = each("setting", "waiting", "less ahead")
+  with_server(() => {
+    lea = member("lea", "lead")
+    _ = first_release(lea)
+    ahead = ask_while_fast(lea, if way == "less ahead" { 23h } else { 24h * 7 })
+    newest = ahead.text_at("known_at")
+    if way == "setting" {
+      kill()
+      start(["ALLOW_CLOCK_BEHIND=false"])
+      expect_behind(history(lea, "latest"), newest)
+      kill()
+      start(["ALLOW_CLOCK_BEHIND=true"])
+    } else if way == "waiting" {
+      expect_behind(history(lea, "latest"), newest)
+      move_clock((time.parse("2027-03-07T12:00:00Z") else panic("that's a time")) - Clock.now())
+    }
+
+    expect history(lea, "latest").text_at("adjusted_to")
+      == if way == "less ahead" { "2027-03-02" } else { "2027-03-08" }
+    expect moment_at(release(lea, correction(lea)), "released_at") > moment_at(ahead, "known_at")
+    expect history(lea, newest).body == ahead.body
+  })
+}
+
+test "a release on a fast clock counts too, and a refused one can be retried under its key" {
+  with_server(() => {
+    lea = member("lea", "lead")
+    move_clock(25h)
+    newest = first_release(lea)
+    move_clock(-25h)
+
+    path = correction(lea)
+    (retrying, approved) = (lea.with_header("idempotency-key", "k"), approval(lea, path))
+    wait(59m)
+    expect_behind(history(lea, "latest"), newest)
+    expect_behind(retrying.post("{path}/release", approved), newest)
+
+    wait(2m)
+    expect history(lea, "latest").text_at("known_at") == newest
+    expect retrying.post("{path}/release", approved).status() == 201
+  })
+}
+
+test "a time or a date that's asked for on a fast clock counts only as itself" {
+  with_server(() => {
+    lea = member("lea", "lead")
+    _ = first_release(lea)
+    expect ask_while_fast(lea, 24h * 7, "2027-03-01").status() == 200
+    expect history(lea, "latest").text_at("adjusted_to") == "2027-03-01"
+
+    newest = ask_while_fast(lea, 24h * 7, "2027-03-03").text_at("known_at")
+    expect_behind(history(lea, "latest"), newest)
+  })
+}
