@@ -1,4 +1,5 @@
 // The server's clock runs ahead, and is then put right.
+import random
 import time
 import server/scenarios { Reply, TestClient, kill, move_clock, start, wait }
 import ./helpers {
@@ -123,4 +124,62 @@ test "a time or a date that's asked for on a fast clock counts only as itself" {
     newest = ask_while_fast(lea, 24h * 7, "2027-03-03").text_at("known_at")
     expect_behind(history(lea, "latest"), newest)
   })
+}
+
+// The clock is set to drawn times within a few days, between questions, releases and restarts.
+// `newest` is worked out from the replies alone.
+fn run_wrong_clocks(edit rng: random.Rng) {
+  lea = member("lea", "lead")
+  began = Clock.now()
+  var newest = moment_at(history(lea, first_release(lea)), "known_at"), answers = List<Reply>()
+  for step in 0..120 {
+    // The times drift forward, or the newest moment would soon be out of their reach.
+    move_clock(began + 1h * (step + 1) + 1m * rng.below(72 * 60) - Clock.now())
+    is_behind = newest > Clock.now() + 24h
+    match rng.below(8) {
+      0 | 1 => {
+        reply = history(lea, "latest")
+        if is_behind {
+          expect_behind(reply, "{newest}")
+        } else {
+          expect newest <= moment_at(reply, "known_at") <= Clock.now() + 24h
+          answers.push(reply)
+        }
+      }
+      2 | 3 => {
+        path = draft(lea, [price("acme", "2027-02-26", "{101 + step}")])
+        reply = release(lea, path)
+        if is_behind {
+          expect_behind(reply, "{newest}")
+          expect lea.delete(path).status() == 204
+        } else {
+          expect newest < moment_at(reply, "released_at") <= Clock.now() + 24h + 1ms
+          newest = moment_at(reply, "released_at")
+        }
+      }
+      4..=6 => {
+        asked = began + 1s + (Clock.now() - began) * rng.below(100) / 100
+        answers.push(history(lea, "{asked}"))
+      }
+      else => {
+        kill()
+        start([])
+      }
+    }
+
+    if answers.last() is some(last) { newest = max(newest, moment_at(last, "known_at")) }
+  }
+
+  move_clock(began - Clock.now())
+  for answer in answers {
+    expect history(lea, answer.text_at("known_at")).body == answer.body
+  }
+}
+
+test "whatever the clock does, nothing is dated over a day ahead, and no answer changes" (
+  seed: u64,
+) {
+  set_time_limit(2m)
+  var rng = random.new(seed)
+  with_server(() => run_wrong_clocks(edit rng))
 }
