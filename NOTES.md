@@ -19,6 +19,7 @@
 13. `from` and `to` choose which days I get, and never change a day's figures.
 14. No release repeats a split within 30 days without a reason.
 15. No draft replaces something that was released after it was last saved.
+16. Asking again for a moment gives the same answer, whatever the clock has done.
 
 ## Other rules
 - A lead may release their own draft. Each release records both names.
@@ -48,7 +49,9 @@
 - `dividends` and `fill` are each exactly `true` or `false`. An empty one is refused.
 - A query name that a route doesn't take is refused even if it has no value. If the name itself is empty, as in `?=1`, the refusal has no `field`.
 - A cursor for the releases works with any `known_at`, or none. One that the server didn't give gets the first page.
-- A release is always dated after every moment that has been answered for. So if the server's clock ever ran ahead, releases are dated ahead too, until real time catches up.
+- A release is always dated after every moment that has been answered for. So if the server's clock ever ran ahead, `latest` and releases are dated ahead too, until real time catches up: by up to 24 hours, or by any amount under `ALLOW_CLOCK_BEHIND`.
+- A question with a time or a date settles just that moment, and not the clock's time. So asking about an earlier day on a fast clock causes no `clock_behind`. A moment counts as answered for even if its answer was a 404. In data from before this rule, such a question counts as the clock's time then.
+- While the clock is behind, a release gets `clock_behind` even if its preview is stale or has conflicts. A draft that's missing or already released still gets its own refusal.
 - Members are disabled and never removed, and releases go on naming them. Their drafts stay open, for a lead to release or discard.
 - Removing an admin leaves the accounts that they set up alone, even though they may know those passwords.
 - No admin can reset an admin's password, even a disabled one's. It can be reset once they've been demoted.

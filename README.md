@@ -11,6 +11,8 @@ It listens on http://127.0.0.1:8080 and saves its data in data/. `HOST`, `PORT` 
 
 **If you're locked out.** One admin can disable or demote all the others. To get back in, restart the server with an `ADMIN_NAME` that no member has ever had, and an `ADMIN_PASSWORD` for it. That adds an admin, who can log in and put everyone's access right. A name that's already in use gets nothing back, neither its access nor a new password. When you remove an admin whom you don't trust, also look for members that they added, or whose passwords they set.
 
+**If the clock ran ahead.** A moment that has been answered for is final, even if the clock was wrong. So while the clock is more than 24 hours behind the newest moment that has been answered for or released at, `latest` and releasing get 503 `clock_behind`, and change nothing. The message gives that moment. Everything else still works, including drafts, previews and questions with a time or a date. If the clock is slow, put it right. If it was fast, either wait until it's within 24 hours, or restart with `ALLOW_CLOCK_BEHIND=true`. That turns the refusal off, so `latest` is that future moment, with its splits, dividends and filled days, and releases are dated after it.
+
 ## An example
 
 Log in, and draft a company whose price halves overnight. The admin can act in every role.
@@ -134,6 +136,10 @@ Several rules share these gaps, which are only tested:
 - Proved: Each name, price, split, dividend and ticker is read as it stood at that moment. A period leaves out no price that was known, and a page skips no company.
 - Proved: A route reads only at a time or a date that it was asked for. No release is dated earlier than the server's clock.
 - Only tested: What `latest` means. That a moment stays settled through a race, a restart or a clock that goes back.
+
+**A wrong clock is reported.**
+- Proved: The check of the clock refuses just when it's more than 24 hours behind, and that isn't allowed. The moment that `latest` stands for has passed that check, and so has the newest settled moment when a release is made.
+- Only tested: That `latest` is checked against the server's own clock, and that the setting reaches the check. The refusal's status and message, and that it changes nothing.
 
 **No foresight in the releases.**
 - Proved: The releases up to a settled moment never change. With a time or a date in `known_at`, a page has only releases made by then, whatever the cursor, and one that's asked for by number is found just if it had been made by then.

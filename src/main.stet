@@ -12,6 +12,7 @@ import server/saved_state
 import server/saved_state_disk
 import ./access { Role }
 import ./accounts
+import ./clock_behind
 import ./drafts
 import ./previews
 import ./releases
@@ -43,7 +44,9 @@ pub fn main() {
 
   // Check the settings first, since opening the data may upgrade it, and that can't be undone.
   http_config.validate(host)
-  with saved_state.Store = saved_state_disk.open(database) {
+  clock_policy = clock_behind.read_policy()
+  with saved_state.Store = saved_state_disk.open(database),
+      settings.Given = settings.give(clock_policy) {
     members.add_admin_from_env("ADMIN_NAME", "ADMIN_PASSWORD", database, Role.admin.rank)
     cores.each(config.core_count(port), _ => {
       http.serve(
@@ -51,7 +54,7 @@ pub fn main() {
         port,
         http_config,
         sign_in,
-        http.coded_errors,
+        clock_behind.errors,
         add_routes,
         store: database.upkeep(),
       )

@@ -2,6 +2,7 @@
 import error
 import time { Date }
 import server/http { SignedIn }
+import ./clock_behind
 import ./london
 import ./market { Day }
 import ./state { database }
@@ -36,6 +37,7 @@ pub Choice is FromText {
 pub fn settle(caller: SignedIn<Text>, choice: Choice) -> Moment {
   claim if succeeds and choice is :at(moment) { result == moment }
   claim if succeeds and choice is :end_of(date) { result == london.end_of(date) }
+  claim if succeeds and choice is :latest { clock_behind.check(result, _, _) returned _ }
 
   now = Clock.now()
   needed = match choice {
@@ -50,11 +52,16 @@ pub fn settle(caller: SignedIn<Text>, choice: Choice) -> Moment {
       fail error.bad_request("That moment is still to come.", code: "future_moment")
     }
 
+    // It settles no more than it answers for, in case the clock is ahead.
+    answered = if choice is :latest { now } else { needed }
     database.change(caller, (state, tx) => {
       tx.allow_when_full()
-      state.ledger.settle(now)
+      state.ledger.settle(answered)
     })
   }
 
-  if choice is :latest { database.state().ledger.settled } else { needed }
+  if choice is not :latest { return needed }
+  newest = database.state().ledger.settled
+  clock_behind.check(newest, now, clock_behind.given_policy())
+  newest
 }

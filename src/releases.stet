@@ -8,6 +8,7 @@ import server/verbs { Verbs }
 import ./access { Lead, Role }
 import ./archive
 import ./changes { Change }
+import ./clock_behind
 import ./ledger { Ledger }
 import ./moments { Choice }
 import ./paging { Page, PageSize }
@@ -144,6 +145,12 @@ fn release(lead: Lead, request: Request, id: Str, approval: Approval) -> Respons
       }
     }
 
+    claim before Ledger.publish(_, _, now) {
+      any clock_behind.check(settled, checked, _) returned _ {
+        settled == (old state).ledger.settled and checked == now
+      }
+    }
+
     if tx.role < Role.lead.rank { fail error.forbidden() }
     if state.releases.find(it => it.draft, id) is some((number, _)) {
       fail error.conflict("That draft became release {number}.", code: "already_released")
@@ -151,6 +158,7 @@ fn release(lead: Lead, request: Request, id: Str, approval: Approval) -> Respons
 
     draft = error.found(state.drafts.get(id))
     preview = error.found(previewed)
+    clock_behind.check(state.ledger.settled, tx.now, clock_behind.given_policy())
     check_approval(approval, preview, draft.revision, state.latest_release())
 
     number = state.latest_release() + 1
