@@ -86,7 +86,7 @@ The roles are researcher, steward, lead and admin, and each may do all that the 
 
 A history, a comparison and a company's preview also take `from` and `to`, which are inclusive. A history and a comparison take `dividends`, and a history takes `fill`. Each is `true` or `false`. Every GET under `/companies`, `/tickers`, `/releases` and `/drafts` refuses a query name that it doesn't take, with 400 `unknown_name` and that name in `field`. Of those, the lists that take `limit` and `cursor` are `/companies`, `/releases` and `/drafts`.
 
-**Access.** Any admin may set any member's `role` and `disabled`, including another admin's and their own. It applies from that member's next request, and to any write of theirs that's under way. Disabling ends their sessions. A change that would leave no enabled admin gets 409 `last_admin`, and changes nothing.
+**Access.** Any admin may set any member's `role` and `disabled`, including another admin's and their own. It applies from that member's next request, and to any write of theirs that's under way. Disabling ends their sessions. A change that would leave no enabled admin gets 409 `last_admin`, and changes nothing. A member may have 1,000 sessions at once, and a login beyond that ends an old one.
 
 **Moments.** `known_at`, `before` and `after` are each an RFC 3339 time, a date, which means the end of that day in London, or `latest`. A moment that's still to come is refused. A reply names its exact moment, and asking with that gives the same answer for good.
 

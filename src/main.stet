@@ -42,10 +42,15 @@ pub fn main() {
     staff_role: access.staff_role,
   }
 
+  // Each of a backtest's workers may log in for itself.
+  store_options = saved_state.Options {
+    members: members.Options { max_sessions_per_member: 1_000 },
+  }
+
   // Check the settings first, since opening the data may upgrade it, and that can't be undone.
   http_config.validate(host)
   clock_policy = clock_behind.read_policy()
-  with saved_state.Store = saved_state_disk.open(database),
+  with saved_state.Store = saved_state_disk.open(database, store_options),
       settings.Given = settings.give(clock_policy) {
     members.add_admin_from_env("ADMIN_NAME", "ADMIN_PASSWORD", database, Role.admin.rank)
     cores.each(config.core_count(port), _ => {
