@@ -1,7 +1,7 @@
 # Notes
 
 ## Open questions
-- Is a company filled after a `delist` if it has never had a ticker? The ticket on filling says that nothing is filled from the date of a `delist`, and also that a company that hasn't had a ticker yet is filled as usual. For now the `delist` wins, since a hole does a backtest less harm than a price that couldn't be traded at.
+None.
 
 ## Rules that must always hold
 1. Nothing released after the moment that I chose affects my answer, in the releases too, so asking again gives the same answer. That includes a later dividend, or a correction to its base.
@@ -26,10 +26,12 @@
 - An unexplained jump stops a release unless the lead accepts it, and that's recorded.
 - A fact is known from its release, and never earlier. So a first load of old prices is unknown at any earlier moment.
 - While the disk is full, a moment that can't be settled gets 507, and from the next midnight so does `latest`. Moments that are already settled are still answered.
+- While the disk is full, a change of access gets 507, and `/healthz` only says that the server is up.
 - A price's unit isn't stored, so stewards keep to one for each company. A company here is one line of shares.
 - A price is above 0 and below 1,000,000,000, and can't be dated after today. Splits, dividends and ticker changes can.
 - Dates are in the years 1900 to 2199. There's no trading calendar, and a day without a price is left out, unless it's a weekday and a history asks for `fill=true`.
 - A filled day has all the figures of the close that it repeats. So a split or a dividend between the two still adjusts that close once, as rules 3 and 9 need, and a filled day never shows a gain or a loss.
+- A `delist` stops the filling, even if the company has never had a ticker.
 - A day is still to come, and so isn't filled, if it's after the chosen moment's date in London, whatever today is. Rule 1 needs that. The moment's own date is filled, even if its close hasn't been released yet.
 - A company's id is 1 to 40 of a-z, 0-9 and -. A ticker is 1 to 20 of A-Z, 0-9, . and -, and starts with a letter or a digit. A name, a title or a reason has at most 500 bytes.
 - Each side of a split is 1 to 1,000,000 shares, so a consolidation is a split too. A company has at most one split on a day, 100 splits in all, and 100 spells under a ticker.

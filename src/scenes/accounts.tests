@@ -1,5 +1,7 @@
-import server/scenarios { as_user }
-import ./helpers { add_company, add_member, draft_body, log_in, member, try_log_in, with_server }
+import server/scenarios { anonymous, as_user, set_disk_fault }
+import ./helpers {
+  add_company, add_member, draft_body, log_in, member, set_access, try_log_in, with_server,
+}
 
 with scenarios
 
@@ -47,5 +49,16 @@ test "a member changes their password, and an admin resets it" {
     expect admin.put("/members/{id}/password", `{"password":"third word"}`).status() == 204
     expect ray.post("/logout", "").status() == 401
     expect try_log_in("ray", "third word").status() == 200
+  })
+}
+
+test "while the disk is full, a change of access is refused, and the server still says it's up" {
+  with_server(() => {
+    admin = log_in("admin")
+    id = add_member(admin, "ray", "researcher")
+    ray = log_in("ray")
+    set_disk_fault(:full)
+    expect set_access(admin, id, "researcher", disabled: true).status() == 507
+    expect ray.get("/releases").status() == 200 and anonymous().get("/healthz").status() == 200
   })
 }
