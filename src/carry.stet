@@ -221,6 +221,8 @@ pub fn first_too_large(view: View, company: Str, days: [Date]) -> Date? {
 
     close = view.price_before(company, action.date) else break
     start = count_through(actions, close.date)
+
+    // All of these have that close as their base.
     prove every at in start..end {
       view.known_price_before(company, actions[at].date) == some(close)
     }

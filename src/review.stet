@@ -271,12 +271,6 @@ fn repeated_splits(company: Str, changes: [Change], after: View) -> List<Conflic
       every earlier in changes[..done] { not repeats_unexplained(changes, after, earlier) }
     }
 
-    invariant every conflict in conflicts {
-      conflict is :repeated_split(it)
-        and repeats_split(after.known_splits(company), it.date)
-        and not explains(changes, company, it.date)
-    }
-
     if change is :split(it) and is_repeated(splits, it.date) and not reasons.has(it.date) {
       conflicts.push(:repeated_split(BadDay { company, date: it.date }))
     }

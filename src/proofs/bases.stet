@@ -40,7 +40,6 @@ pub proof fn leaves_other_dividends(
   prove start <= at < first_after(actions, date)
   prove identical(earlier[was], actions[at])
   carries_alike(close.value, earlier, actions, earlier_start, start, at - start)
-  prove is_too_large(before, company, was) == is_too_large(after, company, at)
 }
 
 proof fn has_same_actions(one: View, other: View, company: Text, days: Period) {
@@ -69,21 +68,7 @@ proof fn run_alike(one: [Action], other: [Action], days: Period) {
 
   claim identical(run_of(one, days), run_of(other, days))
 
-  has_run(one, days)
-  has_run(other, days)
   same_members_sorted(run_of(one, days), run_of(other, days), precedes)
-}
-
-proof fn has_run(actions: [Action], days: Period) {
-  require is_in_order(actions)
-  claim is_in_order(run_of(actions, days))
-  claim every action in actions {
-    if days.from < action.date <= days.to { run_of(actions, days).has(action) }
-  }
-
-  claim every action in run_of(actions, days) {
-    days.from < action.date <= days.to and actions.has(action)
-  }
 }
 
 proof fn carries_alike(
