@@ -3,7 +3,8 @@ import random
 import tasks
 import server/scenarios { TestClient, power_loss, start, wait }
 import ./helpers {
-  add_company, add_member, approval, draft, draft_body, log_in, set_access, try_log_in, with_server,
+  add_company, add_member, approval, draft, draft_body, first_admin_id, log_in, set_access,
+  try_log_in, with_server,
 }
 
 with scenarios
@@ -55,9 +56,7 @@ test "everyone has just the access that an admin last gave them, and an admin is
   var rng = random.new(seed)
   with_server(() => {
     admin = log_in("admin")
-    var people: List<Person> = [
-      Person { name: "admin", id: admin.get("/members").text_at("items.0.id"), client: admin },
-    ]
+    var people: List<Person> = [Person { name: "admin", id: first_admin_id(admin), client: admin }]
     for name in ["bob", "cat"] {
       id = add_member(admin, name, "admin")
       people.push(Person { name, id, client: log_in(name) })

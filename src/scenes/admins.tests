@@ -2,20 +2,11 @@
 import tasks
 import server/scenarios { Reply, TestClient, start }
 import ./helpers {
-  add_company, add_member, approval, draft, draft_body, log_in, publish, set_access, try_log_in,
+  add_company, add_member, approval, draft, draft_body, first_admin_id, log_in, publish, set_access,
+  try_log_in, with_server,
 }
-
-import ../main
 
 with scenarios
-
-// Runs a scene whose first admin is Ada, and passes it her client and her id.
-fn with_ada(scene: fn(TestClient, Text)) {
-  scenarios.run(main.main, settings: ["ADMIN_NAME=ada", "ADMIN_PASSWORD=ada password"], () => {
-    ada = log_in("ada")
-    scene(ada, ada.get("/members").text_at("items.0.id"))
-  })
-}
 
 fn enabled_admins(admin: TestClient) -> List<Text> {
   listed = admin.get("/members")
@@ -31,66 +22,73 @@ fn is_last_admin(reply: Reply) -> Bool {
 }
 
 test "an admin who leaves releases nothing more, and their releases still name them" {
-  with_ada((ada, _) => {
-    bob_id = add_member(ada, "bob", "admin")
+  with_server(() => {
+    admin = log_in("admin")
+    bob_id = add_member(admin, "bob", "admin")
     bob = log_in("bob")
     _ = publish(bob, [add_company("acme")])
     path = draft(bob, [add_company("bolt")])
     approved = approval(bob, path)
 
-    disabled = set_access(ada, bob_id, "admin", disabled: true)
+    disabled = set_access(admin, bob_id, "admin", disabled: true)
     expect disabled.status() == 200
     expect disabled.text_at("role") == "admin" and disabled.json_at("disabled") == "true"
     expect bob.post("{path}/release", approved).status() == 401
     expect try_log_in("bob", "bob password").status() == 403
-    expect ada.get("/releases/1").text_at("released_by") == "bob"
+    expect admin.get("/releases/1").text_at("released_by") == "bob"
 
-    expect set_access(ada, bob_id, "researcher").status() == 200
+    expect set_access(admin, bob_id, "researcher").status() == 200
     expect bob.get("/releases").status() == 401
     expect log_in("bob").post("/drafts", draft_body([add_company("cask")])).status() == 403
   })
 }
 
 test "an admin steps down only while another is enabled" {
-  with_ada((ada, ada_id) => {
-    expect is_last_admin(set_access(ada, ada_id, "admin", disabled: true))
-    expect is_last_admin(set_access(ada, ada_id, "lead"))
-    expect enabled_admins(ada) == ["ada"]
+  with_server(() => {
+    admin = log_in("admin")
+    admin_id = first_admin_id(admin)
+    expect is_last_admin(set_access(admin, admin_id, "admin", disabled: true))
+    expect is_last_admin(set_access(admin, admin_id, "lead"))
+    expect enabled_admins(admin) == ["admin"]
 
-    bob_id = add_member(ada, "bob", "admin")
-    expect set_access(ada, bob_id, "admin", disabled: true).status() == 200
-    expect is_last_admin(set_access(ada, ada_id, "lead"))
+    bob_id = add_member(admin, "bob", "admin")
+    expect set_access(admin, bob_id, "admin", disabled: true).status() == 200
+    expect is_last_admin(set_access(admin, admin_id, "lead"))
 
-    expect set_access(ada, bob_id, "admin").status() == 200
-    expect set_access(ada, ada_id, "lead").status() == 200
-    expect ada.get("/members").status() == 403
+    expect set_access(admin, bob_id, "admin").status() == 200
+    expect set_access(admin, admin_id, "lead").status() == 200
+    expect admin.get("/members").status() == 403
   })
 }
 
 test "no admin resets an admin's password" {
-  with_ada((ada, ada_id) => {
-    bob_id = add_member(ada, "bob", "admin")
-    expect set_access(ada, bob_id, "admin", disabled: each(false, true)).status() == 200
-    for id in [ada_id, bob_id] {
-      expect ada.put("/members/{id}/password", `{"password":"another password"}`).status() == 403
+  with_server(() => {
+    admin = log_in("admin")
+    admin_id = first_admin_id(admin)
+    bob_id = add_member(admin, "bob", "admin")
+    expect set_access(admin, bob_id, "admin", disabled: each(false, true)).status() == 200
+    for id in [admin_id, bob_id] {
+      expect admin.put("/members/{id}/password", `{"password":"another password"}`).status() == 403
     }
   })
 }
 
 test "a restart gives no access back to the member in ADMIN_NAME, but a new name gets in" {
-  with_ada((ada, ada_id) => {
-    bob_id = add_member(ada, "bob", "admin")
-    expect set_access(log_in("bob"), ada_id, "admin", disabled: true).status() == 200
-    start(["ADMIN_NAME=ada", "ADMIN_PASSWORD=ada password"])
-    expect try_log_in("ada", "ada password").status() == 403
+  with_server(() => {
+    admin = log_in("admin")
+    admin_id = first_admin_id(admin)
+    bob_id = add_member(admin, "bob", "admin")
+    expect set_access(log_in("bob"), admin_id, "admin", disabled: true).status() == 200
+    start(["ADMIN_NAME=admin", "ADMIN_PASSWORD=admin password"])
+    expect try_log_in("admin", "admin password").status() == 403
     expect try_log_in("bob", "bob password").status() == 200
 
     // This is how README.md says to get back in.
     start(["ADMIN_NAME=rescue", "ADMIN_PASSWORD=rescue password"])
     rescue = log_in("rescue")
     expect set_access(rescue, bob_id, "researcher").status() == 200
-    expect set_access(rescue, ada_id, "lead").status() == 200
-    for name in ["ada", "bob"] {
+    expect set_access(rescue, admin_id, "lead").status() == 200
+    for name in ["admin", "bob"] {
       start(["ADMIN_NAME={name}", "ADMIN_PASSWORD={name} password"])
       expect enabled_admins(rescue) == ["rescue"]
     }
@@ -100,9 +98,11 @@ test "a restart gives no access back to the member in ADMIN_NAME, but a new name
 test "when the only two admins remove each other or themselves at once, one is left" {
   (role, disabled) = each(("admin", true), ("lead", false))
   is_mutual = each(true, false)
-  with_ada((ada, ada_id) => {
-    ids = [ada_id, add_member(ada, "bob", "admin")]
-    admins = [ada, log_in("bob")]
+  with_server(() => {
+    admin = log_in("admin")
+    admin_id = first_admin_id(admin)
+    ids = [admin_id, add_member(admin, "bob", "admin")]
+    admins = [admin, log_in("bob")]
     statuses = simulate(only: [], () => tasks.map_index(2, i => {
       set_access(admins[i], ids[if is_mutual { 1 - i } else { i }], role, disabled).status()
     }))
@@ -110,6 +110,6 @@ test "when the only two admins remove each other or themselves at once, one is l
     first = statuses.find(200) else panic("neither was removed")
     expect statuses[1 - first] == if not is_mutual { 409 } else if disabled { 401 } else { 403 }
     left = if is_mutual { first } else { 1 - first }
-    expect enabled_admins(admins[left]) == [["ada", "bob"][left]]
+    expect enabled_admins(admins[left]) == [["admin", "bob"][left]]
   })
 }

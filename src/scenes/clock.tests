@@ -1,17 +1,14 @@
-// The server's clock runs ahead, and is then put right.
+// The server's clock is wrong, and is then put right. The histories are filled, since their days
+// then depend on the moment's date too.
 import random
 import time
 import server/scenarios { Reply, TestClient, kill, move_clock, start, wait }
 import ./helpers {
-  add_company, approval, draft, member, moment_at, price, publish, release, split, ticker,
-  with_server,
+  add_company, approval, draft, filled_history, member, moment_at, price, publish, release, split,
+  ticker, with_server,
 }
 
 with scenarios
-
-fn history(client: TestClient, known_at: Str) -> Reply {
-  client.get("/companies/acme/history?known_at={known_at}&fill=true")
-}
 
 fn first_release(lea: TestClient) -> Text {
   publish(lea, [
@@ -25,7 +22,7 @@ fn first_release(lea: TestClient) -> Text {
 // Returns the history that's given for `known_at` while the clock is this far ahead.
 fn ask_while_fast(client: TestClient, ahead: Duration, known_at: Str = "latest") -> Reply {
   move_clock(ahead)
-  reply = history(client, known_at)
+  reply = filled_history(client, known_at)
   move_clock(-ahead)
   reply
 }
@@ -42,7 +39,7 @@ test "after the clock has run a week ahead, `latest` and releasing are refused" 
   with_server(() => {
     lea = member("lea", "lead")
     first = first_release(lea)
-    (early, ahead) = (history(lea, first), ask_while_fast(lea, 24h * 7))
+    (early, ahead) = (filled_history(lea, first), ask_while_fast(lea, 24h * 7))
     newest = ahead.text_at("known_at")
     if restarts {
       kill()
@@ -65,8 +62,9 @@ test "after the clock has run a week ahead, `latest` and releasing are refused" 
     expect_behind(release(lea, path), newest)
     expect lea.get(path).status() == 200 and lea.get("/releases").int_at("items.size") == 1
 
-    expect history(lea, first).body == early.body and history(lea, newest).body == ahead.body
-    expect history(lea, "2027-03-02").text_at("adjusted_to") == "2027-03-02"
+    expect filled_history(lea, first).body == early.body
+      and filled_history(lea, newest).body == ahead.body
+    expect filled_history(lea, "2027-03-02").text_at("adjusted_to") == "2027-03-02"
   })
 }
 
@@ -80,18 +78,18 @@ test "the refusal can be turned off, and ends once the clock is within 24 hours"
     if way == "setting" {
       kill()
       start(["ALLOW_CLOCK_BEHIND=false"])
-      expect_behind(history(lea, "latest"), newest)
+      expect_behind(filled_history(lea, "latest"), newest)
       kill()
       start(["ALLOW_CLOCK_BEHIND=true"])
     } else if way == "waiting" {
-      expect_behind(history(lea, "latest"), newest)
+      expect_behind(filled_history(lea, "latest"), newest)
       move_clock((time.parse("2027-03-07T12:00:00Z") else panic("that's a time")) - Clock.now())
     }
 
-    expect history(lea, "latest").text_at("adjusted_to")
+    expect filled_history(lea, "latest").text_at("adjusted_to")
       == if way == "less ahead" { "2027-03-02" } else { "2027-03-08" }
     expect moment_at(release(lea, correction(lea)), "released_at") > moment_at(ahead, "known_at")
-    expect history(lea, newest).body == ahead.body
+    expect filled_history(lea, newest).body == ahead.body
   })
 }
 
@@ -105,11 +103,11 @@ test "a release on a fast clock counts too, and a refused one can be retried und
     path = correction(lea)
     (retrying, approved) = (lea.with_header("idempotency-key", "k"), approval(lea, path))
     wait(59m)
-    expect_behind(history(lea, "latest"), newest)
+    expect_behind(filled_history(lea, "latest"), newest)
     expect_behind(retrying.post("{path}/release", approved), newest)
 
     wait(2m)
-    expect history(lea, "latest").text_at("known_at") == newest
+    expect filled_history(lea, "latest").text_at("known_at") == newest
     expect retrying.post("{path}/release", approved).status() == 201
   })
 }
@@ -119,10 +117,10 @@ test "a time or a date that's asked for on a fast clock counts only as itself" {
     lea = member("lea", "lead")
     _ = first_release(lea)
     expect ask_while_fast(lea, 24h * 7, "2027-03-01").status() == 200
-    expect history(lea, "latest").text_at("adjusted_to") == "2027-03-01"
+    expect filled_history(lea, "latest").text_at("adjusted_to") == "2027-03-01"
 
     newest = ask_while_fast(lea, 24h * 7, "2027-03-03").text_at("known_at")
-    expect_behind(history(lea, "latest"), newest)
+    expect_behind(filled_history(lea, "latest"), newest)
   })
 }
 
@@ -131,14 +129,15 @@ test "a time or a date that's asked for on a fast clock counts only as itself" {
 fn run_wrong_clocks(edit rng: random.Rng) {
   lea = member("lea", "lead")
   began = Clock.now()
-  var newest = moment_at(history(lea, first_release(lea)), "known_at"), answers = List<Reply>()
+  var newest = moment_at(filled_history(lea, first_release(lea)), "known_at")
+  var answers = List<Reply>()
   for step in 0..120 {
     // The times drift forward, or the newest moment would soon be out of their reach.
     move_clock(began + 1h * (step + 1) + 1m * rng.below(72 * 60) - Clock.now())
     is_behind = newest > Clock.now() + 24h
     match rng.below(8) {
       0 | 1 => {
-        reply = history(lea, "latest")
+        reply = filled_history(lea, "latest")
         if is_behind {
           expect_behind(reply, "{newest}")
         } else {
@@ -159,7 +158,7 @@ fn run_wrong_clocks(edit rng: random.Rng) {
       }
       4..=6 => {
         asked = began + 1s + (Clock.now() - began) * rng.below(100) / 100
-        answers.push(history(lea, "{asked}"))
+        answers.push(filled_history(lea, "{asked}"))
       }
       else => {
         kill()
@@ -172,7 +171,7 @@ fn run_wrong_clocks(edit rng: random.Rng) {
 
   move_clock(began - Clock.now())
   for answer in answers {
-    expect history(lea, answer.text_at("known_at")).body == answer.body
+    expect filled_history(lea, answer.text_at("known_at")).body == answer.body
   }
 }
 

@@ -1,15 +1,11 @@
 // Drafting and releasing dividends, and what stops a release.
 import server/scenarios { TestClient, kill, start }
 import ./helpers {
-  add_company, approval, column, day, dividend, draft, draft_body, member, price, publish,
-  remove_dividend, remove_price, remove_split, split, with_server,
+  add_company, approval, column, conflicts, day, dividend, draft, draft_body, draft_conflicts,
+  member, price, publish, remove_dividend, remove_price, remove_split, split, with_server,
 }
 
 with scenarios
-
-fn conflicts(client: TestClient, changes: [Text]) -> Text {
-  client.get("{draft(client, changes)}/preview").json_at("conflicts")
-}
 
 test "a bad dividend is refused" {
   with_server(() => {
@@ -25,11 +21,11 @@ test "a bad dividend is refused" {
       expect reply.status() == 400 and reply.text_at("error") == "repeated_change"
     }
 
-    expect conflicts(lea, [paid]) == `[{"type":"unknown_company","change":0}]`
+    expect draft_conflicts(lea, [paid]) == `[{"type":"unknown_company","change":0}]`
 
     // A day's price, split and dividend are three different things.
     same_day = [price("acme", "2024-06-04", "1"), split("acme", "2024-06-04", 2, 1), paid]
-    expect conflicts(lea, same_day + [add_company("acme")]) == "[]"
+    expect draft_conflicts(lea, same_day + [add_company("acme")]) == "[]"
   })
 }
 
@@ -42,9 +38,9 @@ test "a dividend can be removed only while it's there" {
     expect column(lea.get("/releases/1"), "changes", "type") == "add_company dividend"
 
     nothing = `[{"type":"nothing_to_remove","change":0}]`
-    expect conflicts(lea, [remove_dividend("acme", "2199-01-05")]) == nothing
+    expect draft_conflicts(lea, [remove_dividend("acme", "2199-01-05")]) == nothing
     _ = publish(lea, [remove_dividend("acme", "2199-01-04")])
-    expect conflicts(lea, [remove_dividend("acme", "2199-01-04")]) == nothing
+    expect draft_conflicts(lea, [remove_dividend("acme", "2199-01-04")]) == nothing
   })
 }
 
@@ -75,11 +71,11 @@ test "a base is carried through the splits and dividends since its close" {
       price("acme", "2024-06-07", "40"),
     ]
     expect_stopped(lea, others + [dividend("acme", "2024-06-06", "45")], too_large("2024-06-06"))
-    expect conflicts(lea, others + [dividend("acme", "2024-06-06", "44.999999")]) == "[]"
+    expect draft_conflicts(lea, others + [dividend("acme", "2024-06-06", "44.999999")]) == "[]"
 
     // On the day of the split, it's paid on the old shares.
     expect_stopped(lea, others + [dividend("acme", "2024-06-05", "90")], too_large("2024-06-05"))
-    expect conflicts(lea, others + [dividend("acme", "2024-06-05", "89.999999")]) == "[]"
+    expect draft_conflicts(lea, others + [dividend("acme", "2024-06-05", "89.999999")]) == "[]"
   })
 }
 
@@ -99,7 +95,7 @@ test "a change to a price, a split or another dividend can leave a dividend too 
       dividend("acme", "2024-06-04", "96"),
     ] {
       expect_stopped(lea, [change], too_large("2024-06-05"))
-      expect conflicts(lea, [change, remove_dividend("acme", "2024-06-05")]) == "[]"
+      expect draft_conflicts(lea, [change, remove_dividend("acme", "2024-06-05")]) == "[]"
     }
   })
 }
@@ -136,7 +132,7 @@ test "two drafts that are each safe can't together leave a dividend too large" {
     approved = approval(lea, paths[0])
     expect lea.post("{paths[0]}/release", approved).status() == 201
     expect lea.post("{paths[1]}/release", approved).text_at("error") == "stale_preview"
-    expect lea.get("{paths[1]}/preview").json_at("conflicts") == too_large("2024-06-05")
+    expect conflicts(lea, paths[1]) == too_large("2024-06-05")
   })
 }
 
@@ -150,8 +146,9 @@ test "a company has at most 1,000 dividends" {
       expect_stopped(lea, [dividend("acme", day(1), amount)], too_many)
     }
 
-    expect conflicts(lea, [dividend("acme", day(2), "1")]) == "[]"
-    expect conflicts(lea, [dividend("acme", day(1), "1"), remove_dividend("acme", day(2))]) == "[]"
+    expect draft_conflicts(lea, [dividend("acme", day(2), "1")]) == "[]"
+    expect draft_conflicts(lea, [dividend("acme", day(1), "1"), remove_dividend("acme", day(2))])
+      == "[]"
 
     path = draft(lea, List.filled_by(101, i => split("acme", day(i + 1), 2, 1)))
     expect column(lea.get("{path}/preview"), "conflicts", "type")

@@ -1,18 +1,14 @@
 // What researchers are told of dividends.
 import server/scenarios { Reply, TestClient, kill, start, wait }
 import ./helpers {
-  add_company, column, day, dividend, draft, member, price, publish, remove_dividend, split, ticker,
-  with_server,
+  add_company, column, day, dividend, draft, history, member, price, publish, remove_dividend,
+  split, ticker, with_server,
 }
 
 with scenarios
 
-fn history(client: TestClient, known_at: Str, period: Str = "") -> Reply {
-  client.get("/companies/acme/history?known_at={known_at}&dividends=true{period}")
-}
-
 fn totals(client: TestClient, known_at: Str, period: Str = "") -> Text {
-  column(history(client, known_at, period), "prices", "total_return_close")
+  column(history(client, known_at, "&dividends=true{period}"), "prices", "total_return_close")
 }
 
 // Releases three closes, and then a dividend. Returns the two moments.
@@ -43,7 +39,7 @@ test "a dividend adjusts the earlier totals, from the moment of its release" {
       expect lea.get(compared).json_at("differences") == "[]"
     }
 
-    expect history(lea, unpaid).json_at("dividends") == "[]"
+    expect history(lea, unpaid, "&dividends=true").json_at("dividends") == "[]"
     expect totals(lea, unpaid) == "110.000000 100.000000 96.000000"
   })
 }
@@ -80,7 +76,9 @@ test "a dividend applies once, however it or its base is corrected" {
     compared = "/companies/acme/comparison?before={paid}&after={rebased}&to=2024-05-31"
     expect column(lea.get("{compared}&dividends=true"), "differences", "date") == "2024-05-31"
 
-    answers = [unpaid, paid, rebased].map(known_at => (known_at, history(lea, known_at).body))
+    answers = [unpaid, paid, rebased].map(
+      known_at => (known_at, history(lea, known_at, "&dividends=true").body)
+    )
     expect totals(lea, publish(lea, [dividend("acme", "2024-06-04", "8")]))
       == "101.538462 96.000000 96.000000"
 
@@ -91,7 +89,9 @@ test "a dividend applies once, however it or its base is corrected" {
 
     kill()
     start([])
-    for (known_at, answer) in answers { expect history(lea, known_at).body == answer }
+    for (known_at, answer) in answers {
+      expect history(lea, known_at, "&dividends=true").body == answer
+    }
   })
 }
 
@@ -106,7 +106,8 @@ test "a share that pays a dividend and consolidates on one day shows no loss" {
       split("acme", "2024-06-04", 3, 4),
     ])
     expect totals(lea, "latest") == "240.000000 240.000000"
-    expect column(history(lea, "latest"), "prices", "adjusted_close") == "320.000000 240.000000"
+    expect column(history(lea, "latest", "&dividends=true"), "prices", "adjusted_close")
+      == "320.000000 240.000000"
   })
 }
 
@@ -115,8 +116,11 @@ test "a dividend adjusts nothing until its date, or if there's no close before i
     lea = member("lea", "lead")
     _ = publish(lea, [add_company("acme"), price("acme", "2024-06-03", "100")])
     _ = publish(lea, [dividend("acme", "2024-06-03", "500"), dividend("acme", "2199-01-04", "10")])
-    expect column(history(lea, "latest", "&from=2025-01-01&to=2025-01-01"), "dividends", "date")
-      == "2024-06-03 2199-01-04"
+    expect column(
+      history(lea, "latest", "&dividends=true&from=2025-01-01&to=2025-01-01"),
+      "dividends",
+      "date",
+    ) == "2024-06-03 2199-01-04"
     expect totals(lea, "latest") == "100.000000"
 
     _ = publish(lea, [dividend("acme", "2027-03-02", "1")])
@@ -166,7 +170,7 @@ test "a long history has all of its 1,000 dividends" {
       [add_company("acme")] + List.filled_by(9_000, i => price("acme", day(i), "100")),
     )
     _ = publish(lea, List.filled_by(1_000, i => dividend("acme", day(9 * i + 8), "0.1")))
-    reply = history(lea, "latest")
+    reply = history(lea, "latest", "&dividends=true")
     expect reply.text_at("prices.0.total_return_close") == "36.769542"
     expect reply.text_at("prices.8999.total_return_close") == "100.000000"
 

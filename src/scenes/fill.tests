@@ -2,15 +2,11 @@
 import json { Json }
 import server/scenarios { Reply, TestClient, wait }
 import ./helpers {
-  add_company, column, delist, dividend, draft, member, price, publish, remove_price, split, ticker,
-  with_server,
+  add_company, column, delist, dividend, draft, filled_history, member, price, publish,
+  remove_price, split, ticker, with_server,
 }
 
 with scenarios
-
-fn filled(client: TestClient, rest: Str = "", known_at: Str = "latest") -> Reply {
-  client.get("/companies/acme/history?known_at={known_at}&fill=true{rest}")
-}
 
 type Money = Decimal(6)
 data Row { date: Text, close: Money, filled_from: Text? }
@@ -86,9 +82,10 @@ test "a weekend's close is shown and repeated, and one that was removed isn't" {
     lea = member("lea", "lead")
     _ = publish(lea, three_closes())
     _ = publish(lea, [price("acme", "2024-06-08", "103"), remove_price("acme", "2024-06-06")])
-    expect days(filled(lea, "&from=2024-06-06&to=2024-06-10"))
+    expect days(filled_history(lea, "latest", "&from=2024-06-06&to=2024-06-10"))
       == ["06-06 100 from 06-03", "06-07 100 from 06-03", "06-08 103", "06-10 103 from 06-08"]
-    expect days(filled(lea, "&from=2024-06-07&to=2024-06-07")) == ["06-07 100 from 06-03"]
+    expect days(filled_history(lea, "latest", "&from=2024-06-07&to=2024-06-07"))
+      == ["06-07 100 from 06-03"]
   })
 }
 
@@ -103,7 +100,7 @@ test "nothing is filled while a company is delisted, though its own prices are s
       price("acme", "2024-06-03", "100"),
       price("acme", "2024-06-06", "90"),
     ])
-    expect days(filled(lea, "&to=2024-06-11")) == [
+    expect days(filled_history(lea, "latest", "&to=2024-06-11")) == [
       "06-03 100",
       "06-04 100 from 06-03",
       "06-06 90",
@@ -126,12 +123,12 @@ test "a filled day is adjusted for later splits and dividends" {
       dividend("acme", "2024-06-07", "2"),
     ])
 
-    reply = filled(lea, "&to=2024-06-07&dividends=true")
+    reply = filled_history(lea, "latest", "&to=2024-06-07&dividends=true")
     expect days(reply) == ["06-03 100", "06-04 100 from 06-03", "06-05 100", "06-06 50", "06-07 48"]
     figures = `{"date":"2024-06-04","close":100.000000,"factor":"1/2","adjusted_close":50.000000,`
     expect reply.json_at("prices.1")
       == figures + `"total_return_close":48.000000,"filled_from":"2024-06-03"}`
-    expect filled(lea, "&to=2024-06-07").json_at("prices.1")
+    expect filled_history(lea, "latest", "&to=2024-06-07").json_at("prices.1")
       == figures + `"filled_from":"2024-06-03"}`
   })
 }
@@ -141,10 +138,10 @@ test "a company that has never had a ticker is filled from its first close, howe
   with_server(() => {
     lea = member("lea", "lead")
     _ = publish(lea, [add_company("acme")])
-    expect filled(lea).json_at("prices") == "[]"
+    expect filled_history(lea, "latest").json_at("prices") == "[]"
 
     _ = publish(lea, [price("acme", "1900-01-01", "100")])
-    rows = json.decode<History>(filled(lea, "&to=2024-12-31").body).prices
+    rows = json.decode<History>(filled_history(lea, "latest", "&to=2024-12-31").body).prices
     expect rows.size == 32_612 and rows.all(row => row.close == 100)
     expect rows[0].filled_from is none and rows[1..].all(row => row.filled_from == "1900-01-01")
   })
@@ -161,13 +158,14 @@ test "a split or a dividend among the filled days shows no gain or loss, whateve
       price("acme", "2024-06-07", "48"),
     ])
 
-    whole = filled(lea, "&dividends=true&to=2024-06-07")
+    whole = filled_history(lea, "latest", "&dividends=true&to=2024-06-07")
     expect column(whole, "prices", "factor") == "1/2 1/2 1/2 1/2 1/1"
     expect column(whole, "prices", "adjusted_close") == "50.000000 ".repeat(4) + "48.000000"
     expect column(whole, "prices", "total_return_close") == "48.000000 ".repeat(4) + "48.000000"
     for i in 0..5 {
       date = whole.text_at("prices.{i}.date")
-      expect filled(lea, "&dividends=true&from={date}&to={date}").json_at("prices")
+      expect filled_history(lea, "latest", "&dividends=true&from={date}&to={date}")
+          .json_at("prices")
         == "[{whole.json_at("prices.{i}")}]"
     }
   })
@@ -177,15 +175,16 @@ test "filling stops at the chosen moment's date in London, whatever today is" {
   with_server(() => {
     lea = member("lea", "lead")
     _ = publish(lea, [add_company("acme"), price("acme", "2027-02-26", "100")])
-    expect days(filled(lea)) == ["02-26 100", "03-01 100 from 02-26"]
-    expect days(filled(lea, "&from=2027-03-02")).is_empty()
+    expect days(filled_history(lea, "latest")) == ["02-26 100", "03-01 100 from 02-26"]
+    expect days(filled_history(lea, "latest", "&from=2027-03-02")).is_empty()
 
     // By now, London is an hour ahead of UTC.
     wait(24h * 40)
     ray = member("ray", "researcher")
-    expect days(filled(ray, "", "2027-03-01")) == ["02-26 100", "03-01 100 from 02-26"]
-    expect days(filled(ray, "&from=2027-04-06", "2027-04-06T22:59:59Z")) == ["04-06 100 from 02-26"]
-    expect days(filled(ray, "&from=2027-04-06", "2027-04-06T23:00:00Z"))
+    expect days(filled_history(ray, "2027-03-01")) == ["02-26 100", "03-01 100 from 02-26"]
+    expect days(filled_history(ray, "2027-04-06T22:59:59Z", "&from=2027-04-06"))
+      == ["04-06 100 from 02-26"]
+    expect days(filled_history(ray, "2027-04-06T23:00:00Z", "&from=2027-04-06"))
       == ["04-06 100 from 02-26", "04-07 100 from 02-26"]
   })
 }
@@ -199,7 +198,7 @@ test "a delisting stops the filling of a company that had no ticker, until it ge
       delist("acme", "2024-06-05"),
       ticker("acme", "2024-06-07", "ACM"),
     ])
-    expect days(filled(lea, "&to=2024-06-07"))
+    expect days(filled_history(lea, "latest", "&to=2024-06-07"))
       == ["06-03 100", "06-04 100 from 06-03", "06-07 100 from 06-03"]
   })
 }

@@ -18,6 +18,9 @@ pub fn log_in(name: Str) -> TestClient {
   as_user(name).with_login(try_log_in(name, "{name} password"))
 }
 
+// Returns the id of the admin that the server starts with, while that's its only member.
+pub fn first_admin_id(admin: TestClient) -> Text { admin.get("/members").text_at("items.0.id") }
+
 // Has the admin add a member, and returns their id.
 pub fn add_member(admin: TestClient, name: Str, role: Str) -> Text {
   body = json.object().put("name", name).put("password", "{name} password").put("role", role)
@@ -91,6 +94,16 @@ pub fn draft(steward: TestClient, changes: [Text]) -> Text {
   "/drafts/{steward.post("/drafts", draft_body(changes)).text_at("id")}"
 }
 
+// Returns the conflicts in a saved draft's preview, as JSON.
+pub fn conflicts(steward: TestClient, path: Str) -> Text {
+  steward.get("{path}/preview").json_at("conflicts")
+}
+
+// Saves a new draft, and returns its conflicts.
+pub fn draft_conflicts(steward: TestClient, changes: [Text]) -> Text {
+  conflicts(steward, draft(steward, changes))
+}
+
 // Returns the body of a request that releases a draft, as its preview is now.
 pub fn approval(lead: TestClient, path: Str, accepts_jumps: Bool = false) -> Text {
   preview = lead.get("{path}/preview")
@@ -110,6 +123,17 @@ pub fn publish(lead: TestClient, changes: [Text]) -> Text {
   path = draft(lead, changes)
   lead.post("{path}/release", approval(lead, path, accepts_jumps: true)).text_at("released_at")
 }
+
+// Asks for Acme's history. `options` has any other parts of the query, each after an ampersand.
+pub fn history(client: TestClient, known_at: Str, options: Str = "") -> Reply {
+  client.get("/companies/acme/history?known_at={known_at}{options}")
+}
+
+pub fn filled_history(client: TestClient, known_at: Str, options: Str = "") -> Reply {
+  history(client, known_at, "&fill=true{options}")
+}
+
+pub fn closes(reply: Reply) -> Text { column(reply, "prices", "close") }
 
 // Returns one field of each item of a list in a reply, with spaces between them.
 pub fn column(reply: Reply, list: Str, field: Str) -> Text {

@@ -4,16 +4,11 @@ import server/scenarios {
   Reply, TestClient, anonymous, kill, move_clock, set_disk_fault, start, wait,
 }
 import ./helpers {
-  add_company, approval, column, draft, member, price, publish, remove_price, with_server,
+  add_company, approval, closes, column, draft, history, member, price, publish, remove_price,
+  with_server,
 }
 
 with scenarios
-
-fn history(client: TestClient, known_at: Str) -> Reply {
-  client.get("/companies/acme/history?known_at={known_at}")
-}
-
-fn closes(reply: Reply) -> Text { column(reply, "prices", "close") }
 
 fn first_prices() -> List<Text> {
   [add_company("acme"), price("acme", "2027-01-04", "100"), price("acme", "2027-01-05", "101")]
@@ -32,7 +27,7 @@ test "a correction shows from the moment of its release, and no earlier" {
     expect closes(history(ray, "{just_before}")) == "100.000000 101.000000"
     expect closes(history(ray, corrected)) == "99.500000"
     expect closes(history(ray, "latest")) == "99.500000"
-    expect closes(history(ray, "2027-03-01&from=2027-01-05&to=2027-01-05")) == "101.000000"
+    expect closes(history(ray, "2027-03-01", "&from=2027-01-05&to=2027-01-05")) == "101.000000"
 
     unknown = ray.get("/companies/bolt/history?known_at=2027-02-28")
     expect unknown.status() == 404 and history(ray, "2027-02-28").body == unknown.body
@@ -51,7 +46,7 @@ test "a question needs a caller, a period and a moment that has passed" {
 
     expect history(lea, "2027-03-01").text_at("error") == "future_moment"
     expect history(lea, "2027-03-01T10:00:00Z").text_at("error") == "future_moment"
-    expect history(lea, "latest&from=2027-01-05&to=2027-01-04").text_at("error") == "bad_period"
+    expect history(lea, "latest", "&from=2027-01-05&to=2027-01-04").text_at("error") == "bad_period"
   })
 }
 

@@ -2,19 +2,11 @@
 import tasks
 import server/scenarios { TestClient, kill, move_clock, start, wait }
 import ./helpers {
-  add_company, approval, column, delist, dividend, draft, draft_body, member, name_company, price,
-  publish, release, remove_price, split, ticker, with_server,
+  add_company, approval, closes, column, conflicts, delist, dividend, draft, draft_body, history,
+  member, name_company, price, publish, release, remove_price, split, ticker, with_server,
 }
 
 with scenarios
-
-fn conflicts(client: TestClient, path: Str) -> Text {
-  client.get("{path}/preview").json_at("conflicts")
-}
-
-fn closes(client: TestClient) -> Text {
-  column(client.get("/companies/acme/history?known_at=latest"), "prices", "close")
-}
 
 fn close(amount: Str) -> Text { price("acme", "2024-06-03", amount) }
 
@@ -44,11 +36,11 @@ test "a draft can't undo a newer correction, until it's saved again" {
 
     refused = lea.post("{path}/release", approval(lea, path, accepts_jumps: true))
     expect refused.status() == 409 and refused.text_at("error") == "conflicts"
-    expect closes(lea) == "112.000000 106.000000"
+    expect closes(history(lea, "latest")) == "112.000000 106.000000"
 
     expect sam.put(path, draft_body(changes)).int_at("revision") == 2
     expect conflicts(sam, path) == "[]" and release(lea, path).status() == 201
-    expect closes(lea) == "111.000000 105.000000 106.000000"
+    expect closes(history(lea, "latest")) == "111.000000 105.000000 106.000000"
   })
 }
 
@@ -113,7 +105,7 @@ test "when two corrections of one close are released at once, neither undoes the
     }))
 
     expect statuses.count(it => it == 201) == 1
-    loser = if closes(leads[0]) == "101.000000" { 1 } else { 0 }
+    loser = if closes(history(leads[0], "latest")) == "101.000000" { 1 } else { 0 }
     expect conflicts(leads[loser], paths[loser]) == first_is_overtaken
   })
 }

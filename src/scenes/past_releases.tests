@@ -2,7 +2,9 @@
 import tasks
 import time
 import server/scenarios { TestClient, kill, set_disk_fault, start, wait }
-import ./helpers { add_company, approval, column, draft, member, moment_at, publish, with_server }
+import ./helpers {
+  add_company, approval, column, draft, history, member, moment_at, publish, with_server,
+}
 
 with scenarios
 
@@ -74,7 +76,7 @@ test "the releases take a moment in the same forms as a history, and refuse the 
     for path in ["/releases", "/releases/1"] {
       for known_at in ["latest", "2027-03-01", "2027-03-01T11:00:00%2B01:00"] {
         expect moment_at(lea.get("{path}?known_at={known_at}"), "known_at")
-          == moment_at(lea.get("/companies/acme/history?known_at={known_at}"), "known_at")
+          == moment_at(history(lea, known_at), "known_at")
       }
 
       expect lea.get("{path}?known_at=2199-01-01").text_at("error") == "future_moment"
@@ -83,7 +85,7 @@ test "the releases take a moment in the same forms as a history, and refuse the 
       for known_at in ["2199-01-01", "2027-03-02", "junk", "", "latest&known_at=latest"] {
         refused = lea.get("{path}?known_at={known_at}")
         expect refused.status() == 400
-        expect refused.body == lea.get("/companies/acme/history?known_at={known_at}").body
+        expect refused.body == history(lea, known_at).body
       }
     }
   })

@@ -1,6 +1,7 @@
 import server/scenarios
 import ./helpers {
-  add_company, column, dividend, draft, member, price, publish, release, split, with_server,
+  add_company, column, conflicts, dividend, draft, member, price, publish, release, split,
+  with_server,
 }
 
 with scenarios
@@ -78,7 +79,7 @@ test "a preview shows the effect of a dividend that's still to come" {
     lea = member("lea", "lead")
     _ = publish(lea, [add_company("acme"), price("acme", "2024-06-03", "100")])
     path = draft(lea, [dividend("acme", "2024-06-03", "500"), dividend("acme", "2199-01-04", "10")])
-    expect lea.get("{path}/preview").json_at("conflicts") == "[]"
+    expect conflicts(lea, path) == "[]"
 
     effect = lea.get("{path}/preview/acme")
     expect column(effect, "differences", "before.total_return_close") == "100.000000"

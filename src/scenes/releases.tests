@@ -2,8 +2,8 @@ import json
 import tasks
 import server/scenarios
 import ./helpers {
-  add_company, approval, column, draft, draft_body, member, name_company, price, publish, release,
-  remove_price, with_server,
+  add_company, approval, closes, conflicts, draft, draft_body, history, member, name_company, price,
+  publish, release, remove_price, with_server,
 }
 
 with scenarios
@@ -59,7 +59,7 @@ test "a draft that conflicts with the history isn't released" {
     for (change, conflict) in cases {
       path = draft(lea, [price("acme", "2027-01-06", "100"), change])
       expected = json.object().put("type", conflict).put("change", 1).finish()
-      expect lea.get("{path}/preview").json_at("conflicts") == "[{expected}]"
+      expect conflicts(lea, path) == "[{expected}]"
       expect release(lea, path).text_at("error") == "conflicts"
     }
   })
@@ -99,11 +99,11 @@ test "a draft that's revised during its release is released as approved, or not 
       sam.put(path, revised).status()
     }))
 
-    closes = column(lea.get("/companies/acme/history?known_at=latest"), "prices", "close")
+    released = closes(history(lea, "latest"))
     if statuses == [201, 404] {
-      expect revision == 1 and closes == "100.000000 101.000000"
+      expect revision == 1 and released == "100.000000 101.000000"
     } else {
-      expect statuses == [409, 200] and closes == "100.000000"
+      expect statuses == [409, 200] and released == "100.000000"
     }
   })
 }

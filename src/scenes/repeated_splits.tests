@@ -2,15 +2,11 @@
 import json
 import server/scenarios { TestClient }
 import ./helpers {
-  add_company, approval, column, dividend, draft, explain_jump, member, price, publish, release,
-  remove_split, split, with_server,
+  add_company, approval, column, conflicts, dividend, draft, draft_conflicts, explain_jump, history,
+  member, price, publish, release, remove_split, split, with_server,
 }
 
 with scenarios
-
-fn conflicts(client: TestClient, changes: [Text]) -> Text {
-  client.get("{draft(client, changes)}/preview").json_at("conflicts")
-}
 
 // Returns a list with the conflict for each of these days in 2024.
 fn repeated(days: [Str]) -> Text {
@@ -28,17 +24,17 @@ fn repeated(days: [Str]) -> Text {
 test "a split that's moved isn't released until the old one is removed" {
   with_server(() => {
     lea = member("lea", "lead")
-    closes = [("06-03", "110"), ("06-04", "100"), ("06-05", "100")]
+    days = [("06-03", "110"), ("06-04", "100"), ("06-05", "100")]
     _ = publish(
       lea,
       [add_company("acme"), split("acme", "2024-06-05", 11, 10)]
-        + closes.map(((day, close)) => price("acme", "2024-{day}", close)),
+        + days.map(((day, close)) => price("acme", "2024-{day}", close)),
     )
 
     moved = split("acme", "2024-06-04", 11, 10)
     for change in [moved, split("acme", "2024-06-04", 22, 20)] {
       path = draft(lea, [change])
-      expect lea.get("{path}/preview").json_at("conflicts") == repeated(["06-04"])
+      expect conflicts(lea, path) == repeated(["06-04"])
 
       refused = lea.post("{path}/release", approval(lea, path, accepts_jumps: true))
       expect refused.status() == 409 and refused.text_at("error") == "conflicts"
@@ -50,7 +46,7 @@ test "a split that's moved isn't released until the old one is removed" {
     }
 
     expect release(lea, draft(lea, [moved, remove_split("acme", "2024-06-05")])).status() == 201
-    expect column(lea.get("/companies/acme/history?known_at=latest"), "prices", "adjusted_close")
+    expect column(history(lea, "latest"), "prices", "adjusted_close")
       == "100.000000 100.000000 100.000000"
   })
 }
@@ -71,18 +67,20 @@ test "a split repeats another that has an equal ratio, and is at most 30 days aw
   with_server(() => {
     lea = after_first_split()
     for day in ["05-06", "07-05"] {
-      expect conflicts(lea, [split("acme", "2024-{day}", 2, 1)]) == repeated([day])
+      expect draft_conflicts(lea, [split("acme", "2024-{day}", 2, 1)]) == repeated([day])
     }
 
     for day in ["05-05", "06-05", "07-06"] {
-      expect conflicts(lea, [split("acme", "2024-{day}", 2, 1)]) == "[]"
+      expect draft_conflicts(lea, [split("acme", "2024-{day}", 2, 1)]) == "[]"
     }
 
-    expect conflicts(lea, [split("acme", "2024-06-06", 3, 1)]) == "[]"
-    expect conflicts(lea, [split("acme", "2024-06-06", 1, 2)]) == "[]"
-    expect conflicts(lea, [add_company("bolt"), split("bolt", "2024-06-06", 2, 1)]) == "[]"
-    expect conflicts(lea, [split("acme", "2024-09-02", 3, 1), split("acme", "2024-09-03", 3, 1)])
-      == repeated(["09-02", "09-03"])
+    expect draft_conflicts(lea, [split("acme", "2024-06-06", 3, 1)]) == "[]"
+    expect draft_conflicts(lea, [split("acme", "2024-06-06", 1, 2)]) == "[]"
+    expect draft_conflicts(lea, [add_company("bolt"), split("bolt", "2024-06-06", 2, 1)]) == "[]"
+    expect draft_conflicts(lea, [
+      split("acme", "2024-09-02", 3, 1),
+      split("acme", "2024-09-03", 3, 1),
+    ]) == repeated(["09-02", "09-03"])
   })
 }
 
@@ -95,15 +93,15 @@ test "a repeated split is allowed by a reason for that company and date, in its 
       [explain_jump("acme", "2024-06-05", "Both are real"), add_company("bolt")],
       [explain_jump("bolt", "2024-06-06", "Both are real"), add_company("bolt")],
     ] {
-      expect conflicts(lea, [again] + others) == repeated(["06-06"])
+      expect draft_conflicts(lea, [again] + others) == repeated(["06-06"])
     }
 
     explained = draft(lea, [again, explain_jump("acme", "2024-06-06", "Both are real")])
     expect release(lea, explained).status() == 201
 
     // The pair only matters to a draft that has one of them.
-    expect conflicts(lea, [price("acme", "2024-06-06", "25")]) == "[]"
-    expect conflicts(lea, [again]) == repeated(["06-06"])
+    expect draft_conflicts(lea, [price("acme", "2024-06-06", "25")]) == "[]"
+    expect draft_conflicts(lea, [again]) == repeated(["06-06"])
   })
 }
 
@@ -126,7 +124,8 @@ test "a company with too many splits isn't checked for repeats" {
     lea = after_first_split()
     old_splits = List.filled_by(99, i => split("acme", "{1900 + i}-01-01", 2, 1))
     again = [split("acme", "2024-06-06", 2, 1)]
-    expect conflicts(lea, again + old_splits[1..]) == repeated(["06-06"])
-    expect conflicts(lea, again + old_splits) == `[{"type":"too_many_splits","company":"acme"}]`
+    expect draft_conflicts(lea, again + old_splits[1..]) == repeated(["06-06"])
+    expect draft_conflicts(lea, again + old_splits)
+      == `[{"type":"too_many_splits","company":"acme"}]`
   })
 }

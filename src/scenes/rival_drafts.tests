@@ -4,8 +4,9 @@ import json
 import random
 import server/scenarios { TestClient, kill, move_clock, start }
 import ./helpers {
-  add_company, approval, day, delist, dividend, draft, draft_body, member, name_company, price,
-  publish, remove_dividend, remove_price, remove_split, remove_ticker, split, ticker, with_server,
+  add_company, approval, conflicts, day, delist, dividend, draft, draft_body, member, name_company,
+  price, publish, remove_dividend, remove_price, remove_split, remove_ticker, split, ticker,
+  with_server,
 }
 
 // With so few things, the drafts often meet. One company's id begins with the other's.
@@ -104,8 +105,7 @@ fn run_rivals(edit rng: random.Rng) {
     }
 
     for open in drafts {
-      expect lea.get("{open.path}/preview").json_at("conflicts")
-        == "[{open.conflicts(present).join(",")}]"
+      expect conflicts(lea, open.path) == "[{open.conflicts(present).join(",")}]"
     }
   }
 }

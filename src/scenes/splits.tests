@@ -1,19 +1,19 @@
 import time
 import server/scenarios { TestClient, kill, move_clock, start, wait }
 import ./helpers {
-  add_company, column, draft, draft_body, log_in, member, price, publish, remove_split, split,
-  with_server,
+  add_company, column, draft, draft_body, history, log_in, member, price, publish, remove_split,
+  split, with_server,
 }
 
 with scenarios
 
 fn factors(client: TestClient, known_at: Str) -> Text {
-  column(client.get("/companies/acme/history?known_at={known_at}"), "prices", "factor")
+  column(history(client, known_at), "prices", "factor")
 }
 
 // Returns the date that the history is adjusted to, and its first adjusted close.
 fn first_day(client: TestClient, known_at: Str) -> Text {
-  reply = client.get("/companies/acme/history?known_at={known_at}")
+  reply = history(client, known_at)
   "{reply.text_at("adjusted_to")} {reply.text_at("prices.0.adjusted_close")}"
 }
 
@@ -48,7 +48,7 @@ test "an announced split adjusts nothing until its ex-date" {
     wait(15h)
     expect factors(lea, "latest") == "1/5 1/5"
     expect factors(lea, "2027-03-01") == "1/1 1/1"
-    expect lea.get("/companies/acme/history?known_at=2027-03-01").int_at("splits.0.new_shares") == 5
+    expect history(lea, "2027-03-01").int_at("splits.0.new_shares") == 5
   })
 }
 

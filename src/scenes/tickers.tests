@@ -1,7 +1,7 @@
 import server/scenarios { TestClient }
 import ./helpers {
-  add_company, column, delist, draft, draft_body, member, price, publish, release, remove_ticker,
-  split, ticker, with_server,
+  add_company, column, conflicts, delist, draft, draft_body, member, price, publish, release,
+  remove_ticker, split, ticker, with_server,
 }
 
 with scenarios
@@ -71,7 +71,7 @@ test "two companies can't have a ticker on the same day, but they can swap" {
       (remove_ticker("acme", "2020-01-06"), "2020-01-06"),
     ] {
       path = draft(lea, [change])
-      expect lea.get("{path}/preview").json_at("conflicts")
+      expect conflicts(lea, path)
         == `[{"type":"ticker_shared","ticker":"ABC","date":"` + date + `"}]`
       expect release(lea, path).text_at("error") == "conflicts"
     }

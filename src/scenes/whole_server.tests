@@ -5,8 +5,8 @@ import server/request_search
 import server/scenarios { TestClient, anonymous, power_loss, start, wait }
 import server/two_worlds
 import ./helpers {
-  add_company, add_member, approval, column, draft, draft_body, log_in, member, price, publish,
-  release, split, ticker, with_server,
+  add_company, add_member, approval, column, draft, draft_body, history, log_in, member, price,
+  publish, release, split, ticker, with_server,
 }
 
 with scenarios
@@ -24,7 +24,7 @@ fn correction(company: Str) -> List<Text> {
 }
 
 fn adjusted(client: TestClient, known_at: Str) -> Text {
-  column(client.get("/companies/acme/history?known_at={known_at}"), "prices", "adjusted_close")
+  column(history(client, known_at), "prices", "adjusted_close")
 }
 
 test "whatever fails, a release happens wholly and once, and an answer can be had again" {
