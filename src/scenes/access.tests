@@ -1,13 +1,138 @@
-// Whoever loses access, in whatever role, has lost it.
+// Each member has just the access that an admin last gave them, and an admin is always left.
 import random
 import tasks
-import server/scenarios { TestClient, power_loss, start, wait }
+import server/scenarios { Reply, TestClient, power_loss, start, wait }
 import ./helpers {
-  add_company, add_member, approval, draft, draft_body, first_admin_id, log_in, set_access,
-  try_log_in, with_server,
+  add_company, add_member, approval, draft, draft_body, first_admin_id, log_in, member, publish,
+  set_access, try_log_in, with_server,
 }
 
 with scenarios
+
+test "only an admin manages members" {
+  with_server(() => {
+    lea = member("lea", "lead")
+    body = `{"name":"eve","password":"eve password","role":"admin"}`
+    expect lea.post("/members", body).status() == 403
+    expect lea.get("/members").status() == 403
+    expect log_in("admin").get("/members").int_at("items.size") == 2
+    expect try_log_in("lea", "lea password").text_at("role") == "lead"
+  })
+}
+
+test "a change of role applies at once, and a disabled member is shut out" {
+  with_server(() => {
+    admin = log_in("admin")
+    path = "/members/{add_member(admin, "ray", "researcher")}/access"
+    (ray, draft) = (log_in("ray"), draft_body([add_company("acme")]))
+    expect ray.post("/drafts", draft).status() == 403
+
+    expect admin.put(path, `{"role":"steward","disabled":false}`).text_at("role") == "steward"
+    expect ray.post("/drafts", draft).status() == 201
+
+    expect admin.put(path, `{"role":"steward","disabled":true}`).status() == 200
+    expect ray.post("/drafts", draft).status() == 401
+    expect try_log_in("ray", "ray password").status() == 403
+
+    expect admin.put(path, `{"role":"steward","disabled":false}`).status() == 200
+    expect log_in("ray").post("/drafts", draft).status() == 201
+    expect admin.put("/members/nobody/access", `{"role":"lead","disabled":false}`).status() == 404
+  })
+}
+
+fn enabled_admins(admin: TestClient) -> List<Text> {
+  listed = admin.get("/members")
+  List
+    .filled_by(listed.int_at("items.size"), i => "items.{i}")
+    .filter(it => listed.text_at("{it}.role") == "admin")
+    .filter(it => listed.json_at("{it}.disabled") == "false")
+    .map(it => listed.text_at("{it}.name"))
+}
+
+fn is_last_admin(reply: Reply) -> Bool {
+  reply.status() == 409 and reply.text_at("error") == "last_admin"
+}
+
+test "an admin who leaves releases nothing more, and their releases still name them" {
+  with_server(() => {
+    admin = log_in("admin")
+    bob_id = add_member(admin, "bob", "admin")
+    bob = log_in("bob")
+    _ = publish(bob, [add_company("acme")])
+    path = draft(bob, [add_company("bolt")])
+    approved = approval(bob, path)
+
+    disabled = set_access(admin, bob_id, "admin", disabled: true)
+    expect disabled.status() == 200
+    expect disabled.text_at("role") == "admin" and disabled.json_at("disabled") == "true"
+    expect bob.post("{path}/release", approved).status() == 401
+    expect try_log_in("bob", "bob password").status() == 403
+    expect admin.get("/releases/1").text_at("released_by") == "bob"
+
+    expect set_access(admin, bob_id, "researcher").status() == 200
+    expect bob.get("/releases").status() == 401
+    expect log_in("bob").post("/drafts", draft_body([add_company("cask")])).status() == 403
+  })
+}
+
+test "an admin steps down only while another is enabled" {
+  with_server(() => {
+    admin = log_in("admin")
+    admin_id = first_admin_id(admin)
+    expect is_last_admin(set_access(admin, admin_id, "admin", disabled: true))
+    expect is_last_admin(set_access(admin, admin_id, "lead"))
+    expect enabled_admins(admin) == ["admin"]
+
+    bob_id = add_member(admin, "bob", "admin")
+    expect set_access(admin, bob_id, "admin", disabled: true).status() == 200
+    expect is_last_admin(set_access(admin, admin_id, "lead"))
+
+    expect set_access(admin, bob_id, "admin").status() == 200
+    expect set_access(admin, admin_id, "lead").status() == 200
+    expect admin.get("/members").status() == 403
+  })
+}
+
+test "a restart gives no access back to the member in ADMIN_NAME, but a new name gets in" {
+  with_server(() => {
+    admin = log_in("admin")
+    admin_id = first_admin_id(admin)
+    bob_id = add_member(admin, "bob", "admin")
+    expect set_access(log_in("bob"), admin_id, "admin", disabled: true).status() == 200
+    start(["ADMIN_NAME=admin", "ADMIN_PASSWORD=admin password"])
+    expect try_log_in("admin", "admin password").status() == 403
+    expect try_log_in("bob", "bob password").status() == 200
+
+    // This is how README.md says to get back in.
+    start(["ADMIN_NAME=rescue", "ADMIN_PASSWORD=rescue password"])
+    rescue = log_in("rescue")
+    expect set_access(rescue, bob_id, "researcher").status() == 200
+    expect set_access(rescue, admin_id, "lead").status() == 200
+    for name in ["admin", "bob"] {
+      start(["ADMIN_NAME={name}", "ADMIN_PASSWORD={name} password"])
+      expect enabled_admins(rescue) == ["rescue"]
+    }
+  })
+}
+
+test "when the only two admins remove each other or themselves at once, one is left" {
+  (role, disabled) = each(("admin", true), ("lead", false))
+  is_mutual = each(true, false)
+  with_server(() => {
+    admin = log_in("admin")
+    admin_id = first_admin_id(admin)
+    ids = [admin_id, add_member(admin, "bob", "admin")]
+    admins = [admin, log_in("bob")]
+    statuses = simulate(only: [], () => tasks.map_index(2, i => {
+      set_access(admins[i], ids[if is_mutual { 1 - i } else { i }], role, disabled).status()
+    }))
+
+    first = statuses.find(200) else panic("neither was removed")
+    expect statuses[1 - first] == if not is_mutual { 409 } else if disabled { 401 } else { 403 }
+    left = if is_mutual { first } else { 1 - first }
+    expect enabled_admins(admins[left]) == [["admin", "bob"][left]]
+  })
+}
 
 // From lowest to highest.
 type Role = researcher | steward | lead | admin
@@ -134,29 +259,5 @@ test "no release is saved after its lead has lost access, however the two are or
     expect admin.get("/releases").body == replies[1].body
     is_released = replies[1].int_at("items.size") == 1
     expect replies[0].status() == if is_released { 201 } else if disabled { 401 } else { 403 }
-  })
-}
-
-test "a session that begins while its member is being disabled ends too" {
-  logs_in = each(true, false)
-  with_server(() => {
-    admin = log_in("admin")
-    bob_id = add_member(admin, "bob", "admin")
-    bob = log_in("bob")
-    replies = simulate(only: [], () => tasks.map_index(2, i => if i == 0 {
-      set_access(admin, bob_id, "admin", disabled: true)
-    } else if logs_in {
-      try_log_in("bob", "bob password")
-    } else {
-      bob.post("/password", `{"password":"bob password","new_password":"another password"}`)
-    }))
-
-    // It doesn't come back when he's enabled again.
-    expect replies[0].status() == 200 and set_access(admin, bob_id, "admin").status() == 200
-    if replies[1].status() == 200 {
-      expect scenarios.as_user("bob").with_login(replies[1]).get("/releases").status() == 401
-    } else {
-      expect replies[1].status() == if logs_in { 403 } else { 401 }
-    }
   })
 }

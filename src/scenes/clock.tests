@@ -1,11 +1,11 @@
-// The server's clock is wrong, and is then put right. The histories are filled, since their days
-// then depend on the moment's date too.
+// The server's clock is wrong, and is then put right. Most of the histories here are filled, since
+// their days then depend on the moment's date too.
 import random
 import time
 import server/scenarios { Reply, TestClient, kill, move_clock, start, wait }
 import ./helpers {
-  add_company, approval, draft, filled_history, member, moment_at, price, publish, release, split,
-  ticker, with_server,
+  add_company, approval, closes, draft, filled_history, history, member, moment_at, price, publish,
+  release, split, ticker, two_closes, with_server,
 }
 
 with scenarios
@@ -121,6 +121,22 @@ test "a time or a date that's asked for on a fast clock counts only as itself" {
 
     newest = ask_while_fast(lea, 24h * 7, "2027-03-03").text_at("known_at")
     expect_behind(filled_history(lea, "latest"), newest)
+  })
+}
+
+test "an answer stays the same after a restart with the clock set back" {
+  with_server(() => {
+    lea = member("lea", "lead")
+    _ = publish(lea, two_closes())
+    wait(3h)
+    answer = history(lea, "2027-03-01T12:00:00Z")
+
+    kill()
+    move_clock(-2h)
+    start([])
+    _ = publish(lea, [price("acme", "2027-01-04", "99")])
+    expect history(lea, "2027-03-01T12:00:00Z").body == answer.body
+    expect closes(history(lea, "latest")) == "99.000000 101.000000"
   })
 }
 

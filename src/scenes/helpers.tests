@@ -2,7 +2,7 @@
 // scene starts on Monday 2027-03-01, just after 09:00 UTC.
 import json
 import time { Date }
-import server/scenarios { Reply, TestClient, anonymous, as_user }
+import server/scenarios { Reply, TestClient, anonymous, as_user, wait }
 
 import ../main
 
@@ -142,4 +142,17 @@ pub fn column(reply: Reply, list: Str, field: Str) -> Text {
 
 pub fn moment_at(reply: Reply, field: Str) -> Moment {
   time.parse(reply.text_at(field)) else panic("that's a time")
+}
+
+// Adds Acme, with closes of 100 and 101.
+pub fn two_closes() -> List<Text> {
+  [add_company("acme"), price("acme", "2027-01-04", "100"), price("acme", "2027-01-05", "101")]
+}
+
+// Makes releases 1 to 3, a minute apart, and returns their moments.
+pub fn publish_three(lea: TestClient) -> List<Text> {
+  ["acme", "bolt", "cask"].map(company => {
+    wait(1m)
+    publish(lea, [add_company(company)])
+  })
 }

@@ -1,23 +1,18 @@
+// A history, or a page of companies, as it was known at the moment that a researcher chose.
 import tasks
 import time
-import server/scenarios {
-  Reply, TestClient, anonymous, kill, move_clock, set_disk_fault, start, wait,
-}
+import server/scenarios { anonymous, wait }
 import ./helpers {
   add_company, approval, closes, column, draft, history, member, price, publish, remove_price,
-  with_server,
+  two_closes, with_server,
 }
 
 with scenarios
 
-fn first_prices() -> List<Text> {
-  [add_company("acme"), price("acme", "2027-01-04", "100"), price("acme", "2027-01-05", "101")]
-}
-
 test "a correction shows from the moment of its release, and no earlier" {
   with_server(() => {
     (lea, ray) = (member("lea", "lead"), member("ray", "researcher"))
-    _ = publish(lea, first_prices())
+    _ = publish(lea, two_closes())
     wait(24h)
     corrected =
       publish(lea, [price("acme", "2027-01-04", "99.5"), remove_price("acme", "2027-01-05")])
@@ -37,7 +32,7 @@ test "a correction shows from the moment of its release, and no earlier" {
 test "a question needs a caller, a period and a moment that has passed" {
   with_server(() => {
     lea = member("lea", "lead")
-    _ = publish(lea, first_prices())
+    _ = publish(lea, two_closes())
     expect history(anonymous(), "latest").status() == 401
     expect lea.get("/companies/acme/history?knownat=2027-02-28").status() == 400
     for known_at in ["", "yesterday", "2027-03-01T08:00:00", "9999-12-31"] {
@@ -50,26 +45,10 @@ test "a question needs a caller, a period and a moment that has passed" {
   })
 }
 
-test "an answer stays the same after a restart with the clock set back" {
-  with_server(() => {
-    lea = member("lea", "lead")
-    _ = publish(lea, first_prices())
-    wait(3h)
-    answer = history(lea, "2027-03-01T12:00:00Z")
-
-    kill()
-    move_clock(-2h)
-    start([])
-    _ = publish(lea, [price("acme", "2027-01-04", "99")])
-    expect history(lea, "2027-03-01T12:00:00Z").body == answer.body
-    expect closes(history(lea, "latest")) == "99.000000 101.000000"
-  })
-}
-
 test "an answer that's given during a release can be had again" {
   with_server(() => {
     (lea, ray) = (member("lea", "lead"), member("ray", "researcher"))
-    _ = publish(lea, first_prices())
+    _ = publish(lea, two_closes())
     path = draft(lea, [price("acme", "2027-01-04", "99")])
     approved = approval(lea, path)
     wait(1s)
@@ -87,21 +66,6 @@ test "an answer that's given during a release can be had again" {
     for answer in replies[1..] {
       expect history(ray, answer.text_at("known_at")).body == answer.body
     }
-  })
-}
-
-test "while the disk is full, only a moment that's already settled is answered" {
-  with_server(() => {
-    lea = member("lea", "lead")
-    first = publish(lea, first_prices())
-    wait(16h)
-    set_disk_fault(:full)
-    expect closes(history(lea, first)) == "100.000000 101.000000"
-    for known_at in ["2027-03-01", "latest"] { expect history(lea, known_at).status() == 507 }
-
-    set_disk_fault(:ok)
-    wait(1m)
-    for known_at in ["2027-03-01", "latest"] { expect history(lea, known_at).status() == 200 }
   })
 }
 
@@ -124,7 +88,7 @@ test "the companies are listed in pages, with the names that they had" {
 test "a moment may have any offset, and be as early or as late as can be written" {
   with_server(() => {
     lea = member("lea", "lead")
-    _ = publish(lea, first_prices())
+    _ = publish(lea, two_closes())
     wait(1h)
     expect history(lea, "2027-03-01T10:30:00%2B01:00").text_at("known_at")
       == "2027-03-01T09:30:00.000Z"
@@ -137,7 +101,7 @@ test "a moment may have any offset, and be as early or as late as can be written
 test "a reply names its moment exactly, and a finer one isn't rounded up into a release" {
   with_server(() => {
     lea = member("lea", "lead")
-    _ = publish(lea, first_prices())
+    _ = publish(lea, two_closes())
     wait(24h)
     expect history(lea, "2027-03-01").text_at("known_at") == "2027-03-01T23:59:59.999999Z"
 

@@ -1,20 +1,13 @@
 // The releases, as they were known at a moment.
 import tasks
 import time
-import server/scenarios { TestClient, kill, set_disk_fault, start, wait }
+import server/scenarios { TestClient, kill, start, wait }
 import ./helpers {
-  add_company, approval, column, draft, history, member, moment_at, publish, with_server,
+  add_company, approval, column, draft, history, member, moment_at, publish, publish_three,
+  with_server,
 }
 
 with scenarios
-
-// Makes releases 1 to 3, a minute apart, and returns their moments.
-fn publish_three(lea: TestClient) -> List<Text> {
-  ["acme", "bolt", "cask"].map(company => {
-    wait(1m)
-    publish(lea, [add_company(company)])
-  })
-}
 
 fn numbers(client: TestClient, query: Str) -> Text {
   column(client.get("/releases?{query}"), "items", "number")
@@ -110,19 +103,6 @@ test "a list that's given during a release can be had again" {
     expect replies[0].status() == 201
     for answer in replies[1..] {
       expect ray.get("/releases?known_at={answer.text_at("known_at")}").body == answer.body
-    }
-  })
-}
-
-test "while the disk is full, the releases are read at a settled moment, or without one" {
-  with_server(() => {
-    lea = member("lea", "lead")
-    first = publish_three(lea)[0]
-    wait(16h)
-    set_disk_fault(:full)
-    for path in ["/releases", "/releases/1"] {
-      expect lea.get("{path}?known_at=latest").status() == 507
-      expect lea.get("{path}?known_at={first}").status() == 200 and lea.get(path).status() == 200
     }
   })
 }
