@@ -3,7 +3,7 @@
 import exec
 import json { Json }
 import web
-import ../test/largest { add_company, draft, log_in, preview_time, release, start }
+import ../test/built_server { add_company, change, draft, log_in, preview_time, release, start }
 
 type Money = Decimal(6)
 
@@ -14,10 +14,6 @@ data Row { total_return_close: Money }
 data History is Json { prices: List<Row> }
 
 const company_count = 10_000
-
-fn change(kind: Str, company: Int, date: Str) -> json.Writer {
-  json.object().put("type", kind).put("company", "c{company}").put("date", date)
-}
 
 fn price(company: Int, date: Str, close: Int) -> Text {
   change("price", company, date).put("close", close).finish()
