@@ -31,7 +31,7 @@ fn correction(lea: TestClient) -> Text { draft(lea, [price("acme", "2027-02-26",
 
 fn expect_behind(reply: Reply, newest: Str) {
   expect reply.status() == 503 and reply.text_at("error") == "clock_behind"
-  expect reply.text_at("message").contains(newest)
+  expect reply.text_at("message").contains(newest) and reply.header("retry-after") == "1"
 }
 
 test "after the clock has run a week ahead, `latest` and releasing are refused" {
@@ -121,6 +121,38 @@ test "a time or a date that's asked for on a fast clock counts only as itself" {
 
     newest = ask_while_fast(lea, 24h * 7, "2027-03-03").text_at("known_at")
     expect_behind(filled_history(lea, "latest"), newest)
+  })
+}
+
+test "a 404 settles its moment too, and a release is then refused before its preview is checked" {
+  with_server(() => {
+    lea = member("lea", "lead")
+    stale = draft(lea, [add_company("bolt")])
+    stale_approval = approval(lea, stale)
+    released = draft(lea, [add_company("acme")])
+    used_approval = approval(lea, released)
+    expect lea.post("{released}/release", used_approval).status() == 201
+    conflicting = draft(lea, [add_company("acme")])
+
+    move_clock(24h * 7)
+    expect lea.get("/companies/none/history?known_at=2027-03-04").status() == 404
+    move_clock(-24h * 7)
+
+    newest = "2027-03-04T23:59:59.999999Z"
+    expect_behind(history(lea, "latest"), newest)
+    expect_behind(lea.post("{stale}/release", stale_approval), newest)
+    expect_behind(release(lea, conflicting), newest)
+
+    again = lea.post("{released}/release", used_approval)
+    expect again.status() == 409 and again.text_at("error") == "already_released"
+    expect lea.post("/drafts/none/release", used_approval).status() == 404
+    expect history(lea, "2027-03-04").status() == 200
+    expect history(lea, "2027-03-05").text_at("error") == "future_moment"
+
+    kill()
+    start(["ALLOW_CLOCK_BEHIND=true"])
+    expect lea.post("{stale}/release", stale_approval).text_at("error") == "stale_preview"
+    expect release(lea, conflicting).text_at("error") == "conflicts"
   })
 }
 

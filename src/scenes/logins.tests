@@ -33,6 +33,20 @@ test "no admin resets an admin's password" {
   })
 }
 
+test "an admin's password can be reset once they've been demoted" {
+  with_server(() => {
+    admin = log_in("admin")
+    id = add_member(admin, "bob", "admin")
+    (path, body) = ("/members/{id}/password", `{"password":"another password"}`)
+    expect admin.put(path, body).status() == 403
+
+    expect set_access(admin, id, "lead").status() == 200
+    expect admin.put(path, body).status() == 204
+    expect try_log_in("bob", "bob password").status() == 401
+    expect try_log_in("bob", "another password").status() == 200
+  })
+}
+
 fn statuses(workers: [TestClient]) -> List<Int> {
   workers.map(worker => worker.get("/releases").status())
 }

@@ -34,6 +34,14 @@ test "a misspelt name is refused, and the reply says which" {
   })
 }
 
+test "a name that's empty is refused, and the reply names no field" {
+  with_server(() => {
+    reply = member("ray", "researcher").get("/releases?=1")
+    expect reply.status() == 400 and reply.text_at("error") == "unknown_name"
+    expect not reply.body.contains(`"field"`)
+  })
+}
+
 // Each route, and the names that README.md says that it takes.
 fn routes(draft_path: Str) -> List<(Text, Text)> {
   [

@@ -129,3 +129,29 @@ test "a company with too many splits isn't checked for repeats" {
       == `[{"type":"too_many_splits","company":"acme"}]`
   })
 }
+
+test "one reason covers a repeated split and a jump, but only on its own date" {
+  with_server(() => {
+    lea = member("lea", "lead")
+    days = [("06-03", "100"), ("06-04", "50"), ("06-05", "50")]
+    _ = publish(
+      lea,
+      [add_company("acme")] + days.map(((day, close)) => price("acme", "2024-{day}", close)),
+    )
+
+    var changes = ["06-04", "06-05"].map(day => split("acme", "2024-{day}", 2, 1))
+    unexplained = lea.get("{draft(lea, changes)}/preview")
+    expect unexplained.json_at("conflicts") == repeated(["06-04", "06-05"])
+    expect column(unexplained, "unexplained_jumps", "date") == "2024-06-05"
+
+    changes.push(explain_jump("acme", "2024-06-05", "It's real"))
+    half_explained = lea.get("{draft(lea, changes)}/preview")
+    expect half_explained.json_at("conflicts") == repeated(["06-04"])
+    expect half_explained.json_at("unexplained_jumps") == "[]"
+    expect column(half_explained, "explained_jumps", "date") == "2024-06-05"
+
+    changes.push(explain_jump("acme", "2024-06-04", "So is this"))
+    path = draft(lea, changes)
+    expect conflicts(lea, path) == "[]" and release(lea, path).int_at("unexplained_jumps") == 0
+  })
+}
