@@ -42,21 +42,48 @@ pub const max_changes = 10_000
 
 pub type Changes = List<Change> where 1 <= it.size <= max_changes, "must have 1 to 10,000 changes"
 
-pub fn Change.company(self) -> Str {
+// What a change is about. Setting a fact and removing it have the same target.
+pub data Target { company: Str, topic: Topic }
+pub type Topic = name | price(Day) | split(Day) | dividend(Day) | status(Day) | explanation(Day)
+
+fn Target.new(company: Str, topic: Topic) -> Target { Target { company, topic } }
+
+pub fn Change.target(self) -> Target {
   match self {
-    :add_company(it) | :rename_company(it) => it.company
-    :price(it) => it.company
-    :split(it) => it.company
-    :dividend(it) => it.company
-    :ticker(it) => it.company
-    :explain_jump(it) => it.company
-    :remove_price(it) | :remove_split(it) | :remove_dividend(it) => it.company
-    :delist(it) | :remove_ticker(it) => it.company
+    :add_company(it) | :rename_company(it) => Target(it.company, :name)
+    :price(it) => Target(it.company, :price(it.date))
+    :remove_price(it) => Target(it.company, :price(it.date))
+    :split(it) => Target(it.company, :split(it.date))
+    :remove_split(it) => Target(it.company, :split(it.date))
+    :dividend(it) => Target(it.company, :dividend(it.date))
+    :remove_dividend(it) => Target(it.company, :dividend(it.date))
+    :ticker(it) => Target(it.company, :status(it.date))
+    :delist(it) | :remove_ticker(it) => Target(it.company, :status(it.date))
+    :explain_jump(it) => Target(it.company, :explanation(it.date))
   }
 }
 
+pub fn Change.company(self) -> Str { @target().company }
+
+// Returns the days whose price, split or dividend is set or removed.
+pub fn changed_days(changes: [Change]) -> List<Date> {
+  claim every change in changes, day: Date {
+    if is_trading_of(change, change.company(), day) { result.has(day) }
+  }
+
+  var days = List<Date>()
+  for change in changes {
+    match change.target().topic {
+      :price(day) | :split(day) | :dividend(day) => days.push(day)
+      :name | :status(_) | :explanation(_) => {}
+    }
+  }
+
+  days
+}
+
 // Whether a change sets or removes one company's price, split, dividend or ticker status on one
-// day.
+// day. Claims use these and not `target`, so that a slip in one can't be in both.
 pub spec fn is_price_of(change: Change, company: Str, date: Date) -> Bool {
   (change is :price(new) and new.company == company and new.date == date)
     or (change is :remove_price(day) and day.company == company and day.date == date)
@@ -86,44 +113,20 @@ pub spec fn is_trading_of(change: Change, company: Str, day: Date) -> Bool {
     or is_dividend_of(change, company, day)
 }
 
-// What a change sets or removes.
-type Subject =
-  | name(CompanyId)
-  | price(CompanyId, Day)
-  | split(CompanyId, Day)
-  | dividend(CompanyId, Day)
-  | ticker(CompanyId, Day)
-  | jump(CompanyId, Day)
-
-fn Change.subject(self) -> Subject {
-  match self {
-    :add_company(it) | :rename_company(it) => :name(it.company)
-    :price(it) => :price(it.company, it.date)
-    :remove_price(it) => :price(it.company, it.date)
-    :split(it) => :split(it.company, it.date)
-    :remove_split(it) => :split(it.company, it.date)
-    :dividend(it) => :dividend(it.company, it.date)
-    :remove_dividend(it) => :dividend(it.company, it.date)
-    :ticker(it) => :ticker(it.company, it.date)
-    :delist(it) | :remove_ticker(it) => :ticker(it.company, it.date)
-    :explain_jump(it) => :jump(it.company, it.date)
-  }
-}
-
 // Fails if a price can't be known yet, or if two changes are about the same thing. So the order of
 // a draft's changes never matters.
 pub fn check(changes: [Change], today: Date) {
-  var seen = Map<Subject, Int>()
+  var seen = Map<Target, Int>()
   for at, change in changes {
     if change is :price(new) and new.date > today {
       fail error.bad_request("changes[{at}] is a price for a future day", code: "future_price")
     }
 
-    subject = change.subject()
-    if seen.get(subject) is some(earlier) {
+    target = change.target()
+    if seen.get(target) is some(earlier) {
       fail error.bad_request("changes[{at}] repeats changes[{earlier}]", code: "repeated_change")
     }
 
-    seen[subject] = at
+    seen[target] = at
   }
 }

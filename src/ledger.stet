@@ -4,10 +4,7 @@ part view, proofs/views
 
 import time { Date }
 import server/store { InMemory, NoIndexes, OnDisk }
-import ./changes {
-  Change, CompanyDay, NewDividend, NewPrice, NewSplit, NewTicker, is_dividend_of, is_price_of,
-  is_split_of, is_status_of, is_trading_of,
-}
+import ./changes { Change, is_dividend_of, is_price_of, is_split_of, is_status_of, is_trading_of }
 import ./listings { Listing, Status }
 import ./market { Dated, Label, Period, Price, Ratio }
 import ./timeline { Timeline, Version }

@@ -3,7 +3,7 @@ import json { Json }
 import time { Date }
 import ./adjust { Split }
 import ./carry
-import ./changes { Change, is_trading_of }
+import ./changes { Change, changed_days, is_trading_of }
 import ./jumps { Jump }
 import ./ledger { Ledger, View }
 import ./listings
@@ -289,27 +289,6 @@ fn is_repeated(splits: [Split], date: Date) -> Bool {
       and other.value.new_shares * split.value.old_shares
         == split.value.new_shares * other.value.old_shares
   })
-}
-
-// Returns the days whose price, split or dividend is set or removed.
-fn changed_days(changes: [Change]) -> List<Date> {
-  claim every change in changes, day: Date {
-    if is_trading_of(change, change.company(), day) { result.has(day) }
-  }
-
-  var days = List<Date>()
-  for change in changes {
-    match change {
-      :price(it) => days.push(it.date)
-      :split(it) => days.push(it.date)
-      :dividend(it) => days.push(it.date)
-      :remove_price(it) | :remove_split(it) | :remove_dividend(it) => days.push(it.date)
-      :add_company(_) | :rename_company(_) | :explain_jump(_) => {}
-      :ticker(_) | :delist(_) | :remove_ticker(_) => {}
-    }
-  }
-
-  days
 }
 
 fn conflict_of(

@@ -314,20 +314,15 @@ pub fn View.was_changed_since(self, change: Change, since: Moment) -> Bool {
   claim result == @has_version_since(change, since)
 
   if since >= @known_at { return false }
-  company = Text(change.company())
-  match change {
-    :add_company(_) | :rename_company(_) => @was_named_since(company, since)
-    :price(NewPrice { date, .. }) | :remove_price(CompanyDay { date, .. }) =>
-      timeline.has_version_since(@ledger.prices, company, date, since, @known_at)
-    :split(NewSplit { date, .. }) | :remove_split(CompanyDay { date, .. }) =>
-      timeline.has_version_since(@ledger.splits, company, date, since, @known_at)
-    :dividend(NewDividend { date, .. }) | :remove_dividend(CompanyDay { date, .. }) =>
-      timeline.has_version_since(@ledger.dividends, company, date, since, @known_at)
-    :ticker(NewTicker { date, .. })
-      | :delist(CompanyDay { date, .. })
-      | :remove_ticker(CompanyDay { date, .. }) =>
-        timeline.has_version_since(@ledger.tickers, company, date, since, @known_at)
-    :explain_jump(_) => false
+  target = change.target()
+  company = Text(target.company)
+  match target.topic {
+    :name => @was_named_since(company, since)
+    :price(day) => timeline.has_version_since(@ledger.prices, company, day, since, @known_at)
+    :split(day) => timeline.has_version_since(@ledger.splits, company, day, since, @known_at)
+    :dividend(day) => timeline.has_version_since(@ledger.dividends, company, day, since, @known_at)
+    :status(day) => timeline.has_version_since(@ledger.tickers, company, day, since, @known_at)
+    :explanation(_) => false
   }
 }
 
