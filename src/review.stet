@@ -4,30 +4,12 @@ import time { Date }
 import ./adjust { Split }
 import ./carry
 import ./changes { Change, changed_days, is_trading_of }
+import ./checks/conflict { BadCompany, BadDay, Conflict }
+import ./checks/single_changes
+import ./checks/tickers
 import ./jumps { Jump }
 import ./ledger { Ledger, View }
-import ./listings
 import ./market
-
-// Why a draft can't be released as it stands.
-pub type Conflict =
-  | company_exists(BadChange)
-  | unknown_company(BadChange)
-  | nothing_to_remove(BadChange)
-  | overtaken(BadChange)
-  | too_many_splits(BadCompany)
-  | repeated_split(BadDay)
-  | too_many_dividends(BadCompany)
-  | dividend_too_large(BadDay)
-  | too_many_tickers(BadCompany)
-  | ticker_shared(BadTicker)
-
-pub Conflict is Json { tag = :member("type") }
-
-pub data BadChange { change: Int }  // This is a position in the draft's list.
-pub data BadCompany { company: Text }
-pub data BadDay { company: Text, date: Date }
-pub data BadTicker { ticker: Text, date: Date }
 
 // Each split lengthens the exact factor of every earlier price.
 const max_splits = 100
@@ -37,9 +19,6 @@ const repeat_days = 30
 
 // Each dividend lengthens the exact total return of every earlier price.
 const max_dividends = 1_000
-
-// Each of a company's tickers is checked against its other holders when one of them changes.
-const max_listings = 100
 
 pub data Review {
   companies: List<Text>,
@@ -105,10 +84,6 @@ spec fn repeats_unexplained(changes: [Change], after: View, change: Change) -> B
     and not explains(changes, it.company, it.date)
 }
 
-spec fn is_overtaken(change: Change, before: View, saved_after: Moment?) -> Bool {
-  saved_after is some(since) and before.has_version_since(change, since)
-}
-
 spec fn has_jump(found: [Jump], company: Str, first: Date, last: Date) -> Bool {
   any jump in found {
     jump.company == company and jump.previous_date == first and jump.date == last
@@ -138,23 +113,14 @@ fn between(before: View, after: View, changes: [Change], saved_after: Moment?) -
 
   // Nor does it replace anything that was released after it was last saved.
   claim every change in changes {
-    if result.conflicts.is_empty() { not is_overtaken(change, before, saved_after) }
+    if result.conflicts.is_empty() { not single_changes.is_overtaken(change, before, saved_after) }
   }
 
   by_company = changes.group_by(change => Text(change.company()))
   companies = by_company.keys()
 
-  var conflicts = List<Conflict>(), found = List<Jump>()
-  for at, change in changes {
-    invariant if conflicts.is_empty() {
-      every earlier in changes[..at] { not is_overtaken(earlier, before, saved_after) }
-    }
-
-    if conflict_of(change, BadChange { change: at }, before, after, saved_after) is some(conflict) {
-      conflicts.push(conflict)
-    }
-  }
-
+  var conflicts = single_changes.conflicts(changes, before, after, saved_after)
+  var found = List<Jump>()
   for company, own_changes in by_company {
     invariant every done: Text, first: Date, last: Date {
       if conflicts.is_empty()
@@ -205,7 +171,7 @@ fn between(before: View, after: View, changes: [Change], saved_after: Moment?) -
   }
 
   Review {
-    conflicts: conflicts + ticker_conflicts(companies, before, after),
+    conflicts: conflicts + tickers.conflicts(companies, before, after),
     companies,
     unexplained_jumps: found.filter(jump => jump.explanation is none),
     explained_jumps: found.filter(jump => jump.explanation is not none),
@@ -289,58 +255,6 @@ fn is_repeated(splits: [Split], date: Date) -> Bool {
       and other.value.new_shares * split.value.old_shares
         == split.value.new_shares * other.value.old_shares
   })
-}
-
-fn conflict_of(
-  change: Change,
-  place: BadChange,
-  before: View,
-  after: View,
-  saved_after: Moment?,
-) -> Conflict? {
-  claim if result is none { not is_overtaken(change, before, saved_after) }
-  claim if result is some(:overtaken(_)) { is_overtaken(change, before, saved_after) }
-
-  company = change.company()
-  if after.name(company) is none { return :unknown_company(place) }
-
-  match change {
-    // A second company under one id would inherit the first one's history.
-    :add_company(_) if before.name(company) is not none => :company_exists(place)
-    :rename_company(_) if before.name(company) is none => :unknown_company(place)
-
-    // This is likely to be a mistyped date, which would leave the wrong fact in place.
-    :remove_price(it) if before.price_on(company, it.date) is none => :nothing_to_remove(place)
-    :remove_split(it) if before.split_on(company, it.date) is none => :nothing_to_remove(place)
-    :remove_dividend(it) if before.dividend_on(company, it.date) is none =>
-      :nothing_to_remove(place)
-    :remove_ticker(it) if before.status_on(company, it.date) is none => :nothing_to_remove(place)
-
-    _ if saved_after is some(since) and before.was_changed_since(change, since) => :overtaken(place)
-    else => none
-  }
-}
-
-fn ticker_conflicts(companies: [Text], before: View, after: View) -> List<Conflict> {
-  // A change to one of a company's statuses can lengthen the listing before it, so all of its
-  // tickers are checked, and not just those that the draft names.
-  var conflicts = List<Conflict>(), tickers = Set<Text>()
-  for company in companies {
-    held = after.listings(company)
-    if held.size > max_listings {
-      conflicts.push(:too_many_tickers(BadCompany { company }))
-    } else if held != before.listings(company) {
-      for listing in held { tickers.add(listing.ticker) }
-    }
-  }
-
-  for ticker in tickers {
-    if listings.shared_day(after.listings_of_ticker(ticker)) is some(date) {
-      conflicts.push(:ticker_shared(BadTicker { ticker, date }))
-    }
-  }
-
-  conflicts
 }
 
 // Takes one company's changes.

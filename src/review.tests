@@ -1,4 +1,5 @@
 import ./changes { CompanyName }
+import ./checks/conflict { BadChange }
 
 test "a draft from a build that didn't record its save is never overtaken" {
   var ledger = Ledger.new()
