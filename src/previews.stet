@@ -5,8 +5,12 @@ import json { Json }
 import server/http { Request, Response }
 import server/verbs { Verbs }
 import ./access { Steward }
+import ./changes { Change }
+import ./checks/dividends
+import ./checks/splits
 import ./comparison { Comparison }
 import ./history
+import ./ledger { View }
 import ./market { CompanyId, Day }
 import ./queries
 import ./review { Review }
@@ -57,13 +61,7 @@ fn show_effect(
     draft = error.found(state.drafts.get(id))
     changes = draft.changes.filter(it => it.company() == company)
     rehearsal = review.rehearse(state.ledger, changes)
-    match review.adjustment_conflicts(company, changes, rehearsal.latest()) {
-      [] => {}
-      [:too_many_splits(_), ..] =>
-        fail error.conflict("The draft gives that company too many splits.", code: "conflicts")
-      else =>
-        fail error.conflict("The draft conflicts with that company's dividends.", code: "conflicts")
-    }
+    check_adjustable(company, changes, rehearsal.latest())
 
     // Both sides apply every split and dividend, or one that's still to come would seem to have no
     // effect.
@@ -74,4 +72,16 @@ fn show_effect(
     (revision, based_on) = (draft.revision, state.latest_release())
     http.json_of(200, Effect { revision, based_on, company, comparison: Flat(found) })
   })
+}
+
+// Fails if the draft would leave prices that can't be adjusted. If both its splits and its
+// dividends are at fault, the refusal names the splits, which come first among its conflicts too.
+fn check_adjustable(company: Str, changes: [Change], after: View) {
+  if not splits.too_many(company, after.splits(company)).is_empty() {
+    fail error.conflict("The draft gives that company too many splits.", code: "conflicts")
+  }
+
+  if not dividends.conflicts(company, changes, after).is_empty() {
+    fail error.conflict("The draft conflicts with that company's dividends.", code: "conflicts")
+  }
 }
