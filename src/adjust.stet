@@ -1,5 +1,5 @@
-// Restates old prices in today's shares. It always starts from the prices as traded, and nothing
-// adjusted is ever stored, so no split can be applied on top of itself.
+// Restates old prices in a later day's shares. It always starts from the prices as traded, and
+// nothing adjusted is ever stored, so no split can be applied on top of itself.
 import big { Integer }
 import time { Date }
 import ./fraction { Fraction }
@@ -8,37 +8,43 @@ import ./market { Dated, Price, Ratio }
 // A split's date is its ex-date, the first day that trades in the new shares.
 pub type Split = Dated<Ratio>
 
-fn is_between(split: Split, traded_on: Date, basis: Date) -> Bool {
-  traded_on < split.date <= basis
+fn is_between(split: Split, traded_on: Date, adjusted_to: Date) -> Bool {
+  traded_on < split.date <= adjusted_to
 }
 
-// What a holding on `traded_on` has become by `basis`: every `old_count` shares are `new_count`.
-// Each split in between counts once.
-pub spec fn old_count(splits: [Split], traded_on: Date, basis: Date) -> Int {
+// What a holding on `traded_on` has become by `adjusted_to`: every `old_count` shares are
+// `new_count`. Each split in between counts once.
+pub spec fn old_count(splits: [Split], traded_on: Date, adjusted_to: Date) -> Int {
   claim result >= 1
 
   last = splits.last() else return 1
-  earlier = old_count(splits[..splits.size - 1], traded_on, basis)
-  if traded_on < last.date <= basis { earlier * last.value.old_shares } else { earlier }
+  earlier = old_count(splits[..splits.size - 1], traded_on, adjusted_to)
+  if traded_on < last.date <= adjusted_to { earlier * last.value.old_shares } else { earlier }
 }
 
-pub spec fn new_count(splits: [Split], traded_on: Date, basis: Date) -> Int {
+pub spec fn new_count(splits: [Split], traded_on: Date, adjusted_to: Date) -> Int {
   claim result >= 1
 
   last = splits.last() else return 1
-  earlier = new_count(splits[..splits.size - 1], traded_on, basis)
-  if traded_on < last.date <= basis { earlier * last.value.new_shares } else { earlier }
+  earlier = new_count(splits[..splits.size - 1], traded_on, adjusted_to)
+  if traded_on < last.date <= adjusted_to { earlier * last.value.new_shares } else { earlier }
 }
 
 // Whether the holding is worth just as much in new shares at the adjusted price as it was in old.
-pub spec fn keeps_value(factor: Fraction, splits: [Split], traded_on: Date, basis: Date) -> Bool {
-  factor.numerator.value() * new_count(splits, traded_on, basis)
-    == factor.denominator.value() * old_count(splits, traded_on, basis)
+pub spec fn keeps_value(
+  factor: Fraction,
+  splits: [Split],
+  traded_on: Date,
+  adjusted_to: Date,
+) -> Bool {
+  factor.numerator.value() * new_count(splits, traded_on, adjusted_to)
+    == factor.denominator.value() * old_count(splits, traded_on, adjusted_to)
 }
 
-// Returns what a price from `traded_on` is multiplied by, to be a price for the shares of `basis`.
-pub fn factor(splits: [Split], traded_on: Date, basis: Date) -> Fraction {
-  claim keeps_value(result, splits, traded_on, basis)
+// Returns what a price from `traded_on` is multiplied by, to be a price for the shares of
+// `adjusted_to`.
+pub fn factor(splits: [Split], traded_on: Date, adjusted_to: Date) -> Fraction {
+  claim keeps_value(result, splits, traded_on, adjusted_to)
 
   // A price that's already in the new shares is left alone.
   claim if splits.all(split => split.date <= traded_on) {
@@ -47,11 +53,11 @@ pub fn factor(splits: [Split], traded_on: Date, basis: Date) -> Fraction {
 
   var old_shares = Integer.from_int(1), new_shares = Integer.from_int(1)
   for at, split in splits {
-    invariant old_shares.value() == old_count(splits[..at], traded_on, basis)
-    invariant new_shares.value() == new_count(splits[..at], traded_on, basis)
+    invariant old_shares.value() == old_count(splits[..at], traded_on, adjusted_to)
+    invariant new_shares.value() == new_count(splits[..at], traded_on, adjusted_to)
     invariant if splits.all(it => it.date <= traded_on) { old_shares.value() == new_shares.value() }
 
-    if is_between(split, traded_on, basis) {
+    if is_between(split, traded_on, adjusted_to) {
       old_shares = old_shares.mul_int(split.value.old_shares)
       new_shares = new_shares.mul_int(split.value.new_shares)
     }
@@ -76,23 +82,23 @@ pub spec fn is_by_date(prices: [Adjusted]) -> Bool {
   }
 }
 
-pub fn prices(closes: [Dated<Price>], splits: [Split], basis: Date) -> List<Adjusted> {
+pub fn prices(closes: [Dated<Price>], splits: [Split], adjusted_to: Date) -> List<Adjusted> {
   claim result.size == closes.size
   claim every i in 0..closes.size {
     result[i].date == closes[i].date
       and result[i].close == closes[i].value
       and result[i].filled_from is none
-      and keeps_value(result[i].factor, splits, closes[i].date, basis)
+      and keeps_value(result[i].factor, splits, closes[i].date, adjusted_to)
   }
 
   var adjusted = List<Adjusted>()
   for close in closes {
     // A factor is slow to work out, and only changes at a split.
     day_factor = if adjusted.last() is some(last)
-        and has_same_splits(splits, last.date, close.date, basis) {
+        and has_same_splits(splits, last.date, close.date, adjusted_to) {
       last.factor
     } else {
-      factor(splits, close.date, basis)
+      factor(splits, close.date, adjusted_to)
     }
 
     adjusted.push(Adjusted { date: close.date, close: close.value, factor: day_factor })
@@ -101,13 +107,13 @@ pub fn prices(closes: [Dated<Price>], splits: [Split], basis: Date) -> List<Adju
   adjusted
 }
 
-fn has_same_splits(splits: [Split], one: Date, other: Date, basis: Date) -> Bool {
+fn has_same_splits(splits: [Split], one: Date, other: Date, adjusted_to: Date) -> Bool {
   claim if result {
-    old_count(splits, one, basis) == old_count(splits, other, basis)
-      and new_count(splits, one, basis) == new_count(splits, other, basis)
+    old_count(splits, one, adjusted_to) == old_count(splits, other, adjusted_to)
+      and new_count(splits, one, adjusted_to) == new_count(splits, other, adjusted_to)
   }
 
-  splits.all(split => is_between(split, one, basis) == is_between(split, other, basis))
+  splits.all(split => is_between(split, one, adjusted_to) == is_between(split, other, adjusted_to))
 }
 
 // Returns the adjusted price in millionths. Nothing is rounded before this.

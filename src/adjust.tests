@@ -33,16 +33,16 @@ test "a price is rounded to the nearest millionth, and a tie to the even one" {
 test "a holding is worth the same in old shares and in new" (
   days: List<DayNumber>,
   drawn: [(DayNumber, FewShares, FewShares); 4],
-  basis: DayNumber,
+  adjusted_to: DayNumber,
 ) {
   splits = drawn.map(((number, new, old_count)) => split_on(number, new, old_count))
   closes = days.map(number => Dated<Price> { date: day(number), value: 7 })
-  for at, adjusted in prices(closes, splits, day(basis)) {
+  for at, adjusted in prices(closes, splits, day(adjusted_to)) {
     // This many shares go through any four of these splits with none left over.
     bought = 27_720.pow(4)
     var held = i128(bought)
     for (number, new, old_count) in drawn {
-      if days[at] < number <= basis { held = held / old_count * new }
+      if days[at] < number <= adjusted_to { held = held / old_count * new }
     }
 
     worth = adjusted.factor.numerator.mul(Integer.from_i128(held))

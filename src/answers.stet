@@ -101,9 +101,9 @@ fn Subject.company_among(self, held: [Listing], period: Period) -> Text {
 
 fn history_in(view: View, company: Str, period: Period, has_dividends: Bool) -> History? {
   if has_dividends {
-    history.with_dividends(view, company, period, history.basis(view))
+    history.with_dividends(view, company, period, history.adjusted_to(view))
   } else {
-    history.of(view, company, period, history.basis(view))
+    history.of(view, company, period, history.adjusted_to(view))
   }
 }
 

@@ -38,12 +38,15 @@ pub fn of(prices: [Adjusted], view: View, company: Str, period: Period) -> List<
   }
 
   // It depends on nothing but what was known.
-  claim identical(result, days(prices, view.known_statuses(company), period, history.basis(view)))
+  claim identical(
+    result,
+    days(prices, view.known_statuses(company), period, history.adjusted_to(view)),
+  )
 
-  found = days(prices, view.statuses(company), period, history.basis(view))
+  found = days(prices, view.statuses(company), period, history.adjusted_to(view))
   prove every date: Date {
     if are_needed(prices, view, company, period) and period.from <= date <= period.to {
-      is_shown(prices, view.known_statuses(company), date, history.basis(view))
+      is_shown(prices, view.known_statuses(company), date, history.adjusted_to(view))
         == has_day(view, company, date)
     }
   } by {
@@ -64,8 +67,8 @@ pub fn of(prices: [Adjusted], view: View, company: Str, period: Period) -> List<
 }
 
 // Whether this day is filled, if it has no price and there's an earlier one.
-spec fn may_fill(statuses: [Dated<Status>], date: Date, today: Date) -> Bool {
-  time.weekday_of(date) <= 5 and date <= today and not listings.delisted_on(statuses, date)
+spec fn may_fill(statuses: [Dated<Status>], date: Date, adjusted_to: Date) -> Bool {
+  time.weekday_of(date) <= 5 and date <= adjusted_to and not listings.delisted_on(statuses, date)
 }
 
 // Whether the day has the figures of the latest price on or before it, and says so if it's filled.
@@ -81,49 +84,53 @@ spec fn repeats(it: Adjusted, prices: [Adjusted], at: Int) -> Bool {
 }
 
 // Whether the day has a price, or else is to be filled.
-spec fn is_shown(prices: [Adjusted], statuses: [Dated<Status>], date: Date, today: Date) -> Bool {
+spec fn is_shown(
+  prices: [Adjusted],
+  statuses: [Dated<Status>],
+  date: Date,
+  adjusted_to: Date,
+) -> Bool {
   any price in prices {
-    price.date == date or (price.date < date and may_fill(statuses, date, today))
+    price.date == date or (price.date < date and may_fill(statuses, date, adjusted_to))
   }
 }
 
-// `today` is the date of the chosen moment, and not of the clock.
 fn days(
   prices: [Adjusted],
   statuses: [Dated<Status>],
   period: Period,
-  today: Date,
+  adjusted_to: Date,
 ) -> List<Adjusted> {
   proved require adjust.is_by_date(prices) and market.is_by_date(statuses)
   claim adjust.is_by_date(result)
   claim every it in result {
     period.from <= it.date <= period.to
-      and is_shown(prices, statuses, it.date, today)
+      and is_shown(prices, statuses, it.date, adjusted_to)
       and any at in 0..prices.size { repeats(it, prices, at) }
   }
 
   claim every date: Date {
-    if period.from <= date <= period.to and is_shown(prices, statuses, date, today) {
+    if period.from <= date <= period.to and is_shown(prices, statuses, date, adjusted_to) {
       any it in result { it.date == date }
     }
   }
 
   [first, ..] = prices else return []
 
-  // A price can be after `today` if the clock went back before its release.
-  last = max(prices[prices.size - 1].date, today)
+  // A price can be after `adjusted_to` if the clock went back before its release.
+  last = max(prices[prices.size - 1].date, adjusted_to)
   dates = dates_in(max(period.from, first.date), min(period.to, last))
   var found = List<Adjusted>()
   for done, date in dates {
     invariant every it in found, i in done..dates.size { it.date < dates[i] }
 
     invariant every i in 0..done {
-      if is_shown(prices, statuses, dates[i], today) {
+      if is_shown(prices, statuses, dates[i], adjusted_to) {
         any it in found { it.date == dates[i] }
       }
     }
 
-    if day(prices, statuses, date, today) is some(it) { found.push(it) }
+    if day(prices, statuses, date, adjusted_to) is some(it) { found.push(it) }
   }
 
   found
@@ -136,15 +143,18 @@ fn dates_in(first: Date, last: Date) -> List<Date> {
   first.through(last)
 }
 
-fn day(prices: [Adjusted], statuses: [Dated<Status>], date: Date, today: Date) -> Adjusted? {
+fn day(prices: [Adjusted], statuses: [Dated<Status>], date: Date, adjusted_to: Date) -> Adjusted? {
   proved require adjust.is_by_date(prices) and market.is_by_date(statuses)
-  claim (result is not none) == is_shown(prices, statuses, date, today)
+  claim (result is not none) == is_shown(prices, statuses, date, adjusted_to)
   claim if result is some(it) {
     it.date == date and any at in 0..prices.size { repeats(it, prices, at) }
   }
 
   latest = try prices.get(prices.partition_point(price => price.date <= date) - 1)
   if latest.date == date { return latest }
-  if date.weekday() > 5 or date > today or listings.is_delisted(statuses, date) { return none }
+  if date.weekday() > 5 or date > adjusted_to or listings.is_delisted(statuses, date) {
+    return none
+  }
+
   Adjusted { ..latest, date, filled_from: latest.date }
 }

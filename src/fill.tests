@@ -9,6 +9,7 @@ fn priced(day: Int) -> Adjusted {
 }
 
 test "a price that's after the moment's date is shown, though nothing is filled up to it" {
-  found = days([priced(3), priced(7)], [], Period { from: june(1), to: june(30) }, today: june(4))
+  found =
+    days([priced(3), priced(7)], [], Period { from: june(1), to: june(30) }, adjusted_to: june(4))
   expect found.map(it => it.date) == [june(3), june(4), june(7)]
 }

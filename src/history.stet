@@ -10,9 +10,9 @@ import ./london
 import ./market { Dated, Period, Price }
 import ./total_return { is_total }
 
-// Returns the day whose shares a view's prices are restated in. A split or a dividend that had been
-// announced but hadn't yet happened adjusts nothing.
-pub fn basis(view: View) -> Date { london.date_at(view.known_at) }
+// Returns the day whose shares a view's prices are restated in, and up to which they're filled. A
+// split or a dividend that had been announced but hadn't yet happened adjusts nothing.
+pub fn adjusted_to(view: View) -> Date { london.date_at(view.known_at) }
 
 pub type History { pub readonly profile: Profile, pub readonly prices: List<Adjusted> }
   claim adjust.is_by_date(@prices)
@@ -199,13 +199,19 @@ fn add_dividends(
   proved require market.is_by_date(closes)
   require plain.prices.size <= closes.size
   spec was = (old plain).prices
-  spec basis = (old plain).profile.adjusted_to
+  spec adjusted_to = (old plain).profile.adjusted_to
   claim result.prices.size == was.size
   claim every i, price in result.prices {
     identical(price, Adjusted { ..was[i], total_return: price.total_return })
       and price.total_return is some(total)
       and total.value() >= 0
-      and is_total(total.value(), closes[i], closes, carry.actions_of(splits, dividends), basis)
+      and is_total(
+        total.value(),
+        closes[i],
+        closes,
+        carry.actions_of(splits, dividends),
+        adjusted_to,
+      )
   }
 
   History { profile, prices } = take plain

@@ -9,7 +9,13 @@ spec fn extended(view: View, company: Str, period: Period) -> Period {
 
 // Whether these are just the known closes that filling the period needs.
 spec fn are_needed(prices: [Adjusted], view: View, company: Str, period: Period) -> Bool {
-  history.are_known(prices, view, company, extended(view, company, period), history.basis(view))
+  history.are_known(
+    prices,
+    view,
+    company,
+    extended(view, company, period),
+    history.adjusted_to(view),
+  )
 }
 
 // Whether a filled history has this day: it has a price, or else it's to be filled.

@@ -73,7 +73,12 @@ pub fn history_is_final(
   needed_now = if is_filled { fill.with_previous_close(now, company, period) } else { period }
   prove identical(needed, needed_now)
   proof ledger.knows_same_history(was, now, company, needed)
-  proof ledger.knows_same_history(was, now, company, history.onward(needed, history.basis(was)))
+  proof ledger.knows_same_history(
+    was,
+    now,
+    company,
+    history.onward(needed, history.adjusted_to(was)),
+  )
   found = history_in(was, company, needed, has_dividends)
   found_now = history_in(now, company, needed_now, has_dividends)
   prove identical(found, found_now)
@@ -120,14 +125,14 @@ pub fn comparison_is_final(
     was.0,
     now.0,
     company,
-    history.onward(period, history.basis(was.0)),
+    history.onward(period, history.adjusted_to(was.0)),
   )
   proof ledger.knows_same_history(was.1, now.1, company, period)
   proof ledger.knows_same_history(
     was.1,
     now.1,
     company,
-    history.onward(period, history.basis(was.1)),
+    history.onward(period, history.adjusted_to(was.1)),
   )
 
   // The search is close to its limit unless the outcomes are compared a part at a time.

@@ -43,23 +43,23 @@ spec fn product_between(
   closes: [Dated<Price>],
   actions: [Action],
   day: Date,
-  basis: Date,
+  adjusted_to: Date,
 ) -> (Int, Int) {
-  product(closes, actions, first_after(actions, day), first_after(actions, basis))
+  product(closes, actions, first_after(actions, day), first_after(actions, adjusted_to))
 }
 
-// Whether this is the close times the ratio of every later action up to `basis`, to the nearest
-// millionth, with a tie going to even.
+// Whether this is the close times the ratio of every later action up to `adjusted_to`, to the
+// nearest millionth, with a tie going to even.
 pub spec fn is_total(
   total: Int,
   close: Dated<Price>,
   closes: [Dated<Price>],
   actions: [Action],
-  basis: Date,
+  adjusted_to: Date,
 ) -> Bool {
   opaque
 
-  (top, bottom) = product_between(closes, actions, close.date, basis)
+  (top, bottom) = product_between(closes, actions, close.date, adjusted_to)
   top > 0
     and bottom > 0
     and big.is_rounded_quotient(total, close.value.units * top, bottom, :half_even)
@@ -78,15 +78,15 @@ spec fn times(one: (Int, Int), other: (Int, Int)) -> (Int, Int) {
 pub proof fn shows_no_gain_or_loss(
   closes: [Dated<Price>],
   actions: [Action],
-  basis: Date,
+  adjusted_to: Date,
   at: Int,
   total: Int,
   next_total: Int,
 ) {
   require market.is_by_date(closes) and carry.is_in_order(actions)
-  require 0 <= at < closes.size - 1 and closes[at + 1].date <= basis
-  require is_total(total, closes[at], closes, actions, basis)
-  require is_total(next_total, closes[at + 1], closes, actions, basis)
+  require 0 <= at < closes.size - 1 and closes[at + 1].date <= adjusted_to
+  require is_total(total, closes[at], closes, actions, adjusted_to)
+  require is_total(next_total, closes[at + 1], closes, actions, adjusted_to)
 
   spec left = carry.carried_through(closes[at], actions, closes[at + 1].date)
 
@@ -95,10 +95,10 @@ pub proof fn shows_no_gain_or_loss(
   claim total == next_total
 
   (close, next) = (closes[at], closes[at + 1])
-  own = product_between(closes, actions, close.date, basis)
-  later = product_between(closes, actions, next.date, basis)
+  own = product_between(closes, actions, close.date, adjusted_to)
+  later = product_between(closes, actions, next.date, adjusted_to)
   step = (next.value.units, close.value.units)
-  steps_back(closes, actions, at, next.date, basis, step, later)
+  steps_back(closes, actions, at, next.date, adjusted_to, step, later)
   (exact, next_exact) = ((close.value.units * own.0, own.1), (next.value.units * later.0, later.1))
   rounds_alike(total, exact, next_exact)
 }
@@ -109,23 +109,23 @@ proof fn steps_back(
   actions: [Action],
   at: Int,
   reached: Date,
-  basis: Date,
+  adjusted_to: Date,
   step: (Int, Int),
   later: (Int, Int),
 ) {
   require market.is_by_date(closes) and carry.is_in_order(actions) and 0 <= at < closes.size
-  require closes[at].date < reached <= basis
+  require closes[at].date < reached <= adjusted_to
   require at == closes.size - 1 or reached <= closes[at + 1].date
 
   spec left = carry.carried_through(closes[at], actions, reached)
 
   require is_same(step, (left.0, left.1 * closes[at].value.units))
-  require is_same(later, product_between(closes, actions, reached, basis))
+  require is_same(later, product_between(closes, actions, reached, adjusted_to))
 
-  claim is_same(times(step, later), product_between(closes, actions, closes[at].date, basis))
+  claim is_same(times(step, later), product_between(closes, actions, closes[at].date, adjusted_to))
 
   start = first_after(actions, closes[at].date)
-  (middle, end) = (first_after(actions, reached), first_after(actions, basis))
+  (middle, end) = (first_after(actions, reached), first_after(actions, adjusted_to))
   cancels_out(closes, actions, at, middle)
   splits_at(closes, actions, start, middle, end)
   is_transitive(
@@ -208,35 +208,35 @@ proof fn is_total_by(
   close: Dated<Price>,
   closes: [Dated<Price>],
   actions: [Action],
-  basis: Date,
+  adjusted_to: Date,
 ) {
-  spec exact = product_between(closes, actions, close.date, basis)
+  spec exact = product_between(closes, actions, close.date, adjusted_to)
 
   require is_same(factor, exact)
   require big.is_rounded_quotient(total, factor.0 * close.value.units, factor.1, :half_even)
 
-  claim total >= 0 and is_total(total, close, closes, actions, basis)
+  claim total >= 0 and is_total(total, close, closes, actions, adjusted_to)
 }
 
-// A total needs only the closes from its own day up to `basis`, so a period never changes it.
+// A total needs only the closes from its own day up to `adjusted_to`, so a period never changes it.
 pub proof fn needs_only_later_closes(
   total: Int,
   at: Int,
   used: [Dated<Price>],
   all: [Dated<Price>],
   actions: [Action],
-  basis: Date,
+  adjusted_to: Date,
 ) {
   require market.is_by_date(used) and market.is_by_date(all) and carry.is_in_order(actions)
-  require 0 <= at < used.size and is_total(total, used[at], used, actions, basis)
+  require 0 <= at < used.size and is_total(total, used[at], used, actions, adjusted_to)
   require every close in used { all.has(close) }
   require every close in all {
-    if used[at].date <= close.date <= basis { used.has(close) }
+    if used[at].date <= close.date <= adjusted_to { used.has(close) }
   }
 
-  claim is_total(total, used[at], all, actions, basis)
+  claim is_total(total, used[at], all, actions, adjusted_to)
 
-  (start, end) = (first_after(actions, used[at].date), first_after(actions, basis))
+  (start, end) = (first_after(actions, used[at].date), first_after(actions, adjusted_to))
   prove every k in start..end { ratio(used, actions, k) == ratio(all, actions, k) } by {
     prove all.has(used[last_before(used, actions[k].date)])
     prove used.has(all[last_before(all, actions[k].date)])

@@ -31,8 +31,8 @@ pub fn rows_are_exact(
 }
 
 pub fn totals_are_exact(view: View, subject: Subject, period: Period) -> HistoryReply {
-  spec basis = london.date_at(view.known_at)
-  proved require market.first_day <= period.from and max(period.to, basis) <= market.last_day
+  spec adjusted_to = london.date_at(view.known_at)
+  proved require market.first_day <= period.from and max(period.to, adjusted_to) <= market.last_day
 
   // Each row shows its close times the ratio of each known split and dividend after that day, up to
   // the moment's date in London. The period has no part in that.
@@ -45,7 +45,7 @@ pub fn totals_are_exact(view: View, subject: Subject, period: Period) -> History
         row.shows(price)
           and price.total_return is some(total)
           and total.value() >= 0
-          and total_return.is_total(total.value(), close, closes, actions, basis)
+          and total_return.is_total(total.value(), close, closes, actions, adjusted_to)
       }
     }
   }

@@ -34,11 +34,11 @@ data History is Json { company: Text, known_at: Moment, profile: Flat<Profile>, 
 
 fn history(view: View, company: Company, scope: Scope, is_filled: Bool = false) -> Answer {
   profile = Flat(view.profile(company, scope) else return :refused(404))
-  today = london_day(view.known_at)
+  adjusted_to = london_day(view.known_at)
   prices = scope.days.list().filter_map(day => {
-    own = view.world.row(company, day, today, scope.has_dividends)
+    own = view.world.row(company, day, adjusted_to, scope.has_dividends)
     if own is none and is_filled {
-      view.world.filled_row(company, day, today, scope.has_dividends)
+      view.world.filled_row(company, day, adjusted_to, scope.has_dividends)
     } else {
       own
     }

@@ -217,10 +217,10 @@ pub data Row is Json {
   filled_from: Date? = none,
 }
 
-pub fn World.row(self, company: Company, day: Int, today: Int, has_dividends: Bool) -> Row? {
+pub fn World.row(self, company: Company, day: Int, adjusted_to: Int, has_dividends: Bool) -> Row? {
   close = try @close(company, day)
-  (old_count, new_count) = @shares(company, day, today)
-  total = times(close, @total_factor(company, day, today))
+  (old_count, new_count) = @shares(company, day, adjusted_to)
+  total = times(close, @total_factor(company, day, adjusted_to))
   Row {
     date: date(day),
     close: Money(close),
@@ -231,10 +231,16 @@ pub fn World.row(self, company: Company, day: Int, today: Int, has_dividends: Bo
 }
 
 // Returns the row of a day that has no price, if it's filled.
-pub fn World.filled_row(self, company: Company, day: Int, today: Int, has_dividends: Bool) -> Row? {
-  if day is 4 | 5 or day > today or @latest_status(company, day) == :delisted { return none }
+pub fn World.filled_row(
+  self,
+  company: Company,
+  day: Int,
+  adjusted_to: Int,
+  has_dividends: Bool,
+) -> Row? {
+  if day is 4 | 5 or day > adjusted_to or @latest_status(company, day) == :delisted { return none }
   last = try @last_priced_before(company, day)
-  repeated = try @row(company, last, today, has_dividends)
+  repeated = try @row(company, last, adjusted_to, has_dividends)
   Row { ..repeated, date: date(day), filled_from: date(last) }
 }
 
