@@ -10,12 +10,13 @@ import ./adjust { Adjusted }
 import ./carry
 import ./comparison { Comparison }
 import ./fill
-import ./history { History, Profile, Row }
+import ./history { History, Profile }
 import ./ledger { Ledger, View }
 import ./listings { Listing }
 import ./london
 import ./market { CompanyId, Dated, Period, Ticker }
 import ./paging { PageSize }
+import ./rows { Row }
 import ./total_return
 
 pub data CompanyRow { company: Text, name: Text }
@@ -108,6 +109,7 @@ fn history_in(view: View, company: Str, period: Period, has_dividends: Bool) -> 
 }
 
 pub data HistoryReply { company: Text, known_at: Moment, profile: Flat<Profile>, prices: List<Row> }
+
 pub HistoryReply is Json
 
 pub fn history_of(
@@ -125,9 +127,9 @@ pub fn history_of(
   // A company that was added later gets the same 404 as one that never was.
   found = error.found(history_in(view, company, needed, has_dividends))
   prices = if is_filled {
-    fill.of(found.prices, view, company, period).map(history.row)
+    fill.of(found.prices, view, company, period).map(rows.of)
   } else {
-    found.prices.map(history.row)
+    found.prices.map(rows.of)
   }
 
   HistoryReply { company, known_at: view.known_at, profile: Flat(found.profile), prices }

@@ -3,7 +3,8 @@ import error
 import json { Json }
 import time { Date }
 import ./adjust { Adjusted }
-import ./history { History, Profile, Row }
+import ./history { History, Profile }
+import ./rows { Row }
 
 // What a request for a comparison may use. In the largest, both sides of every day have a factor,
 // an adjusted close and a total return of 600 digits each, which is too much for the usual limit.
@@ -99,24 +100,16 @@ fn differences_between(before: [Adjusted], after: [Adjusted]) -> List<Difference
     }
 
     if j == after.size or (i < before.size and before[i].date < after[j].date) {
-      differences.push(Difference {
-        date: before[i].date,
-        before: history.row(before[i]),
-        after: none,
-      })
+      differences.push(Difference { date: before[i].date, before: rows.of(before[i]), after: none })
 
       i += 1
     } else if i == before.size or after[j].date < before[i].date {
-      differences.push(Difference {
-        date: after[j].date,
-        before: none,
-        after: history.row(after[j]),
-      })
+      differences.push(Difference { date: after[j].date, before: none, after: rows.of(after[j]) })
 
       j += 1
     } else {
       if before[i] != after[j] {
-        (was, now) = (history.row(before[i]), history.row(after[j]))
+        (was, now) = (rows.of(before[i]), rows.of(after[j]))
         differences.push(Difference { date: now.date, before: was, after: now })
       }
 
