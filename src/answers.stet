@@ -101,11 +101,7 @@ fn Subject.company_among(self, held: [Listing], period: Period) -> Text {
 }
 
 fn history_in(view: View, company: Str, period: Period, has_dividends: Bool) -> History? {
-  if has_dividends {
-    history.with_dividends(view, company, period, history.adjusted_to(view))
-  } else {
-    history.of(view, company, period, history.adjusted_to(view))
-  }
+  history.of(view, company, period, history.adjusted_to(view), has_dividends)
 }
 
 pub data HistoryReply { company: Text, known_at: Moment, profile: Flat<Profile>, prices: List<Row> }

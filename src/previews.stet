@@ -66,8 +66,8 @@ fn show_effect(
     // Both sides apply every split and dividend, or one that's still to come would seem to have no
     // effect.
     found = comparison.of(
-      history.with_dividends(state.ledger.latest(), company, period, market.last_day),
-      history.with_dividends(rehearsal.latest(), company, period, market.last_day),
+      history.of(state.ledger.latest(), company, period, market.last_day, has_dividends: true),
+      history.of(rehearsal.latest(), company, period, market.last_day, has_dividends: true),
     )
     (revision, based_on) = (draft.revision, state.latest_release())
     http.json_of(200, Effect { revision, based_on, company, comparison: Flat(found) })

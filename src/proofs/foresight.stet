@@ -72,13 +72,7 @@ pub fn history_is_final(
   proof ledger.knows_same_price_before(was, now, company, period.from)
   needed_now = if is_filled { fill.with_previous_close(now, company, period) } else { period }
   prove identical(needed, needed_now)
-  proof ledger.knows_same_history(was, now, company, needed)
-  proof ledger.knows_same_history(
-    was,
-    now,
-    company,
-    history.onward(needed, history.adjusted_to(was)),
-  )
+  proof ledger.knows_same_history(was, now, company, days_read(was, needed, has_dividends))
   found = history_in(was, company, needed, has_dividends)
   found_now = history_in(now, company, needed_now, has_dividends)
   prove identical(found, found_now)
@@ -120,20 +114,8 @@ pub fn comparison_is_final(
     return proof_only(identical(first, again))
   }
 
-  proof ledger.knows_same_history(was.0, now.0, company, period)
-  proof ledger.knows_same_history(
-    was.0,
-    now.0,
-    company,
-    history.onward(period, history.adjusted_to(was.0)),
-  )
-  proof ledger.knows_same_history(was.1, now.1, company, period)
-  proof ledger.knows_same_history(
-    was.1,
-    now.1,
-    company,
-    history.onward(period, history.adjusted_to(was.1)),
-  )
+  proof ledger.knows_same_history(was.0, now.0, company, days_read(was.0, period, has_dividends))
+  proof ledger.knows_same_history(was.1, now.1, company, days_read(was.1, period, has_dividends))
 
   // The search is close to its limit unless the outcomes are compared a part at a time.
   prove if first is :replied(x) { x.company == company }
@@ -142,6 +124,11 @@ pub fn comparison_is_final(
   prove if first is :refused(x) and again is :refused(y) { identical(x, y) }
   prove if first is :replied(x) and again is :replied(y) { identical(x.comparison, y.comparison) }
   proof_only(identical(first, again))
+}
+
+// The days whose closes `history_in` reads.
+spec fn days_read(view: View, period: Period, has_dividends: Bool) -> Period {
+  history.days_needed(period, history.adjusted_to(view), has_dividends)
 }
 
 proof fn knows_same_subject(a: View, b: View, subject: Subject) {
