@@ -118,16 +118,15 @@ pub fn history_of(
   claim if succeeds { subject.allows(result.company, view, period) }
 
   company = subject.company_among(subject.listings_in(view), period)
-  needed = if is_filled { fill.with_previous_close(view, company, period) } else { period }
-
-  // A company that was added later gets the same 404 as one that never was.
-  found = error.found(history_in(view, company, needed, has_dividends))
-  prices = if is_filled {
-    fill.of(found.prices, view, company, period).map(rows.of)
+  known = if is_filled {
+    fill.of(view, company, period, has_dividends)
   } else {
-    found.prices.map(rows.of)
+    history_in(view, company, period, has_dividends)
   }
 
+  // A company that was added later gets the same 404 as one that never was.
+  found = error.found(known)
+  prices = found.prices.map(rows.of)
   HistoryReply { company, known_at: view.known_at, profile: Flat(found.profile), prices }
 }
 

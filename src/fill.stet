@@ -6,24 +6,35 @@ part proofs/filled
 import time { Date }
 import ./adjust { Adjusted }
 import ./carry
-import ./history
+import ./history { History }
 import ./ledger { View }
 import ./listings { Status }
 import ./london
 import ./market { Dated, Period }
 import ./total_return
 
+// Returns the company's history with its days filled, or none if the company wasn't known.
+pub fn of(view: View, company: Str, period: Period, has_dividends: Bool) -> History? {
+  claim if result is some(found) and has_dividends and is_in_range(view, company, period) {
+    every it in found.prices { has_exact_total(it, view, company) }
+  }
+
+  needed = with_previous_close(view, company, period)
+  priced = try history.of(view, company, needed, history.adjusted_to(view), has_dividends)
+  filled = days_of(priced.prices, view, company, period)
+  priced.with_prices(filled)
+}
+
 // Extends a period back to the close that its first days may have to repeat.
-pub fn with_previous_close(view: View, company: Str, period: Period) -> Period {
+fn with_previous_close(view: View, company: Str, period: Period) -> Period {
   claim identical(result, extended(view, company, period))
 
   close = view.price_before(company, period.from) else return period
   Period { from: close.date, to: period.to }
 }
 
-// Returns the period's days, both priced and filled. `prices` is the company's history for the
-// period that `with_previous_close` returns.
-pub fn of(prices: [Adjusted], view: View, company: Str, period: Period) -> List<Adjusted> {
+// Returns the period's days, both priced and filled. `prices` begins with the previous close.
+fn days_of(prices: [Adjusted], view: View, company: Str, period: Period) -> List<Adjusted> {
   proved require adjust.is_by_date(prices)
   claim adjust.is_by_date(result)
   claim if are_needed(prices, view, company, period) {

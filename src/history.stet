@@ -18,6 +18,12 @@ pub fn adjusted_to(view: View) -> Date { london.date_at(view.known_at) }
 pub type History { pub readonly profile: Profile, pub readonly prices: List<Adjusted> }
   claim adjust.is_by_date(@prices)
 
+pub fn History.with_prices(take self, take prices: List<Adjusted>) -> History {
+  proved require adjust.is_by_date(prices)
+
+  History { ..self, prices }
+}
+
 // All that's known of a company apart from its prices, whatever the period.
 pub data Profile {
   name: Text,

@@ -2,7 +2,7 @@
 part of fill
 
 // The period, from the last close before it.
-spec fn extended(view: View, company: Str, period: Period) -> Period {
+pub spec fn extended(view: View, company: Str, period: Period) -> Period {
   close = view.known_price_before(company, period.from) else return period
   Period { from: close.date, to: period.to }
 }

@@ -68,14 +68,9 @@ pub fn history_is_final(
     return proof_only(identical(first, again))
   }
 
-  needed = if is_filled { fill.with_previous_close(was, company, period) } else { period }
+  spec needed = if is_filled { fill.extended(was, company, period) } else { period }
   proof ledger.knows_same_price_before(was, now, company, period.from)
-  needed_now = if is_filled { fill.with_previous_close(now, company, period) } else { period }
-  prove identical(needed, needed_now)
   proof ledger.knows_same_history(was, now, company, days_read(was, needed, has_dividends))
-  found = history_in(was, company, needed, has_dividends)
-  found_now = history_in(now, company, needed_now, has_dividends)
-  prove identical(found, found_now)
 
   // The search is close to its limit unless the outcomes are compared a part at a time.
   prove if first is :replied(x) { x.company == company }
@@ -126,7 +121,7 @@ pub fn comparison_is_final(
   proof_only(identical(first, again))
 }
 
-// The days whose closes `history_in` reads.
+// The days whose closes a history of this period is made from.
 spec fn days_read(view: View, period: Period, has_dividends: Bool) -> Period {
   history.days_needed(period, history.adjusted_to(view), has_dividends)
 }
