@@ -112,19 +112,6 @@ pub fn during<T: Copy + Owned, In: Place<Version<T>>, By: Indexes<Key, Version<T
     }
   }
 
-  // It has just what was known of each day of the period, once, and leaves no day out.
-  claim every fact in result {
-    period.from <= fact.date <= period.to
-      and identical(known(timeline, company, fact.date, known_at), some(fact.value))
-  }
-
-  claim every date: Date {
-    if period.from <= date <= period.to and known(timeline, company, date, known_at) is not none {
-      any fact in result { fact.date == date }
-    }
-  }
-
-  claim market.is_by_date(result)
   claim identical(result, known_during(timeline, company, period, known_at))
 
   var facts = newest_first(timeline, company, period, known_at)

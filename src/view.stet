@@ -193,32 +193,7 @@ pub fn View.price_before(self, company: Str, date: Date) -> Dated<Price>? {
     }
   }
 
-  var removed: Date? = none  // A day is only looked up once, however many versions it has.
-  for row in @ledger.prices.all().under(company).before(timeline.bound(company, date)).reversed() {
-    invariant every day: Date, at: Moment {
-      if day < date
-          and @ledger.prices.row((company, day, at)) is not none
-          and @known_price(company, day) is not none {
-        _rest.rows_left().has((company, day, at))
-      }
-    }
-
-    invariant if removed is some(day) { @known_price(company, day) is none }
-
-    day = row.key().1
-    prove row.key().0 == company
-    prove every other: Date, at: Moment {
-      if day < other < date and @ledger.prices.row((company, other, at)) is not none {
-        @known_price(company, other) is none
-      }
-    }
-
-    if removed == day { continue }
-    if @price_on(company, day) is some(value) { return Dated { date: day, value } }
-    removed = day
-  }
-
-  none
+  @nearest_price(company, date, :backward)
 }
 
 // Returns the company's first price after this day.
@@ -233,10 +208,34 @@ pub fn View.price_after(self, company: Str, date: Date) -> Dated<Price>? {
     }
   }
 
-  var removed: Date? = none  // As above.
-  for row in @ledger.prices.all().under(company).after(timeline.bound(company, date)) {
+  @nearest_price(company, date, :forward)
+}
+
+type Direction = backward | forward
+
+// Whether going this way from one day leads to the other.
+spec fn Direction.leads(self, from: Date, to: Date) -> Bool {
+  if self is :forward { from < to } else { to < from }
+}
+
+// Returns the first price that's met on going one way from this day.
+fn View.nearest_price(self, company: Str, date: Date, way: Direction) -> Dated<Price>? {
+  claim if result is some(close) {
+    way.leads(date, close.date) and @known_price(company, close.date) == some(close.value)
+  }
+
+  claim every day: Date {
+    if way.leads(date, day) and @known_price(company, day) is not none {
+      result is some(close) and not way.leads(day, close.date)
+    }
+  }
+
+  (own, start) = (@ledger.prices.all().under(company), timeline.bound(company, date))
+  versions = if way is :forward { own.after(start) } else { own.before(start).reversed() }
+  var removed: Date? = none  // A day is only looked up once, however many versions it has.
+  for row in versions {
     invariant every day: Date, at: Moment {
-      if date < day
+      if way.leads(date, day)
           and @ledger.prices.row((company, day, at)) is not none
           and @known_price(company, day) is not none {
         _rest.rows_left().has((company, day, at))
@@ -248,7 +247,9 @@ pub fn View.price_after(self, company: Str, date: Date) -> Dated<Price>? {
     day = row.key().1
     prove row.key().0 == company
     prove every other: Date, at: Moment {
-      if date < other < day and @ledger.prices.row((company, other, at)) is not none {
+      if way.leads(date, other)
+          and way.leads(other, day)
+          and @ledger.prices.row((company, other, at)) is not none {
         @known_price(company, other) is none
       }
     }
