@@ -50,7 +50,7 @@ pub TickerReply is Json
 pub fn ticker_listings(view: View, ticker: Str) -> TickerReply {
   // The listings cover just the days on which each company was known to have the ticker.
   claim every company: Text, date: Date {
-    view.trades_as(company, ticker, date)
+    view.known_to_trade_as(company, ticker, date)
       == (succeeds
         and any it in result.listings { it.company == company and listings.holds_on(it, date) })
   }
@@ -68,7 +68,7 @@ spec fn Subject.allows(self, company: Str, view: View, period: Period) -> Bool {
   match self {
     :company(asked) => company == asked
     :ticker(ticker) => every holder: Text, date: Date {
-      if period.from <= date <= period.to and view.trades_as(holder, ticker, date) {
+      if period.from <= date <= period.to and view.known_to_trade_as(holder, ticker, date) {
         holder == company
       }
     }

@@ -35,8 +35,8 @@ TickerIndexes is store.Indexes<timeline.Key, Version<Status>> {
 
 pub fn Ledger.new() -> Ledger { Ledger {} }
 
-// Makes all that was known up to `now` final.
-pub fn Ledger.settle(edit self, now: Moment) { @settled = max(@settled, now) }
+// Makes all that was known up to this moment final.
+pub fn Ledger.settle(edit self, moment: Moment) { @settled = max(@settled, moment) }
 
 // Adds a release's changes, and returns the moment from which they're known.
 pub fn Ledger.publish(edit self, changes: [Change], now: Moment) -> Moment {

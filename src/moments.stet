@@ -39,29 +39,42 @@ pub fn settle(caller: SignedIn<Text>, choice: Choice) -> Moment {
   claim if succeeds and choice is :end_of(date) { result == london.end_of(date) }
   claim if succeeds and choice is :latest { clock_behind.check(result, _, _) returned _ }
 
+  match choice {
+    :latest => settle_latest(caller)
+    :at(moment) => settle_exactly(caller, moment)
+    :end_of(date) => settle_exactly(caller, london.end_of(date))
+  }
+}
+
+// No release is later than the settled moment, so that will do for `latest` once it's today's.
+fn settle_latest(caller: SignedIn<Text>) -> Moment {
+  claim if succeeds { clock_behind.check(result, _, _) returned _ }
+
   now = Clock.now()
-  needed = match choice {
-    // No release is later than the settled moment, so any that's today will do.
-    :latest => london.start_of(london.date_at(now))
-    :at(moment) => moment
-    :end_of(date) => london.end_of(date)
-  }
+  if london.start_of(london.date_at(now)) > settled() { save_settled(caller, now) }
 
-  if needed > database.state().ledger.settled {
-    if needed > now {
-      fail error.bad_request("That moment is still to come.", code: "future_moment")
-    }
-
-    // It settles no more than it answers for, in case the clock is ahead.
-    answered = if choice is :latest { now } else { needed }
-    database.change(caller, (state, tx) => {
-      tx.allow_when_full()
-      state.ledger.settle(answered)
-    })
-  }
-
-  if choice is not :latest { return needed }
-  newest = database.state().ledger.settled
+  newest = settled()
   clock_behind.check(newest, now, clock_behind.given_policy())
   newest
+}
+
+// This settles no more than it answers for, in case the clock is ahead.
+fn settle_exactly(caller: SignedIn<Text>, moment: Moment) -> Moment {
+  now = Clock.now()
+  if moment <= settled() { return moment }
+  if moment > now {
+    fail error.bad_request("That moment is still to come.", code: "future_moment")
+  }
+
+  save_settled(caller, moment)
+  moment
+}
+
+fn settled() -> Moment { database.state().ledger.settled }
+
+fn save_settled(caller: SignedIn<Text>, moment: Moment) {
+  database.change(caller, (state, tx) => {
+    tx.allow_when_full()
+    state.ledger.settle(moment)
+  })
 }

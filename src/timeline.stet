@@ -228,7 +228,7 @@ pub fn on<T: Copy + Owned, In: Place<Version<T>>, By: Indexes<Key, Version<T>>>(
 }
 
 // Returns true if a day has a version that was released after `since`, and by `known_at`.
-pub fn has_version_since<T: Copy + Owned, In: Place<Version<T>>, By: Indexes<Key, Version<T>>>(
+pub fn was_changed_since<T: Copy + Owned, In: Place<Version<T>>, By: Indexes<Key, Version<T>>>(
   timeline: Timeline<T, In, By>,
   company: Text,
   date: Date,

@@ -1,5 +1,5 @@
-// Reads the ledger as it was at one moment. The functions named `known_…` say what each read has to
-// return, and are only for proofs.
+// Reads the ledger as it was at one moment. The spec functions named `known_…` say what each read
+// has to return, and the other spec functions help them to. None of those ever runs.
 part of ledger
 
 // What was known at one moment.
@@ -294,7 +294,7 @@ pub fn View.status_on(self, company: Str, date: Date) -> Status? {
 
 // Whether a release after `since` set or removed the name, price, split, dividend or ticker that
 // this change is about.
-pub spec fn View.has_version_since(self, change: Change, since: Moment) -> Bool {
+pub spec fn View.known_to_have_changed(self, change: Change, since: Moment) -> Bool {
   opaque
   (any at: Moment {
     since < at <= @known_at
@@ -312,17 +312,17 @@ pub spec fn View.has_version_since(self, change: Change, since: Moment) -> Bool 
 }
 
 pub fn View.was_changed_since(self, change: Change, since: Moment) -> Bool {
-  claim result == @has_version_since(change, since)
+  claim result == @known_to_have_changed(change, since)
 
   if since >= @known_at { return false }
   target = change.target()
   company = Text(target.company)
   match target.topic {
     :name => @was_named_since(company, since)
-    :price(day) => timeline.has_version_since(@ledger.prices, company, day, since, @known_at)
-    :split(day) => timeline.has_version_since(@ledger.splits, company, day, since, @known_at)
-    :dividend(day) => timeline.has_version_since(@ledger.dividends, company, day, since, @known_at)
-    :status(day) => timeline.has_version_since(@ledger.tickers, company, day, since, @known_at)
+    :price(day) => timeline.was_changed_since(@ledger.prices, company, day, since, @known_at)
+    :split(day) => timeline.was_changed_since(@ledger.splits, company, day, since, @known_at)
+    :dividend(day) => timeline.was_changed_since(@ledger.dividends, company, day, since, @known_at)
+    :status(day) => timeline.was_changed_since(@ledger.tickers, company, day, since, @known_at)
     :explanation(_) => false
   }
 }
@@ -352,7 +352,7 @@ pub fn View.listings(self, company: Str) -> List<Listing> {
   listings.of(company, @statuses(company))
 }
 
-pub spec fn View.trades_as(self, company: Str, ticker: Str, date: Date) -> Bool {
+pub spec fn View.known_to_trade_as(self, company: Str, ticker: Str, date: Date) -> Bool {
   opaque
   listings.trades_as(@known_statuses(company), ticker, date)
 }
@@ -360,11 +360,11 @@ pub spec fn View.trades_as(self, company: Str, ticker: Str, date: Date) -> Bool 
 // Returns every company's listings under this ticker, earliest first.
 pub fn View.listings_of_ticker(self, ticker: Str) -> List<Listing> {
   claim every listing in result, date: Date {
-    if listings.holds_on(listing, date) { @trades_as(listing.company, ticker, date) }
+    if listings.holds_on(listing, date) { @known_to_trade_as(listing.company, ticker, date) }
   }
 
   claim every company: Text, date: Date {
-    if @trades_as(company, ticker, date) {
+    if @known_to_trade_as(company, ticker, date) {
       any listing in result {
         listing.company == company and listings.holds_on(listing, date)
       }
@@ -375,18 +375,18 @@ pub fn View.listings_of_ticker(self, ticker: Str) -> List<Listing> {
 
   companies = @companies_given(ticker)
   prove every company: Text, date: Date {
-    if @trades_as(company, ticker, date) { companies.has(company) }
+    if @known_to_trade_as(company, ticker, date) { companies.has(company) }
   }
 
   var found = List<Listing>()
   for done, company in companies {
     invariant identical(found, companies[..done].flat_map(it => @known_listings_under(it, ticker)))
     invariant every listing in found, date: Date {
-      if listings.holds_on(listing, date) { @trades_as(listing.company, ticker, date) }
+      if listings.holds_on(listing, date) { @known_to_trade_as(listing.company, ticker, date) }
     }
 
     invariant every i in 0..done, date: Date {
-      if @trades_as(companies[i], ticker, date) {
+      if @known_to_trade_as(companies[i], ticker, date) {
         any listing in found {
           listing.company == companies[i] and listings.holds_on(listing, date)
         }
@@ -403,12 +403,12 @@ fn View.listings_under(self, company: Str, ticker: Str) -> List<Listing> {
   claim identical(result, @known_listings_under(company, ticker))
   claim every listing in result, date: Date {
     if listings.holds_on(listing, date) {
-      listing.company == company and @trades_as(company, ticker, date)
+      listing.company == company and @known_to_trade_as(company, ticker, date)
     }
   }
 
   claim every date: Date {
-    if @trades_as(company, ticker, date) {
+    if @known_to_trade_as(company, ticker, date) {
       any listing in result { listings.holds_on(listing, date) }
     }
   }

@@ -5,7 +5,7 @@ import ../ledger { View }
 import ./conflict { BadChange, Conflict }
 
 pub spec fn is_overtaken(change: Change, before: View, saved_after: Moment?) -> Bool {
-  saved_after is some(since) and before.has_version_since(change, since)
+  saved_after is some(since) and before.known_to_have_changed(change, since)
 }
 
 // A change has at most one conflict.
