@@ -112,6 +112,14 @@ fn of_company(company: Str, changes: [Change], after: View) -> Findings {
   claim if result.conflicts.is_empty() { passes(changes, after, company, result.jumps) }
   claim has_true_explanations(changes, result.jumps)
 
+  // A split is only called a repeat if it's one among the company's own, and has no reason.
+  claim every conflict in result.conflicts {
+    if conflict is :repeated_split(it) {
+      splits.repeats_split(after.known_splits(company), it.date)
+        and not explains(changes, company, it.date)
+    }
+  }
+
   all_splits = after.splits(company)
   too_many_splits = splits.too_many(company, all_splits)
   bad_dividends = dividends.conflicts(company, changes, after)

@@ -20,7 +20,7 @@ pub fn too_many(company: Str, splits: [Split]) -> List<Conflict> {
 }
 
 // Whether there's a split on this date, and another of equal ratio at most 30 days away.
-spec fn repeats_split(splits: [Split], date: Date) -> Bool {
+pub spec fn repeats_split(splits: [Split], date: Date) -> Bool {
   opaque
   any one in splits, other in splits {
     one.date == date
