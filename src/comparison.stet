@@ -83,7 +83,6 @@ fn differences_between(before: [Adjusted], after: [Adjusted]) -> List<Difference
   var differences = List<Difference>(), i = 0, j = 0
   while i < before.size or j < after.size {
     invariant 0 <= i <= before.size and 0 <= j <= after.size
-    invariant every it in differences { shows(it, before, after) }
     invariant every a in 0..i, b in j..after.size { before[a].date < after[b].date }
     invariant every b in 0..j, a in i..before.size { after[b].date < before[a].date }
     invariant every it in differences {

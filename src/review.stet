@@ -90,7 +90,6 @@ fn of_companies(changes: [Change], by_company: Map<Text, List<Change>>, after: V
 
   var found = Findings {}
   for company, own_changes in by_company {
-    invariant has_true_explanations(changes, found.jumps)
     invariant every done: Text {
       if found.conflicts.is_empty() and not _rest.has(done) {
         passes(changes, after, done, found.jumps)

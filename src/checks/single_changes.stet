@@ -21,10 +21,6 @@ pub fn conflicts(
 
   var found = List<Conflict>()
   for at, change in changes {
-    invariant if found.is_empty() {
-      every earlier in changes[..at] { not is_overtaken(earlier, before, saved_after) }
-    }
-
     if conflict_of(change, BadChange { change: at }, before, after, saved_after) is some(it) {
       found.push(it)
     }

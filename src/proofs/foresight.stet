@@ -105,7 +105,7 @@ pub fn comparison_is_final(
   held = subject.listings_in(was.0) + subject.listings_in(was.1)
   company = subject.company_among(held, period) catch refusal {
     prove first is :refused(x) and identical(x, refusal)
-    prove again is :refused(y) and identical(y, refusal)
+    prove again is :refused(y) and identical(y, refusal)  // The later ledger refuses alike.
     return proof_only(identical(first, again))
   }
 
