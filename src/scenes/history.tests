@@ -3,8 +3,8 @@ import tasks
 import time
 import server/scenarios { anonymous, wait }
 import ./helpers {
-  add_company, approval, closes, column, draft, history, member, price, publish, remove_price,
-  two_closes, with_server,
+  add_company, approval, closes, column, draft, history, member, name_company, price, publish,
+  remove_price, two_closes, with_server,
 }
 
 with scenarios
@@ -73,7 +73,7 @@ test "the companies are listed in pages, with the names that they had" {
   with_server(() => {
     lea = member("lea", "lead")
     first = publish(lea, ["a", "ab", "c"].map(id => add_company(id)))
-    rename = Text(`{"type":"rename_company","company":"a","name":"Apex"}`)
+    rename = name_company("rename_company", "a", "Apex")
     _ = publish(lea, [rename, add_company("b"), add_company("d")])
     expect column(lea.get("/companies?known_at=latest"), "items", "name")
       == "Apex ab plc b plc c plc d plc"

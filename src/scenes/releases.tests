@@ -53,7 +53,7 @@ test "a draft that conflicts with the history isn't released" {
     cases = [
       (add_company("acme"), "company_exists"),
       (price("bolt", "2027-01-04", "100"), "unknown_company"),
-      (Text(`{"type":"rename_company","company":"bolt","name":"Bolt"}`), "unknown_company"),
+      (name_company("rename_company", "bolt", "Bolt"), "unknown_company"),
       (remove_price("acme", "2027-01-05"), "nothing_to_remove"),
     ]
     for (change, conflict) in cases {
